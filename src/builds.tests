@@ -1,0 +1,46 @@
+import tasks
+import server/scenarios { anonymous, power_loss, start }
+import ./scenes { manager, upload_build, with_server }
+
+with scenarios
+
+test "a build keeps its first bytes, even after a power loss" {
+  with_server(() => {
+    first = upload_build("1.0", "abc")
+    expect first.status() == 201 and first.int_at("bytes") == 3
+    expect first.text_at("sha256")
+      == "ba7816bf8f01cfea414140de5dae2223b00361a396177a9cb410ff61f20015ad"
+
+    power_loss()
+    start([])
+    expect upload_build("1.0", "abd").text_at("error") == "build_differs"
+    expect upload_build("1.0", "abc").status() == 200
+  })
+}
+
+test "when two machines upload different builds under one name, only one succeeds" {
+  with_server(() => {
+    statuses =
+      simulate(only: [], () => tasks.map_index(2, i => upload_build("1.0", "{i}").status()))
+    expect statuses.has(201) and statuses.has(409)
+  })
+}
+
+test "an upload needs a token" {
+  with_server(() => {
+    guesser = anonymous().with_header("authorization", "Bearer [REDACTED]")
+    expect anonymous().call_with_bytes("PUT", "/builds/1.0", "abc").status() == 401
+    expect guesser.call_with_bytes("PUT", "/builds/1.0", "abc").status() == 401
+    expect manager().call_with_bytes("PUT", "/builds/1.0", "abc").status() == 201
+  })
+}
+
+test "a name has to be safe in a URL" {
+  with_server(() => {
+    for name in [".hidden", "a%20b", "a%3Fb", "caf%C3%A9", "x".repeat(101)] {
+      expect upload_build(name, "abc").status() == 404
+    }
+
+    expect upload_build("x".repeat(100), "abc").status() == 201
+  })
+}

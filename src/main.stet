@@ -1,0 +1,45 @@
+// A server that verifies game patches, and finds each player the smallest downloads that fit their
+// disk. README.md has the API, and NOTES.md the rules that must always hold.
+import cores
+import settings
+import system
+import server/config
+import server/http
+import server/saved_state
+import ./access
+import ./builds
+import ./state { database, store_options }
+
+fn add_routes(edit router: http.Router<Text>) {
+  builds.add_routes(edit router)
+  router.health("/healthz", () => true)
+}
+
+pub fn main() {
+  system.private_file_modes()  // so that this machine's other users can't read what it saves
+  host = settings.host("HOST") else "127.0.0.1"
+  port = settings.port("PORT") else 8080
+  tokens = access.Tokens.from_env()
+
+  http_config = http.Config {
+    max_body: 65_536,
+    staff_role: access.manager_role,
+    logged_params: ["name"],
+  }
+
+  // Check the settings first, since opening the data may upgrade it, and that can't be undone.
+  http_config.validate(host)
+  with saved_state.Store = database.open(store_options) {
+    cores.each(config.core_count(port), _ => {
+      http.serve(
+        host,
+        port,
+        http_config,
+        request => tokens.sign_in(request),
+        http.coded_errors,
+        add_routes,
+        store: database.upkeep(),
+      )
+    })
+  }
+}

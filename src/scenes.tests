@@ -1,0 +1,23 @@
+// Helpers for the tests that run the real server on a simulated network, disk and clock.
+import server/scenarios { Reply, TestClient, as_user }
+import ./main
+
+const builder_token = "builder-token-0123456789"
+const manager_token = "manager-token-0123456789"
+
+pub fn with_server(scene: fn()) {
+  tokens = ["BUILDER_TOKENS=ci:{builder_token}", "MANAGER_TOKENS=mia:{manager_token}"]
+  scenarios.run(main.main, settings: tokens, scene)
+}
+
+pub fn builder() -> TestClient {
+  as_user("ci").with_header("authorization", "Bearer {builder_token}")
+}
+
+pub fn manager() -> TestClient {
+  as_user("mia").with_header("authorization", "Bearer {manager_token}")
+}
+
+pub fn upload_build(name: Str, contents: [u8]) -> Reply {
+  builder().call_with_bytes("PUT", "/builds/{name}", contents)
+}
