@@ -2,20 +2,17 @@
 import error
 import json { Json }
 import server/attachments
-import server/http { Created, Reply, Request, SignedIn }
+import server/http { Anyone, Created, Reply, Request, SignedIn }
 import server/rules
 import server/verbs { Verbs }
-import ./state { database, file_owner, max_file_bytes, Build, BuildName }
-
-// A route that streams in a build or a patch.
-pub const upload_options: http.Options = http.Options {
-  max_body: max_file_bytes,
-  stream_body: true,
-  time_limit: 24h,
-}
+import ./state { database, file_owner, Build, BuildName }
+import ./transfers
 
 pub fn add_routes(edit router: http.Router<Text>) {
-  router.with(upload_options, group => group.write_stream("PUT /builds/:name", upload))
+  router.read("GET /builds", list)
+  router.read("GET /builds/:name", show)
+  router.stream("GET /builds/:name/file", download)
+  router.with(transfers.upload_options, group => group.write_stream("PUT /builds/:name", upload))
 }
 
 data BuildView is Json { name: Text, bytes: Int, sha256: Text }
@@ -24,13 +21,35 @@ fn view(name: Str, build: Build) -> BuildView {
   BuildView { name, bytes: build.file.blob.size, sha256: build.file.sha256 }
 }
 
+type PageSize = Int where 1 <= it <= 1_000
+pub data PageQuery is http.Query { cursor: Text = "", limit: PageSize = 100 }
+
+data BuildPage { builds: List<BuildView>, next: Text? }
+BuildPage is Json { writes_null = true }
+
+fn list(_: SignedIn<Text>, request: Request, query: PageQuery) -> BuildPage {
+  database.read(request, state => {
+    page = state.builds.all().page(query.cursor, query.limit, (name, build) => view(name, build))
+    BuildPage { builds: page.items, next: page.next }
+  })
+}
+
+fn show(_: SignedIn<Text>, name: BuildName) -> BuildView {
+  view(name, error.found(database.state().builds.get(name)))
+}
+
+fn download(_: Anyone, edit out: http.Stream, name: BuildName, request: Request) {
+  build = error.found(database.state().builds.get(name))
+  transfers.send(request, build.file, "{name}.data", edit out)
+}
+
 // Sending the same bytes again succeeds, so a build machine can retry without harm.
 fn upload(caller: SignedIn<Text>, edit out: http.Stream, name: BuildName, request: Request) {
   attachments.receive(
     request,
     rules.caller(caller),
     database.upload_folder(),
-    max_file_bytes,
+    transfers.max_file_bytes,
     edit out,
     database,
     (_, _) => file_owner,

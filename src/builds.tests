@@ -1,6 +1,6 @@
 import tasks
 import server/scenarios { anonymous, power_loss, start }
-import ./scenes { manager, upload_build, with_server }
+import ./scenes { builder, manager, upload_build, with_server }
 
 with scenarios
 
@@ -42,5 +42,39 @@ test "a name has to be safe in a URL" {
     }
 
     expect upload_build("x".repeat(100), "abc").status() == 201
+  })
+}
+
+test "a player downloads a build, and can resume from any byte" {
+  with_server(() => {
+    contents: List<u8> = [0, 255, 1, 254]
+    _ = upload_build("1.0", contents)
+    expect anonymous().get("/builds/1.0/file").bytes() == contents
+
+    rest = anonymous().with_header("range", "bytes=2-").get("/builds/1.0/file")
+    expect rest.status() == 206 and rest.bytes() == contents[2..]
+    expect anonymous().get("/builds/2.0/file").status() == 404
+  })
+}
+
+test "builds are listed by name, a page at a time" {
+  with_server(() => {
+    for name in ["b", "c", "a"] { _ = upload_build(name, name) }
+    first = builder().get("/builds?limit=2")
+    expect first.int_at("builds.size") == 2 and first.text_at("builds.0.name") == "a"
+
+    last = builder().get("/builds?cursor={first.text_at("next")}")
+    expect last.json_at("builds.0") == builder().get("/builds/c").body
+    expect last.json_at("next") == "null"
+    expect anonymous().get("/builds").status() == 401
+  })
+}
+
+test "whatever fails, an acknowledged build is kept whole, and a retry succeeds" {
+  with_server(() => {
+    reply = simulate(() => upload_build("1.0", "abc"))
+    retry = upload_build("1.0", "abc").status()
+    expect retry == 200 or (retry == 201 and reply.end is not :status(201))
+    expect anonymous().get("/builds/1.0/file").body == "abc"
   })
 }

@@ -11,8 +11,6 @@ pub type BuildName = Text
   where 1 <= it.size <= 100 and it.bytes.skip(0, name_characters) == it.size and it[0] != '.',
     "must be 1 to 100 letters, digits, dots, dashes or underscores, and not start with a dot"
 
-pub const max_file_bytes = 1 << 40
-
 pub data Build { file: attachments.File }
 
 pub type State { pub builds: store.Table<Text, Build> = store.Table() }  // by name
