@@ -1,0 +1,155 @@
+// Tests whether a patch turns its source into its target. It reads the three files a chunk at a
+// time and writes nothing, so its memory doesn't grow with them.
+//
+// A patch is "PAT1" and then any number of instructions, each of which adds to the output:
+//
+//     'C' offset length    adds `length` bytes of the source, from `offset` on
+//     'I' length bytes     adds the `length` bytes that follow
+//
+// An offset or a length is 8 bytes, with the most significant first.
+import error
+
+pub type FileRole = patch | source | target
+
+pub port PatchFiles {
+  // Returns exactly `count` bytes, which are all inside the file.
+  read(file: FileRole, at: Size, count: Size) readonly -> List<u8> fails error.Error
+}
+
+pub data Sizes { patch: Size, source: Size, target: Size }
+
+// Each number is the offset of an instruction in the patch, except where it says otherwise.
+pub type Flaw =
+  | bad_header
+  | unknown_instruction(Size)
+  | cut_short(Size)
+  | copy_outside_source(Size)
+  | output_too_long(Size)
+  | output_too_short(Size)  // how many bytes the patch makes
+  | output_differs(Size)    // the offset in the target of the first wrong byte
+
+pub fn Flaw.message(self) -> Text {
+  match self {
+    :bad_header => "the patch doesn't start with {magic}"
+    :unknown_instruction(at) => "the instruction at byte {at} is neither a copy nor an insert"
+    :cut_short(at) => "the patch ends inside the instruction at byte {at}"
+    :copy_outside_source(at) => "the copy at byte {at} reads past the end of the source"
+    :output_too_long(at) => "the instruction at byte {at} writes past the end of the target"
+    :output_too_short(size) => "the output has {size} bytes, which is fewer than the target"
+    :output_differs(at) => "the output differs from the target at byte {at}"
+  }
+}
+
+const magic = "PAT1"
+const copy_size = 17
+const insert_head_size = 9
+
+pub type ChunkSize = Size where it >= 1
+
+// The part of a file that was read last. Most instructions are short, so this saves most reads.
+type Window { file: FileRole, size: Size, chunk: ChunkSize, start: Size = 0, bytes: List<u8> = [] }
+
+// Moves the window, if it has to, so that it covers these bytes.
+fn Window.load(edit self, at: Size, count: Size) {
+  require at + count <= @size
+
+  if at < @start or at + count > @start + @bytes.size {
+    @bytes = PatchFiles.read(@file, at, min(max(count, @chunk), @size - at))
+    @start = at
+  }
+}
+
+fn Window.loaded(self, at: Size, count: Size) -> [u8] { @bytes[at - @start..at - @start + count] }
+
+fn Window.number_at(self, at: Size) -> u64 { @bytes.be64(at - @start) else panic("it's loaded") }
+
+// Compares `length` bytes of two files, and returns where they first differ in the target.
+fn first_difference(
+  edit origin: Window,
+  from: Size,
+  edit target: Window,
+  to: Size,
+  length: Size,
+) -> Size? {
+  var done = 0
+  while done < length {
+    count = min(length - done, target.chunk)
+    origin.load(from + done, count)
+    target.load(to + done, count)
+    made = origin.loaded(from + done, count)
+    wanted = target.loaded(to + done, count)
+    if made != wanted {
+      var at = 0
+      while made[at] == wanted[at] { at += 1 }
+      return to + done + at
+    }
+
+    done += count
+  }
+
+  none
+}
+
+// An instruction adds the `length` bytes at `from` in `origin`. The next one is at `next`.
+data Instruction { origin: FileRole, from: Size, length: Size, next: Size }
+
+type Decoded = valid(Instruction) | invalid(Flaw)
+
+fn decode(edit patch: Window, at: Size, source_size: Size) -> Decoded {
+  left = patch.size - at
+  patch.load(at, min(left, copy_size))
+  match patch.loaded(at, 1)[0] {
+    'C' => {
+      if left < copy_size { return :invalid(:cut_short(at)) }
+      offset = patch.number_at(at + 1)
+      length = patch.number_at(at + 9)
+      if i128(offset) + i128(length) > source_size { return :invalid(:copy_outside_source(at)) }
+      :valid(Instruction {
+        origin: :source,
+        from: Int(offset),
+        length: Int(length),
+        next: at + copy_size,
+      })
+    }
+    'I' => {
+      if left < insert_head_size { return :invalid(:cut_short(at)) }
+      length = patch.number_at(at + 1)
+      if length > left - insert_head_size { return :invalid(:cut_short(at)) }
+      from = at + insert_head_size
+      :valid(Instruction { origin: :patch, from, length: Int(length), next: from + Int(length) })
+    }
+    else => :invalid(:unknown_instruction(at))
+  }
+}
+
+// Returns the patch's first flaw, or none if it reproduces the target. A file that can't be read
+// is a failure, and never a flaw.
+pub fn find_flaw(sizes: Sizes, chunk: ChunkSize = 64 << 10) -> Flaw? {
+  var patch = Window { file: :patch, size: sizes.patch, chunk }
+  var source = Window { file: :source, size: sizes.source, chunk }
+  var target = Window { file: :target, size: sizes.target, chunk }
+  if patch.size < magic.size { return :bad_header }
+  patch.load(0, magic.size)
+  if patch.loaded(0, magic.size) != magic.bytes { return :bad_header }
+
+  var at = magic.size, made = 0
+  while at < patch.size {
+    instruction = match decode(edit patch, at, source.size) {
+      :valid(instruction) => instruction
+      :invalid(flaw) => return flaw
+    }
+
+    if instruction.length > target.size - made { return :output_too_long(at) }
+    difference = if instruction.origin is :source {
+      first_difference(edit source, instruction.from, edit target, made, instruction.length)
+    } else {
+      first_difference(edit patch, instruction.from, edit target, made, instruction.length)
+    }
+
+    if difference is some(offset) { return :output_differs(offset) }
+    made += instruction.length
+    at = instruction.next
+  }
+
+  if made < target.size { :output_too_short(made) } else { none }
+}

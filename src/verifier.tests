@@ -1,0 +1,104 @@
+import ./patch_writing { encode, insert }
+
+type InMemory { patch: List<u8>, source: List<u8>, target: List<u8> }
+
+InMemory is PatchFiles {
+  fn read(self, file: FileRole, at: Size, count: Size) -> List<u8> fails error.Error {
+    match file {
+      :patch => copy @patch[at..at + count]
+      :source => copy @source[at..at + count]
+      :target => copy @target[at..at + count]
+    }
+  }
+}
+
+fn flaw_of(patch: [u8], source: [u8], target: [u8], chunk: ChunkSize = 4) -> Flaw? {
+  with PatchFiles = InMemory { patch, source, target } {
+    find_flaw(Sizes { patch: patch.size, source: source.size, target: target.size }, chunk)
+  }
+}
+
+test "copies and inserts reproduce a target" {
+  patch = encode([:copy_from(6, 5), insert(", "), :copy_from(0, 5), insert(""), :copy_from(11, 0)])
+  expect flaw_of(patch, "hello world", "world, hello", each(1, 2, 7, 1_000)) is none
+  expect flaw_of(encode([]), "hello", "") is none
+}
+
+test "the output has to be the whole target, and nothing more" {
+  patch = encode([:copy_from(0, 5), insert("!")])
+  expect flaw_of(patch, "hello", "hellO!") == :output_differs(4)
+  expect flaw_of(patch, "hello", "hello?") == :output_differs(5)
+  expect flaw_of(patch, "hello", "hello!!") == :output_too_short(6)
+  expect flaw_of(patch, "hello", "hello") == :output_too_long(21)
+}
+
+test "a copy stays inside the source, however large its numbers are" {
+  most = u64.max_value()
+  copies: List<(u64, u64)> = [(3, 3), (6, 0), (most, 2), (2, most), (most, most)]
+  for (offset, length) in copies {
+    expect flaw_of(encode([:copy_from(offset, length)]), "hello", "llo") == :copy_outside_source(4)
+  }
+}
+
+test "a malformed patch is rejected" {
+  expect flaw_of(each("", "PAT", "PAT2"), "", "") == :bad_header
+  expect flaw_of("PAT1X", "", "") == :unknown_instruction(4)
+  expect flaw_of(concat(["PAT1I", u64.max_value().be_bytes()]), "", "") == :cut_short(4)
+
+  for patch in [encode([:copy_from(0, 2)]), encode([insert("hi")])] {
+    for size in 5..patch.size { expect flaw_of(patch[..size], "hi", "hi") == :cut_short(4) }
+  }
+}
+
+type SmallChunk = Int where 1 <= it <= 20
+type Piece = copied(u8, u8) | inserted(List<u8>)
+
+// Returns a patch whose copies are all inside the source, and what it makes.
+fn patch_and_target(source: [u8], pieces: [Piece]) -> (List<u8>, List<u8>) {
+  var instructions = List<patch_writing.Instruction>(), target = List<u8>()
+  for piece in pieces {
+    match piece {
+      :copied(start, wanted) => {
+        offset = Int(start) % (source.size + 1)
+        length = Int(wanted) % (source.size - offset + 1)
+        instructions.push(:copy_from(u64(offset), u64(length)))
+        target.extend(source[offset..offset + length])
+      }
+      :inserted(bytes) => {
+        instructions.push(:insert(bytes))
+        target.extend(bytes)
+      }
+    }
+  }
+
+  (encode(instructions), target)
+}
+
+test "a right patch passes, and one wrong byte in its target is found" (
+  source: List<u8>,
+  pieces: List<Piece>,
+  chunk: SmallChunk,
+  place: u16,
+) {
+  (patch, target) = patch_and_target(source, pieces)
+  expect flaw_of(patch, source, target, chunk) is none
+  if target.is_empty() { return }
+
+  at = Int(place) % target.size
+  var changed = copy target
+  changed[at] ^= 1
+  expect flaw_of(patch, source, changed, chunk) == :output_differs(at)
+}
+
+test "a damaged patch gets the same answer at any chunk size, without a panic" (
+  source: List<u8>,
+  pieces: List<Piece>,
+  chunk: SmallChunk,
+  place: u16,
+  byte: u8,
+) {
+  (patch, target) = patch_and_target(source, pieces)
+  var damaged = copy patch
+  damaged[Int(place) % patch.size] = byte
+  expect flaw_of(damaged, source, target, chunk) == flaw_of(damaged, source, target, 1 << 20)
+}
