@@ -8,10 +8,14 @@ import server/http
 import server/saved_state
 import ./access
 import ./builds
+import ./patches
 import ./state { database, store_options }
+import ./verification
 
 fn add_routes(edit router: http.Router<Text>) {
   builds.add_routes(edit router)
+  patches.add_routes(edit router)
+  verification.run_in_background(edit router)
   router.health("/healthz", () => true)
 }
 
@@ -24,7 +28,7 @@ pub fn main() {
   http_config = http.Config {
     max_body: 65_536,
     staff_role: access.manager_role,
-    logged_params: ["name"],
+    logged_params: ["name", "id"],
   }
 
   // Check the settings first, since opening the data may upgrade it, and that can't be undone.

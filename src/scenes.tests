@@ -1,5 +1,5 @@
 // Helpers for the tests that run the real server on a simulated network, disk and clock.
-import server/scenarios { Reply, TestClient, as_user }
+import server/scenarios { Reply, TestClient, as_user, becomes_true }
 import ./main
 
 const builder_token = "builder-token-0123456789"
@@ -20,4 +20,14 @@ pub fn manager() -> TestClient {
 
 pub fn upload_build(name: Str, contents: [u8]) -> Reply {
   builder().call_with_bytes("PUT", "/builds/{name}", contents)
+}
+
+pub fn upload_patch(from: Str, to: Str, patch: [u8]) -> Reply {
+  builder().call_with_bytes("POST", "/patches?from={from}&to={to}", patch)
+}
+
+// Waits until the server has tested a patch.
+pub fn status_after_test(id: Str) -> Text {
+  expect becomes_true(1m, () => builder().get("/patches/{id}").text_at("status") != "pending")
+  builder().get("/patches/{id}").text_at("status")
 }

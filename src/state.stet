@@ -3,6 +3,7 @@ import system
 import server/attachments
 import server/saved_state { Tx }
 import server/store
+import ./verifier { Flaw }
 
 const name_characters = ascii_set_where(c => c.is_letter() or c.is_digit() or c is '.' | '-' | '_')
 
@@ -13,7 +14,38 @@ pub type BuildName = Text
 
 pub data Build { file: attachments.File }
 
-pub type State { pub builds: store.Table<Text, Build> = store.Table() }  // by name
+pub type Status = pending | verified | rejected(Flaw)
+
+pub type Patch {
+  pub readonly from: Text,
+  pub readonly to: Text,
+  pub readonly file: attachments.File,
+  pub readonly status: Status = :pending,
+}
+
+pub Patch is store.Row
+
+pub fn Patch.new(from: Str, to: Str, file: attachments.File) -> Patch { Patch { from, to, file } }
+
+// This is the only way to verify a patch, and package.stet lets only src/verification call it.
+pub fn Patch.record_test(edit self, flaw: Flaw?) {
+  if @status is not :pending { return }
+  @status = if flaw is some(found) { :rejected(found) } else { :verified }
+}
+
+pub data PatchIndexes { contents: store.Index<(Text, Text, Text)> }
+
+PatchIndexes is store.Indexes<Text, Patch> {
+  fn add_keys(edit self, _id: Text, patch: Patch) {
+    @contents.add_unique((patch.from, patch.to, patch.file.sha256))
+  }
+}
+
+pub type State {
+  pub builds: store.Table<Text, Build> = store.Table(),                                 // by name
+  pub patches: store.Table<Text, Patch, store.InMemory, PatchIndexes> = store.Table(),  // by id
+}
+
 pub State is store.Tables
 
 pub const database = saved_state.Database<State>.new()
@@ -28,10 +60,11 @@ pub const store_options: saved_state.Options = saved_state.Options {
 
 pub State is saved_state.Stored {
   keeps_files = true
+  keeps_jobs = true
 
   // This runs after every change. If a rule is broken, nothing is saved.
   fn rules(before: State, after: State, edit tx: Tx) {
-    State { builds } = after
+    State { builds, patches } = after
 
     // Players have these bytes installed, and patches were tested against them.
     builds_are_fixed = builds.all_changes(before.builds, (_, old_build, new_build) => {
@@ -40,5 +73,19 @@ pub State is saved_state.Stored {
 
     kept_builds = tx.keeps_rule("a build's file is never replaced or removed", builds_are_fixed)
     proved require kept_builds
+
+    patches_are_sound = patches.all_changes(before.patches, (_, old_patch, new_patch) => {
+      patch = new_patch else return true
+      was = old_patch
+        else return patch.status is :pending and builds.has(patch.from) and builds.has(patch.to)
+
+      was.status is :pending and (patch.from, patch.to, patch.file) == (was.from, was.to, was.file)
+    })
+
+    kept_patches = tx.keeps_rule(
+      "a patch starts untested between stored builds, and only its verdict is added",
+      patches_are_sound,
+    )
+    proved require kept_patches
   }
 }

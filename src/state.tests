@@ -2,10 +2,17 @@
 // notice if a rule were weakened or removed.
 import server/attachments { fake_file }
 
-// Returns whether the rules allow this edit of a State that has the builds "a" and "b".
+fn patch_with(status: Status) -> Patch {
+  Patch { from: "a", to: "b", file: fake_file("p"), status }
+}
+
+// Returns whether the rules allow this edit of a State that has the builds "a" and "b", and a patch
+// between them that's "new" and one that's "bad".
 fn is_allowed(make_edit: fn(edit State)) -> Bool {
   var before = State {}
   for name in ["a", "b"] { before.builds.insert(name, Build { file: fake_file(name) }) }
+  before.patches.insert("new", patch_with(:pending))
+  before.patches.insert("bad", Patch { ..patch_with(:rejected(:bad_header)), file: fake_file("q") })
   var after = copy before, tx = saved_state.fake_tx("mia", Moment.epoch())
   make_edit(edit after)
   saved_state.run_rules(before, after, edit tx)
@@ -16,4 +23,18 @@ test "a build's file is never replaced or removed" {
   expect is_allowed(state => state.builds.put("c", Build { file: fake_file("c") }))
   expect not is_allowed(state => state.builds.put("b", Build { file: fake_file("c") }))
   expect not is_allowed(state => state.builds.remove("b"))
+}
+
+test "a patch starts untested, between stored builds" {
+  expect is_allowed(state => state.patches.put("p", Patch("b", "a", fake_file())))
+  expect not is_allowed(state => state.patches.put("p", Patch("b", "c", fake_file())))
+  expect not is_allowed(state => state.patches.put("p", Patch("c", "a", fake_file())))
+  expect not is_allowed(state => state.patches.put("p", Patch { ..patch_with(:verified), to: "a" }))
+}
+
+test "only a patch's verdict is added, and that's final" {
+  expect is_allowed(state => state.patches.put("new", patch_with(:verified)))
+  expect not is_allowed(state => state.patches.put("new", Patch("a", "b", fake_file("other"))))
+  expect not is_allowed(state => state.patches.put("new", Patch("b", "a", fake_file("p"))))
+  expect not is_allowed(state => _ = state.patches.update("bad", patch => patch.status = :verified))
 }

@@ -13,7 +13,8 @@ pub type FileRole = patch | source | target
 
 pub port PatchFiles {
   // Returns exactly `count` bytes, which are all inside the file.
-  read(file: FileRole, at: Size, count: Size) readonly -> List<u8> fails error.Error
+  read(file: FileRole, at: Size, count: Size) readonly within forever
+    -> ok(List<u8>) | failed(error.Error)
 }
 
 pub data Sizes { patch: Size, source: Size, target: Size }
@@ -44,6 +45,14 @@ const magic = "PAT1"
 const copy_size = 17
 const insert_head_size = 9
 
+fn read_file(file: FileRole, at: Size, count: Size) -> List<u8> {
+  match take PatchFiles.read(file, at, count) {
+    :ok(bytes) => bytes
+    :failed(e) => fail e
+    :timed_out | :canceled | :malformed => fail error.stopped("a read of a file was interrupted")
+  }
+}
+
 pub type ChunkSize = Size where it >= 1
 
 // The part of a file that was read last. Most instructions are short, so this saves most reads.
@@ -54,7 +63,7 @@ fn Window.load(edit self, at: Size, count: Size) {
   require at + count <= @size
 
   if at < @start or at + count > @start + @bytes.size {
-    @bytes = PatchFiles.read(@file, at, min(max(count, @chunk), @size - at))
+    @bytes = read_file(@file, at, min(max(count, @chunk), @size - at))
     @start = at
   }
 }

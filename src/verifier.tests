@@ -3,12 +3,12 @@ import ./patch_writing { encode, insert }
 type InMemory { patch: List<u8>, source: List<u8>, target: List<u8> }
 
 InMemory is PatchFiles {
-  fn read(self, file: FileRole, at: Size, count: Size) -> List<u8> fails error.Error {
-    match file {
+  fn read(self, file: FileRole, at: Size, count: Size) -> PatchFiles.read {
+    :ok(match file {
       :patch => copy @patch[at..at + count]
       :source => copy @source[at..at + count]
       :target => copy @target[at..at + count]
-    }
+    })
   }
 }
 

@@ -1,0 +1,92 @@
+// The routes for patches. A patch leads from one stored build to another.
+import error
+import json { Json }
+import server/attachments
+import server/http { Accepted, Anyone, Reply, Request, SignedIn }
+import server/rules
+import server/verbs { Verbs }
+import ./state { database, file_owner, BuildName, Patch, State }
+import ./transfers
+import ./verification
+
+pub fn add_routes(edit router: http.Router<Text>) {
+  router.read("GET /patches/:id", show)
+  router.stream("GET /patches/:id/file", download)
+  router.with(transfers.upload_options, group => group.write_stream("POST /patches", upload))
+}
+
+data PatchView is Json {
+  id: Text,
+  from: Text,
+  to: Text,
+  bytes: Int,
+  sha256: Text,
+  status: Text,
+  flaw: Text?,
+}
+
+fn view(id: Str, patch: Patch) -> PatchView {
+  (status, flaw) = match patch.status {
+    :pending => ("pending", none)
+    :verified => ("verified", none)
+    :rejected(flaw) => ("rejected", some(flaw.message()))
+  }
+
+  file = patch.file
+  PatchView {
+    id,
+    from: patch.from,
+    to: patch.to,
+    bytes: file.blob.size,
+    sha256: file.sha256,
+    status,
+    flaw,
+  }
+}
+
+fn show(_: SignedIn<Text>, id: Str) -> PatchView {
+  view(id, error.found(database.state().patches.get(id)))
+}
+
+fn download(_: Anyone, edit out: http.Stream, id: Str, request: Request) {
+  patch = error.found(database.state().patches.get(id))
+  if patch.status is not :verified { fail error.not_found() }
+  transfers.send(request, patch.file, "{patch.from}-to-{patch.to}.patch", edit out)
+}
+
+data Ends is http.Query { from: BuildName, to: BuildName }
+
+fn check_ends(state: State, ends: Ends) {
+  error.check(ends.from != ends.to, "a patch has to lead to another build", code: "same_build")
+  if not (state.builds.has(ends.from) and state.builds.has(ends.to)) {
+    fail error.conflict("upload both builds before their patch", code: "unknown_build")
+  }
+}
+
+// Sending the same patch again returns the stored one, so a build machine can retry without harm.
+fn upload(caller: SignedIn<Text>, edit out: http.Stream, ends: Ends, request: Request) {
+  attachments.receive(
+    request,
+    rules.caller(caller),
+    database.upload_folder(),
+    transfers.max_file_bytes,
+    edit out,
+    database,
+    (state, _) => {
+      check_ends(state, ends)
+      file_owner
+    },
+    (state, tx, file) => {
+      key = (ends.from, ends.to, file.sha256)
+      if state.patches.find(it => it.contents, key) is some((id, stored)) {
+        return http.json_of(200, view(id, stored))
+      }
+
+      new_id = tx.new_id()
+      patch = Patch(ends.from, ends.to, file)
+      state.patches.insert(new_id, patch)
+      verification.request(edit tx, new_id)
+      Accepted(view(new_id, patch)).respond()
+    },
+  )
+}

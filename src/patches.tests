@@ -1,0 +1,83 @@
+import tasks
+import server/scenarios { anonymous, kill, start, wait }
+import ./patch_writing { encode, insert }
+import ./scenes { builder, status_after_test, upload_build, upload_patch, with_server }
+
+with scenarios
+
+fn with_two_builds(scene: fn()) {
+  with_server(() => {
+    _ = upload_build("1", "hello")
+    _ = upload_build("2", "hello world")
+    scene()
+  })
+}
+
+fn right_patch() -> List<u8> { encode([:copy_from(0, 5), insert(" world")]) }
+fn wrong_patch() -> List<u8> { encode([:copy_from(0, 5), insert(" wOrld")]) }
+
+test "a right patch is verified, and can then be downloaded" {
+  with_two_builds(() => {
+    reply = upload_patch("1", "2", right_patch())
+    expect reply.status() == 202 and reply.text_at("status") == "pending"
+
+    id = reply.text_at("id")
+    expect status_after_test(id) == "verified"
+    expect anonymous().get("/patches/{id}/file").bytes() == right_patch()
+  })
+}
+
+test "a wrong patch is rejected with its flaw, and is never sent" {
+  with_two_builds(() => {
+    id = upload_patch("1", "2", wrong_patch()).text_at("id")
+    expect anonymous().get("/patches/{id}/file").status() == 404
+    expect status_after_test(id) == "rejected"
+    expect builder().get("/patches/{id}").text_at("flaw")
+      == "the output differs from the target at byte 7"
+    expect anonymous().get("/patches/{id}/file").status() == 404
+  })
+}
+
+test "a patch is tested against its own source" {
+  with_two_builds(() => {
+    _ = upload_build("0", "jello")
+    expect status_after_test(upload_patch("0", "2", right_patch()).text_at("id")) == "rejected"
+    expect status_after_test(upload_patch("2", "1", right_patch()).text_at("id")) == "rejected"
+  })
+}
+
+test "a patch needs a token and two different stored builds" {
+  with_two_builds(() => {
+    expect upload_patch("1", "3", right_patch()).text_at("error") == "unknown_build"
+    expect upload_patch("3", "2", right_patch()).text_at("error") == "unknown_build"
+    expect upload_patch("1", "1", right_patch()).text_at("error") == "same_build"
+    expect anonymous().call_with_bytes("POST", "/patches?from=1&to=2", right_patch()).status()
+      == 401
+  })
+}
+
+test "when two machines upload the same patch, it's stored once" {
+  with_two_builds(() => {
+    replies =
+      simulate(only: [], () => tasks.map_index(2, _ => upload_patch("1", "2", right_patch())))
+    expect replies.map(reply => reply.status()).sorted() == [200, 202]
+    expect replies[0].text_at("id") == replies[1].text_at("id")
+  })
+}
+
+test "whatever fails, an acknowledged patch is kept, and gets the right verdict" {
+  with_two_builds(() => {
+    patches = [right_patch(), wrong_patch()]
+    replies = simulate(() => {
+      sent = tasks.map(patches, patch => upload_patch("1", "2", patch))
+      wait(1s)
+      sent
+    })
+
+    for i, verdict in ["verified", "rejected"] {
+      id = upload_patch("1", "2", patches[i]).text_at("id")
+      if replies[i].end is :status(202) { expect id == replies[i].text_at("id") }
+      expect status_after_test(id) == verdict
+    }
+  })
+}
