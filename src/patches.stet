@@ -2,15 +2,18 @@
 import error
 import json { Json }
 import server/attachments
-import server/http { Accepted, Anyone, Reply, Request, SignedIn }
+import server/http { Accepted, Anyone, Reply, Request, Response, SignedIn, Staff }
 import server/rules
 import server/verbs { Verbs }
+import ./builds { PageQuery }
 import ./state { database, file_owner, BuildName, Patch, State }
 import ./transfers
 import ./verification
 
 pub fn add_routes(edit router: http.Router<Text>) {
+  router.read("GET /patches", list)
   router.read("GET /patches/:id", show)
+  router.write("DELETE /patches/:id", delete)
   router.stream("GET /patches/:id/file", download)
   router.with(transfers.upload_options, group => group.write_stream("POST /patches", upload))
 }
@@ -42,6 +45,16 @@ fn view(id: Str, patch: Patch) -> PatchView {
     status,
     flaw,
   }
+}
+
+data PatchPage { patches: List<PatchView>, next: Text? }
+PatchPage is Json { writes_null = true }
+
+fn list(_: SignedIn<Text>, request: Request, query: PageQuery) -> PatchPage {
+  database.read(request, state => {
+    page = state.patches.all().page(query.cursor, query.limit, (id, patch) => view(id, patch))
+    PatchPage { patches: page.items, next: page.next }
+  })
 }
 
 fn show(_: SignedIn<Text>, id: Str) -> PatchView {
@@ -89,4 +102,12 @@ fn upload(caller: SignedIn<Text>, edit out: http.Stream, ends: Ends, request: Re
       Accepted(view(new_id, patch)).respond()
     },
   )
+}
+
+fn delete(caller: Staff<Text>, request: Request, id: Str) -> Response {
+  database.write(request, caller, (state, _) => {
+    if not state.patches.has(id) { fail error.not_found() }
+    state.patches.remove(id)
+    http.empty(204)
+  })
 }

@@ -1,7 +1,7 @@
 import tasks
-import server/scenarios { anonymous, kill, start, wait }
+import server/scenarios { anonymous, wait }
 import ./patch_writing { encode, insert }
-import ./scenes { builder, status_after_test, upload_build, upload_patch, with_server }
+import ./scenes { builder, manager, status_after_test, upload_build, upload_patch, with_server }
 
 with scenarios
 
@@ -79,5 +79,31 @@ test "whatever fails, an acknowledged patch is kept, and gets the right verdict"
       if replies[i].end is :status(202) { expect id == replies[i].text_at("id") }
       expect status_after_test(id) == verdict
     }
+  })
+}
+
+test "only a release manager deletes a patch, which is then neither listed nor sent" {
+  with_two_builds(() => {
+    id = upload_patch("1", "2", right_patch()).text_at("id")
+    expect status_after_test(id) == "verified"
+    expect builder().delete("/patches/{id}").status() == 403
+    expect builder().get("/patches").text_at("patches.0.id") == id
+
+    expect manager().delete("/patches/{id}").status() == 204
+    expect manager().delete("/patches/{id}").status() == 404
+    expect builder().get("/patches").int_at("patches.size") == 0
+    expect anonymous().get("/patches/{id}/file").status() == 404
+  })
+}
+
+test "a patch that's deleted while it's being tested stays deleted" {
+  with_two_builds(() => {
+    simulate(only: [], () => {
+      id = upload_patch("1", "2", right_patch()).text_at("id")
+      expect manager().delete("/patches/{id}").status() == 204
+      wait(1m)
+    })
+
+    expect builder().get("/patches").int_at("patches.size") == 0
   })
 }
