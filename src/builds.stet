@@ -15,10 +15,15 @@ pub fn add_routes(edit router: http.Router<Text>) {
   router.with(transfers.upload_options, group => group.write_stream("PUT /builds/:name", upload))
 }
 
-data BuildView is Json { name: Text, bytes: Int, sha256: Text }
+data BuildView is Json { name: Text, bytes: Int, sha256: Text, is_withdrawn: Bool }
 
 fn view(name: Str, build: Build) -> BuildView {
-  BuildView { name, bytes: build.file.blob.size, sha256: build.file.sha256 }
+  BuildView {
+    name,
+    bytes: build.file.blob.size,
+    sha256: build.file.sha256,
+    is_withdrawn: build.is_withdrawn,
+  }
 }
 
 type PageSize = Int where 1 <= it <= 1_000
@@ -39,7 +44,7 @@ fn show(_: SignedIn<Text>, name: BuildName) -> BuildView {
 }
 
 fn download(_: Anyone, edit out: http.Stream, name: BuildName, request: Request) {
-  build = error.found(database.state().builds.get(name))
+  build = database.state().available_build(name)
   transfers.send(request, build.file, "{name}.data", edit out)
 }
 

@@ -9,12 +9,14 @@ import server/saved_state
 import ./access
 import ./builds
 import ./patches
+import ./releases
 import ./state { database, store_options }
 import ./verification
 
 fn add_routes(edit router: http.Router<Text>) {
   builds.add_routes(edit router)
   patches.add_routes(edit router)
+  releases.add_routes(edit router)
   verification.run_in_background(edit router)
   router.health("/healthz", () => true)
 }

@@ -62,8 +62,7 @@ fn show(_: SignedIn<Text>, id: Str) -> PatchView {
 }
 
 fn download(_: Anyone, edit out: http.Stream, id: Str, request: Request) {
-  patch = error.found(database.state().patches.get(id))
-  if patch.status is not :verified { fail error.not_found() }
+  patch = database.state().offered_patch(id)
   transfers.send(request, patch.file, "{patch.from}-to-{patch.to}.patch", edit out)
 }
 

@@ -1,4 +1,5 @@
 // Helpers for the tests that run the real server on a simulated network, disk and clock.
+import json
 import server/scenarios { Reply, TestClient, as_user, becomes_true }
 import ./main
 
@@ -31,3 +32,9 @@ pub fn status_after_test(id: Str) -> Text {
   expect becomes_true(1m, () => builder().get("/patches/{id}").text_at("status") != "pending")
   builder().get("/patches/{id}").text_at("status")
 }
+
+pub fn release(name: Str) -> Reply {
+  manager().put("/release", json.object().put("build", name).finish())
+}
+
+pub fn withdraw(name: Str) -> Reply { manager().put("/builds/{name}/withdrawal", "") }

@@ -1,4 +1,5 @@
 // The stored data, and the rules that every change to it follows.
+import error
 import system
 import server/attachments
 import server/saved_state { Tx }
@@ -12,7 +13,7 @@ pub type BuildName = Text
   where 1 <= it.size <= 100 and it.bytes.skip(0, name_characters) == it.size and it[0] != '.',
     "must be 1 to 100 letters, digits, dots, dashes or underscores, and not start with a dot"
 
-pub data Build { file: attachments.File }
+pub data Build { file: attachments.File, is_withdrawn: Bool = false }
 
 pub type Status = pending | verified | rejected(Flaw)
 
@@ -42,11 +43,35 @@ PatchIndexes is store.Indexes<Text, Patch> {
 }
 
 pub type State {
-  pub builds: store.Table<Text, Build> = store.Table(),                                 // by name
+  pub builds: store.Table<Text, Build> = store.Table(),  // by name
   pub patches: store.Table<Text, Patch, store.InMemory, PatchIndexes> = store.Table(),  // by id
+  pub release: Text? = none,  // the name of the build that players are sent to
 }
 
 pub State is store.Tables
+
+// Fails unless players may have this build.
+pub fn State.available_build(self, name: Str) -> Build {
+  build = @builds.get(name) else fail error.not_found("no build has that name")
+  if build.is_withdrawn {
+    fail error.new(410, "that build is withdrawn", code: "withdrawn")
+  }
+
+  build
+}
+
+// Fails unless players may have this patch.
+pub fn State.offered_patch(self, id: Str) -> Patch {
+  patch = error.found(@patches.get(id))
+  if patch.status is not :verified { fail error.not_found() }
+  _ = @available_build(patch.to)
+  patch
+}
+
+fn State.has_sound_release(self) -> Bool {
+  name = @release else return true
+  @builds.get(name)?.is_withdrawn == false
+}
 
 pub const database = saved_state.Database<State>.new()
 
@@ -64,7 +89,7 @@ pub State is saved_state.Stored {
 
   // This runs after every change. If a rule is broken, nothing is saved.
   fn rules(before: State, after: State, edit tx: Tx) {
-    State { builds, patches } = after
+    State { builds, patches, release: _ } = after
 
     // Players have these bytes installed, and patches were tested against them.
     builds_are_fixed = builds.all_changes(before.builds, (_, old_build, new_build) => {
@@ -87,5 +112,11 @@ pub State is saved_state.Stored {
       patches_are_sound,
     )
     proved require kept_patches
+
+    kept_release = tx.keeps_rule(
+      "the release is a stored build that isn't withdrawn",
+      after.has_sound_release() or not before.has_sound_release(),
+    )
+    proved require kept_release
   }
 }

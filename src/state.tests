@@ -38,3 +38,21 @@ test "only a patch's verdict is added, and that's final" {
   expect not is_allowed(state => state.patches.put("new", Patch("b", "a", fake_file("p"))))
   expect not is_allowed(state => _ = state.patches.update("bad", patch => patch.status = :verified))
 }
+
+fn withdraw(edit state: State, name: Str) {
+  _ = state.builds.update(name, build => build.is_withdrawn = true)
+}
+
+test "the release is a stored build that isn't withdrawn" {
+  expect is_allowed(state => {
+    state.release = "a"
+    withdraw(edit state, "b")
+  })
+
+  expect not is_allowed(state => {
+    state.release = "a"
+    withdraw(edit state, "a")
+  })
+
+  expect not is_allowed(state => state.release = "c")
+}

@@ -1,0 +1,51 @@
+// The routes by which release managers choose the build that players get, and withdraw bad ones.
+import error
+import json { Json }
+import server/http { Anyone, Request, Response, Staff }
+import server/verbs { Verbs }
+import ./state { database, BuildName, State }
+
+pub fn add_routes(edit router: http.Router<Text>) {
+  router.read("GET /release", show)
+  router.write("PUT /release", set_release)
+  router.write("PUT /builds/:name/withdrawal", add_withdrawal)
+  router.write("DELETE /builds/:name/withdrawal", remove_withdrawal)
+}
+
+data Release { build: Text? }
+Release is Json { writes_null = true }
+
+fn show(_: Anyone) -> Release { Release { build: database.state().release } }
+
+data NewRelease is Json { build: BuildName }
+
+fn set_release(caller: Staff<Text>, request: Request, new: NewRelease) -> Response {
+  database.write(request, caller, (state, _) => {
+    _ = state.available_build(new.build)
+    state.release = new.build
+    http.json_of(200, Release { build: new.build })
+  })
+}
+
+// A bad build has to be stopped at once, so this works even on the release, and then there's none.
+fn add_withdrawal(caller: Staff<Text>, request: Request, name: BuildName) -> Response {
+  database.write(request, caller, (state, tx) => {
+    tx.allow_when_full()
+    set_withdrawn(edit state, name, true)
+    if state.release == name { state.release = none }
+    http.empty(204)
+  })
+}
+
+fn remove_withdrawal(caller: Staff<Text>, request: Request, name: BuildName) -> Response {
+  database.write(request, caller, (state, _) => {
+    set_withdrawn(edit state, name, false)
+    http.empty(204)
+  })
+}
+
+fn set_withdrawn(edit state: State, name: Str, is_withdrawn: Bool) {
+  if not state.builds.update(name, build => build.is_withdrawn = is_withdrawn) {
+    fail error.not_found()
+  }
+}
