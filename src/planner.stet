@@ -1,0 +1,121 @@
+// Finds the route with the fewest bytes to download. Builds and patches are numbered here, and
+// nothing is read from the store.
+//
+// A player's *room* is their free space plus the size of their installed build. Each step ends by
+// deleting all but the build that it made, so the room is the same at every step, and whether a
+// step fits doesn't depend on the steps before it.
+
+pub data Build { bytes: Size, is_withdrawn: Bool }
+
+// A patch has a header, so it's never empty, and a cheapest route never goes round in a circle.
+pub type PatchBytes = Size where it >= 1
+pub data Patch { from: Size, to: Size, bytes: PatchBytes }
+
+// Downloads the full file of a build, or a patch.
+pub type Step = full(Size) | patch(Size)
+
+pub type Graph {
+  pub readonly builds: List<Build>,
+  pub readonly patches: List<Patch>,
+  patches_into: List<List<Size>>,  // for each build
+}
+
+pub fn Graph.new(take builds: List<Build>, take patches: List<Patch>) -> Graph {
+  require patches.all(patch => patch.from < builds.size and patch.to < builds.size)
+
+  var patches_into = List.filled(builds.size, List<Size>())
+  for number, patch in patches { patches_into[patch.to].push(number) }
+  Graph { builds, patches, patches_into }
+}
+
+// The old build, the patch and the new build are all on the disk until the patch has been applied.
+pub fn Graph.room_for_patch(self, patch: Patch) -> Int {
+  @builds[patch.from].bytes + patch.bytes + @builds[patch.to].bytes
+}
+
+// The cheapest way from some build to the target by patches alone. The target's has no patch.
+pub data Chain { bytes: Int, first_patch: Size? }
+
+// Dijkstra's search, backward from the target. Between chains of the same size it takes the one
+// that comes nearest to the target at its first patch, and then the lowest numbers. So removing a
+// patch that it didn't choose changes nothing, which the report relies on.
+fn Graph.cheapest_chains(self, target: Size, room: Int) -> List<Chain?> {
+  var chains = List<Chain?>.filled(@builds.size, none)
+  var waiting = Heap<(Int, Size)>.of([], (a, b) => a < b)
+  chains[target] = Chain { bytes: 0, first_patch: none }
+  waiting.push((0, target), (a, b) => a < b)
+
+  while waiting.pop((a, b) => a < b) is some((bytes, build)) {
+    // A chain may start at a withdrawn build, but no patch may lead to one.
+    if chains[build]?.bytes != bytes or @builds[build].is_withdrawn { continue }
+
+    for number in @patches_into[build] {
+      patch = @patches[number]
+      total = bytes + patch.bytes
+      if @room_for_patch(patch) > room { continue }
+      if chains[patch.from] is some(known) and known.bytes <= total { continue }
+      chains[patch.from] = Chain { bytes: total, first_patch: number }
+      waiting.push((total, patch.from), (a, b) => a < b)
+    }
+  }
+
+  chains
+}
+
+// A full download of `build`, and then its chain.
+pub data Reinstall { build: Size, bytes: Int }
+
+// A full download needs nothing that came before it, so it's only ever a route's first step.
+fn Graph.cheapest_reinstall(self, chains: [Chain?], room: Int) -> Reinstall? {
+  var best: Reinstall? = none
+  for number, build in @builds {
+    chain = chains[number] else continue
+    if build.is_withdrawn or build.bytes > room { continue }
+    bytes = build.bytes + chain.bytes
+    if best is some(known) and known.bytes <= bytes { continue }
+    best = Reinstall { build: number, bytes }
+  }
+
+  best
+}
+
+// The routes to one target for every player who has the same room.
+pub type Plan { pub readonly chains: List<Chain?>, pub readonly reinstall: Reinstall? }
+
+pub fn Graph.plan(self, target: Size, room: Int) -> Plan {
+  require target < @builds.size
+
+  chains = @cheapest_chains(target, room)
+  Plan { reinstall: @cheapest_reinstall(chains, room), chains }
+}
+
+// Whether a player with this build does without a full download. A tie goes to the patches.
+pub fn Plan.takes_patches(self, build: Size) -> Bool {
+  chain = @chains[build] else return false
+  reinstall = @reinstall else return true
+  chain.bytes <= reinstall.bytes
+}
+
+fn Graph.follow_chain(self, chains: [Chain?], build: Size) -> List<Step> {
+  var steps = List<Step>(), at = build
+  while chains[at]?.first_patch is some(number) {
+    steps.push(:patch(number))
+    at = @patches[number].to
+  }
+
+  steps
+}
+
+// Returns none if no route fits. `installed` is none for a player who has no stored build.
+pub fn Graph.route(self, installed: Size?, target: Size, free_bytes: Size) -> List<Step>? {
+  require target < @builds.size, (installed else target) < @builds.size
+
+  room = free_bytes + if installed is some(build) { @builds[build].bytes } else { 0 }
+  plan = @plan(target, room)
+  if installed is some(build) and plan.takes_patches(build) {
+    return @follow_chain(plan.chains, build)
+  }
+
+  reinstall = try plan.reinstall
+  [Step.full(reinstall.build)] + @follow_chain(plan.chains, reinstall.build)
+}

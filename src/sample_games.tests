@@ -1,0 +1,33 @@
+// Small games for generated tests, in which ties, circles and tight disks are all common.
+import ./planner { Build, Graph, Patch }
+
+pub type BuildNumber = Int where 0 <= it < 5
+pub type FreeBytes = Int where 0 <= it <= 40
+
+type SampleBytes = Int where 0 <= it <= 12
+type SamplePatchBytes = Int where 1 <= it <= 6
+type OneInSix = Int where 0 <= it < 6
+
+pub data SampleGame {
+  builds: [(SampleBytes, OneInSix); 5],
+  patches: [(BuildNumber, BuildNumber, SamplePatchBytes)?; 12],
+}
+
+pub fn SampleGame.graph(self) -> Graph {
+  Graph(
+    @builds.map(((bytes, die)) => Build { bytes, is_withdrawn: die == 3 }),
+    @patches.filter_map(patch => patch.map(((from, to, bytes)) => Patch { from, to, bytes })),
+  )
+}
+
+// Builds of these sizes, and patches that are each `(from, to, bytes)`.
+pub fn game(
+  sizes: [Size],
+  patches: [(Size, Size, planner.PatchBytes)],
+  withdrawn: [Size] = [],
+) -> Graph {
+  Graph(
+    List.filled_by(sizes.size, i => Build { bytes: sizes[i], is_withdrawn: withdrawn.has(i) }),
+    patches.map(((from, to, bytes)) => Patch { from, to, bytes }),
+  )
+}
