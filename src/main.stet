@@ -9,6 +9,7 @@ import server/saved_state
 import ./access
 import ./builds
 import ./patches
+import ./players
 import ./releases
 import ./state { database, store_options }
 import ./verification
@@ -16,6 +17,7 @@ import ./verification
 fn add_routes(edit router: http.Router<Text>) {
   builds.add_routes(edit router)
   patches.add_routes(edit router)
+  players.add_routes(edit router)
   releases.add_routes(edit router)
   verification.run_in_background(edit router)
   router.health("/healthz", () => true)

@@ -2,6 +2,7 @@
 import json
 import server/scenarios { Reply, TestClient, as_user, becomes_true }
 import ./main
+import ./patch_writing { encode, insert }
 
 const builder_token = "builder-token-0123456789"
 const manager_token = "manager-token-0123456789"
@@ -38,3 +39,22 @@ pub fn release(name: Str) -> Reply {
 }
 
 pub fn withdraw(name: Str) -> Reply { manager().put("/builds/{name}/withdrawal", "") }
+
+// The contents of a sample build. Each has 1,000 bytes, and only the last tells them apart.
+pub fn version(number: Int) -> Text { "{".".repeat(999)}{number}" }
+
+// Uploads the sample builds from 1 to `count`, and releases the last.
+pub fn add_versions(count: Int) {
+  for number in 1..=count {
+    expect upload_build("{number}", version(number)).status() == 201
+  }
+
+  expect release("{count}").status() == 200
+}
+
+// Adds a verified patch of 31 bytes between two sample builds, and returns its id.
+pub fn link(from: Int, to: Int) -> Text {
+  id = upload_patch("{from}", "{to}", encode([:copy_from(0, 999), insert("{to}")])).text_at("id")
+  expect status_after_test(id) == "verified"
+  id
+}

@@ -60,6 +60,13 @@ pub fn State.available_build(self, name: Str) -> Build {
   build
 }
 
+// Returns the build that a route should end at, which is the release unless another is wanted.
+pub fn State.target(self, wanted: Str?) -> Text {
+  name = wanted else @release else fail error.conflict("no build is released", code: "no_release")
+  _ = @available_build(name)
+  name
+}
+
 // Fails unless players may have this patch.
 pub fn State.offered_patch(self, id: Str) -> Patch {
   patch = error.found(@patches.get(id))

@@ -1,0 +1,44 @@
+// The stored builds and the verified patches, numbered for the planner.
+import ./planner { Graph }
+import ./state { State }
+
+// What a player needs to fetch a file and check it. `key` is a build's name or a patch's id.
+pub data Entry { key: Text, sha256: Text }
+
+// The lists are in the same order as the graph's.
+pub type Catalog {
+  pub readonly graph: Graph,
+  pub readonly builds: List<Entry>,
+  pub readonly patches: List<Entry>,
+  numbers: Map<Text, Size>,  // of the builds, by name
+}
+
+pub fn Catalog.of(state: State) -> Catalog {
+  var builds = List<Entry>(), graph_builds = List<planner.Build>(), numbers = Map<Text, Size>()
+  for row in state.builds.all() {
+    build = row.value()
+    numbers[row.key()] = builds.size
+    builds.push(Entry { key: row.key(), sha256: build.file.sha256 })
+    graph_builds.push(planner.Build {
+      bytes: build.file.blob.size,
+      is_withdrawn: build.is_withdrawn,
+    })
+  }
+
+  var patches = List<Entry>(), graph_patches = List<planner.Patch>()
+  for row in state.patches.all() {
+    patch = row.value()
+    if patch.status is not :verified { continue }
+    patches.push(Entry { key: row.key(), sha256: patch.file.sha256 })
+    graph_patches.push(planner.Patch {
+      from: numbers.get(patch.from) else panic("a patch's builds are stored"),
+      to: numbers.get(patch.to) else panic("a patch's builds are stored"),
+      bytes: planner.PatchBytes.of(patch.file.blob.size)
+        else panic("a verified patch has a header"),
+    })
+  }
+
+  Catalog { graph: Graph(graph_builds, graph_patches), builds, patches, numbers }
+}
+
+pub fn Catalog.number_of(self, name: Str) -> Size? { @numbers.get(name) }

@@ -1,0 +1,112 @@
+import codec
+import sha256
+import server/scenarios { Reply, anonymous, kill, start }
+import ./patch_writing { encode, insert }
+import ./scenes {
+  add_versions, link, manager, release, status_after_test, upload_patch, version, with_server,
+  withdraw,
+}
+
+with scenarios
+
+fn ask(query: Str) -> Reply { anonymous().get("/route?{query}") }
+
+// Describes a route as in "full 1, patch 2".
+fn steps_for(query: Str) -> Text {
+  reply = ask(query)
+  List
+    .filled_by(reply.int_at("steps.size"), i => {
+      "{reply.text_at("steps.{i}.kind")} {reply.text_at("steps.{i}.build")}"
+    })
+    .join(", ")
+}
+
+fn hash_of(bytes: [u8]) -> Text { codec.hex(sha256.sha256(bytes)) }
+
+test "each step says what to download and what that makes" {
+  with_server(() => {
+    add_versions(3)
+    _ = (link(1, 2), link(2, 3))
+    route = ask("from=1&free_bytes=5000")
+    expect route.text_at("from") == "1" and route.text_at("to") == "3"
+    expect route.int_at("steps.size") == 2 and route.int_at("download_bytes") == 62
+
+    for i in 0..2 {
+      download = anonymous().get(route.text_at("steps.{i}.url")).bytes()
+      expect route.int_at("steps.{i}.bytes") == download.size
+      expect route.text_at("steps.{i}.sha256") == hash_of(download)
+      expect route.int_at("steps.{i}.build_bytes") == 1_000
+      expect route.text_at("steps.{i}.build_sha256") == hash_of(version(i + 2))
+    }
+
+    expect steps_for("from=3&free_bytes=0") == ""
+    expect steps_for("from=1&to=2&free_bytes=5000") == "patch 2"
+  })
+}
+
+test "a player with no space for a patch gets the full file, unless that doesn't fit either" {
+  with_server(() => {
+    add_versions(2)
+    _ = link(1, 2)
+    expect steps_for("from=1&free_bytes=1031") == "patch 2"
+    expect steps_for("from=1&free_bytes=1030") == "full 2"
+    expect anonymous().get(ask("from=1&free_bytes=0").text_at("steps.0.url")).body == version(2)
+
+    expect steps_for("free_bytes=1000") == "full 2"
+    expect ask("free_bytes=999").status() == 409
+    expect ask("free_bytes=999").text_at("error") == "not_enough_space"
+  })
+}
+
+test "a build that the server never stored counts as no build" {
+  with_server(() => {
+    add_versions(1)
+    expect steps_for("from=beta+0.1&free_bytes=1000") == "full 1"
+    expect ask("from=beta+0.1&free_bytes=1000").json_at("from") == "null"
+  })
+}
+
+test "a rejected or deleted patch is in no route" {
+  with_server(() => {
+    add_versions(2)
+    wrong = upload_patch("1", "2", encode([:copy_from(0, 1_000)])).text_at("id")
+    expect steps_for("from=1&free_bytes=5000") == "full 2"
+    expect status_after_test(wrong) == "rejected"
+    expect steps_for("from=1&free_bytes=5000") == "full 2"
+
+    right = link(1, 2)
+    expect steps_for("from=1&free_bytes=5000") == "patch 2"
+    expect manager().delete("/patches/{right}").status() == 204
+    expect steps_for("from=1&free_bytes=5000") == "full 2"
+  })
+}
+
+test "routes avoid a build from the moment that it's withdrawn until it's reinstated" {
+  with_server(() => {
+    add_versions(3)
+    _ = (link(1, 2), link(2, 3))
+    expect steps_for("from=1&free_bytes=5000") == "patch 2, patch 3"
+
+    _ = withdraw("2")
+    expect steps_for("from=1&free_bytes=5000") == "full 3"
+    expect steps_for("from=2&free_bytes=5000") == "patch 3"
+    expect ask("from=1&to=2&free_bytes=5000").status() == 410
+    kill()
+    start([])
+    expect steps_for("from=1&free_bytes=5000") == "full 3"
+
+    _ = manager().delete("/builds/2/withdrawal")
+    expect steps_for("from=1&free_bytes=5000") == "patch 2, patch 3"
+  })
+}
+
+test "a route needs a target and the player's free space" {
+  with_server(() => {
+    expect ask("free_bytes=5000").text_at("error") == "no_release"
+    add_versions(1)
+    expect ask("to=9&free_bytes=5000").status() == 404
+    for query in ["from=1", "free_bytes=-1", "free_bytes=1e3", "free_bytes=9223372036854775807"] {
+      expect ask(query).status() == 400
+    }
+  })
+}
