@@ -16,5 +16,5 @@
 3. No other route that fits my disk has fewer bytes to download, and I get a route whenever one fits.
 4. My route never takes me to a withdrawn build.
 5. Once a build or a patch has been accepted, its bytes never change, and a crash doesn't lose it.
-6. A patch that the report calls unused is in nobody's route, however much space they have.
+6. A patch that the report calls unused is in nobody's route to that target, whatever their space.
 7. Only build machines and release managers upload, and only release managers release or withdraw.

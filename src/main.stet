@@ -11,6 +11,7 @@ import ./builds
 import ./patches
 import ./players
 import ./releases
+import ./report
 import ./state { database, store_options }
 import ./verification
 
@@ -19,6 +20,7 @@ fn add_routes(edit router: http.Router<Text>) {
   patches.add_routes(edit router)
   players.add_routes(edit router)
   releases.add_routes(edit router)
+  report.add_routes(edit router)
   verification.run_in_background(edit router)
   router.health("/healthz", () => true)
 }

@@ -1,0 +1,46 @@
+// The route that shows release managers which patches they could delete, and which they lack.
+import json { Json }
+import server/http { Request, Staff }
+import server/verbs { Verbs }
+import ./catalog { Catalog }
+import ./state { database, BuildName }
+import ./usage
+
+pub fn add_routes(edit router: http.Router<Text>) {
+  // A report may plan the routes thousands of times over.
+  router.with(http.Options { time_limit: 10m }, group => group.read("GET /report", show_report))
+}
+
+data ReportQuery is http.Query { to: BuildName? }
+
+data UnusedPatch { id: Text, from: Text, to: Text, bytes: Int }
+data FullDownload { build: Text, reason: Text }
+
+data Report is Json {
+  to: Text,
+  unused_patches: List<UnusedPatch>,
+  full_downloads: List<FullDownload>,
+}
+
+fn show_report(_: Staff<Text>, request: Request, query: ReportQuery) -> Report {
+  database.read(request, state => report_on(Catalog.of(state), state.target(query.to)))
+}
+
+fn report_on(catalog: Catalog, to: Str) -> Report {
+  target = catalog.number_of(to) else panic("the target is a stored build")
+  unused_patches = usage.unused_patches(catalog.graph, target).map(number => {
+    patch = catalog.graph.patches[number]
+    UnusedPatch {
+      id: catalog.patches[number].key,
+      from: catalog.builds[patch.from].key,
+      to: catalog.builds[patch.to].key,
+      bytes: patch.bytes,
+    }
+  })
+
+  full_downloads = usage.full_downloads(catalog.graph, target).map(found => {
+    FullDownload { build: catalog.builds[found.build].key, reason: found.reason.name }
+  })
+
+  Report { to, unused_patches, full_downloads }
+}

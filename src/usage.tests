@@ -1,0 +1,42 @@
+import ./sample_games { BuildNumber, SampleGame, game }
+
+test "a patch that only players with little space use isn't unused" {
+  graph = game([100, 100, 110], [(0, 2, 30), (0, 1, 20), (1, 2, 20), (0, 2, 31), (2, 0, 1)])
+  expect unused_patches(graph, 2) == [3, 4]
+}
+
+test "a patch is unused if it loses to a full download, or leads to a withdrawn build" {
+  expect unused_patches(game([100, 19], [(0, 1, 20)]), 1) == [0]
+  expect unused_patches(game([100, 100, 100], [(0, 1, 1), (1, 2, 1)], withdrawn: [1]), 2) == [0]
+}
+
+test "a build needs a full download if it has no patches, or if they're larger" {
+  graph = game([100, 100, 100, 100], [(1, 2, 60), (2, 3, 60)])
+  expect full_downloads(graph, 3) == [
+    FullDownload { build: 0, reason: :no_patches },
+    FullDownload { build: 1, reason: :patches_are_larger },
+  ]
+}
+
+test "the report agrees with the routes of every player" (sample: SampleGame, target: BuildNumber) {
+  graph = sample.graph()
+  if graph.builds[target].is_withdrawn { return }  // The server refuses such a target.
+
+  // No step of a sample game needs more than 30 bytes.
+  var used = Set<Size>(), reinstalling = List<Size>()
+  for installed in 0..=graph.builds.size {
+    for free in 0..=30 {
+      build = if installed < graph.builds.size { Size.of(installed) } else { none }
+      for step in graph.route(build, target, free) else [] {
+        match step {
+          :patch(number) => used.add(number)
+          :full(_) => if free == 30 and build is some(number) { reinstalling.push(number) }
+        }
+      }
+    }
+  }
+
+  unused = unused_patches(graph, target)
+  for number in 0..graph.patches.size { expect unused.has(number) == not used.has(number) }
+  expect full_downloads(graph, target).map(found => found.build) == reinstalling
+}
