@@ -133,10 +133,12 @@ fn decode(edit patch: Window, at: Size, source_size: Size) -> Decoded {
 
 // Returns the patch's first flaw, or none if it reproduces the target. A file that can't be read
 // is a failure, and never a flaw.
-pub fn find_flaw(sizes: Sizes, chunk: ChunkSize = 64 << 10) -> Flaw? {
+pub fn find_flaw(sizes: Sizes, chunk: ChunkSize = 128 << 10) -> Flaw? {
   var patch = Window { file: :patch, size: sizes.patch, chunk }
-  var source = Window { file: :source, size: sizes.source, chunk }
   var target = Window { file: :target, size: sizes.target, chunk }
+
+  // Copies may jump all over the source, so much of what's read ahead there is wasted.
+  var source = Window { file: :source, size: sizes.source, chunk: chunk.ceil_div(32) }
   if patch.size < magic.size { return :bad_header }
   patch.load(0, magic.size)
   if patch.loaded(0, magic.size) != magic.bytes { return :bad_header }
