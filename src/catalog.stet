@@ -1,6 +1,7 @@
 // The stored builds and the verified patches, numbered for the planner.
+import error
 import ./planner { Graph }
-import ./state { State }
+import ./state { State, no_such_build, withdrawn_build }
 
 // What a player needs to fetch a file and check it. `key` is a build's name or a patch's id.
 pub data Entry { key: Text, sha256: Text }
@@ -10,6 +11,8 @@ pub type Catalog {
   pub readonly graph: Graph,
   pub readonly builds: List<Entry>,
   pub readonly patches: List<Entry>,
+  pub readonly revision: Int,  // of the State that it was made from
+  release: Text?,
   numbers: Map<Text, Size>,  // of the builds, by name
 }
 
@@ -38,7 +41,22 @@ pub fn Catalog.of(state: State) -> Catalog {
     })
   }
 
-  Catalog { graph: Graph(graph_builds, graph_patches), builds, patches, numbers }
+  Catalog {
+    graph: Graph(graph_builds, graph_patches),
+    builds,
+    patches,
+    revision: state.revision,
+    release: state.release,
+    numbers,
+  }
 }
 
 pub fn Catalog.number_of(self, name: Str) -> Size? { @numbers.get(name) }
+
+// Returns the build that a route should end at, which is the release unless another is wanted.
+pub fn Catalog.target(self, wanted: Str?) -> Size {
+  name = wanted else @release else fail error.conflict("no build is released", code: "no_release")
+  number = @number_of(name) else fail no_such_build()
+  if @graph.builds[number].is_withdrawn { fail withdrawn_build() }
+  number
+}

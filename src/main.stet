@@ -8,6 +8,7 @@ import server/http
 import server/saved_state
 import ./access
 import ./builds
+import ./catalog_cache
 import ./patches
 import ./players
 import ./releases
@@ -39,7 +40,8 @@ pub fn main() {
 
   // Check the settings first, since opening the data may upgrade it, and that can't be undone.
   http_config.validate(host)
-  with saved_state.Store = database.open(store_options) {
+  with saved_state.Store = database.open(store_options),
+      catalog_cache.Latest = catalog_cache.Slot() {
     cores.each(config.core_count(port), _ => {
       http.serve(
         host,

@@ -4,13 +4,14 @@ import json { Json }
 import server/http { Anyone, Request }
 import server/verbs { Verbs }
 import ./catalog { Catalog }
+import ./catalog_cache
 import ./planner { Step }
-import ./state { database }
+import ./state { BuildName }
 
 pub fn add_routes(edit router: http.Router<Text>) { router.read("GET /route", show_route) }
 
 // `from` is any text, since an installation may be older than this server.
-data RouteQuery is http.Query { from: Text?, to: state.BuildName?, free_bytes: Size }
+data RouteQuery is http.Query { from: Text?, to: BuildName?, free_bytes: Size }
 
 type StepKind = full | patch
 
@@ -30,14 +31,13 @@ data RouteView { from: Text?, to: Text, download_bytes: Int, steps: List<StepVie
 RouteView is Json { writes_null = true }
 
 fn show_route(_: Anyone, request: Request, query: RouteQuery) -> RouteView {
-  database.read(request, state => {
-    route_view(Catalog.of(state), query.from, state.target(query.to), query.free_bytes)
-  })
+  catalog = catalog_cache.current(request)
+  target = catalog.target(query.to)
+  request.compute(() => route_view(catalog, query.from, target, query.free_bytes))
 }
 
-fn route_view(catalog: Catalog, from: Text?, to: Str, free_bytes: Size) -> RouteView {
+fn route_view(catalog: Catalog, from: Text?, target: Size, free_bytes: Size) -> RouteView {
   installed = if from is some(name) { catalog.number_of(name) } else { none }
-  target = catalog.number_of(to) else panic("the target is a stored build")
   route = catalog.graph.route(installed, target, free_bytes) else {
     needed = catalog.graph.builds[target].bytes
     fail error.conflict(
@@ -49,7 +49,7 @@ fn route_view(catalog: Catalog, from: Text?, to: Str, free_bytes: Size) -> Route
   steps = route.map(step => step_view(catalog, step))
   RouteView {
     from: if installed is none { none } else { from },
-    to,
+    to: catalog.builds[target].key,
     download_bytes: steps.sum(step => step.bytes),
     steps,
   }

@@ -1,5 +1,6 @@
 import codec
 import sha256
+import tasks
 import server/scenarios { Reply, anonymous, kill, start }
 import ./patch_writing { encode, insert }
 import ./scenes {
@@ -108,5 +109,22 @@ test "a route needs a target and the player's free space" {
     for query in ["from=1", "free_bytes=-1", "free_bytes=1e3", "free_bytes=9223372036854775807"] {
       expect ask(query).status() == 400
     }
+  })
+}
+
+test "players who ask during a withdrawal don't leave the old routes in the cache" {
+  with_server(() => {
+    add_versions(3)
+    _ = (link(1, 2), link(2, 3))
+    simulate(only: [], () => tasks.each_index(3, i => {
+      if i == 0 {
+        expect withdraw("2").status() == 204
+        expect steps_for("from=1&free_bytes=5000") == "full 3"
+      } else {
+        expect steps_for("from=1&free_bytes=5000") is "patch 2, patch 3" | "full 3"
+      }
+    }))
+
+    expect steps_for("from=1&free_bytes=5000") == "full 3"
   })
 }

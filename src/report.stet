@@ -3,7 +3,8 @@ import json { Json }
 import server/http { Request, Staff }
 import server/verbs { Verbs }
 import ./catalog { Catalog }
-import ./state { database, BuildName }
+import ./catalog_cache
+import ./state { BuildName }
 import ./usage
 
 pub fn add_routes(edit router: http.Router<Text>) {
@@ -23,11 +24,12 @@ data Report is Json {
 }
 
 fn show_report(_: Staff<Text>, request: Request, query: ReportQuery) -> Report {
-  database.read(request, state => report_on(Catalog.of(state), state.target(query.to)))
+  catalog = catalog_cache.current(request)
+  target = catalog.target(query.to)
+  request.compute(() => report_on(catalog, target))
 }
 
-fn report_on(catalog: Catalog, to: Str) -> Report {
-  target = catalog.number_of(to) else panic("the target is a stored build")
+fn report_on(catalog: Catalog, target: Size) -> Report {
   unused_patches = usage.unused_patches(catalog.graph, target).map(number => {
     patch = catalog.graph.patches[number]
     UnusedPatch {
@@ -42,5 +44,5 @@ fn report_on(catalog: Catalog, to: Str) -> Report {
     FullDownload { build: catalog.builds[found.build].key, reason: found.reason.name }
   })
 
-  Report { to, unused_patches, full_downloads }
+  Report { to: catalog.builds[target].key, unused_patches, full_downloads }
 }

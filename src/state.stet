@@ -46,25 +46,22 @@ pub type State {
   pub builds: store.Table<Text, Build> = store.Table(),  // by name
   pub patches: store.Table<Text, Patch, store.InMemory, PatchIndexes> = store.Table(),  // by id
   pub release: Text? = none,  // the name of the build that players are sent to
+  pub readonly revision: Int = 0,  // counts the changes, so that a cache can tell that it's stale
 }
 
 pub State is store.Tables
 
-// Fails unless players may have this build.
-pub fn State.available_build(self, name: Str) -> Build {
-  build = @builds.get(name) else fail error.not_found("no build has that name")
-  if build.is_withdrawn {
-    fail error.new(410, "that build is withdrawn", code: "withdrawn")
-  }
+pub fn no_such_build() -> error.Error { error.not_found("no build has that name") }
 
-  build
+pub fn withdrawn_build() -> error.Error {
+  error.new(410, "that build is withdrawn", code: "withdrawn")
 }
 
-// Returns the build that a route should end at, which is the release unless another is wanted.
-pub fn State.target(self, wanted: Str?) -> Text {
-  name = wanted else @release else fail error.conflict("no build is released", code: "no_release")
-  _ = @available_build(name)
-  name
+// Fails unless players may have this build.
+pub fn State.available_build(self, name: Str) -> Build {
+  build = @builds.get(name) else fail no_such_build()
+  if build.is_withdrawn { fail withdrawn_build() }
+  build
 }
 
 // Fails unless players may have this patch.
@@ -94,9 +91,13 @@ pub State is saved_state.Stored {
   keeps_files = true
   keeps_jobs = true
 
+  fn add_to_change(before: State, edit after: State, edit _tx: Tx) {
+    after.revision = before.revision + 1
+  }
+
   // This runs after every change. If a rule is broken, nothing is saved.
   fn rules(before: State, after: State, edit tx: Tx) {
-    State { builds, patches, release: _ } = after
+    State { builds, patches, release: _, revision: _ } = after
 
     // Players have these bytes installed, and patches were tested against them.
     builds_are_fixed = builds.all_changes(before.builds, (_, old_build, new_build) => {
