@@ -85,10 +85,11 @@ fn upload(caller: SignedIn<Text>, edit out: http.Stream, ends: Ends, request: Re
     edit out,
     database,
     (state, _) => {
-      check_ends(state, ends)
+      check_ends(state, ends)  // so that a mistake is refused before the body is read
       file_owner
     },
     (state, tx, file) => {
+      check_ends(state, ends)
       key = (ends.from, ends.to, file.sha256)
       if state.patches.find(it => it.contents, key) is some((id, stored)) {
         return http.json_of(200, view(id, stored))
