@@ -4,6 +4,7 @@
 // A player's *room* is their free space plus the size of their installed build. Each step ends by
 // deleting all but the build that it made, so the room is the same at every step, and whether a
 // step fits doesn't depend on the steps before it.
+part planner_rules, planner_proofs
 
 pub data Build { bytes: Size, is_withdrawn: Bool }
 
@@ -19,12 +20,28 @@ pub type Graph {
   pub readonly patches: List<Patch>,
   patches_into: List<List<Size>>,  // for each build
 }
+  claim @patches_into.size == @builds.size
+  claim every patch in @patches { patch.from < @builds.size and patch.to < @builds.size }
+  claim every number, patch in @patches { @patches_into[patch.to].has(number) }
+  claim every build, numbers in @patches_into {
+    every number in numbers { number < @patches.size and @patches[number].to == build }
+  }
 
 pub fn Graph.new(take builds: List<Build>, take patches: List<Patch>) -> Graph {
   require patches.all(patch => patch.from < builds.size and patch.to < builds.size)
+  claim result.builds == builds and result.patches == patches
 
   var patches_into = List.filled(builds.size, List<Size>())
-  for number, patch in patches { patches_into[patch.to].push(number) }
+  for number, patch in patches {
+    invariant patches_into.size == builds.size
+    invariant every done in 0..number { patches_into[patches[done].to].has(done) }
+    invariant every build, numbers in patches_into {
+      every listed in numbers { listed < patches.size and patches[listed].to == build }
+    }
+
+    patches_into[patch.to].push(number)
+  }
+
   Graph { builds, patches, patches_into }
 }
 
@@ -40,16 +57,34 @@ pub data Chain { bytes: Int, first_patch: Size? }
 // that comes nearest to the target at its first patch, and then the lowest numbers. So removing a
 // patch that it didn't choose changes nothing, which the report relies on.
 fn Graph.cheapest_chains(self, target: Size, room: Int) -> List<Chain?> {
+  require target < @builds.size
+  claim @are_followable(result, target, room) and @are_cheapest(result, room)
+
   var chains = List<Chain?>.filled(@builds.size, none)
   var waiting = Heap<(Int, Size)>.of([], (a, b) => a < b)
   chains[target] = Chain { bytes: 0, first_patch: none }
   waiting.push((0, target), (a, b) => a < b)
 
   while waiting.pop((a, b) => a < b) is some((bytes, build)) {
+    invariant @are_followable(chains, target, room)
+    invariant every number in 0..@patches.size {
+      @is_no_shortcut(chains, number, room)
+        or is_waiting(chains, waiting.items(), @patches[number].to)
+    }
+
     // A chain may start at a withdrawn build, but no patch may lead to one.
     if chains[build]?.bytes != bytes or @builds[build].is_withdrawn { continue }
 
-    for number in @patches_into[build] {
+    for done, number in @patches_into[build] {
+      invariant @are_followable(chains, target, room)
+      invariant chains[build]?.bytes == bytes
+      invariant every i in 0..done { @is_no_shortcut(chains, @patches_into[build][i], room) }
+      invariant every other in 0..@patches.size {
+        @patches[other].to == build
+          or @is_no_shortcut(chains, other, room)
+          or is_waiting(chains, waiting.items(), @patches[other].to)
+      }
+
       patch = @patches[number]
       total = bytes + patch.bytes
       if @room_for_patch(patch) > room { continue }
@@ -67,8 +102,13 @@ pub data Reinstall { build: Size, bytes: Int }
 
 // A full download needs nothing that came before it, so it's only ever a route's first step.
 fn Graph.cheapest_reinstall(self, chains: [Chain?], room: Int) -> Reinstall? {
+  require chains.size == @builds.size
+  claim @is_cheapest_reinstall(result, chains, room, @builds.size)
+
   var best: Reinstall? = none
   for number, build in @builds {
+    invariant @is_cheapest_reinstall(best, chains, room, number)
+
     chain = chains[number] else continue
     if build.is_withdrawn or build.bytes > room { continue }
     bytes = build.bytes + chain.bytes
@@ -84,6 +124,8 @@ pub type Plan { pub readonly chains: List<Chain?>, pub readonly reinstall: Reins
 
 pub fn Graph.plan(self, target: Size, room: Int) -> Plan {
   require target < @builds.size
+  claim @are_followable(result.chains, target, room) and @are_cheapest(result.chains, room)
+  claim @is_cheapest_reinstall(result.reinstall, result.chains, room, @builds.size)
 
   chains = @cheapest_chains(target, room)
   Plan { reinstall: @cheapest_reinstall(chains, room), chains }
@@ -96,26 +138,67 @@ pub fn Plan.takes_patches(self, build: Size) -> Bool {
   chain.bytes <= reinstall.bytes
 }
 
-fn Graph.follow_chain(self, chains: [Chain?], build: Size) -> List<Step> {
-  var steps = List<Step>(), at = build
-  while chains[at]?.first_patch is some(number) {
+// Returns none if no route fits. `installed` is none for a player who has no stored build.
+pub fn Graph.route(self, installed: Size?, target: Size, free_bytes: Size) -> List<Step>? {
+  require target < @builds.size, (installed else target) < @builds.size
+
+  // The player can follow the route, and it ends at the target.
+  claim if result is some(route) {
+    @route_bytes(installed, target, free_bytes, route) is not none
+  }
+
+  // If any sequence of steps would do, there's a route, and it downloads no more.
+  claim every other: List<Step> {
+    if @route_bytes(installed, target, free_bytes, other) is some(other_bytes) {
+      result is some(route)
+        and @route_bytes(installed, target, free_bytes, route) is some(bytes)
+        and bytes <= other_bytes
+    }
+  }
+
+  // Nobody is given a withdrawn build, or is turned away though the game would fit their disk.
+  claim every step in result else [] { not @makes_withdrawn_build(step) }
+  claim if not @builds[target].is_withdrawn
+      and @builds[target].bytes <= free_bytes + @installed_bytes(installed) {
+    result is not none
+  }
+
+  room = free_bytes + if installed is some(build) { @builds[build].bytes } else { 0 }
+  plan = @plan(target, room)
+  prove every other: List<Step> {
+    if @route_bytes(installed, target, free_bytes, other) is some(other_bytes) {
+      planned_bytes(plan, installed) is some(bytes) and bytes <= other_bytes
+    }
+  } by {
+    no_route_is_cheaper(self, plan, installed, free_bytes, room, other)
+  }
+
+  prove if not @builds[target].is_withdrawn and @builds[target].bytes <= room {
+    @reinstall_bytes(plan.chains, target, room) is not none
+  }
+
+  var steps = List<Step>()
+  var at = if installed is some(build) and plan.takes_patches(build) {
+    build
+  } else {
+    reinstall = try plan.reinstall
+    steps.push(:full(reinstall.build))
+    reinstall.build
+  }
+
+  while plan.chains[at]?.first_patch is some(number) {
+    invariant at < @builds.size and @is_followable(plan.chains, at, target, room)
+    invariant every step in steps { not @makes_withdrawn_build(step) }
+    invariant @follow(installed, free_bytes, steps) is some(player)
+      and player.build == at
+      and player.free + @builds[at].bytes == room
+      and plan.chains[at] is some(rest)
+      and planned_bytes(plan, installed) is some(bytes)
+      and player.downloaded + rest.bytes <= bytes
+
     steps.push(:patch(number))
     at = @patches[number].to
   }
 
   steps
-}
-
-// Returns none if no route fits. `installed` is none for a player who has no stored build.
-pub fn Graph.route(self, installed: Size?, target: Size, free_bytes: Size) -> List<Step>? {
-  require target < @builds.size, (installed else target) < @builds.size
-
-  room = free_bytes + if installed is some(build) { @builds[build].bytes } else { 0 }
-  plan = @plan(target, room)
-  if installed is some(build) and plan.takes_patches(build) {
-    return @follow_chain(plan.chains, build)
-  }
-
-  reinstall = try plan.reinstall
-  [Step.full(reinstall.build)] + @follow_chain(plan.chains, reinstall.build)
 }

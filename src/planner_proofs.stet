@@ -1,0 +1,113 @@
+// What the search maintains, and why that makes its route the cheapest.
+part of planner
+
+spec fn Graph.is_usable(self, patch: Patch, room: Int) -> Bool {
+  @builds.get(patch.from) is some(from)
+    and @builds.get(patch.to) is some(to)
+    and not to.is_withdrawn
+    and from.bytes + patch.bytes + to.bytes <= room
+}
+
+spec fn chain_at(chains: [Chain?], build: Int) -> Chain? {
+  if 0 <= build < chains.size { chains[build] } else { none }
+}
+
+// The chain of `build` starts with a usable patch, and leaves enough bytes for the rest.
+spec fn Graph.is_followable(self, chains: [Chain?], build: Int, target: Int, room: Int) -> Bool {
+  chain = chain_at(chains, build) else return true
+  number = chain.first_patch else return build == target and chain.bytes == 0
+  patch = @patches.get(number) else return false
+  rest = chain_at(chains, patch.to) else return false
+  patch.from == build
+    and @is_usable(patch, room)
+    and 0 <= rest.bytes
+    and patch.bytes + rest.bytes <= chain.bytes
+}
+
+spec fn Graph.are_followable(self, chains: [Chain?], target: Int, room: Int) -> Bool {
+  chains.size == @builds.size
+    and chain_at(chains, target)?.bytes == 0
+    and every build in 0..chains.size { @is_followable(chains, build, target, room) }
+}
+
+// Taking this patch wouldn't improve on the chain of its source.
+spec fn Graph.is_no_shortcut(self, chains: [Chain?], number: Int, room: Int) -> Bool {
+  patch = @patches.get(number) else return true
+  rest = chain_at(chains, patch.to) else return true
+  not @is_usable(patch, room)
+    or (chain_at(chains, patch.from) is some(chain) and chain.bytes <= patch.bytes + rest.bytes)
+}
+
+spec fn Graph.are_cheapest(self, chains: [Chain?], room: Int) -> Bool {
+  every number in 0..@patches.size { @is_no_shortcut(chains, number, room) }
+}
+
+spec fn is_waiting(chains: [Chain?], waiting: [(Int, Size)], build: Size) -> Bool {
+  chain_at(chains, build) is some(chain) and waiting.has((chain.bytes, build))
+}
+
+// The bytes of a full download of `build` and then its chain, if that's possible.
+spec fn Graph.reinstall_bytes(self, chains: [Chain?], build: Int, room: Int) -> Int? {
+  full = try @builds.get(build)
+  chain = try chain_at(chains, build)
+  if full.is_withdrawn or full.bytes > room { none } else { full.bytes + chain.bytes }
+}
+
+// No reinstall of the first `count` builds is cheaper.
+spec fn Graph.is_cheapest_reinstall(
+  self,
+  best: Reinstall?,
+  chains: [Chain?],
+  room: Int,
+  count: Int,
+) -> Bool {
+  (if best is some(chosen) {
+    @reinstall_bytes(chains, chosen.build, room) == chosen.bytes
+  } else {
+    true
+  })
+    and every build in 0..count {
+      if @reinstall_bytes(chains, build, room) is some(bytes) {
+        best is some(chosen) and chosen.bytes <= bytes
+      }
+    }
+}
+
+// The bytes of the route that a plan gives this player.
+spec fn planned_bytes(plan: Plan, installed: Int?) -> Int? {
+  chain = chain_at(plan.chains, installed else -1) else return plan.reinstall?.bytes
+  reinstall = plan.reinstall else return chain.bytes
+  min(chain.bytes, reinstall.bytes)
+}
+
+// Wherever a player has got to, going on by that build's chain is no better than the plan.
+proof fn no_route_is_cheaper(
+  graph: Graph,
+  plan: Plan,
+  installed: Int?,
+  free: Int,
+  room: Int,
+  steps: [Step],
+) {
+  require room == free + graph.installed_bytes(installed)
+  require graph.are_cheapest(plan.chains, room)
+  require graph.is_cheapest_reinstall(plan.reinstall, plan.chains, room, graph.builds.size)
+  claim if graph.follow(installed, free, steps) is some(player) {
+    player.downloaded >= 0 and player.free + graph.installed_bytes(player.build) == room
+  }
+
+  claim if graph.follow(installed, free, steps) is some(player)
+      and chain_at(plan.chains, player.build else -1) is some(rest) {
+    planned_bytes(plan, installed) is some(bytes) and bytes <= player.downloaded + rest.bytes
+  }
+
+  if steps.last() is some(last) {
+    no_route_is_cheaper(graph, plan, installed, free, room, steps[..steps.size - 1])
+    match last {
+      :full(build) => prove if graph.reinstall_bytes(plan.chains, build, room) is some(bytes) {
+        plan.reinstall is some(chosen) and chosen.bytes <= bytes
+      }
+      :patch(number) => prove graph.is_no_shortcut(plan.chains, number, room)
+    }
+  }
+}
