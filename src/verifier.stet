@@ -7,6 +7,8 @@
 //     'I' length bytes     adds the `length` bytes that follow
 //
 // An offset or a length is 8 bytes, with the most significant first.
+part verifier_rules, verifier_proofs
+
 import error
 
 pub type FileRole = patch | source | target
@@ -61,6 +63,14 @@ type Window { file: FileRole, size: Size, chunk: ChunkSize, start: Size = 0, byt
 // Moves the window, if it has to, so that it covers these bytes.
 fn Window.load(edit self, at: Size, count: Size) {
   require at + count <= @size
+  claim @is_on_same_file(old self)
+  claim if succeeds {
+    every contents: List<u8> {
+      if file_holds(@file, contents) and (old self).shows(contents) {
+        @shows(contents) and @start <= at and at + count <= @start + @bytes.size
+      }
+    }
+  }
 
   if at < @start or at + count > @start + @bytes.size {
     @bytes = read_file(@file, at, min(max(count, @chunk), @size - at))
@@ -80,8 +90,36 @@ fn first_difference(
   to: Size,
   length: Size,
 ) -> Size? {
+  require from + length <= origin.size, to + length <= target.size
+  claim origin.is_on_same_file(old origin) and target.is_on_same_file(old target)
+  claim if succeeds {
+    every ours: List<u8>, theirs: List<u8> {
+      if file_holds(origin.file, ours)
+          and (old origin).shows(ours)
+          and file_holds(target.file, theirs)
+          and (old target).shows(theirs) {
+        origin.shows(ours)
+          and target.shows(theirs)
+          and (result is none) == (ours[from..from + length] == theirs[to..to + length])
+      }
+    }
+  }
+
   var done = 0
   while done < length {
+    invariant 0 <= done <= length
+    invariant origin.is_on_same_file(old origin) and target.is_on_same_file(old target)
+    invariant every ours: List<u8>, theirs: List<u8> {
+      if file_holds(origin.file, ours)
+          and (old origin).shows(ours)
+          and file_holds(target.file, theirs)
+          and (old target).shows(theirs) {
+        origin.shows(ours)
+          and target.shows(theirs)
+          and ours[from..from + done] == theirs[to..to + done]
+      }
+    }
+
     count = min(length - done, target.chunk)
     origin.load(from + done, count)
     target.load(to + done, count)
@@ -105,6 +143,19 @@ data Instruction { origin: FileRole, from: Size, length: Size, next: Size }
 type Decoded = valid(Instruction) | invalid(Flaw)
 
 fn decode(edit patch: Window, at: Size, source_size: Size) -> Decoded {
+  require at < patch.size
+  claim patch.is_on_same_file(old patch)
+  claim if succeeds and result is :valid(instruction) { at < instruction.next <= patch.size }
+  claim if succeeds {
+    every contents: List<u8>, source: List<u8> {
+      if file_holds(patch.file, contents)
+          and (old patch).shows(contents)
+          and source.size == source_size {
+        patch.shows(contents) and describes(result, contents, at, source)
+      }
+    }
+  }
+
   left = patch.size - at
   patch.load(at, min(left, copy_size))
   match patch.loaded(at, 1)[0] {
@@ -134,6 +185,14 @@ fn decode(edit patch: Window, at: Size, source_size: Size) -> Decoded {
 // Returns the patch's first flaw, or none if it reproduces the target. A file that can't be read
 // is a failure, and never a flaw.
 pub fn find_flaw(sizes: Sizes, chunk: ChunkSize = 128 << 10) -> Flaw? {
+  claim before PatchFiles.read(file, at, count) { at + count <= sizes.of(file) }
+
+  claim if succeeds {
+    every files: Contents {
+      if files_hold(sizes, files) { (result is none) == reproduces(files) }
+    }
+  }
+
   var patch = Window { file: :patch, size: sizes.patch, chunk }
   var target = Window { file: :target, size: sizes.target, chunk }
 
@@ -145,7 +204,28 @@ pub fn find_flaw(sizes: Sizes, chunk: ChunkSize = 128 << 10) -> Flaw? {
 
   var at = magic.size, made = 0
   while at < patch.size {
-    instruction = match decode(edit patch, at, source.size) {
+    invariant 4 <= at <= patch.size and 0 <= made <= target.size
+    invariant patch.file == :patch and source.file == :source and target.file == :target
+    invariant patch.size == sizes.patch
+      and source.size == sizes.source
+      and target.size == sizes.target
+    invariant every files: Contents {
+      if files_hold(sizes, files) {
+        patch.shows(files.patch)
+          and source.shows(files.source)
+          and target.shows(files.target)
+          and reproduces(files) == makes_rest(files, at, made)
+      }
+    }
+
+    decoded = decode(edit patch, at, source.size)
+    prove every files: Contents {
+      if files_hold(sizes, files) { makes_rest(files, at, made) == goes_on(files, decoded, made) }
+    } by {
+      one_instruction(files, decoded, at, made)
+    }
+
+    instruction = match decoded {
       :valid(instruction) => instruction
       :invalid(flaw) => return flaw
     }
