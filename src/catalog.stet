@@ -16,9 +16,44 @@ pub type Catalog {
   numbers: Map<Text, Size>,  // of the builds, by name
 }
 
+// This entry and its build in the graph describe a stored build.
+spec fn is_stored_build(state: State, entry: Entry, build: planner.Build) -> Bool {
+  stored = state.builds.row(entry.key) else return false
+  build.bytes == stored.file.blob.size
+    and build.is_withdrawn == stored.is_withdrawn
+    and entry.sha256 == stored.file.sha256
+}
+
+// This entry and its patch in the graph describe a stored patch that has been verified.
+spec fn is_verified_patch(
+  state: State,
+  builds: [Entry],
+  entry: Entry,
+  patch: planner.Patch,
+) -> Bool {
+  stored = state.patches.row(entry.key) else return false
+  stored.status is :verified
+    and patch.bytes == stored.file.blob.size
+    and entry.sha256 == stored.file.sha256
+    and builds.get(patch.from)?.key == stored.from
+    and builds.get(patch.to)?.key == stored.to
+}
+
 pub fn Catalog.of(state: State) -> Catalog {
+  claim result.builds.size == result.graph.builds.size and every number, entry in result.builds {
+    is_stored_build(state, entry, result.graph.builds[number])
+  }
+
+  claim result.patches.size == result.graph.patches.size and every number, entry in result.patches {
+    is_verified_patch(state, result.builds, entry, result.graph.patches[number])
+  }
+
   var builds = List<Entry>(), graph_builds = List<planner.Build>(), numbers = Map<Text, Size>()
   for row in state.builds.all() {
+    invariant builds.size == graph_builds.size
+    invariant every number, entry in builds { is_stored_build(state, entry, graph_builds[number]) }
+    invariant every name, number in numbers { builds.get(number)?.key == name }
+
     build = row.value()
     numbers[row.key()] = builds.size
     builds.push(Entry { key: row.key(), sha256: build.file.sha256 })
@@ -30,6 +65,11 @@ pub fn Catalog.of(state: State) -> Catalog {
 
   var patches = List<Entry>(), graph_patches = List<planner.Patch>()
   for row in state.patches.all() {
+    invariant patches.size == graph_patches.size
+    invariant every number, entry in patches {
+      is_verified_patch(state, builds, entry, graph_patches[number])
+    }
+
     patch = row.value()
     if patch.status is not :verified { continue }
     patches.push(Entry { key: row.key(), sha256: patch.file.sha256 })

@@ -30,6 +30,9 @@ pub fn Patch.new(from: Str, to: Str, file: attachments.File) -> Patch { Patch { 
 
 // This is the only way to verify a patch, and package.stet lets only src/verification call it.
 pub fn Patch.record_test(edit self, flaw: Flaw?) {
+  claim (@status is :verified)
+    == (old @status is :verified or (old @status is :pending and flaw is none))
+
   if @status is not :pending { return }
   @status = if flaw is some(found) { :rejected(found) } else { :verified }
 }
@@ -59,6 +62,9 @@ pub fn withdrawn_build() -> error.Error {
 
 // Fails unless players may have this build.
 pub fn State.available_build(self, name: Str) -> Build {
+  claim succeeds == (@builds.row(name)?.is_withdrawn == false)
+  claim if succeeds { @builds.row(name) == result }
+
   build = @builds.get(name) else fail no_such_build()
   if build.is_withdrawn { fail withdrawn_build() }
   build
@@ -66,6 +72,12 @@ pub fn State.available_build(self, name: Str) -> Build {
 
 // Fails unless players may have this patch.
 pub fn State.offered_patch(self, id: Str) -> Patch {
+  claim succeeds
+    == (@patches.row(id) is some(stored)
+      and stored.status is :verified
+      and @builds.row(stored.to)?.is_withdrawn == false)
+  claim if succeeds { @patches.row(id) == result }
+
   patch = error.found(@patches.get(id))
   if patch.status is not :verified { fail error.not_found() }
   _ = @available_build(patch.to)
