@@ -4,6 +4,7 @@ import system
 import server/attachments
 import server/saved_state { Tx }
 import server/store
+import ./access { manager_role }
 import ./verifier { Flaw }
 
 const name_characters = ascii_set_where(c => c.is_letter() or c.is_digit() or c is '.' | '-' | '_')
@@ -138,5 +139,14 @@ pub State is saved_state.Stored {
       after.has_sound_release() or not before.has_sound_release(),
     )
     proved require kept_release
+
+    needs_no_manager = after.release == before.release
+      and builds.all_old_rows(before.builds, _ => false)
+      and patches.all_changes(before.patches, (id, _, _) => patches.has(id))
+
+    tx.guard_rule(
+      "only a release manager releases, withdraws, reinstates or deletes",
+      needs_no_manager or tx.role >= manager_role,
+    )
   }
 }

@@ -1,6 +1,7 @@
 // Each test breaks a rule in `State.rules` on purpose. The routes never do, so nothing else would
 // notice if a rule were weakened or removed.
 import server/attachments { fake_file }
+import ./access { builder_role }
 
 fn patch_with(status: Status) -> Patch {
   Patch { from: "a", to: "b", file: fake_file("p"), status }
@@ -8,12 +9,12 @@ fn patch_with(status: Status) -> Patch {
 
 // Returns whether the rules allow this edit of a State that has the builds "a" and "b", and a patch
 // between them that's "new" and one that's "bad".
-fn is_allowed(make_edit: fn(edit State)) -> Bool {
+fn is_allowed(make_edit: fn(edit State), role: Int = manager_role) -> Bool {
   var before = State {}
   for name in ["a", "b"] { before.builds.insert(name, Build { file: fake_file(name) }) }
   before.patches.insert("new", patch_with(:pending))
   before.patches.insert("bad", Patch { ..patch_with(:rejected(:bad_header)), file: fake_file("q") })
-  var after = copy before, tx = saved_state.fake_tx("mia", Moment.epoch())
+  var after = copy before, tx = saved_state.fake_tx("mia", Moment.epoch(), role)
   make_edit(edit after)
   saved_state.run_rules(before, after, edit tx)
   tx.broken_rule is none
@@ -55,4 +56,12 @@ test "the release is a stored build that isn't withdrawn" {
   })
 
   expect not is_allowed(state => state.release = "c")
+}
+
+test "only a release manager releases, withdraws, reinstates or deletes" {
+  expect is_allowed(state => state.patches.remove("bad"))
+  expect not is_allowed(state => state.patches.remove("bad"), builder_role)
+  expect not is_allowed(state => state.release = "a", builder_role)
+  expect not is_allowed(state => withdraw(edit state, "a"), builder_role)
+  expect is_allowed(state => state.patches.put("p", Patch("b", "a", fake_file())), builder_role)
 }
