@@ -49,7 +49,10 @@ with server() as process, ThreadPoolExecutor(16) as pool:
     release(str(BUILDS - 1))
     with timed("1,000 routes"):
         list(pool.map(ask, [rng.randrange(BUILDS - 1) for _ in range(1_000)]))
-    with timed("the report"):
-        report = get("/report", MANAGER)
+    with timed("the report, while players keep asking"):
+        pending = pool.submit(get, "/report", MANAGER)
+        while not pending.done():
+            list(pool.map(ask, [rng.randrange(BUILDS - 1) for _ in range(200)]))
+        report = pending.result()
     print(len(report["unused_patches"]), "unused patches,", len(report["full_downloads"]), "full downloads")
-    print(*[line for line in open(f"/proc/{process.pid}/status") if line.startswith("VmHWM")], end="")
+    print(peak_memory(process))

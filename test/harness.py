@@ -79,3 +79,8 @@ def timed(what):
     start = time.monotonic()
     yield
     print(f"{what}: {time.monotonic() - start:.2f} s", flush=True)
+
+
+def peak_memory(process):
+    with open(f"/proc/{process.pid}/status") as status:
+        return next(" ".join(line.split()) for line in status if line.startswith("VmHWM"))
