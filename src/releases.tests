@@ -72,3 +72,15 @@ test "when one manager releases a build as another withdraws it, it isn't releas
     expect released() == "null"
   })
 }
+
+test "whatever fails, an acknowledged withdrawal holds" {
+  with_server(() => {
+    _ = upload_build("1", "one")
+    _ = release("1")
+    if simulate(() => withdraw("1")).end is not :status(204) {
+      expect withdraw("1").status() == 204
+    }
+
+    expect released() == "null" and anonymous().get("/builds/1/file").status() == 410
+  })
+}
