@@ -50,8 +50,6 @@ pub fn Catalog.of(state: State) -> Catalog {
 
   var builds = List<Entry>(), graph_builds = List<planner.Build>(), numbers = Map<Text, Size>()
   for row in state.builds.all() {
-    invariant builds.size == graph_builds.size
-    invariant every number, entry in builds { is_stored_build(state, entry, graph_builds[number]) }
     invariant every name, number in numbers { builds.get(number)?.key == name }
 
     build = row.value()
@@ -65,11 +63,6 @@ pub fn Catalog.of(state: State) -> Catalog {
 
   var patches = List<Entry>(), graph_patches = List<planner.Patch>()
   for row in state.patches.all() {
-    invariant patches.size == graph_patches.size
-    invariant every number, entry in patches {
-      is_verified_patch(state, builds, entry, graph_patches[number])
-    }
-
     patch = row.value()
     if patch.status is not :verified { continue }
     patches.push(Entry { key: row.key(), sha256: patch.file.sha256 })

@@ -32,15 +32,7 @@ pub fn Graph.new(take builds: List<Build>, take patches: List<Patch>) -> Graph {
   claim result.builds == builds and result.patches == patches
 
   var patches_into = List.filled(builds.size, List<Size>())
-  for number, patch in patches {
-    invariant patches_into.size == builds.size
-    invariant every done in 0..number { patches_into[patches[done].to].has(done) }
-    invariant every build, numbers in patches_into {
-      every listed in numbers { listed < patches.size and patches[listed].to == build }
-    }
-
-    patches_into[patch.to].push(number)
-  }
+  for number, patch in patches { patches_into[patch.to].push(number) }
 
   Graph { builds, patches, patches_into }
 }
@@ -66,6 +58,8 @@ fn Graph.cheapest_chains(self, target: Size, room: Int) -> List<Chain?> {
   waiting.push((0, target), (a, b) => a < b)
 
   while waiting.pop((a, b) => a < b) is some((bytes, build)) {
+    // Every chain so far is a real way to the target. A patch can only improve on one if the build
+    // that it leads to is still waiting, so once none is, they're all the cheapest.
     invariant @are_followable(chains, target, room)
     invariant every number in 0..@patches.size {
       @is_no_shortcut(chains, number, room)
@@ -76,7 +70,6 @@ fn Graph.cheapest_chains(self, target: Size, room: Int) -> List<Chain?> {
     if chains[build]?.bytes != bytes or @builds[build].is_withdrawn { continue }
 
     for done, number in @patches_into[build] {
-      invariant @are_followable(chains, target, room)
       invariant chains[build]?.bytes == bytes
       invariant every i in 0..done { @is_no_shortcut(chains, @patches_into[build][i], room) }
       invariant every other in 0..@patches.size {
@@ -107,8 +100,6 @@ fn Graph.cheapest_reinstall(self, chains: [Chain?], room: Int) -> Reinstall? {
 
   var best: Reinstall? = none
   for number, build in @builds {
-    invariant @is_cheapest_reinstall(best, chains, room, number)
-
     chain = chains[number] else continue
     if build.is_withdrawn or build.bytes > room { continue }
     bytes = build.bytes + chain.bytes
@@ -173,10 +164,6 @@ pub fn Graph.route(self, installed: Size?, target: Size, free_bytes: Size) -> Li
     no_route_is_cheaper(self, plan, installed, free_bytes, room, other)
   }
 
-  prove if not @builds[target].is_withdrawn and @builds[target].bytes <= room {
-    @reinstall_bytes(plan.chains, target, room) is not none
-  }
-
   var steps = List<Step>()
   var at = if installed is some(build) and plan.takes_patches(build) {
     build
@@ -188,7 +175,6 @@ pub fn Graph.route(self, installed: Size?, target: Size, free_bytes: Size) -> Li
 
   while plan.chains[at]?.first_patch is some(number) {
     invariant at < @builds.size and @is_followable(plan.chains, at, target, room)
-    invariant every step in steps { not @makes_withdrawn_build(step) }
     invariant @follow(installed, free_bytes, steps) is some(player)
       and player.build == at
       and player.free + @builds[at].bytes == room

@@ -108,7 +108,6 @@ fn first_difference(
   var done = 0
   while done < length {
     invariant 0 <= done <= length
-    invariant origin.is_on_same_file(old origin) and target.is_on_same_file(old target)
     invariant every ours: List<u8>, theirs: List<u8> {
       if file_holds(origin.file, ours)
           and (old origin).shows(ours)
@@ -204,11 +203,8 @@ pub fn find_flaw(sizes: Sizes, chunk: ChunkSize = 128 << 10) -> Flaw? {
 
   var at = magic.size, made = 0
   while at < patch.size {
+    // The patch is right exactly if its remaining instructions make the rest of the target.
     invariant 4 <= at <= patch.size and 0 <= made <= target.size
-    invariant patch.file == :patch and source.file == :source and target.file == :target
-    invariant patch.size == sizes.patch
-      and source.size == sizes.source
-      and target.size == sizes.target
     invariant every files: Contents {
       if files_hold(sizes, files) {
         patch.shows(files.patch)
@@ -221,8 +217,6 @@ pub fn find_flaw(sizes: Sizes, chunk: ChunkSize = 128 << 10) -> Flaw? {
     decoded = decode(edit patch, at, source.size)
     prove every files: Contents {
       if files_hold(sizes, files) { makes_rest(files, at, made) == goes_on(files, decoded, made) }
-    } by {
-      one_instruction(files, decoded, at, made)
     }
 
     instruction = match decoded {

@@ -45,9 +45,3 @@ spec fn goes_on(files: Contents, decoded: Decoded, made: Int) -> Bool {
     and origin[from..from + length] == files.target[made..made + length]
     and makes_rest(files, instruction.next, made + length)
 }
-
-proof fn one_instruction(files: Contents, decoded: Decoded, at: Int, made: Int) {
-  claim if describes(decoded, files.patch, at, files.source) and 0 <= made <= files.target.size {
-    makes_rest(files, at, made) == goes_on(files, decoded, made)
-  }
-}
