@@ -18,3 +18,24 @@
 5. Once a build or a patch has been accepted, its bytes never change, and a crash doesn't lose it.
 6. A patch that the report calls unused is in nobody's route to that target, whatever their space.
 7. Only build machines and release managers upload, and only release managers release or withdraw.
+
+## Other rules
+- A build's name has 1 to 100 letters, digits, dots, dashes or underscores, and doesn't start with a
+  dot. Any other gets 404 in a path. Names have no order, and a patch may lead to an older build.
+- A build is never deleted, since players may have it. To replace a bad one, withdraw it and upload
+  another under a new name.
+- A patch needs both of its builds to be stored first (409 `unknown_build`), and they must differ
+  (400 `same_build`). There may be several patches between two builds.
+- A `from` that the server never stored counts as no installation, and the route's `from` is null.
+  Its size isn't known, so it adds nothing to the player's space.
+- A route may begin with a full download of a smaller, older build and then patch it. Where patches
+  alone cost the same as a route with a full download, the player gets the patches.
+- Withdrawing the release leaves none, and routes get 409 `no_release` until a manager releases a
+  build. Reinstating a build doesn't release it again.
+- A withdrawn build, and any patch that leads to it, get 410, so a launcher should then ask for a
+  new route. It should do the same after a 404. A download that has already begun isn't cut off.
+- The report is about one target. A patch that leads to a newer, unreleased build, or to a withdrawn
+  one, is listed as unused, and a player who asks for another target may still be given it.
+- If a stored file can't be read, its patch stays `pending`, and the test is tried again until it can.
+- A file may have 1 TiB and take 24 hours to upload, and the server keeps up to 100,000 files.
+  `free_bytes` is at most 2^56.

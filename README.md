@@ -1,3 +1,107 @@
 # Game Patch Route Server
 An HTTP service that verifies uploaded game patches, and gives each player the smallest sequence of
-downloads that fits their disk.
+downloads that fits their disk. It keeps its data in the folder `DATA` (by default `data`), and
+listens on `HOST` and `PORT` (127.0.0.1 and 8080).
+
+## Try it
+Each token setting is a comma-separated list of `name:token`. Use long random tokens.
+
+```sh
+stet build
+BUILDER_TOKENS=ci:[REDACTED] MANAGER_TOKENS=mia:[REDACTED] tmp/main
+```
+
+In another terminal, upload two builds and a patch, release the second build, and ask for a route:
+
+```sh
+URL=http://127.0.0.1:8080
+BUILDER='Authorization: Bearer [REDACTED]'
+MANAGER='Authorization: Bearer [REDACTED]'
+
+head -c 1000 /dev/urandom > old.data
+{ cat old.data; printf new; } > new.data
+python3 -c 'import struct, sys
+sys.stdout.buffer.write(b"PAT1" + b"C" + struct.pack(">QQ", 0, 1000) + b"I" + struct.pack(">Q", 3) + b"new")' > new.patch
+
+curl -H "$BUILDER" -T old.data $URL/builds/1.0
+curl -H "$BUILDER" -T new.data $URL/builds/1.1
+curl -H "$BUILDER" -X POST -T new.patch "$URL/patches?from=1.0&to=1.1"
+curl -H "$MANAGER" -X PUT $URL/release --json '{"build": "1.1"}'
+
+curl "$URL/route?from=1.0&free_bytes=2000"  # the patch, of 33 bytes
+curl "$URL/route?from=1.0&free_bytes=500"   # no space to patch, so the full file
+curl -H "$MANAGER" $URL/report
+```
+
+## The API
+Players send no token. A release manager may also do all that a build machine may.
+
+| Who | Request | What it does |
+|-|-|-|
+| Player | `GET /route?from=BUILD&free_bytes=N` | Returns the route to the release, or to `&to=BUILD`. Leave `from` out for a new installation |
+| Player | `GET /builds/NAME/file`, `GET /patches/ID/file` | Downloads a file, or a `Range` of it |
+| Player | `GET /release` | Names the released build |
+| Build machine | `PUT /builds/NAME` | Stores the body as a build. The same bytes again get 200, and others 409 |
+| Build machine | `POST /patches?from=BUILD&to=BUILD` | Stores the body as a patch, and starts to test it. The same patch again gets 200 and the same `id` |
+| Build machine | `GET /patches/ID` | Shows its `status`: `pending`, `verified`, or `rejected` with a `flaw` |
+| Build machine | `GET /builds/NAME` | Shows its size, its SHA-256 and whether it's withdrawn |
+| Build machine | `GET /builds`, `GET /patches` | Lists up to `?limit=` (100, and at most 1,000). Pass the reply's `next` as `?cursor=` |
+| Release manager | `PUT /release` | Releases the build in `{"build": NAME}` |
+| Release manager | `PUT` or `DELETE /builds/NAME/withdrawal` | Withdraws a build, or reinstates it |
+| Release manager | `GET /report` | Lists `unused_patches` and `full_downloads` for the release, or for `?to=BUILD` |
+| Release manager | `DELETE /patches/ID` | Deletes a patch |
+
+A refusal looks like `{"error": "not_enough_space", "message": "…"}`. `GET /healthz` is for monitors.
+
+**A patch** is the four bytes `PAT1`, and then any number of instructions, each of which adds to the
+output. An offset or a length is 8 bytes, with the most significant first.
+
+| Instruction | Adds |
+|-|-|
+| `C` offset length | That part of the old build |
+| `I` length bytes | Those bytes |
+
+**A route** has `from`, `to`, `download_bytes` and `steps`. Each step has a `kind` (`patch` or
+`full`), the `url`, `bytes` and `sha256` of its download, and the `build` that it makes, with
+`build_bytes` and `build_sha256`. A launcher takes the steps in order:
+- For a `patch`, it needs free space for the download and the new build. It then deletes the patch
+  and the old build.
+- For a `full`, it deletes the installed build first if the download wouldn't fit beside it.
+
+If even that leaves too little space, the answer is 409 `not_enough_space`.
+
+**The report** calls a verified patch unused if it's in no route to the target, from any build and
+with any free space. `full_downloads` has the builds that get a full download even with unlimited
+space, and the `reason` is `no_patches` or `patches_are_larger`.
+
+## What's proved, and what's only tested
+Proved, for every input:
+- The verifier passes a patch exactly when its instructions make the target byte for byte, as long
+  as its reads return the files' bytes. The job that gives it the stored files is only tested.
+- Looking up a patch to download succeeds exactly if it's verified and its target isn't withdrawn.
+  Sending its bytes is only tested.
+- The planner is given only verified patches, with their true ends and sizes, and each build's true
+  size and withdrawal. That it's given all of them is only tested.
+- A planned route leads to the target, each step fits the space that the player has by then, and no
+  step makes a withdrawn build. If any such sequence of steps exists, there's a route, and none has
+  fewer bytes. Looking up the player's build, caching the planner's input and writing the reply are
+  only tested.
+- No change replaces or removes a build's file, alters a patch's file, ends or verdict, or leaves a
+  withdrawn build as the release. These take the store's library on trust.
+
+Checked on every change: only a release manager releases, withdraws, reinstates or deletes.
+
+Only tested: the report (against the routes of every player, in small generated games), tokens, the
+wording of flaws, and that accepted uploads and withdrawals survive crashes and disk faults.
+test/launcher.py updates a game through the built server.
+
+## Size and speed
+The scripts in slow/ measured these on four cores.
+
+| Case | Result |
+|-|-|
+| Testing a patch between builds of 5 GiB | 8 s, with 14 MB of memory |
+| Routes, with 5,000 builds and 92,530 patches | About 650 a second, with 300 MB of memory |
+| The report on those, in a history chosen to be hard | 17 s, or 26 s while players keep asking |
+
+Each copy that jumps to another part of the old build adds about 30 µs to a patch's test.
