@@ -37,5 +37,6 @@
 - The report is about one target. A patch that leads to a newer, unreleased build, or to a withdrawn
   one, is listed as unused, and a player who asks for another target may still be given it.
 - If a stored file can't be read, its patch stays `pending`, and the test is tried again until it can.
-- A file may have 1 TiB and take 24 hours to upload, and the server keeps up to 100,000 files.
-  `free_bytes` is at most 2^56.
+- A file may have 1 TiB and take 24 hours to upload. Uploaders are trusted, so only the disk limits
+  how much is stored. `free_bytes` is at most 2^56.
+- Uploads ignore an `idempotency-key` header, since repeating one is harmless.

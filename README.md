@@ -1,7 +1,8 @@
 # Game Patch Route Server
 An HTTP service that verifies uploaded game patches, and gives each player the smallest sequence of
 downloads that fits their disk. It keeps its data in the folder `DATA` (by default `data`), and
-listens on `HOST` and `PORT` (127.0.0.1 and 8080).
+listens on `HOST` and `PORT` (127.0.0.1 and 8080). The uploads are in `DATA/files`, beside the store,
+so a backup of the store needs a copy of that folder too.
 
 ## Try it
 Each token setting is a comma-separated list of `name:token`. Use long random tokens.
@@ -92,16 +93,14 @@ Proved, for every input:
 Checked on every change: only a release manager releases, withdraws, reinstates or deletes.
 
 Only tested: the report (against the routes of every player, in small generated games), tokens, the
-wording of flaws, and that accepted uploads and withdrawals survive crashes and disk faults.
-test/launcher.py updates a game through the built server.
+wording of flaws, and that accepted uploads and withdrawals survive crashes and disk faults, which
+leave no stray files. test/launcher.py updates a game through the built server.
 
 ## Size and speed
 The scripts in slow/ measured these on four cores.
 
 | Case | Result |
 |-|-|
-| Testing a patch between builds of 5 GiB | 8 s, with 14 MB of memory |
-| Routes, with 5,000 builds and 92,530 patches | About 650 a second, with 300 MB of memory |
-| The report on those, in a history chosen to be hard | 17 s, or 26 s while players keep asking |
-
-Each copy that jumps to another part of the old build adds about 30 µs to a patch's test.
+| Testing a patch between builds of 5 GiB | 4 s, with 14 MB of memory |
+| Routes, with 5,000 builds and 92,530 patches | About 750 a second, with 250 MB of memory |
+| The report on those, in a history chosen to be hard | 23 s, while players keep asking |

@@ -1,18 +1,16 @@
 // The routes for builds. A build is one full data file, under a name that its uploader chooses.
 import error
 import json { Json }
-import server/attachments
 import server/http { Anyone, Created, Reply, Request, SignedIn }
-import server/rules
 import server/verbs { Verbs }
-import ./state { database, file_owner, Build, BuildName }
-import ./transfers
+import ./state { database, Build, BuildName }
+import ./game_files
 
 pub fn add_routes(edit router: http.Router<Text>) {
   router.read("GET /builds", list)
   router.read("GET /builds/:name", show)
   router.stream("GET /builds/:name/file", download)
-  router.with(transfers.upload_options, group => group.write_stream("PUT /builds/:name", upload))
+  router.with(game_files.upload_options, group => group.write_stream("PUT /builds/:name", upload))
 }
 
 data BuildView is Json { name: Text, bytes: Int, sha256: Text, is_withdrawn: Bool }
@@ -20,7 +18,7 @@ data BuildView is Json { name: Text, bytes: Int, sha256: Text, is_withdrawn: Boo
 fn view(name: Str, build: Build) -> BuildView {
   BuildView {
     name,
-    bytes: build.file.blob.size,
+    bytes: build.file.size,
     sha256: build.file.sha256,
     is_withdrawn: build.is_withdrawn,
   }
@@ -45,31 +43,23 @@ fn show(_: SignedIn<Text>, name: BuildName) -> BuildView {
 
 fn download(_: Anyone, edit out: http.Stream, name: BuildName, request: Request) {
   build = database.state().available_build(name)
-  transfers.send(request, build.file, "{name}.data", edit out)
+  game_files.send(request, build.file, "{name}.data", edit out)
 }
 
 // Sending the same bytes again succeeds, so a build machine can retry without harm.
 fn upload(caller: SignedIn<Text>, edit out: http.Stream, name: BuildName, request: Request) {
-  attachments.receive(
-    request,
-    rules.caller(caller),
-    database.upload_folder(),
-    transfers.max_file_bytes,
-    edit out,
-    database,
-    (_, _) => file_owner,
-    (state, _, file) => {
-      if state.builds.get(name) is some(stored) {
-        if stored.file.sha256 != file.sha256 {
-          fail error.conflict("a different build has that name", code: "build_differs")
-        }
-
-        return http.json_of(200, view(name, stored))
+  game_files.receive(caller, request, edit out, (state, _, file) => {
+    if state.builds.get(name) is some(stored) {
+      if stored.file.sha256 != file.sha256 {
+        fail error.conflict("a different build has that name", code: "build_differs")
       }
 
-      build = Build { file }
-      state.builds.insert(name, build)
-      Created(view(name, build)).respond()
-    },
-  )
+      return http.json_of(200, view(name, stored))
+    }
+
+    build = Build { file }
+    state.builds.insert(name, build)
+    state.loose_files.remove(file.name)
+    Created(view(name, build)).respond()
+  })
 }

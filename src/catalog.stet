@@ -19,7 +19,7 @@ pub type Catalog {
 // This entry and its build in the graph describe a stored build.
 spec fn is_stored_build(state: State, entry: Entry, build: planner.Build) -> Bool {
   stored = state.builds.row(entry.key) else return false
-  build.bytes == stored.file.blob.size
+  build.bytes == stored.file.size
     and build.is_withdrawn == stored.is_withdrawn
     and entry.sha256 == stored.file.sha256
 }
@@ -33,7 +33,7 @@ spec fn is_verified_patch(
 ) -> Bool {
   stored = state.patches.row(entry.key) else return false
   stored.status is :verified
-    and patch.bytes == stored.file.blob.size
+    and patch.bytes == stored.file.size
     and entry.sha256 == stored.file.sha256
     and builds.get(patch.from)?.key == stored.from
     and builds.get(patch.to)?.key == stored.to
@@ -55,10 +55,7 @@ pub fn Catalog.of(state: State) -> Catalog {
     build = row.value()
     numbers[row.key()] = builds.size
     builds.push(Entry { key: row.key(), sha256: build.file.sha256 })
-    graph_builds.push(planner.Build {
-      bytes: build.file.blob.size,
-      is_withdrawn: build.is_withdrawn,
-    })
+    graph_builds.push(planner.Build { bytes: build.file.size, is_withdrawn: build.is_withdrawn })
   }
 
   var patches = List<Entry>(), graph_patches = List<planner.Patch>()
@@ -69,8 +66,7 @@ pub fn Catalog.of(state: State) -> Catalog {
     graph_patches.push(planner.Patch {
       from: numbers.get(patch.from) else panic("a patch's builds are stored"),
       to: numbers.get(patch.to) else panic("a patch's builds are stored"),
-      bytes: planner.PatchBytes.of(patch.file.blob.size)
-        else panic("a verified patch has a header"),
+      bytes: planner.PatchBytes.of(patch.file.size) else panic("a verified patch has a header"),
     })
   }
 

@@ -9,11 +9,12 @@ import server/saved_state
 import ./access
 import ./builds
 import ./catalog_cache
+import ./game_files
 import ./patches
 import ./players
 import ./releases
 import ./report
-import ./state { database, store_options }
+import ./state { database }
 import ./verification
 
 fn add_routes(edit router: http.Router<Text>) {
@@ -30,6 +31,8 @@ pub fn main() {
   system.private_file_modes()  // so that this machine's other users can't read what it saves
   host = settings.host("HOST") else "127.0.0.1"
   port = settings.port("PORT") else 8080
+  data_folder = settings.path("DATA") else "data"
+  folder = game_files.Folder { path: "{data_folder}/files" }
   tokens = access.Tokens.from_env()
 
   http_config = http.Config {
@@ -40,8 +43,10 @@ pub fn main() {
 
   // Check the settings first, since opening the data may upgrade it, and that can't be undone.
   http_config.validate(host)
-  with saved_state.Store = database.open(store_options),
+  with saved_state.Store = database.open(),
+      settings.Given = settings.give(folder),
       catalog_cache.Latest = catalog_cache.Slot() {
+    folder.prepare()
     cores.each(config.core_count(port), _ => {
       http.serve(
         host,

@@ -1,13 +1,11 @@
 // The routes for patches. A patch leads from one stored build to another.
 import error
 import json { Json }
-import server/attachments
-import server/http { Accepted, Anyone, Reply, Request, Response, SignedIn, Staff }
-import server/rules
+import server/http { Accepted, Anyone, Reply, Request, SignedIn, Staff }
 import server/verbs { Verbs }
 import ./builds { PageQuery }
-import ./state { database, file_owner, BuildName, Patch, State }
-import ./transfers
+import ./state { database, BuildName, Patch, State }
+import ./game_files
 import ./verification
 
 pub fn add_routes(edit router: http.Router<Text>) {
@@ -15,7 +13,7 @@ pub fn add_routes(edit router: http.Router<Text>) {
   router.read("GET /patches/:id", show)
   router.write("DELETE /patches/:id", delete)
   router.stream("GET /patches/:id/file", download)
-  router.with(transfers.upload_options, group => group.write_stream("POST /patches", upload))
+  router.with(game_files.upload_options, group => group.write_stream("POST /patches", upload))
 }
 
 data PatchView is Json {
@@ -40,7 +38,7 @@ fn view(id: Str, patch: Patch) -> PatchView {
     id,
     from: patch.from,
     to: patch.to,
-    bytes: file.blob.size,
+    bytes: file.size,
     sha256: file.sha256,
     status,
     flaw,
@@ -63,7 +61,10 @@ fn show(_: SignedIn<Text>, id: Str) -> PatchView {
 
 fn download(_: Anyone, edit out: http.Stream, id: Str, request: Request) {
   patch = database.state().offered_patch(id)
-  transfers.send(request, patch.file, "{patch.from}-to-{patch.to}.patch", edit out)
+  game_files.send(request, patch.file, "{patch.from}-to-{patch.to}.patch", edit out) catch e {
+    _ = database.state().offered_patch(id)  // If it has just been deleted, that's the answer.
+    fail e
+  }
 }
 
 data Ends is http.Query { from: BuildName, to: BuildName }
@@ -77,37 +78,30 @@ fn check_ends(state: State, ends: Ends) {
 
 // Sending the same patch again returns the stored one, so a build machine can retry without harm.
 fn upload(caller: SignedIn<Text>, edit out: http.Stream, ends: Ends, request: Request) {
-  attachments.receive(
-    request,
-    rules.caller(caller),
-    database.upload_folder(),
-    transfers.max_file_bytes,
-    edit out,
-    database,
-    (state, _) => {
-      check_ends(state, ends)  // so that a mistake is refused before the body is read
-      file_owner
-    },
-    (state, tx, file) => {
-      check_ends(state, ends)
-      key = (ends.from, ends.to, file.sha256)
-      if state.patches.find(it => it.contents, key) is some((id, stored)) {
-        return http.json_of(200, view(id, stored))
-      }
+  check_ends(database.state(), ends)  // so that a mistake is refused before the body is read
+  game_files.receive(caller, request, edit out, (state, tx, file) => {
+    check_ends(state, ends)
+    key = (ends.from, ends.to, file.sha256)
+    if state.patches.find(it => it.contents, key) is some((id, stored)) {
+      return http.json_of(200, view(id, stored))
+    }
 
-      new_id = tx.new_id()
-      patch = Patch(ends.from, ends.to, file)
-      state.patches.insert(new_id, patch)
-      verification.request(edit tx, new_id)
-      Accepted(view(new_id, patch)).respond()
-    },
-  )
+    new_id = tx.new_id()
+    patch = Patch(ends.from, ends.to, file)
+    state.patches.insert(new_id, patch)
+    state.loose_files.remove(file.name)
+    verification.request(edit tx, new_id)
+    Accepted(view(new_id, patch)).respond()
+  })
 }
 
-fn delete(caller: Staff<Text>, request: Request, id: Str) -> Response {
-  database.write(request, caller, (state, _) => {
-    if not state.patches.has(id) { fail error.not_found() }
+fn delete(caller: Staff<Text>, id: Str) {
+  file = database.change(caller, (state, tx) => {
+    patch = error.found(state.patches.get(id))
     state.patches.remove(id)
-    http.empty(204)
+    state.loose_files.put(patch.file.name, tx.now)
+    patch.file
   })
+
+  game_files.discard(file)
 }

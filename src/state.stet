@@ -1,7 +1,5 @@
 // The stored data, and the rules that every change to it follows.
 import error
-import system
-import server/attachments
 import server/saved_state { Tx }
 import server/store
 import ./access { manager_role }
@@ -14,20 +12,23 @@ pub type BuildName = Text
   where 1 <= it.size <= 100 and it.bytes.skip(0, name_characters) == it.size and it[0] != '.',
     "must be 1 to 100 letters, digits, dots, dashes or underscores, and not start with a dot"
 
-pub data Build { file: attachments.File, is_withdrawn: Bool = false }
+// `name` is its name on the disk.
+pub data GameFile { name: Text, size: Size, sha256: Text }
+
+pub data Build { file: GameFile, is_withdrawn: Bool = false }
 
 pub type Status = pending | verified | rejected(Flaw)
 
 pub type Patch {
   pub readonly from: Text,
   pub readonly to: Text,
-  pub readonly file: attachments.File,
+  pub readonly file: GameFile,
   pub readonly status: Status = :pending,
 }
 
 pub Patch is store.Row
 
-pub fn Patch.new(from: Str, to: Str, file: attachments.File) -> Patch { Patch { from, to, file } }
+pub fn Patch.new(from: Str, to: Str, file: GameFile) -> Patch { Patch { from, to, file } }
 
 // This is the only way to verify a patch, and package.stet lets only src/verification call it.
 pub fn Patch.record_test(edit self, flaw: Flaw?) {
@@ -47,9 +48,11 @@ PatchIndexes is store.Indexes<Text, Patch> {
 }
 
 pub type State {
-  pub builds: store.Table<Text, Build> = store.Table(),  // by name
+  pub builds: store.Table<Text, Build> = store.Table(),                                 // by name
   pub patches: store.Table<Text, Patch, store.InMemory, PatchIndexes> = store.Table(),  // by id
-  pub release: Text? = none,  // the name of the build that players are sent to
+  // The files that no row holds, by name, with the time since when.
+  pub loose_files: store.Table<Text, Moment> = store.Table(),
+  pub release: Text? = none,       // the name of the build that players are sent to
   pub readonly revision: Int = 0,  // counts the changes, so that a cache can tell that it's stale
 }
 
@@ -92,16 +95,7 @@ fn State.has_sound_release(self) -> Bool {
 
 pub const database = saved_state.Database<State>.new()
 
-// Only trusted callers upload, so all files have one owner, and the disk is the limit on their
-// size.
-pub const file_owner = "game"
-
-pub const store_options: saved_state.Options = saved_state.Options {
-  files: attachments.Options { max_bytes_per_owner: system.no_limit },
-}
-
 pub State is saved_state.Stored {
-  keeps_files = true
   keeps_jobs = true
 
   fn add_to_change(before: State, edit after: State, edit _tx: Tx) {
@@ -110,7 +104,7 @@ pub State is saved_state.Stored {
 
   // This runs after every change. If a rule is broken, nothing is saved.
   fn rules(before: State, after: State, edit tx: Tx) {
-    State { builds, patches, release: _, revision: _ } = after
+    State { builds, patches, loose_files, release: _, revision: _ } = after
 
     // Players have these bytes installed, and patches were tested against them.
     builds_are_fixed = builds.all_changes(before.builds, (_, old_build, new_build) => {
@@ -139,6 +133,22 @@ pub State is saved_state.Stored {
       after.has_sound_release() or not before.has_sound_release(),
     )
     proved require kept_release
+
+    // A loose file gets removed, so a row that takes a file has to take it off that list.
+    kept_files = tx.keeps_rule(
+      "a new row's file isn't loose",
+      builds.all_new_values(
+        before.builds,
+        build => build.file.name,
+        name => not loose_files.has(name),
+      )
+        and patches.all_new_values(
+          before.patches,
+          patch => patch.file.name,
+          name => not loose_files.has(name),
+        ),
+    )
+    proved require kept_files
 
     needs_no_manager = after.release == before.release
       and builds.all_old_rows(before.builds, _ => false)

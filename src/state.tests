@@ -1,7 +1,8 @@
 // Each test breaks a rule in `State.rules` on purpose. The routes never do, so nothing else would
 // notice if a rule were weakened or removed.
-import server/attachments { fake_file }
 import ./access { builder_role }
+
+fn fake_file(name: Str = "") -> GameFile { GameFile { name, size: 0, sha256: name } }
 
 fn patch_with(status: Status) -> Patch {
   Patch { from: "a", to: "b", file: fake_file("p"), status }
@@ -64,4 +65,22 @@ test "only a release manager releases, withdraws, reinstates or deletes" {
   expect not is_allowed(state => state.release = "a", builder_role)
   expect not is_allowed(state => withdraw(edit state, "a"), builder_role)
   expect is_allowed(state => state.patches.put("p", Patch("b", "a", fake_file())), builder_role)
+}
+
+fn with_loose_file(edit state: State, name: Str) -> GameFile {
+  state.loose_files.put(name, Moment.epoch())
+  fake_file(name)
+}
+
+test "a new row's file isn't loose" {
+  expect is_allowed(state => _ = with_loose_file(edit state, "c"))
+  expect not is_allowed(state => {
+    file = with_loose_file(edit state, "c")
+    state.builds.put("c", Build { file })
+  })
+
+  expect not is_allowed(state => {
+    file = with_loose_file(edit state, "c")
+    state.patches.put("p", Patch("b", "a", file))
+  })
 }

@@ -1,11 +1,11 @@
 // The job that tests each uploaded patch against the stored builds.
 import error
+import io
 import tasks
-import server/attachments
-import server/blobs
 import server/http
 import server/jobs
 import server/saved_state { Tx }
+import ./game_files
 import ./state { database, State }
 import ./verifier { FileRole, Flaw, PatchFiles }
 
@@ -29,46 +29,42 @@ pub fn run_in_background(edit router: http.Router<Text>) {
   router.background(() => Verifications {}.run(database, :exact, verify, save, options))
 }
 
-type StoredFiles { patch: attachments.File, source: attachments.File, target: attachments.File }
+type OpenFiles { patch: io.File, source: io.File, target: io.File }
 
-StoredFiles is PatchFiles {
+OpenFiles is PatchFiles {
   fn read(self, role: FileRole, at: Size, count: Size) -> PatchFiles.read {
-    file = match role {
-      :patch => @patch
-      :source => @source
-      :target => @target
+    if not tasks.yield_now() {
+      return :failed(error.stopped("the test of a patch was canceled"))
     }
 
-    :ok(read_part(file, at, count) catch e { return :failed(e) })
+    bytes = match role {
+      :patch => @patch.read_exact(at, count)
+      :source => @source.read_exact(at, count)
+      :target => @target.read_exact(at, count)
+    } catch e {
+      return :failed(e.error())
+    }
+
+    :ok(bytes else return :failed(error.other("a stored file has become shorter")))
   }
-}
-
-fn read_part(file: attachments.File, at: Size, count: Size) -> List<u8> {
-  if not tasks.yield_now() { fail error.stopped("the test of a patch was canceled") }
-  var bytes = List<u8>()
-  blobs.read(database.upload_folder(), file.blob, at, at + count, chunk => bytes.extend(chunk))
-  if bytes.size != count {
-    fail error.other("a stored file is shorter than its recorded size")
-  }
-
-  bytes
-}
-
-fn files_of(state: State, patch_id: Str) -> StoredFiles? {
-  patch = try state.patches.get(patch_id)
-  source = state.builds.get(patch.from) else panic("a patch's builds are stored")
-  target = state.builds.get(patch.to) else panic("a patch's builds are stored")
-  StoredFiles { patch: patch.file, source: source.file, target: target.file }
 }
 
 type Outcome = tested(Flaw?) | patch_was_deleted
 
 fn verify(job: jobs.Job<Text>) -> Outcome {
-  files = files_of(database.state(), job.value) else return :patch_was_deleted
+  patch = database.state().patches.get(job.value) else return :patch_was_deleted
+  source = database.state().builds.get(patch.from) else panic("a patch's builds are stored")
+  target = database.state().builds.get(patch.to) else panic("a patch's builds are stored")
   sizes = verifier.Sizes {
-    patch: files.patch.blob.size,
-    source: files.source.blob.size,
-    target: files.target.blob.size,
+    patch: patch.file.size,
+    source: source.file.size,
+    target: target.file.size,
+  }
+
+  files = OpenFiles {
+    patch: game_files.open(patch.file),
+    source: game_files.open(source.file),
+    target: game_files.open(target.file),
   }
 
   with PatchFiles = files { :tested(verifier.find_flaw(sizes)) }

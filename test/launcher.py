@@ -1,7 +1,9 @@
 #!/usr/bin/env python3
 """Plays a build machine and a player's launcher against the built server, with 32 MiB builds."""
 import hashlib
+import os
 import random
+import socket
 import struct
 
 from harness import *
@@ -83,5 +85,15 @@ with server() as process:
     assert update("1", first, needed - 1) == (["full"], third)
     assert get("/report", MANAGER) == {"to": "3", "unused_patches": [], "full_downloads": []}
 
+    # An upload that breaks off stores nothing.
+    files = sorted(os.listdir("data/files"))
+    with socket.create_connection(("127.0.0.1", int(os.environ["PORT"]))) as connection:
+        head = f"PUT /builds/4 HTTP/1.1\r\nhost: localhost\r\nauthorization: Bearer {BUILDER}\r\n"
+        connection.sendall(f"{head}content-length: {SIZE}\r\n\r\n".encode() + third[:-1])
+        connection.shutdown(socket.SHUT_WR)
+        connection.recv(1)
+    fetch("GET", "/builds/4", token=BUILDER, status=404)
+
     process.terminate()
     assert process.wait(30) == 0
+    assert sorted(os.listdir("data/files")) == files

@@ -1,0 +1,111 @@
+// Keeps the files of builds and patches, which the verifier has to read at any offset.
+//
+// A file is whole and synced before a row holds it. While no row does, its name is in
+// `State.loose_files`, so that it can be removed even after a crash. No other file is ever removed.
+import codec
+import error
+import file_changes
+import io
+import settings
+import sha256
+import tasks
+import server/http { Request, Response, SignedIn }
+import server/rules
+import server/saved_state { Tx }
+import ./state { database, GameFile, State }
+
+pub const upload_options: http.Options = http.Options {
+  max_body: 1 << 40,
+  stream_body: true,
+  time_limit: 24h,
+}
+
+pub data Folder { path: Path }
+
+// Call this once the store is open, and before any upload can begin.
+pub fn Folder.prepare(self) {
+  io.make_folders(@path)
+  if file_changes.remove_temps(@path) > 0 { io.sync(@path) }
+  for name in database.state().loose_files.all().keys() { @discard(name) }
+}
+
+fn Folder.path_of(self, name: Str) -> Path { "{@path}/{name}" }
+
+fn folder() -> Folder { settings.Given<Folder>.get() }
+
+// Removes a file if it's loose. That's only tidying up, so a failure is left for the next start.
+fn Folder.discard(self, name: Str) {
+  if not database.state().loose_files.has(name) { return }
+  as_cleanup(() => {
+    io.remove(@path_of(name))
+    database.change(rules.no_caller(), (state, _) => state.loose_files.remove(name))
+  }) catch e {
+    Log.line("couldn't remove a file that's no longer needed: {e}")
+  }
+}
+
+pub fn discard(file: GameFile) { folder().discard(file.name) }
+
+// Stores the request's body, and runs `save` as a change. To keep the file, `save` puts it in a
+// row.
+pub fn receive(
+  caller: SignedIn<Text>,
+  request: Request,
+  edit out: http.Stream,
+  save: saved_state.EditWith<State, GameFile, Response>,
+) {
+  name = database.change(rules.caller(caller), (state, tx) => {
+    new_name = tx.new_id()
+    state.loose_files.insert(new_name, tx.now)
+    new_name
+  })
+
+  file = write_body(name, request, edit out) catch e {
+    folder().discard(name)
+    fail e
+  }
+
+  response = database.change(
+    rules.caller(caller),
+    (state, tx) => save(edit state, edit tx, file),
+  ) catch e {
+    // If the change may have been saved, only the next start can tell whether the file is loose.
+    if e.had_no_effect() { discard(file) }
+    fail e
+  }
+
+  discard(file)
+  out.send(response)
+}
+
+fn write_body(name: Str, request: Request, edit out: http.Stream) -> GameFile {
+  var hash = sha256.Sha256.new(), size: Size = 0
+  io.save_with(folder().path_of(name), add => out.each_chunk(request, chunk => {
+    add(chunk)
+    hash.add(chunk)
+    size += chunk.size
+  })) catch io.Error(e) {
+    fail e.error()
+  }
+
+  GameFile { name, size, sha256: codec.hex(hash.digest()) }
+}
+
+pub fn open(file: GameFile) -> io.File fails error.Error {
+  {
+    opened = io.open(folder().path_of(file.name))
+    if opened.size() != file.size {
+      fail error.other("a stored file doesn't have its recorded size")
+    }
+
+    opened
+  } catch io.Error(e) {
+    fail error.other("a stored file can't be read: {e}")
+  }
+}
+
+// The bytes at a URL never change, so any range may be sent, and a player can resume a download.
+pub fn send(request: Request, file: GameFile, name: Str, edit out: http.Stream) {
+  head = http.user_file_download("application/octet-stream", name, [])
+  out.send_file(request, open(file), head.header("etag", "\"{file.sha256}\""))
+}
