@@ -66,6 +66,7 @@ test "when two machines upload the same patch, it's stored once" {
 }
 
 test "whatever fails, an acknowledged patch is kept, and gets the right verdict" {
+  set_time_limit(5m)
   with_two_builds(() => {
     patches = [right_patch(), wrong_patch()]
     replies = simulate(() => {
