@@ -36,7 +36,9 @@
   new route. It should do the same after a 404. A download that has already begun isn't cut off.
 - The report is about one target. A patch that leads to a newer, unreleased build, or to a withdrawn
   one, is listed as unused, and a player who asks for another target may still be given it.
-- If a stored file can't be read, its patch stays `pending`, and the test is tried again until it can.
+- If a patch or one of its builds can't be read, or doesn't have its recorded size and SHA-256, the
+  patch stays `pending`. The log names the file, and the test is tried again until it's restored.
+- A download checks a file's size but not its SHA-256, so a launcher has to check the route's digests.
 - A file may have 1 TiB and take 24 hours to upload. Uploaders are trusted, so only the disk limits
   how much is stored. `free_bytes` is at most 2^56.
 - Uploads ignore an `idempotency-key` header, since repeating one is harmless.

@@ -101,6 +101,6 @@ The scripts in slow/ measured these on four cores.
 
 | Case | Result |
 |-|-|
-| Testing a patch between builds of 5 GiB | 4 s, with 14 MB of memory |
+| Testing a patch between builds of 5 GiB | 12 s, of which 10 are for their SHA-256, with 14 MB of memory |
 | Routes, with 5,000 builds and 92,530 patches | About 750 a second, with 250 MB of memory |
 | The report on those, in a history chosen to be hard | 23 s, while players keep asking |

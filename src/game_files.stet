@@ -91,13 +91,14 @@ fn write_body(name: Str, request: Request, edit out: http.Stream) -> GameFile {
   GameFile { name, size, sha256: codec.hex(hash.digest()) }
 }
 
+pub fn damaged(file: GameFile) -> error.Error {
+  error.other("the stored file {file.name} doesn't have its recorded size and SHA-256")
+}
+
 pub fn open(file: GameFile) -> io.File fails error.Error {
   {
     opened = io.open(folder().path_of(file.name))
-    if opened.size() != file.size {
-      fail error.other("a stored file doesn't have its recorded size")
-    }
-
+    if opened.size() != file.size { fail damaged(file) }
     opened
   } catch io.Error(e) {
     fail error.other("a stored file can't be read: {e}")

@@ -6,7 +6,7 @@ import server/http
 import server/jobs
 import server/saved_state { Tx }
 import ./game_files
-import ./state { database, State }
+import ./state { database, GameFile, State }
 import ./verifier { FileRole, Flaw, PatchFiles }
 
 // A job holds a patch's id.
@@ -16,8 +16,8 @@ Verifications is jobs.Queue { name = "verifications" }
 // Call this in the change that saves the patch, so that a crash can't leave it untested.
 pub fn request(edit tx: Tx, patch_id: Str) { Verifications {}.add(edit tx, tx.user_id, patch_id) }
 
-// The time that a test takes grows with its files. It only fails if one of them can't be read, so
-// it's tried until an operator has mended that.
+// The time that a test takes grows with its files. It only fails if one of them can't be read or
+// is damaged, so it's tried until an operator has mended that.
 const options: jobs.Options = jobs.Options {
   give_up: :not_ever,
   max_concurrent: 4,
@@ -49,25 +49,42 @@ OpenFiles is PatchFiles {
   }
 }
 
+// A file is read once for its digest and again for the test, so it mustn't be written in between.
+fn OpenFiles.fail_if_changed(self, judge: fn() -> Flaw? fails error.Error) -> Flaw? {
+  @patch.fail_if_changed(
+    () => @source.fail_if_changed(() => @target.fail_if_changed(judge))
+  ) catch io.Error(e) {
+    fail error.other("a stored file can't be read: {e}")
+  }
+}
+
 type Outcome = tested(Flaw?) | patch_was_deleted
 
 fn verify(job: jobs.Job<Text>) -> Outcome {
   patch = database.state().patches.get(job.value) else return :patch_was_deleted
   source = database.state().builds.get(patch.from) else panic("a patch's builds are stored")
   target = database.state().builds.get(patch.to) else panic("a patch's builds are stored")
-  sizes = verifier.Sizes {
-    patch: patch.file.size,
-    source: source.file.size,
-    target: target.file.size,
-  }
+  :tested(judge_files(patch.file, source.file, target.file))
+}
 
+fn judge_files(patch: GameFile, source: GameFile, target: GameFile) -> Flaw? {
+  sizes = verifier.Sizes { patch: patch.size, source: source.size, target: target.size }
+  digests = verifier.Digests { patch: patch.sha256, source: source.sha256, target: target.sha256 }
   files = OpenFiles {
-    patch: game_files.open(patch.file),
-    source: game_files.open(source.file),
-    target: game_files.open(target.file),
+    patch: game_files.open(patch),
+    source: game_files.open(source),
+    target: game_files.open(target),
   }
 
-  with PatchFiles = files { :tested(verifier.find_flaw(sizes)) }
+  files.fail_if_changed(() => with PatchFiles = files {
+    verifier.judge(sizes, digests) catch verifier.Damaged { file } {
+      fail game_files.damaged(match file {
+        :patch => patch
+        :source => source
+        :target => target
+      })
+    }
+  })
 }
 
 // An id is never reused and no file ever changes, so the outcome is still true of this row.

@@ -9,7 +9,9 @@
 // An offset or a length is 8 bytes, with the most significant first.
 part verifier_rules, verifier_proofs
 
+import codec
 import error
+import sha256
 
 pub type FileRole = patch | source | target
 
@@ -20,6 +22,12 @@ pub port PatchFiles {
 }
 
 pub data Sizes { patch: Size, source: Size, target: Size }
+
+// The SHA-256 that each file had when it was uploaded, in hex.
+pub data Digests { patch: Text, source: Text, target: Text }
+
+// This file no longer has the bytes that were uploaded.
+pub data Damaged { file: FileRole }
 
 // Each number is the offset of an instruction in the patch, except where it says otherwise.
 pub type Flaw =
@@ -181,9 +189,8 @@ fn decode(edit patch: Window, at: Size, source_size: Size) -> Decoded {
   }
 }
 
-// Returns the patch's first flaw, or none if it reproduces the target. A file that can't be read
-// is a failure, and never a flaw.
-pub fn find_flaw(sizes: Sizes, chunk: ChunkSize = 128 << 10) -> Flaw? {
+// Returns the patch's first flaw, or none if it reproduces the target.
+fn find_flaw(sizes: Sizes, chunk: ChunkSize) -> Flaw? {
   claim before PatchFiles.read(file, at, count) { at + count <= sizes.of(file) }
 
   claim if succeeds {
@@ -237,4 +244,69 @@ pub fn find_flaw(sizes: Sizes, chunk: ChunkSize = 128 << 10) -> Flaw? {
   }
 
   if made < target.size { :output_too_short(made) } else { none }
+}
+
+fn digest_of(file: FileRole, size: Size, chunk: ChunkSize) -> Text {
+  claim before PatchFiles.read(role, at, count) { role == file and at + count <= size }
+  claim if succeeds {
+    every contents: List<u8> {
+      if contents.size == size and file_holds(file, contents) { is_digest_of(result, contents) }
+    }
+  }
+
+  var hash = sha256.Sha256.new(), done: Size = 0
+  while done < size {
+    invariant done <= size
+    invariant every contents: List<u8> {
+      if contents.size == size and file_holds(file, contents) { hash.has_input(contents[..done]) }
+    }
+
+    count = min(size - done, chunk)
+    bytes = read_file(file, done, count)
+    spec was = hash
+    hash.add(bytes)
+    prove every contents: List<u8> {
+      if contents.size == size and file_holds(file, contents) {
+        hash.has_input(contents[..done + count])
+      }
+    } by {
+      hash.add_appends_input(was, contents[..done], bytes)
+    }
+
+    done += count
+  }
+
+  prove every contents: List<u8> {
+    if contents.size == size and file_holds(file, contents) {
+      hash.digest_spec() == sha256.sha256_of(contents)
+    }
+  } by {
+    hash.digest_matches_spec(contents)
+  }
+
+  codec.hex(hash.digest())
+}
+
+// Returns the patch's first flaw, or none if it reproduces the target. A file that can't be read,
+// or that's damaged, is a failure and never a flaw.
+pub fn judge(sizes: Sizes, digests: Digests, chunk: ChunkSize = 128 << 10) -> Flaw? {
+  claim if succeeds {
+    every files: Contents {
+      if files_hold(sizes, files) {
+        are_intact(files, digests) and (result is none) == reproduces(files)
+      }
+    }
+  }
+
+  // No sound file is called damaged.
+  claim if fails Damaged(_) {
+    every files: Contents {
+      if files_hold(sizes, files) { not are_intact(files, digests) }
+    }
+  }
+
+  if digest_of(:patch, sizes.patch, chunk) != digests.patch { fail Damaged { file: :patch } }
+  if digest_of(:source, sizes.source, chunk) != digests.source { fail Damaged { file: :source } }
+  if digest_of(:target, sizes.target, chunk) != digests.target { fail Damaged { file: :target } }
+  find_flaw(sizes, chunk)
 }

@@ -18,6 +18,40 @@ fn flaw_of(patch: [u8], source: [u8], target: [u8], chunk: ChunkSize = 4) -> Fla
   }
 }
 
+fn digest(contents: [u8]) -> Text { codec.hex(sha256.sha256(contents)) }
+
+test "a file with any wrong byte is damaged, and gets no verdict" {
+  files = InMemory { patch: encode([:copy_from(0, 2)]), source: "hi, you", target: "hi" }
+  sizes = Sizes { patch: files.patch.size, source: files.source.size, target: files.target.size }
+  digests = Digests {
+    patch: digest(files.patch),
+    source: digest(files.source),
+    target: digest(files.target),
+  }
+
+  chunk: ChunkSize = each(1, 3, 1_000)
+  with PatchFiles = files { expect judge(sizes, digests, chunk) is none }
+
+  for (file, size) in [
+    (FileRole.patch, sizes.patch),
+    (FileRole.source, sizes.source),
+    (FileRole.target, sizes.target),
+  ] {
+    for at in 0..size {
+      var damaged = copy files
+      match file {
+        :patch => damaged.patch[at] ^= 1
+        :source => damaged.source[at] ^= 1
+        :target => damaged.target[at] ^= 1
+      }
+
+      with PatchFiles = damaged {
+        expect judge(sizes, digests, chunk) fails Damaged(e) and e.file == file
+      }
+    }
+  }
+}
+
 test "copies and inserts reproduce a target" {
   patch = encode([:copy_from(6, 5), insert(", "), :copy_from(0, 5), insert(""), :copy_from(11, 0)])
   expect flaw_of(patch, "hello world", "world, hello", each(1, 2, 7, 1_000)) is none

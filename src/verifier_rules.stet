@@ -1,4 +1,4 @@
-// What it means to apply a patch, for the claim on `find_flaw`. This works on whole files, and
+// What it means to apply a patch, for the claims on `judge`. This works on whole files, and
 // calls nothing of the verifier's.
 part of verifier
 
@@ -30,6 +30,16 @@ pub spec fn reproduces(files: Contents) -> Bool {
   files.patch.size >= 4
     and files.patch[..4] == "PAT1".bytes
     and output_of(files.patch[4..], files.source) == some(files.target)
+}
+
+pub spec fn is_digest_of(hex: Str, contents: [u8]) -> Bool {
+  hex == codec.hex_of(sha256.sha256_of(contents))
+}
+
+pub spec fn are_intact(files: Contents, digests: Digests) -> Bool {
+  is_digest_of(digests.patch, files.patch)
+    and is_digest_of(digests.source, files.source)
+    and is_digest_of(digests.target, files.target)
 }
 
 pub spec fn Sizes.of(self, file: FileRole) -> Int {
