@@ -35,6 +35,12 @@ fn folder() -> Folder { settings.Given<Folder>.get() }
 
 // Removes a file if it's loose. That's only tidying up, so a failure is left for the next start.
 fn Folder.discard(self, name: Str) {
+  claim before io.remove(path, _) {
+    path == @path_of(name)
+      and last saved_state.Database<State>.state(_) returned state
+      and state.loose_files.row(name) is not none
+  }
+
   if not database.state().loose_files.has(name) { return }
   as_cleanup(() => {
     io.remove(@path_of(name))
@@ -56,6 +62,7 @@ pub fn receive(
 ) {
   name = database.change(rules.caller(caller), (state, tx) => {
     new_name = tx.new_id()
+    if state.holds_file(new_name) { panic("an id is never used twice") }
     state.loose_files.insert(new_name, tx.now)
     new_name
   })

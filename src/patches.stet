@@ -99,7 +99,7 @@ fn delete(caller: Staff<Text>, id: Str) {
   file = database.change(caller, (state, tx) => {
     patch = error.found(state.patches.get(id))
     state.patches.remove(id)
-    state.loose_files.put(patch.file.name, tx.now)
+    state.let_go_of_file(patch.file.name, tx.now)
     patch.file
   })
 

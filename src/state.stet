@@ -39,16 +39,23 @@ pub fn Patch.record_test(edit self, flaw: Flaw?) {
   @status = if flaw is some(found) { :rejected(found) } else { :verified }
 }
 
-pub data PatchIndexes { contents: store.Index<(Text, Text, Text)> }
+pub data BuildIndexes { file: store.Index<Text> }
+
+BuildIndexes is store.Indexes<Text, Build> {
+  fn add_keys(edit self, _name: Text, build: Build) { @file.add(build.file.name) }
+}
+
+pub data PatchIndexes { contents: store.Index<(Text, Text, Text)>, file: store.Index<Text> }
 
 PatchIndexes is store.Indexes<Text, Patch> {
   fn add_keys(edit self, _id: Text, patch: Patch) {
     @contents.add_unique((patch.from, patch.to, patch.file.sha256))
+    @file.add(patch.file.name)
   }
 }
 
 pub type State {
-  pub builds: store.Table<Text, Build> = store.Table(),                                 // by name
+  pub builds: store.Table<Text, Build, store.InMemory, BuildIndexes> = store.Table(),   // by name
   pub patches: store.Table<Text, Patch, store.InMemory, PatchIndexes> = store.Table(),  // by id
   // The files that no row holds, by name, with the time since when.
   pub loose_files: store.Table<Text, Moment> = store.Table(),
@@ -87,6 +94,26 @@ pub fn State.offered_patch(self, id: Str) -> Patch {
   _ = @available_build(patch.to)
   patch
 }
+
+// Whether a build or a patch has its bytes in this file.
+pub fn State.holds_file(self, name: Str) -> Bool {
+  @builds.count_by(it => it.file, name) > 0 or @patches.count_by(it => it.file, name) > 0
+}
+
+// Lists a file for removal, unless a row holds it.
+pub fn State.let_go_of_file(edit self, name: Str, now: Moment) {
+  if not @holds_file(name) { @loose_files.put(name, now) }
+}
+
+// No file that's listed for removal has the bytes of a build or a patch.
+spec fn State.keeps_its_files(self) -> Bool {
+  every key: Text {
+    (if @builds.row(key) is some(build) { @loose_files.row(build.file.name) is none })
+      and (if @patches.row(key) is some(patch) { @loose_files.row(patch.file.name) is none })
+  }
+}
+
+pub proof fn new_state_keeps_its_files() { claim State {}.keeps_its_files() }
 
 fn State.has_sound_release(self) -> Bool {
   name = @release else return true
@@ -149,6 +176,20 @@ pub State is saved_state.Stored {
         ),
     )
     proved require kept_files
+
+    kept_held_files = tx.keeps_rule(
+      "a file that a row holds is never listed as loose",
+      loose_files.all_changes(
+        before.loose_files,
+        (name, _, since) => since is none or not after.holds_file(name),
+      ),
+    )
+    proved require kept_held_files
+
+    // Those two rules look only at what changed. Together they cover every row.
+    if not tx.skips_proof {
+      proved require if before.keeps_its_files() { after.keeps_its_files() }
+    }
 
     needs_no_manager = after.release == before.release
       and builds.all_old_rows(before.builds, _ => false)

@@ -9,12 +9,13 @@ fn patch_with(status: Status) -> Patch {
 }
 
 // Returns whether the rules allow this edit of a State that has the builds "a" and "b", and a patch
-// between them that's "new" and one that's "bad".
+// between them that's "new" and one that's "bad", and the loose file "upload".
 fn is_allowed(make_edit: fn(edit State), role: Int = manager_role) -> Bool {
   var before = State {}
   for name in ["a", "b"] { before.builds.insert(name, Build { file: fake_file(name) }) }
   before.patches.insert("new", patch_with(:pending))
   before.patches.insert("bad", Patch { ..patch_with(:rejected(:bad_header)), file: fake_file("q") })
+  before.loose_files.insert("upload", Moment.epoch())
   var after = copy before, tx = saved_state.fake_tx("mia", Moment.epoch(), role)
   make_edit(edit after)
   saved_state.run_rules(before, after, edit tx)
@@ -74,6 +75,13 @@ fn with_loose_file(edit state: State, name: Str) -> GameFile {
 
 test "a new row's file isn't loose" {
   expect is_allowed(state => _ = with_loose_file(edit state, "c"))
+  expect is_allowed(state => {
+    state.builds.put("c", Build { file: fake_file("upload") })
+    state.loose_files.remove("upload")
+  })
+
+  expect not is_allowed(state => state.builds.put("c", Build { file: fake_file("upload") }))
+  expect not is_allowed(state => state.patches.put("p", Patch("b", "a", fake_file("upload"))))
   expect not is_allowed(state => {
     file = with_loose_file(edit state, "c")
     state.builds.put("c", Build { file })
@@ -83,4 +91,26 @@ test "a new row's file isn't loose" {
     file = with_loose_file(edit state, "c")
     state.patches.put("p", Patch("b", "a", file))
   })
+}
+
+test "a file that a row holds is never listed as loose" {
+  expect not is_allowed(state => _ = with_loose_file(edit state, "a"))
+  expect not is_allowed(state => _ = with_loose_file(edit state, "q"))
+  expect is_allowed(state => {
+    state.patches.remove("bad")
+    _ = with_loose_file(edit state, "q")
+  })
+}
+
+test "a file is let go of only once no row holds it" {
+  var state = State {}
+  for id in ["p", "q"] {
+    state.patches.insert(id, Patch("a", id, fake_file("shared")))
+  }
+
+  for (id, is_last) in [("p", false), ("q", true)] {
+    state.patches.remove(id)
+    state.let_go_of_file("shared", Moment.epoch())
+    expect state.loose_files.has("shared") == is_last
+  }
 }
