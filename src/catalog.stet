@@ -1,4 +1,6 @@
 // The stored builds and the verified patches, numbered for the planner.
+part catalog_rules
+
 import error
 import ./planner { Graph }
 import ./state { State, no_such_build, withdrawn_build }
@@ -11,46 +13,31 @@ pub type Catalog {
   pub readonly graph: Graph,
   pub readonly builds: List<Entry>,
   pub readonly patches: List<Entry>,
-  pub readonly revision: Int,  // of the State that it was made from
+  pub readonly source: ProofOnly<State>,  // what it was made from
+  pub readonly revision: Int,
   release: Text?,
   numbers: Map<Text, Size>,  // of the builds, by name
 }
+  claim @revision == @source.revision and @release == @source.release
 
-// This entry and its build in the graph describe a stored build.
-spec fn is_stored_build(state: State, entry: Entry, build: planner.Build) -> Bool {
-  stored = state.builds.row(entry.key) else return false
-  build.bytes == stored.file.size
-    and build.is_withdrawn == stored.is_withdrawn
-    and entry.sha256 == stored.file.sha256
-}
-
-// This entry and its patch in the graph describe a stored patch that has been verified.
-spec fn is_verified_patch(
-  state: State,
-  builds: [Entry],
-  entry: Entry,
-  patch: planner.Patch,
-) -> Bool {
-  stored = state.patches.row(entry.key) else return false
-  stored.status is :verified
-    and patch.bytes == stored.file.size
-    and entry.sha256 == stored.file.sha256
-    and builds.get(patch.from)?.key == stored.from
-    and builds.get(patch.to)?.key == stored.to
-}
+  // It has nothing but stored builds and verified patches, and it leaves none of them out.
+  claim are_stored_builds(@source, @builds, @graph.builds) and are_numbered(@builds, @numbers)
+  claim are_verified_patches(@source, @builds, @patches, @graph.patches)
+  claim every name: Text {
+    if @source.builds.row(name) is not none { @numbers.has(name) }
+  }
+  claim every id: Text {
+    if is_verified(@source, id) { has_key(@patches, id) }
+  }
 
 pub fn Catalog.of(state: State) -> Catalog {
-  claim result.builds.size == result.graph.builds.size and every number, entry in result.builds {
-    is_stored_build(state, entry, result.graph.builds[number])
-  }
-
-  claim result.patches.size == result.graph.patches.size and every number, entry in result.patches {
-    is_verified_patch(state, result.builds, entry, result.graph.patches[number])
-  }
+  claim identical(result.source, state)
 
   var builds = List<Entry>(), graph_builds = List<planner.Build>(), numbers = Map<Text, Size>()
   for row in state.builds.all() {
+    invariant are_stored_builds(state, builds, graph_builds)
     invariant every name, number in numbers { builds.get(number)?.key == name }
+    invariant every number, entry in builds { numbers.get(entry.key) == number }
 
     build = row.value()
     numbers[row.key()] = builds.size
@@ -74,16 +61,27 @@ pub fn Catalog.of(state: State) -> Catalog {
     graph: Graph(graph_builds, graph_patches),
     builds,
     patches,
+    source: proof_only(state),
     revision: state.revision,
     release: state.release,
     numbers,
   }
 }
 
-pub fn Catalog.number_of(self, name: Str) -> Size? { @numbers.get(name) }
+pub fn Catalog.number_of(self, name: Str) -> Size? {
+  claim (result is none) == (@source.builds.row(name) is none)
+  claim if result is some(number) { @builds.get(number)?.key == name }
+
+  @numbers.get(name)
+}
 
 // Returns the build that a route should end at, which is the release unless another is wanted.
 pub fn Catalog.target(self, wanted: Str?) -> Size {
+  claim succeeds
+    == ((wanted else @source.release) is some(key)
+      and @source.builds.row(key)?.is_withdrawn == false)
+  claim if succeeds { @builds.get(result)?.key == (wanted else @source.release) }
+
   name = wanted else @release else fail error.conflict("no build is released", code: "no_release")
   number = @number_of(name) else fail no_such_build()
   if @graph.builds[number].is_withdrawn { fail withdrawn_build() }
