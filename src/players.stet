@@ -1,4 +1,6 @@
 // The route that tells a player what to download.
+part players_rules, players_proofs
+
 import error
 import json { Json }
 import server/http { Anyone, Request }
@@ -6,7 +8,7 @@ import server/verbs { Verbs }
 import ./catalog { Catalog }
 import ./catalog_cache
 import ./planner { Step }
-import ./state { BuildName }
+import ./state { Build, BuildName, State }
 
 pub fn add_routes(edit router: http.Router<Text>) { router.read("GET /route", show_route) }
 
@@ -32,13 +34,53 @@ RouteView is Json { writes_null = true }
 
 fn show_route(_: Anyone, request: Request, query: RouteQuery) -> RouteView {
   catalog = catalog_cache.current(request)
-  target = catalog.target(query.to)
-  request.compute(() => route_view(catalog, query.from, target, query.free_bytes))
+  request.compute(() => route_view(catalog, query))
 }
 
-fn route_view(catalog: Catalog, from: Text?, target: Size, free_bytes: Size) -> RouteView {
-  installed = if from is some(name) { catalog.number_of(name) } else { none }
-  route = catalog.graph.route(installed, target, free_bytes) else {
+fn route_view(catalog: Catalog, query: RouteQuery) -> RouteView {
+  claim if succeeds {
+    is_right_reply(catalog.source, query, result)
+  } else {
+    has_no_route(catalog.source, query)
+  }
+
+  // Nobody is left with a withdrawn build, even on the way, or is turned away though the game would
+  // fit their disk.
+  claim if succeeds {
+    every step in result.steps {
+      build_named(catalog.source, step.build)?.is_withdrawn == false
+    }
+  }
+
+  claim if wanted_build(catalog.source, query) is some(name)
+      and build_named(catalog.source, name) is some(build)
+      and not build.is_withdrawn
+      and build.file.size <= query.free_bytes {
+    succeeds
+  }
+
+  target = catalog.target(query.to)
+  installed = if query.from is some(name) { catalog.number_of(name) } else { none }
+  prove every other: List<Download> {
+    if cost(catalog.source, query, other) is some(bytes) {
+      catalog.graph.route_bytes(
+        installed,
+        target,
+        query.free_bytes,
+        other.map(download => step_of(catalog, download)),
+      ) == bytes
+    }
+  } by {
+    downloads_are_steps(
+      catalog,
+      query,
+      installed,
+      other,
+      other.map(download => step_of(catalog, download)),
+    )
+  }
+
+  route = catalog.graph.route(installed, target, query.free_bytes) else {
     needed = catalog.graph.builds[target].bytes
     fail error.conflict(
       "the build needs {needed} bytes, counting those of the installed one",
@@ -47,15 +89,22 @@ fn route_view(catalog: Catalog, from: Text?, target: Size, free_bytes: Size) -> 
   }
 
   steps = route.map(step => step_view(catalog, step))
-  RouteView {
-    from: if installed is none { none } else { from },
+  spec downloads = route.map(step => download_of(catalog, step))
+  proof steps_are_downloads(catalog, query, installed, route, downloads, steps)
+  reply = RouteView {
+    from: if installed is none { none } else { query.from },
     to: catalog.builds[target].key,
     download_bytes: steps.sum(step => step.bytes),
     steps,
   }
+
+  prove describes_route(catalog.source, query, reply, downloads)
+  reply
 }
 
 fn step_view(catalog: Catalog, step: Step) -> StepView {
+  claim describes(catalog.source, result, download_of(catalog, step))
+
   graph = catalog.graph
   (kind, folder, download, bytes, build) = match step {
     :full(build) =>

@@ -1,0 +1,138 @@
+// The planner's numbered steps and the stored files' names are two ways to say the same thing.
+part of players
+
+spec fn download_of(catalog: Catalog, step: Step) -> Download {
+  match step {
+    :full(number) => :full(catalog.builds.get(number)?.key else "")
+    :patch(number) => :patch(catalog.patches.get(number)?.key else "")
+  }
+}
+
+spec fn step_of(catalog: Catalog, download: Download) -> Step {
+  match download {
+    :full(name) => :full(catalog.builds.find_where(entry => entry.key == name) else 0)
+    :patch(id) => :patch(catalog.patches.find_where(entry => entry.key == id) else 0)
+  }
+}
+
+spec fn is_same_build(catalog: Catalog, number: Int?, name: Text?) -> Bool {
+  at = number else return name is none
+  catalog.builds.get(at) is some(entry) and name == entry.key
+}
+
+spec fn is_same_player(catalog: Catalog, numbered: planner.Progress, named: Player) -> Bool {
+  is_same_build(catalog, numbered.build, named.build)
+    and numbered.free == named.free
+    and numbered.downloaded == named.downloaded
+}
+
+spec fn is_in_catalog(catalog: Catalog, step: Step) -> Bool {
+  match step {
+    :full(number) => number < catalog.builds.size
+    :patch(number) => number < catalog.patches.size
+  }
+}
+
+proof fn a_step_is_a_download(
+  catalog: Catalog,
+  numbered: planner.Progress,
+  named: Player,
+  step: Step,
+) {
+  require is_same_player(catalog, numbered, named)
+  claim if catalog.graph.take_step(numbered, step) is some(next) {
+    is_in_catalog(catalog, step)
+      and after_download(catalog.source, named, download_of(catalog, step)) is some(player)
+      and is_same_player(catalog, next, player)
+  }
+}
+
+proof fn a_download_is_a_step(
+  catalog: Catalog,
+  numbered: planner.Progress,
+  named: Player,
+  download: Download,
+) {
+  require is_same_player(catalog, numbered, named)
+  claim if after_download(catalog.source, named, download) is some(player) {
+    catalog.graph.take_step(numbered, step_of(catalog, download)) is some(next)
+      and is_same_player(catalog, next, player)
+  }
+
+  if after_download(catalog.source, named, download) is none { return }
+  match download {
+    :full(name) => {
+      prove catalog.source.builds.row(name) is not none
+      prove catalog.number_of(name) is some(number) and catalog.builds[number].key == name
+      prove catalog.builds.any(entry => entry.key == name)
+    }
+    :patch(id) => { prove catalog.patches.any(entry => entry.key == id) }
+  }
+
+  step = step_of(catalog, download)
+  prove is_in_catalog(catalog, step) and download_of(catalog, step) == download
+  prove bytes_of(catalog.source, named.build) == catalog.graph.installed_bytes(numbered.build)
+  prove catalog.graph.take_step(numbered, step) is not none
+  a_step_is_a_download(catalog, numbered, named, step)
+}
+
+proof fn steps_are_downloads(
+  catalog: Catalog,
+  query: RouteQuery,
+  installed: Int?,
+  steps: [Step],
+  downloads: [Download],
+  views: [StepView],
+) {
+  require is_same_build(catalog, installed, installed_build(catalog.source, query.from))
+  require downloads.size == steps.size,
+    every i, step in steps { downloads[i] == download_of(catalog, step) }
+  require views.size == steps.size,
+    every i, view in views { describes(catalog.source, view, downloads[i]) }
+  claim if catalog.graph.follow(installed, query.free_bytes, steps) is some(numbered) {
+    after_downloads(catalog.source, query, downloads) is some(named)
+      and is_same_player(catalog, numbered, named)
+      and named.downloaded == views.sum(view => view.bytes)
+  }
+
+  if steps.last() is some(last) {
+    count = steps.size - 1
+    steps_are_downloads(
+      catalog,
+      query,
+      installed,
+      steps[..count],
+      downloads[..count],
+      views[..count],
+    )
+    if catalog.graph.follow(installed, query.free_bytes, steps[..count]) is some(numbered)
+        and after_downloads(catalog.source, query, downloads[..count]) is some(named) {
+      a_step_is_a_download(catalog, numbered, named, last)
+    }
+  }
+}
+
+proof fn downloads_are_steps(
+  catalog: Catalog,
+  query: RouteQuery,
+  installed: Int?,
+  downloads: [Download],
+  steps: [Step],
+) {
+  require is_same_build(catalog, installed, installed_build(catalog.source, query.from))
+  require steps.size == downloads.size,
+    every i, download in downloads { steps[i] == step_of(catalog, download) }
+  claim if after_downloads(catalog.source, query, downloads) is some(named) {
+    catalog.graph.follow(installed, query.free_bytes, steps) is some(numbered)
+      and is_same_player(catalog, numbered, named)
+  }
+
+  if downloads.last() is some(last) {
+    count = downloads.size - 1
+    downloads_are_steps(catalog, query, installed, downloads[..count], steps[..count])
+    if catalog.graph.follow(installed, query.free_bytes, steps[..count]) is some(numbered)
+        and after_downloads(catalog.source, query, downloads[..count]) is some(named) {
+      a_download_is_a_step(catalog, numbered, named, last)
+    }
+  }
+}

@@ -1,0 +1,115 @@
+// What a right reply to a player is. This speaks of the stored builds and patches by name, and
+// calls nothing of the catalog's or the planner's.
+part of players
+
+// The full file of the build with this name, or the patch with this id.
+type Download = full(Text) | patch(Text)
+
+spec data Player { build: Text?, free: Int, downloaded: Int }
+
+spec fn build_named(state: State, name: Str) -> Build? { state.builds.contents().get(name) }
+
+// A build that was never stored counts as no installation.
+spec fn installed_build(state: State, from: Text?) -> Text? {
+  name = try from
+  if build_named(state, name) is none { none } else { name }
+}
+
+spec fn bytes_of(state: State, build: Text?) -> Int {
+  name = build else return 0
+  build_named(state, name)?.file.size else 0
+}
+
+// Returns the player after one more download, or none if they can't or mustn't take it.
+spec fn after_download(state: State, player: Player, download: Download) -> Player? {
+  (to, bytes) = match download {
+    :full(name) => {
+      // The installed build may be deleted first.
+      if bytes_of(state, name) > player.free + bytes_of(state, player.build) { return none }
+      (name, bytes_of(state, name))
+    }
+    :patch(id) => {
+      patch = try state.patches.row(id)
+      if patch.status is not :verified or player.build != patch.from { return none }
+
+      // The installed build stays until the new one has been written.
+      if patch.file.size + bytes_of(state, patch.to) > player.free { return none }
+      (patch.to, patch.file.size)
+    }
+  }
+
+  if build_named(state, to)?.is_withdrawn != false { return none }
+  Player {
+    build: to,
+    free: player.free + bytes_of(state, player.build) - bytes_of(state, to),
+    downloaded: player.downloaded + bytes,
+  }
+}
+
+spec fn after_downloads(state: State, query: RouteQuery, downloads: [Download]) -> Player? {
+  last = downloads.last() else return Player {
+    build: installed_build(state, query.from),
+    free: query.free_bytes,
+    downloaded: 0,
+  }
+
+  after_download(state, try after_downloads(state, query, downloads[..downloads.size - 1]), last)
+}
+
+spec fn wanted_build(state: State, query: RouteQuery) -> Text? {
+  if query.to is some(name) { name } else { state.release }
+}
+
+// Returns the bytes of these downloads, or none if they don't get the player the build they want.
+spec fn cost(state: State, query: RouteQuery, downloads: [Download]) -> Int? {
+  player = try after_downloads(state, query, downloads)
+  name = try player.build
+  if wanted_build(state, query) == name and build_named(state, name)?.is_withdrawn == false {
+    player.downloaded
+  } else {
+    none
+  }
+}
+
+// The step says where this download is, what its file is, and what build it makes.
+spec fn describes(state: State, step: StepView, download: Download) -> Bool {
+  made = build_named(state, step.build) else return false
+  step.build_bytes == made.file.size and step.build_sha256 == made.file.sha256 and match download {
+    :full(name) => step.kind is :full
+      and step.url.bytes == "/builds/".bytes + name.bytes + "/file".bytes
+      and step.build == name
+      and step.bytes == made.file.size
+      and step.sha256 == made.file.sha256
+    :patch(id) => state.patches.row(id) is some(patch)
+      and step.kind is :patch
+      and step.url.bytes == "/patches/".bytes + id.bytes + "/file".bytes
+      and step.build == patch.to
+      and step.bytes == patch.file.size
+      and step.sha256 == patch.file.sha256
+  }
+}
+
+// The reply describes these downloads, which get the player the build that they want.
+spec fn describes_route(
+  state: State,
+  query: RouteQuery,
+  reply: RouteView,
+  downloads: [Download],
+) -> Bool {
+  reply.from == installed_build(state, query.from)
+    and wanted_build(state, query) == reply.to
+    and cost(state, query, downloads) == reply.download_bytes
+    and reply.steps.size == downloads.size
+    and every i, step in reply.steps { describes(state, step, downloads[i]) }
+}
+
+spec fn is_right_reply(state: State, query: RouteQuery, reply: RouteView) -> Bool {
+  (any downloads: List<Download> { describes_route(state, query, reply, downloads) })
+    and every other: List<Download> {
+      if cost(state, query, other) is some(bytes) { reply.download_bytes <= bytes }
+    }
+}
+
+spec fn has_no_route(state: State, query: RouteQuery) -> Bool {
+  every downloads: List<Download> { cost(state, query, downloads) is none }
+}
