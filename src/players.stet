@@ -33,6 +33,12 @@ data RouteView { from: Text?, to: Text, download_bytes: Int, steps: List<StepVie
 RouteView is Json { writes_null = true }
 
 fn show_route(_: Anyone, request: Request, query: RouteQuery) -> RouteView {
+  claim before route_view(used, asked) {
+    asked == query
+      and last catalog_cache.current(_) returned catalog
+      and identical(used.source, catalog.source)
+  }
+
   catalog = catalog_cache.current(request)
   request.compute(() => route_view(catalog, query))
 }

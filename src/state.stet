@@ -131,7 +131,7 @@ pub State is saved_state.Stored {
 
   // This runs after every change. If a rule is broken, nothing is saved.
   fn rules(before: State, after: State, edit tx: Tx) {
-    State { builds, patches, loose_files, release: _, revision: _ } = after
+    State { builds, patches, loose_files, release: _, revision } = after
 
     // Players have these bytes installed, and patches were tested against them.
     builds_are_fixed = builds.all_changes(before.builds, (_, old_build, new_build) => {
@@ -190,6 +190,10 @@ pub State is saved_state.Stored {
     if not tx.skips_proof {
       proved require if before.keeps_its_files() { after.keeps_its_files() }
     }
+
+    // A cached catalog is taken to be current if it has the State's revision.
+    kept_revision = tx.keeps_rule("every change has a new revision", revision > before.revision)
+    proved require kept_revision
 
     needs_no_manager = after.release == before.release
       and builds.all_old_rows(before.builds, _ => false)
