@@ -1,0 +1,161 @@
+// Runs generated actions on the server and on a plain model of it. After each, a player's route has
+// to be real and as small as the model's. This covers what the proofs take for granted: the
+// query, the JSON, the downloads, and that every kind of change reaches the cached catalog.
+import codec
+import sha256
+import server/scenarios { anonymous, kill, start }
+import ./patch_writing { encode, insert }
+import ./scenes {
+  manager, release, status_after_test, upload_build, upload_patch, with_server, withdraw,
+}
+
+// The names aren't in this order, and the server numbers its builds by name.
+table Version | blocks: Int {
+  old_one     | 2
+  lite        | 1
+  beta        | 3
+  new_one     | 2
+}
+
+type Padding = Int where 0 <= it <= 2
+
+type Action =
+  | add_patch(Version, Version, Padding)
+  | add_wrong_patch(Version, Version)
+  | delete_patch(u8)
+  | withdraw(Version)
+  | reinstate(Version)
+  | release(Version)
+  | crash
+
+fn contents(version: Version) -> Text { "{".".repeat(200 * version.blocks)}{Int(version)}" }
+fn size_of(version: Version?) -> Int { contents(version else return 0).size }
+fn digest(bytes: [u8]) -> Text { codec.hex(sha256.sha256(bytes)) }
+
+fn patch_to(to: Version, padding: Int, last_byte: Str) -> List<u8> {
+  copies = List<patch_writing.Instruction>.filled(to.blocks, :copy_from(0, 200))
+  encode(copies + List.filled(padding, insert("")) + [insert(last_byte)])
+}
+
+data Link { id: Text, from: Version, to: Version, bytes: Int }
+type Model { links: List<Link> = [], withdrawn: List<Version> = [], release: Version? = :new_one }
+
+fn Model.act(edit self, action: Action) {
+  match action {
+    :add_patch(from, to, padding) => if from != to {
+      patch = patch_to(to, padding, "{Int(to)}")
+      id = upload_patch(from.name, to.name, patch).text_at("id")
+      _ = anonymous().get("/route?free_bytes=0")  // This may cache a catalog without the verdict.
+      expect status_after_test(id) == "verified"
+      @links.push_unique(Link { id, from, to, bytes: patch.size })
+    }
+    :add_wrong_patch(from, to) => if from != to {
+      expect status_after_test(upload_patch(from.name, to.name, patch_to(to, 0, "")).text_at("id"))
+        == "rejected"
+    }
+    :delete_patch(number) => if not @links.is_empty() {
+      link = @links.remove(Int(number) % @links.size)
+      expect manager().delete("/patches/{link.id}").status() == 204
+    }
+    :withdraw(version) => {
+      expect withdraw(version.name).status() == 204
+      @withdrawn.push_unique(version)
+      if @release == version { @release = none }
+    }
+    :reinstate(version) => {
+      expect manager().delete("/builds/{version.name}/withdrawal").status() == 204
+      @withdrawn.retain(other => other != version)
+    }
+    :release(version) => {
+      expect release(version.name).status() == if @withdrawn.has(version) { 410 } else { 200 }
+      if not @withdrawn.has(version) { @release = version }
+    }
+    :crash => {
+      kill()
+      start([])
+    }
+  }
+}
+
+// Tries every sequence of at most `steps` downloads, on a disk of this size.
+fn Model.fewest_bytes(self, at: Version?, to: Version, disk: Int, steps: Int = 4) -> Int? {
+  if at == to { return 0 }
+  if steps == 0 { return none }
+  fulls = Version.all.filter(next => size_of(next) <= disk).map(next => (next, size_of(next)))
+  patches = @links
+    .filter(link => at == link.from and size_of(at) + link.bytes + size_of(link.to) <= disk)
+    .map(link => (link.to, link.bytes))
+
+  (fulls + patches)
+    .filter(((next, _)) => not @withdrawn.has(next))
+    .filter_map(((next, bytes)) => bytes + try @fewest_bytes(next, to, disk, steps - 1))
+    .min()
+}
+
+type FreeBytes = Int where 0 <= it <= 14  // in fifties
+data Player { installed: Version?, wanted: Version?, free: FreeBytes }
+
+fn Model.check_route(self, player: Player) {
+  free = 50 * player.free
+  reply = anonymous().get(
+    "/route?from={player.installed?.name else ""}&to={player.wanted?.name else ""}&free_bytes={free}"
+  )
+  to = player.wanted else @release else {
+    expect reply.text_at("error") == "no_release"
+    return
+  }
+
+  disk = free + size_of(player.installed)
+  fewest = @fewest_bytes(player.installed, to, disk)
+  if @withdrawn.has(to) or fewest is none {
+    expect reply.text_at("error")
+      == if @withdrawn.has(to) { "withdrawn" } else { "not_enough_space" }
+    return
+  }
+
+  var at = player.installed, downloaded = 0
+  for i in 0..reply.int_at("steps.size") {
+    next = Version.from_name(reply.text_at("steps.{i}.build")) else panic("it's a build")
+    url = reply.text_at("steps.{i}.url")
+    file = anonymous().get(url).bytes()
+    expect reply.int_at("steps.{i}.bytes") == file.size
+      and reply.text_at("steps.{i}.sha256") == digest(file)
+    expect reply.int_at("steps.{i}.build_bytes") == size_of(next)
+      and reply.text_at("steps.{i}.build_sha256") == digest(contents(next))
+    expect not @withdrawn.has(next)
+    if reply.text_at("steps.{i}.kind") == "full" {
+      expect file == contents(next).bytes and file.size <= disk
+    } else {
+      expect @links.any(
+        link => url == "/patches/{link.id}/file" and at == link.from and link.to == next
+      )
+      expect size_of(at) + file.size + size_of(next) <= disk
+    }
+
+    at = next
+    downloaded += file.size
+  }
+
+  expect at == to and reply.text_at("to") == to.name
+  expect fewest == downloaded and reply.int_at("download_bytes") == downloaded
+}
+
+type Turns = List<(Action, Player)> where it.size <= 12
+
+test "every route is real, and as small as a plain model's" (
+  first_links: [(Version, Version, Padding); 5],
+  turns: Turns,
+) with scenarios {
+  set_time_limit(5m)
+  with_server(() => {
+    for version in Version.all { _ = upload_build(version.name, contents(version)) }
+    _ = release("new_one")
+    var model = Model {}
+    for (from, to, padding) in first_links { model.act(:add_patch(from, to, padding)) }
+    for (action, player) in turns {
+      model.check_route(player)
+      model.act(action)
+      model.check_route(player)
+    }
+  })
+}
