@@ -4,7 +4,7 @@
 // A player's *room* is their free space plus the size of their installed build. Each step ends by
 // deleting all but the build that it made, so the room is the same at every step, and whether a
 // step fits doesn't depend on the steps before it.
-part planner_rules, planner_proofs
+part planner_rules, planner_proofs, planner_stability
 
 pub data Build { bytes: Size, is_withdrawn: Bool }
 
@@ -45,9 +45,14 @@ pub fn Graph.room_for_patch(self, patch: Patch) -> Int {
 // The cheapest way from some build to the target by patches alone. The target's has no patch.
 pub data Chain { bytes: Int, first_patch: Size? }
 
-// Dijkstra's search, backward from the target. Between chains of the same size it takes the one
-// that comes nearest to the target at its first patch, and then the lowest numbers. So removing a
-// patch that it didn't choose changes nothing, which the report relies on.
+// Between chains of the same size, the one with the lower rank at its first patch wins. That's the
+// one that comes nearest to the target, and then the lowest numbers. So removing a patch that
+// wasn't chosen changes nothing, which the report relies on.
+fn Graph.rank(self, number: Size) -> (Int, Size, Size) {
+  (-@patches[number].bytes, @patches[number].to, number)
+}
+
+// Dijkstra's search, backward from the target.
 fn Graph.cheapest_chains(self, target: Size, room: Int) -> List<Chain?> {
   require target < @builds.size
   claim @are_followable(result, target, room) and @are_cheapest(result, room)
@@ -81,7 +86,13 @@ fn Graph.cheapest_chains(self, target: Size, room: Int) -> List<Chain?> {
       patch = @patches[number]
       total = bytes + patch.bytes
       if @room_for_patch(patch) > room { continue }
-      if chains[patch.from] is some(known) and known.bytes <= total { continue }
+      if chains[patch.from] is some(known) {
+        if known.bytes < total { continue }
+        if known.bytes == total and @rank(known.first_patch else continue) <= @rank(number) {
+          continue
+        }
+      }
+
       chains[patch.from] = Chain { bytes: total, first_patch: number }
       waiting.push((total, patch.from), (a, b) => a < b)
     }
@@ -115,8 +126,7 @@ pub type Plan { pub readonly chains: List<Chain?>, pub readonly reinstall: Reins
 
 pub fn Graph.plan(self, target: Size, room: Int) -> Plan {
   require target < @builds.size
-  claim @are_followable(result.chains, target, room) and @are_cheapest(result.chains, room)
-  claim @is_cheapest_reinstall(result.reinstall, result.chains, room, @builds.size)
+  claim @is_plan(result, target, room)
 
   chains = @cheapest_chains(target, room)
   Plan { reinstall: @cheapest_reinstall(chains, room), chains }
@@ -124,6 +134,8 @@ pub fn Graph.plan(self, target: Size, room: Int) -> Plan {
 
 // Whether a player with this build does without a full download. A tie goes to the patches.
 pub fn Plan.takes_patches(self, build: Size) -> Bool {
+  claim result == goes_by_patches(self, build)
+
   chain = @chains[build] else return false
   reinstall = @reinstall else return true
   chain.bytes <= reinstall.bytes
@@ -154,6 +166,21 @@ pub fn Graph.route(self, installed: Size?, target: Size, free_bytes: Size) -> Li
     result is not none
   }
 
+  // The report relies on these. A route has only patches that are given out at the player's room,
+  // and each of those is in the route from its source.
+  claim every step in result else [] {
+    if step is :patch(number) {
+      @is_given(number, target, free_bytes + @installed_bytes(installed))
+    }
+  }
+
+  claim every number, patch in @patches {
+    if installed == patch.from
+        and @is_given(number, target, free_bytes + @installed_bytes(installed)) {
+      result is some(route) and route.first() == :patch(number)
+    }
+  }
+
   room = free_bytes + if installed is some(build) { @builds[build].bytes } else { 0 }
   plan = @plan(target, room)
   prove every other: List<Step> {
@@ -162,6 +189,12 @@ pub fn Graph.route(self, installed: Size?, target: Size, free_bytes: Size) -> Li
     }
   } by {
     no_route_is_cheaper(self, plan, installed, free_bytes, room, other)
+  }
+
+  prove every number in 0..@patches.size {
+    if @is_given(number, target, room) { @gives(plan, number) }
+  } by {
+    plan_covers(self, target, plan, room, room, number)
   }
 
   var steps = List<Step>()
@@ -181,7 +214,20 @@ pub fn Graph.route(self, installed: Size?, target: Size, free_bytes: Size) -> Li
       and plan.chains[at] is some(rest)
       and planned_bytes(plan, installed) is some(bytes)
       and player.downloaded + rest.bytes <= bytes
+    invariant goes_by_patches(plan, at)
+    invariant if installed is some(start) and goes_by_patches(plan, start) {
+      if steps.is_empty() {
+        at == start
+      } else {
+        steps[0] is :patch(first) and plan.chains[start]?.first_patch == first
+      }
+    }
 
+    invariant every step in steps {
+      if step is :patch(taken) { @gives(plan, taken) }
+    }
+
+    prove @gives(plan, number)
     steps.push(:patch(number))
     at = @patches[number].to
   }

@@ -31,6 +31,19 @@ test "a new player may download a small old build and patch it" {
   expect is_route(graph.route(none, 1, 114), [:full(1)])
 }
 
+test "a tie goes to the patch that comes nearest to the target, and then to the lowest numbers" {
+  sizes: List<Size> = [100, 100, 100, 100]
+  expect is_route(game(sizes, [(0, 1, 1), (1, 3, 2), (0, 2, 2), (2, 3, 1)]).route(0, 3, 1_000), [
+    :patch(2),
+    :patch(3),
+  ])
+  expect is_route(game(sizes, [(0, 2, 1), (2, 3, 1), (0, 1, 1), (1, 3, 1)]).route(0, 3, 1_000), [
+    :patch(2),
+    :patch(3),
+  ])
+  expect is_route(game(sizes, [(0, 3, 1), (0, 3, 1)]).route(0, 3, 1_000), [:patch(0)])
+}
+
 test "a route leaves a withdrawn build, but never enters one" {
   graph = game([100, 10, 100], [(0, 1, 1), (1, 2, 1), (0, 2, 50)], withdrawn: [1])
   expect is_route(graph.route(0, 2, 1_000), [:patch(2)])

@@ -30,12 +30,24 @@ spec fn Graph.are_followable(self, chains: [Chain?], target: Int, room: Int) -> 
     and every build in 0..chains.size { @is_followable(chains, build, target, room) }
 }
 
-// Taking this patch wouldn't improve on the chain of its source.
+// Patch `a` is `b`, or wins a tie with it.
+spec fn Graph.wins_tie(self, a: Int, b: Int) -> Bool {
+  first = @patches.get(a) else return false
+  second = @patches.get(b) else return false
+  if first.bytes != second.bytes { return first.bytes > second.bytes }
+  if first.to != second.to { return first.to < second.to }
+  a <= b
+}
+
+// Taking this patch wouldn't improve on the chain of its source, or win a tie with it.
 spec fn Graph.is_no_shortcut(self, chains: [Chain?], number: Int, room: Int) -> Bool {
   patch = @patches.get(number) else return true
   rest = chain_at(chains, patch.to) else return true
-  not @is_usable(patch, room)
-    or (chain_at(chains, patch.from) is some(chain) and chain.bytes <= patch.bytes + rest.bytes)
+  if not @is_usable(patch, room) { return true }
+  chain = chain_at(chains, patch.from) else return false
+  chain.bytes < patch.bytes + rest.bytes
+    or (chain.bytes == patch.bytes + rest.bytes
+      and @wins_tie(chain.first_patch else number, number))
 }
 
 spec fn Graph.are_cheapest(self, chains: [Chain?], room: Int) -> Bool {
@@ -71,6 +83,12 @@ spec fn Graph.is_cheapest_reinstall(
         best is some(chosen) and chosen.bytes <= bytes
       }
     }
+}
+
+pub spec fn Graph.is_plan(self, plan: Plan, target: Int, room: Int) -> Bool {
+  @are_followable(plan.chains, target, room)
+    and @are_cheapest(plan.chains, room)
+    and @is_cheapest_reinstall(plan.reinstall, plan.chains, room, @builds.size)
 }
 
 // The bytes of the route that a plan gives this player.

@@ -1,7 +1,11 @@
 // What the routes to one target have in common, over all players.
-import ./planner { Graph }
+import ./planner { Graph, Plan }
 
 const ample_room = Int.max_value()
+
+pub spec fn is_ever_given(graph: Graph, number: Int, target: Int) -> Bool {
+  any room: Int { room >= 0 and graph.is_given(number, target, room) }
+}
 
 // Returns the patches that are in no route to the target, from any build and with any free space.
 //
@@ -9,16 +13,36 @@ const ample_room = Int.max_value()
 // plan isn't enough. But a plan stays the same as the room shrinks, until one of the patches that
 // it uses no longer fits. So each round goes straight to that room, and leaves one more patch out.
 pub fn unused_patches(graph: Graph, target: Size) -> List<Size> {
+  claim every number in result {
+    number < graph.patches.size and not is_ever_given(graph, number, target)
+  }
+
+  claim every number in 0..graph.patches.size {
+    result.has(number) or is_ever_given(graph, number, target)
+  }
+
   var is_used = List.filled(graph.patches.size, false), room = ample_room
   while room >= 0 {
+    // The marks are right for every room that's larger than this one.
+    invariant is_used.size == graph.patches.size
+    invariant every number, used in is_used {
+      if used { is_ever_given(graph, number, target) }
+    }
+
+    invariant every number in 0..is_used.size, larger: Int {
+      if larger > room and graph.is_given(number, target, larger) { is_used[number] }
+    }
+
     plan = graph.plan(target, room)
-    var room_needed = 0
-    for build, chain in plan.chains {
-      // Each later patch of a route is the first of some build that takes patches.
-      number = chain?.first_patch else continue
-      if not plan.takes_patches(build) { continue }
-      is_used[number] = true
-      room_needed = max(room_needed, graph.room_for_patch(graph.patches[number]))
+    room_needed = mark_given(graph, plan, edit is_used)
+    prove every number in 0..is_used.size {
+      if graph.gives(plan, number) { graph.is_given(number, target, room) }
+    }
+
+    prove every number in 0..is_used.size, less: Int {
+      if room_needed <= less <= room and graph.is_given(number, target, less) { is_used[number] }
+    } by {
+      planner.plan_covers(graph, target, plan, room, less, number)
     }
 
     room = room_needed - 1
@@ -30,6 +54,41 @@ pub fn unused_patches(graph: Graph, target: Size) -> List<Size> {
   }
 
   unused
+}
+
+// Marks the patches that this plan gives to someone, and returns the least room in which all fit.
+fn mark_given(graph: Graph, plan: Plan, edit is_used: [Bool]) -> Int {
+  proved require is_used.size == graph.patches.size and every build, chain in plan.chains {
+    if chain?.first_patch is some(number) { graph.patches.get(number)?.from == build }
+  }
+
+  claim every number, used in is_used {
+    used == ((old is_used)[number] or graph.gives(plan, number))
+  }
+
+  claim result >= 0 and graph.still_fits(plan, result)
+
+  var room_needed = 0
+  for build, chain in plan.chains {
+    invariant room_needed >= 0
+    invariant every number, patch in graph.patches {
+      if patch.from < build and graph.gives(plan, number) {
+        is_used[number]
+          and graph.builds[patch.from].bytes + patch.bytes + graph.builds[patch.to].bytes
+            <= room_needed
+      } else {
+        is_used[number] == (old is_used)[number]
+      }
+    }
+
+    // Each later patch of a route is the first of some build that takes patches.
+    number = chain?.first_patch else continue
+    if not plan.takes_patches(build) { continue }
+    is_used[number] = true
+    room_needed = max(room_needed, graph.room_for_patch(graph.patches[number]))
+  }
+
+  room_needed
 }
 
 pub type Reason = no_patches | patches_are_larger

@@ -1,3 +1,4 @@
+import random
 import ./sample_games { BuildNumber, SampleGame, game }
 
 test "a patch that only players with little space use isn't unused" {
@@ -39,4 +40,50 @@ test "the report agrees with the routes of every player" (sample: SampleGame, ta
   unused = unused_patches(graph, target)
   for number in 0..graph.patches.size { expect unused.has(number) == not used.has(number) }
   expect full_downloads(graph, target).map(found => found.build) == reinstalling
+}
+
+// A history of 60 builds and 600 patches, most of them to a later build. Ties are common.
+fn long_game(seed: u64) -> Graph {
+  var rng = random.new(seed)
+  builds = List.filled_by(60, number => planner.Build {
+    bytes: 20 + rng.below(60),
+    is_withdrawn: number < 59 and rng.below(10) == 0,
+  })
+
+  patches = List.filled_by(600, _ => {
+    from = rng.below(60)
+    planner.Patch { from, to: (from + 55 + rng.below(20)) % 60, bytes: 1 + rng.below(15) }
+  })
+
+  Graph(builds, patches)
+}
+
+test "in a long history, deleting all of the unused patches changes nobody's route" (
+  seed: u64,
+  installed: [u8; 4],
+) {
+  set_time_limit(5m)
+  graph = long_game(seed)
+  unused = unused_patches(graph, 59)
+  kept = List<Size>.filled_by(600, number => number).filter(number => not unused.has(number))
+  pruned = Graph(graph.builds, kept.map(number => graph.patches[number]))
+  expect not kept.is_empty() and not unused.is_empty()
+  expect unused_patches(pruned, 59).is_empty()
+
+  // No step needs more than 100 bytes of free space.
+  for build in installed.map(number => Size.of(Int(number) % 61 - 1)) {
+    for free in 0..=100 by 3 {
+      renumbered = pruned.route(build, 59, free).map(route => route.map(step => match step {
+        :patch(number) => planner.Step.patch(kept[number])
+        :full(_) => step
+      }))
+
+      expect renumbered == graph.route(build, 59, free)
+    }
+  }
+
+  reinstalling = List<Size>
+    .filled_by(60, build => build)
+    .filter(build => (graph.route(build, 59, 1_000) else []).first() is some(:full(_)))
+  expect full_downloads(graph, 59).map(found => found.build) == reinstalling
 }

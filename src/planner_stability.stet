@@ -1,0 +1,155 @@
+// Why a plan gives out no new patch as the room shrinks, so long as those that it gives out still
+// fit.
+part of planner
+
+pub spec fn goes_by_patches(plan: Plan, build: Int) -> Bool {
+  chain = chain_at(plan.chains, build) else return false
+  reinstall = plan.reinstall else return true
+  chain.bytes <= reinstall.bytes
+}
+
+// The plan gives this patch to the players who have its source.
+pub spec fn Graph.gives(self, plan: Plan, number: Int) -> Bool {
+  patch = @patches.get(number) else return false
+  goes_by_patches(plan, patch.from) and chain_at(plan.chains, patch.from)?.first_patch == number
+}
+
+// Some player with this much room is given this patch.
+pub spec fn Graph.is_given(self, number: Int, target: Int, room: Int) -> Bool {
+  any plan: Plan { @is_plan(plan, target, room) and @gives(plan, number) }
+}
+
+pub spec fn Graph.still_fits(self, plan: Plan, room: Int) -> Bool {
+  every number, patch in @patches {
+    if @gives(plan, number) {
+      @builds[patch.from].bytes + patch.bytes + @builds[patch.to].bytes <= room
+    }
+  }
+}
+
+// A chain that fits less room fits more, so it can't beat the plan for more.
+proof fn less_room_is_no_cheaper(
+  graph: Graph,
+  target: Int,
+  wide: Plan,
+  more: Int,
+  tight: Plan,
+  less: Int,
+  build: Int,
+) {
+  require graph.is_plan(wide, target, more), graph.is_plan(tight, target, less), less <= more
+  decreases chain_at(tight.chains, build)?.bytes else 0
+  claim if chain_at(tight.chains, build) is some(chain) {
+    chain_at(wide.chains, build) is some(best) and best.bytes <= chain.bytes
+  }
+
+  claim if chain_at(tight.chains, build)?.first_patch is not none {
+    graph.builds.get(target) is some(last) and last.bytes <= less
+  }
+
+  prove graph.is_followable(tight.chains, build, target, less)
+
+  if chain_at(tight.chains, build)?.first_patch is some(number) {
+    less_room_is_no_cheaper(graph, target, wide, more, tight, less, graph.patches[number].to)
+    prove graph.is_followable(tight.chains, graph.patches[number].to, target, less)
+    prove graph.is_no_shortcut(wide.chains, number, more)
+  }
+}
+
+// A chain that's given out still fits, so the plan for less room is as good.
+proof fn given_chains_remain(
+  graph: Graph,
+  target: Int,
+  wide: Plan,
+  more: Int,
+  tight: Plan,
+  less: Int,
+  build: Int,
+) {
+  require graph.is_plan(wide, target, more), graph.is_plan(tight, target, less)
+  require graph.still_fits(wide, less), goes_by_patches(wide, build)
+  decreases chain_at(wide.chains, build)?.bytes else 0
+  claim chain_at(wide.chains, build) is some(best)
+    and chain_at(tight.chains, build) is some(chain)
+    and chain.bytes <= best.bytes
+
+  prove graph.is_followable(wide.chains, build, target, more)
+
+  if chain_at(wide.chains, build)?.first_patch is some(number) {
+    prove graph.gives(wide, number)
+    given_chains_remain(graph, target, wide, more, tight, less, graph.patches[number].to)
+    prove graph.is_no_shortcut(tight.chains, number, less)
+  }
+}
+
+// The full download that the plan chose still fits, if the target does.
+proof fn the_reinstall_remains(
+  graph: Graph,
+  target: Int,
+  wide: Plan,
+  more: Int,
+  tight: Plan,
+  less: Int,
+) {
+  require graph.is_plan(wide, target, more), graph.is_plan(tight, target, less)
+  require graph.still_fits(wide, less),
+    graph.builds.get(target) is some(last) and last.bytes <= less
+  claim if wide.reinstall is some(best) {
+    tight.reinstall is some(chosen) and chosen.bytes <= best.bytes
+  }
+
+  best = wide.reinstall else return
+  given_chains_remain(graph, target, wide, more, tight, less, best.build)
+  prove graph.is_followable(wide.chains, best.build, target, more)
+  if chain_at(wide.chains, best.build)?.first_patch is some(number) {
+    prove graph.gives(wide, number)
+  }
+
+  prove graph.reinstall_bytes(tight.chains, best.build, less) is some(bytes) and bytes <= best.bytes
+}
+
+proof fn less_room_gives_nothing_new(
+  graph: Graph,
+  target: Int,
+  wide: Plan,
+  more: Int,
+  tight: Plan,
+  less: Int,
+  number: Int,
+) {
+  require graph.is_plan(wide, target, more), graph.is_plan(tight, target, less), less <= more
+  require graph.still_fits(wide, less), graph.gives(tight, number)
+  claim graph.gives(wide, number)
+
+  patch = graph.patches[number]
+  prove graph.is_followable(tight.chains, patch.from, target, less)
+  less_room_is_no_cheaper(graph, target, wide, more, tight, less, patch.from)
+  less_room_is_no_cheaper(graph, target, wide, more, tight, less, patch.to)
+  the_reinstall_remains(graph, target, wide, more, tight, less)
+  given_chains_remain(graph, target, wide, more, tight, less, patch.from)
+
+  // Each plan's patch ties with the other's, and wins. So they're the same.
+  prove graph.is_followable(wide.chains, patch.from, target, more)
+  prove graph.is_no_shortcut(wide.chains, number, more)
+  prove chain_at(wide.chains, patch.from)?.first_patch is not none
+  rival = chain_at(wide.chains, patch.from)?.first_patch else return
+  prove graph.wins_tie(rival, number)
+  prove graph.gives(wide, rival)
+  given_chains_remain(graph, target, wide, more, tight, less, graph.patches[rival].to)
+  prove graph.is_no_shortcut(tight.chains, rival, less)
+  prove graph.wins_tie(number, rival)
+}
+
+// One plan stands for all those with less room, down to where one of its patches stops fitting.
+pub proof fn plan_covers(graph: Graph, target: Int, plan: Plan, room: Int, less: Int, number: Int) {
+  require graph.is_plan(plan, target, room), less <= room, graph.still_fits(plan, less)
+  claim if graph.is_given(number, target, less) { graph.gives(plan, number) }
+
+  prove every tight: Plan {
+    if graph.is_plan(tight, target, less) and graph.gives(tight, number) {
+      graph.gives(plan, number)
+    }
+  } by {
+    less_room_gives_nothing_new(graph, target, plan, room, tight, less, number)
+  }
+}
