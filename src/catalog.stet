@@ -23,6 +23,9 @@ pub type Catalog {
   // It has nothing but stored builds and verified patches, and it leaves none of them out.
   claim are_stored_builds(@source, @builds, @graph.builds) and are_numbered(@builds, @numbers)
   claim are_verified_patches(@source, @builds, @patches, @graph.patches)
+  claim every a, entry in @patches {
+    every b in 0..a { @patches[b].key != entry.key }
+  }
   claim every name: Text {
     if @source.builds.row(name) is not none { @numbers.has(name) }
   }

@@ -9,17 +9,18 @@ import ./catalog { Catalog }
 import ./catalog_cache
 import ./planner { Step }
 import ./state { Build, BuildName, State }
+import ./usage
 
 pub fn add_routes(edit router: http.Router<Text>) { router.read("GET /route", show_route) }
 
 // `from` is any text, since an installation may be older than this server.
-data RouteQuery is http.Query { from: Text?, to: BuildName?, free_bytes: Size }
+pub data RouteQuery is http.Query { from: Text?, to: BuildName?, free_bytes: Size }
 
-type StepKind = full | patch
+pub type StepKind = full | patch
 
 // The first three fields after `kind` describe the download, and the others the build that it
 // makes.
-data StepView {
+pub data StepView {
   kind: StepKind,
   url: Text,
   bytes: Int,
@@ -29,7 +30,7 @@ data StepView {
   build_sha256: Text,
 }
 
-data RouteView { from: Text?, to: Text, download_bytes: Int, steps: List<StepView> }
+pub data RouteView { from: Text?, to: Text, download_bytes: Int, steps: List<StepView> }
 RouteView is Json { writes_null = true }
 
 fn show_route(_: Anyone, request: Request, query: RouteQuery) -> RouteView {
@@ -43,7 +44,7 @@ fn show_route(_: Anyone, request: Request, query: RouteQuery) -> RouteView {
   request.compute(() => route_view(catalog, query))
 }
 
-fn route_view(catalog: Catalog, query: RouteQuery) -> RouteView {
+pub fn route_view(catalog: Catalog, query: RouteQuery) -> RouteView {
   claim if succeeds {
     is_right_reply(catalog.source, query, result)
   } else {
@@ -63,6 +64,17 @@ fn route_view(catalog: Catalog, query: RouteQuery) -> RouteView {
       and not build.is_withdrawn
       and build.file.size <= query.free_bytes {
     succeeds
+  }
+
+  // The report relies on this.
+  claim if succeeds {
+    every target, build in catalog.builds {
+      every number, patch in catalog.patches {
+        if build.key == result.to and has_patch(result, patch.key) {
+          usage.is_ever_given(catalog.graph, number, target)
+        }
+      }
+    }
   }
 
   target = catalog.target(query.to)
@@ -105,6 +117,19 @@ fn route_view(catalog: Catalog, query: RouteQuery) -> RouteView {
   }
 
   prove describes_route(catalog.source, query, reply, downloads)
+  spec room = query.free_bytes + catalog.graph.installed_bytes(installed)
+  prove every i, step in reply.steps {
+    every number, patch in catalog.patches {
+      if step.url.bytes == patch_url(patch.key) {
+        route[i] is :patch(taken)
+          and taken == number
+          and catalog.graph.is_given(number, target, room)
+      }
+    }
+  } by {
+    urls_differ(catalog, step, route[i])
+  }
+
   reply
 }
 

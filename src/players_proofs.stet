@@ -136,3 +136,10 @@ proof fn downloads_are_steps(
     }
   }
 }
+
+proof fn urls_differ(catalog: Catalog, view: StepView, step: Step) {
+  require describes(catalog.source, view, download_of(catalog, step)), is_in_catalog(catalog, step)
+  claim every number, patch in catalog.patches {
+    if view.url.bytes == patch_url(patch.key) { step is :patch(taken) and taken == number }
+  }
+}

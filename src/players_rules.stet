@@ -71,18 +71,25 @@ spec fn cost(state: State, query: RouteQuery, downloads: [Download]) -> Int? {
   }
 }
 
+spec fn build_url(name: Str) -> [u8] { "/builds/".bytes + name.bytes + "/file".bytes }
+spec fn patch_url(id: Str) -> [u8] { "/patches/".bytes + id.bytes + "/file".bytes }
+
+pub spec fn has_patch(reply: RouteView, id: Str) -> Bool {
+  any step in reply.steps { step.url.bytes == patch_url(id) }
+}
+
 // The step says where this download is, what its file is, and what build it makes.
 spec fn describes(state: State, step: StepView, download: Download) -> Bool {
   made = build_named(state, step.build) else return false
   step.build_bytes == made.file.size and step.build_sha256 == made.file.sha256 and match download {
     :full(name) => step.kind is :full
-      and step.url.bytes == "/builds/".bytes + name.bytes + "/file".bytes
+      and step.url.bytes == build_url(name)
       and step.build == name
       and step.bytes == made.file.size
       and step.sha256 == made.file.sha256
     :patch(id) => state.patches.row(id) is some(patch)
       and step.kind is :patch
-      and step.url.bytes == "/patches/".bytes + id.bytes + "/file".bytes
+      and step.url.bytes == patch_url(id)
       and step.build == patch.to
       and step.bytes == patch.file.size
       and step.sha256 == patch.file.sha256

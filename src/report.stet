@@ -6,6 +6,7 @@ import ./catalog { Catalog }
 import ./catalog_cache
 import ./state { BuildName }
 import ./usage
+import ./players
 
 pub fn add_routes(edit router: http.Router<Text>) {
   // A report may plan the routes thousands of times over.
@@ -24,12 +25,31 @@ data Report is Json {
 }
 
 fn show_report(_: Staff<Text>, request: Request, query: ReportQuery) -> Report {
+  claim before report_on(used, _) {
+    last catalog_cache.current(_) returned catalog and identical(used.source, catalog.source)
+  }
+
   catalog = catalog_cache.current(request)
   target = catalog.target(query.to)
   request.compute(() => report_on(catalog, target))
 }
 
 fn report_on(catalog: Catalog, target: Size) -> Report {
+  // No player who's sent to this target is given an unused patch, whatever their build and space.
+  claim every query: players.RouteQuery {
+    if players.route_view(catalog, query) returns reply {
+      every unused in result.unused_patches {
+        reply.to != result.to or not players.has_patch(reply, unused.id)
+      }
+    }
+  }
+
+  // Each is described as it's stored, so that a manager knows what they're deleting.
+  claim every unused in result.unused_patches {
+    catalog.source.patches.row(unused.id) is some(patch)
+      and (unused.from, unused.to, unused.bytes) == (patch.from, patch.to, patch.file.size)
+  }
+
   unused_patches = usage.unused_patches(catalog.graph, target).map(number => {
     patch = catalog.graph.patches[number]
     UnusedPatch {
