@@ -18,6 +18,11 @@ import ./state { database }
 import ./verification
 
 fn add_routes(edit router: http.Router<Text>) {
+  // A player can change nothing.
+  claim before http.Router.adds(_, route, _) {
+    not route.writes or route.entry is :credential | :staff
+  }
+
   builds.add_routes(edit router)
   patches.add_routes(edit router)
   players.add_routes(edit router)

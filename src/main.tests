@@ -16,3 +16,34 @@ test "no sequence of requests breaks a rule" (seed: request_search.Seed) with sc
   set_time_limit(5m)
   request_search.run(with_server, seed, set_up)
 }
+
+// Any route that isn't listed here is for release managers alone, including one that's added later.
+const player_routes: List<Text> = [
+  "GET /route",
+  "GET /release",
+  "GET /builds/:name/file",
+  "GET /patches/:id/file",
+  "GET /healthz",
+]
+
+const builder_routes: List<Text> = [
+  "PUT /builds/:name", "POST /patches", "GET /builds", "GET /builds/:name", "GET /patches",
+  "GET /patches/:id",
+]
+
+test "each route lets in just those that README.md names" with scenarios {
+  with_server(() => {
+    routes = scenarios.served_routes()
+    expect (player_routes + builder_routes).all(
+      listed => routes.any(((method, path)) => listed == "{method} {path}")
+    )
+    for (method, pattern) in routes {
+      is_for_players = player_routes.has("{method} {pattern}")
+      is_for_builders = is_for_players or builder_routes.has("{method} {pattern}")
+      path = pattern.replace(":", "")
+      expect (scenarios.anonymous().call(method, path, "").status() == 401) == not is_for_players
+      expect (builder().call(method, path, "").status() is 401 | 403) == not is_for_builders
+      expect manager().call(method, path, "").status() is not 401 | 403
+    }
+  })
+}

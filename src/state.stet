@@ -2,7 +2,7 @@
 import error
 import server/saved_state { Tx }
 import server/store
-import ./access { manager_role }
+import ./access { builder_role, manager_role }
 import ./verifier { Flaw }
 
 const name_characters = ascii_set_where(c => c.is_letter() or c.is_digit() or c is '.' | '-' | '_')
@@ -194,6 +194,14 @@ pub State is saved_state.Stored {
     // A cached catalog is taken to be current if it has the State's revision.
     kept_revision = tx.keeps_rule("every change has a new revision", revision > before.revision)
     proved require kept_revision
+
+    adds_nothing = builds.all_changes(before.builds, (_, old_build, _) => old_build is not none)
+      and patches.all_changes(before.patches, (_, old_patch, _) => old_patch is not none)
+
+    tx.guard_rule(
+      "only a build machine or a release manager uploads",
+      adds_nothing or tx.role >= builder_role,
+    )
 
     needs_no_manager = after.release == before.release
       and builds.all_old_rows(before.builds, _ => false)

@@ -1,7 +1,5 @@
 // Each test breaks a rule in `State.rules` on purpose. The routes never do, so nothing else would
 // notice if a rule were weakened or removed.
-import ./access { builder_role }
-
 fn fake_file(name: Str = "") -> GameFile { GameFile { name, size: 0, sha256: name } }
 
 fn patch_with(status: Status) -> Patch {
@@ -66,6 +64,17 @@ test "only a release manager releases, withdraws, reinstates or deletes" {
   expect not is_allowed(state => state.release = "a", builder_role)
   expect not is_allowed(state => withdraw(edit state, "a"), builder_role)
   expect is_allowed(state => state.patches.put("p", Patch("b", "a", fake_file())), builder_role)
+}
+
+test "only a build machine or a release manager uploads" {
+  role = each(0, builder_role, manager_role)
+  expect is_allowed(state => state.builds.put("c", Build { file: fake_file("c") }), role)
+    == (role != 0)
+  expect is_allowed(state => state.patches.put("p", Patch("b", "a", fake_file())), role)
+    == (role != 0)
+
+  // as the job does
+  expect is_allowed(state => state.patches.put("new", patch_with(:verified)), role)
 }
 
 fn with_loose_file(edit state: State, name: Str) -> GameFile {
