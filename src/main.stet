@@ -17,6 +17,17 @@ import ./report
 import ./state { database }
 import ./verification
 
+// Apart from the store, only an upload writes a file, and only a loose or temporary one is removed.
+claim never uses files except [
+  files.read,
+  saved_state.Store,
+  saved_state.Database.open,
+  saved_state.Database.attend,
+  game_files.Folder.prepare,
+  game_files.Folder.discard,
+  game_files.write_body,
+]
+
 fn add_routes(edit router: http.Router<Text>) {
   // A player can change nothing.
   claim before http.Router.adds(_, route, _) {

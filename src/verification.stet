@@ -4,7 +4,7 @@ import io
 import tasks
 import server/http
 import server/jobs
-import server/saved_state { Tx }
+import server/saved_state { Database, Tx }
 import ./game_files
 import ./state { database, GameFile, State }
 import ./verifier { FileRole, Flaw, PatchFiles }
@@ -61,10 +61,33 @@ fn OpenFiles.fail_if_changed(self, judge: fn() -> Flaw? fails error.Error) -> Fl
 type Outcome = tested(Flaw?) | patch_was_deleted
 
 fn verify(job: jobs.Job<Text>) -> Outcome {
-  patch = database.state().patches.get(job.value) else return :patch_was_deleted
-  source = database.state().builds.get(patch.from) else panic("a patch's builds are stored")
-  target = database.state().builds.get(patch.to) else panic("a patch's builds are stored")
-  :tested(judge_files(patch.file, source.file, target.file))
+  // A failure to read is never taken for a verdict.
+  claim if succeeds and result is :tested(flaw) {
+    last verifier.judge(_, _, _) returned found and found == flaw
+  }
+
+  // The verdict is about this patch and its own two builds.
+  claim before verifier.judge(sizes, digests, _) {
+    last Database<State>.state(_) returned state
+      and state.patches.row(job.value) is some(patch)
+      and state.builds.row(patch.from) is some(source)
+      and state.builds.row(patch.to) is some(target)
+      and (sizes.patch, digests.patch) == (patch.file.size, patch.file.sha256)
+      and (sizes.source, digests.source) == (source.file.size, source.file.sha256)
+      and (sizes.target, digests.target) == (target.file.size, target.file.sha256)
+  }
+
+  (patch, source, target) = {
+    state = database.state()
+    row = state.patches.get(job.value) else return :patch_was_deleted
+    (
+      row.file,
+      state.builds.get(row.from)?.file else panic("a patch's builds are stored"),
+      state.builds.get(row.to)?.file else panic("a patch's builds are stored"),
+    )
+  }
+
+  :tested(judge_files(patch, source, target))
 }
 
 fn judge_files(patch: GameFile, source: GameFile, target: GameFile) -> Flaw? {
@@ -89,6 +112,14 @@ fn judge_files(patch: GameFile, source: GameFile, target: GameFile) -> Flaw? {
 
 // An id is never reused and no file ever changes, so the outcome is still true of this row.
 fn save(edit state: State, edit _tx: Tx, patch_id: Str, outcome: Outcome) {
+  // Only the patch that has passed becomes verified.
+  claim every id: Text {
+    if state.patches.row(id)?.status is some(:verified) {
+      (old state).patches.row(id)?.status is some(:verified)
+        or (id == patch_id and outcome is :tested(none))
+    }
+  }
+
   :tested(flaw) = outcome else return
   _ = state.patches.update(patch_id, patch => patch.record_test(flaw))
 }
