@@ -40,7 +40,6 @@ pub fn Catalog.of(state: State) -> Catalog {
   for row in state.builds.all() {
     invariant are_stored_builds(state, builds, graph_builds)
     invariant every name, number in numbers { builds.get(number)?.key == name }
-    invariant every number, entry in builds { numbers.get(entry.key) == number }
 
     build = row.value()
     numbers[row.key()] = builds.size

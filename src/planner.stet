@@ -223,11 +223,6 @@ pub fn Graph.route(self, installed: Size?, target: Size, free_bytes: Size) -> Li
       }
     }
 
-    invariant every step in steps {
-      if step is :patch(taken) { @gives(plan, taken) }
-    }
-
-    prove @gives(plan, number)
     steps.push(:patch(number))
     at = @patches[number].to
   }

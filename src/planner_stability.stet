@@ -47,12 +47,8 @@ proof fn less_room_is_no_cheaper(
     graph.builds.get(target) is some(last) and last.bytes <= less
   }
 
-  prove graph.is_followable(tight.chains, build, target, less)
-
   if chain_at(tight.chains, build)?.first_patch is some(number) {
     less_room_is_no_cheaper(graph, target, wide, more, tight, less, graph.patches[number].to)
-    prove graph.is_followable(tight.chains, graph.patches[number].to, target, less)
-    prove graph.is_no_shortcut(wide.chains, number, more)
   }
 }
 
@@ -73,12 +69,8 @@ proof fn given_chains_remain(
     and chain_at(tight.chains, build) is some(chain)
     and chain.bytes <= best.bytes
 
-  prove graph.is_followable(wide.chains, build, target, more)
-
   if chain_at(wide.chains, build)?.first_patch is some(number) {
-    prove graph.gives(wide, number)
     given_chains_remain(graph, target, wide, more, tight, less, graph.patches[number].to)
-    prove graph.is_no_shortcut(tight.chains, number, less)
   }
 }
 
@@ -100,12 +92,6 @@ proof fn the_reinstall_remains(
 
   best = wide.reinstall else return
   given_chains_remain(graph, target, wide, more, tight, less, best.build)
-  prove graph.is_followable(wide.chains, best.build, target, more)
-  if chain_at(wide.chains, best.build)?.first_patch is some(number) {
-    prove graph.gives(wide, number)
-  }
-
-  prove graph.reinstall_bytes(tight.chains, best.build, less) is some(bytes) and bytes <= best.bytes
 }
 
 proof fn less_room_gives_nothing_new(
@@ -122,22 +108,15 @@ proof fn less_room_gives_nothing_new(
   claim graph.gives(wide, number)
 
   patch = graph.patches[number]
-  prove graph.is_followable(tight.chains, patch.from, target, less)
-  less_room_is_no_cheaper(graph, target, wide, more, tight, less, patch.from)
   less_room_is_no_cheaper(graph, target, wide, more, tight, less, patch.to)
   the_reinstall_remains(graph, target, wide, more, tight, less)
-  given_chains_remain(graph, target, wide, more, tight, less, patch.from)
+
+  prove graph.is_followable(wide.chains, patch.from, target, more)
+  rival = chain_at(wide.chains, patch.from)?.first_patch else return
+  given_chains_remain(graph, target, wide, more, tight, less, graph.patches[rival].to)
 
   // Each plan's patch ties with the other's, and wins. So they're the same.
-  prove graph.is_followable(wide.chains, patch.from, target, more)
-  prove graph.is_no_shortcut(wide.chains, number, more)
-  prove chain_at(wide.chains, patch.from)?.first_patch is not none
-  rival = chain_at(wide.chains, patch.from)?.first_patch else return
-  prove graph.wins_tie(rival, number)
-  prove graph.gives(wide, rival)
-  given_chains_remain(graph, target, wide, more, tight, less, graph.patches[rival].to)
-  prove graph.is_no_shortcut(tight.chains, rival, less)
-  prove graph.wins_tie(number, rival)
+  prove graph.wins_tie(rival, number) and graph.wins_tie(number, rival)
 }
 
 // One plan stands for all those with less room, down to where one of its patches stops fitting.

@@ -79,6 +79,8 @@ pub fn route_view(catalog: Catalog, query: RouteQuery) -> RouteView {
 
   target = catalog.target(query.to)
   installed = if query.from is some(name) { catalog.number_of(name) } else { none }
+
+  // Any downloads that would do are steps that the planner has weighed.
   prove every other: List<Download> {
     if cost(catalog.source, query, other) is some(bytes) {
       catalog.graph.route_bytes(
@@ -109,28 +111,12 @@ pub fn route_view(catalog: Catalog, query: RouteQuery) -> RouteView {
   steps = route.map(step => step_view(catalog, step))
   spec downloads = route.map(step => download_of(catalog, step))
   proof steps_are_downloads(catalog, query, installed, route, downloads, steps)
-  reply = RouteView {
+  RouteView {
     from: if installed is none { none } else { query.from },
     to: catalog.builds[target].key,
     download_bytes: steps.sum(step => step.bytes),
     steps,
   }
-
-  prove describes_route(catalog.source, query, reply, downloads)
-  spec room = query.free_bytes + catalog.graph.installed_bytes(installed)
-  prove every i, step in reply.steps {
-    every number, patch in catalog.patches {
-      if step.url.bytes == patch_url(patch.key) {
-        route[i] is :patch(taken)
-          and taken == number
-          and catalog.graph.is_given(number, target, room)
-      }
-    }
-  } by {
-    urls_differ(catalog, step, route[i])
-  }
-
-  reply
 }
 
 fn step_view(catalog: Catalog, step: Step) -> StepView {

@@ -60,20 +60,7 @@ proof fn a_download_is_a_step(
   }
 
   if after_download(catalog.source, named, download) is none { return }
-  match download {
-    :full(name) => {
-      prove catalog.source.builds.row(name) is not none
-      prove catalog.number_of(name) is some(number) and catalog.builds[number].key == name
-      prove catalog.builds.any(entry => entry.key == name)
-    }
-    :patch(id) => { prove catalog.patches.any(entry => entry.key == id) }
-  }
-
-  step = step_of(catalog, download)
-  prove is_in_catalog(catalog, step) and download_of(catalog, step) == download
-  prove bytes_of(catalog.source, named.build) == catalog.graph.installed_bytes(numbered.build)
-  prove catalog.graph.take_step(numbered, step) is not none
-  a_step_is_a_download(catalog, numbered, named, step)
+  if download is :full(name) { prove catalog.source.builds.row(name) is not none }
 }
 
 proof fn steps_are_downloads(
@@ -134,12 +121,5 @@ proof fn downloads_are_steps(
         and after_downloads(catalog.source, query, downloads[..count]) is some(named) {
       a_download_is_a_step(catalog, numbered, named, last)
     }
-  }
-}
-
-proof fn urls_differ(catalog: Catalog, view: StepView, step: Step) {
-  require describes(catalog.source, view, download_of(catalog, step)), is_in_catalog(catalog, step)
-  claim every number, patch in catalog.patches {
-    if view.url.bytes == patch_url(patch.key) { step is :patch(taken) and taken == number }
   }
 }

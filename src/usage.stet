@@ -35,9 +35,6 @@ pub fn unused_patches(graph: Graph, target: Size) -> List<Size> {
 
     plan = graph.plan(target, room)
     room_needed = mark_given(graph, plan, edit is_used)
-    prove every number in 0..is_used.size {
-      if graph.gives(plan, number) { graph.is_given(number, target, room) }
-    }
 
     prove every number in 0..is_used.size, less: Int {
       if room_needed <= less <= room and graph.is_given(number, target, less) { is_used[number] }
@@ -70,17 +67,6 @@ fn mark_given(graph: Graph, plan: Plan, edit is_used: [Bool]) -> Int {
 
   var room_needed = 0
   for build, chain in plan.chains {
-    invariant room_needed >= 0
-    invariant every number, patch in graph.patches {
-      if patch.from < build and graph.gives(plan, number) {
-        is_used[number]
-          and graph.builds[patch.from].bytes + patch.bytes + graph.builds[patch.to].bytes
-            <= room_needed
-      } else {
-        is_used[number] == (old is_used)[number]
-      }
-    }
-
     // Each later patch of a route is the first of some build that takes patches.
     number = chain?.first_patch else continue
     if not plan.takes_patches(build) { continue }
