@@ -35,6 +35,7 @@ fn folder() -> Folder { settings.Given<Folder>.get() }
 
 // Removes a file if it's loose. That's only tidying up, so a failure is left for the next start.
 fn Folder.discard(self, name: Str) {
+  claim never uses files except [io.remove, saved_state.Store]
   claim before io.remove(path, _) {
     path == @path_of(name)
       and last saved_state.Database<State>.state(_) returned state

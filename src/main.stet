@@ -1,6 +1,8 @@
 // A server that verifies game patches, and finds each player the smallest downloads that fit their
 // disk. README.md has the API, and NOTES.md the rules that must always hold.
 import cores
+import file_changes
+import io
 import settings
 import system
 import server/config
@@ -23,7 +25,9 @@ claim never uses files except [
   saved_state.Store,
   saved_state.Database.open,
   saved_state.Database.attend,
-  game_files.Folder.prepare,
+  io.make_folders,
+  io.sync,
+  file_changes.remove_temps,
   game_files.Folder.discard,
   game_files.write_body,
 ]

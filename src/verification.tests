@@ -34,7 +34,7 @@ fn with_two_builds(scene: fn()) {
 test "no patch is judged against a damaged target, and the log names its file" {
   with_two_builds(() => {
     since = checkpoint()
-    overwrite("builds", "2", each("XXXXo world", "hello worlX", "hello"))
+    overwrite("builds", "2", each("XXXXo world", "hello worlX", "hello", "hello world!"))
     right = add_patch(right_patch())
     wrong = add_patch(encode([insert("XXXXo world")]))
     expect stays_pending(right) and stays_pending(wrong)
