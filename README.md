@@ -76,31 +76,62 @@ with any free space. `full_downloads` has the builds that get a full download ev
 space, and the `reason` is `no_patches` or `patches_are_larger`.
 
 ## What's proved, and what's only tested
-Proved, for every input:
-- The verifier passes a patch exactly when its instructions make the target byte for byte, as long
-  as its reads return the files' bytes. The job that gives it the stored files is only tested.
-- Looking up a patch to download succeeds exactly if it's verified and its target isn't withdrawn.
-  Sending its bytes is only tested.
-- The planner is given only verified patches, with their true ends and sizes, and each build's true
-  size and withdrawal. That it's given all of them is only tested.
-- A planned route leads to the target, each step fits the space that the player has by then, and no
-  step makes a withdrawn build. If any such sequence of steps exists, there's a route, and none has
-  fewer bytes. Looking up the player's build, caching the planner's input and writing the reply are
-  only tested.
-- No change replaces or removes a build's file, alters a patch's file, ends or verdict, or leaves a
-  withdrawn build as the release. These take the store's library on trust.
+The proofs hold for every input, and take the store's library on trust.
 
-Checked on every change: only a release manager releases, withdraws, reinstates or deletes.
+**Patches**
+- Proved: a patch gets a verdict only if it and both of its builds have their recorded SHA-256. It
+  then passes exactly when its instructions make the target byte for byte, and the job marks no
+  other patch as verified. Looking up a patch to download succeeds exactly if it's verified and its
+  target isn't withdrawn.
+- That supposes that each file has its recorded size, and reads the same throughout the test. Its
+  size, and that its modification time hasn't changed meanwhile, are checked at run time.
+- Only tested: reading the files, the job queue, the wording of flaws, and sending a download. A
+  file that's damaged after the test is still sent if its size is right, and the launcher's check
+  of the SHA-256 has to catch it.
 
-Only tested: the report (against the routes of every player, in small generated games), tokens, the
-wording of flaws, and that accepted uploads and withdrawals survive crashes and disk faults, which
-leave no stray files. test/launcher.py updates a game through the built server.
+**Routes**
+- Proved: the planner's catalog has every stored build and every verified patch, and nothing else.
+- Proved: a reply leads from the player's build to the one that they want, by verified patches and
+  full files. Each step fits the space that they have by then, makes no withdrawn build, and has its
+  file's true URL, sizes and digests. `download_bytes` is their sum, and no other such route has
+  fewer. The planning refuses a player only if there's no such route.
+- Proved: every change raises the store's revision, and a cached catalog is only used if it has the
+  latest one.
+- Only tested: reading the query, which error a refusal has, and passing the new catalog and the
+  reply through the server's library, which writes the JSON. src/model.tests compares the running
+  server with a plain model.
+
+**The report**
+- Proved: no player's reply has a patch that's listed as unused, whatever their build and space,
+  for the same target and the same stored data. Each is listed with its true ends and size. The
+  search behind the list also finds every verified patch that's given out at no amount of space.
+- Only tested: that the reply has all that the search found, `full_downloads`, and that deleting
+  the unused patches changes nobody's route. Those tests use generated games of up to 60 builds.
+
+**Stored data**
+- Proved: no change replaces or removes a build's file, alters a patch's file, ends or verdict, or
+  leaves a withdrawn build as the release.
+- Proved: no file of a stored build or patch is ever listed for removal, and an upload's file is
+  removed only after it's been found on that list. Apart from the store's own work, the only other
+  changes to files are writing an upload, and making their folder and clearing out temporary files
+  at the start.
+- Checked at run time: a new upload's file doesn't have the name of a stored one.
+- Only tested: that accepted uploads and withdrawals survive crashes and disk faults, which leave
+  no stray files.
+
+**Who may do what**
+- Proved: every route that writes needs a token.
+- Checked on every change: only a build machine or a release manager uploads, and only a release
+  manager releases, withdraws, reinstates or deletes.
+- Only tested: tokens, and who gets into each route.
+
+test/launcher.py also updates a game through the built server.
 
 ## Size and speed
 The scripts in slow/ measured these on four cores.
 
 | Case | Result |
 |-|-|
-| Testing a patch between builds of 5 GiB | 12 s, of which 10 are for their SHA-256, with 14 MB of memory |
-| Routes, with 5,000 builds and 92,530 patches | About 750 a second, with 250 MB of memory |
+| Testing a patch between builds of 5 GiB | 13 s, mostly for their SHA-256, with 14 MB of memory |
+| Routes, with 5,000 builds and 92,530 patches | About 750 a second, with 280 MB of memory |
 | The report on those, in a history chosen to be hard | 23 s, while players keep asking |
