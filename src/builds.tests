@@ -78,3 +78,11 @@ test "whatever fails, an acknowledged build is kept whole, and a retry succeeds"
     expect anonymous().get("/builds/1.0/file").body == "abc"
   })
 }
+
+test "a resumed upload doesn't make the end of a file into a build" {
+  with_server(() => {
+    resuming = builder().with_header("content-range", "bytes 5-9/10")
+    expect resuming.call_with_bytes("PUT", "/builds/1.0", "world").status() == 400
+    expect upload_build("1.0", "helloworld").status() == 201
+  })
+}
