@@ -1,3 +1,6 @@
+import codec
+import gzip
+import sha256
 import server/scenarios { anonymous, count_files_containing, kill, start }
 import ./patch_writing { encode, insert }
 import ./scenes { builder, manager, upload_build, upload_patch, with_server }
@@ -51,5 +54,49 @@ test "a failed upload whose temporary file couldn't be removed is gone for good 
     kill()
     start([])
     expect count_files_containing("first bytes") == 0
+  })
+}
+
+// The ways in which HTTP can carry a file, or a part of one.
+type Packing = plain | identity | labeled | whole_range | first_part | last_part | gzipped | form
+
+// Returns a header, and the body that goes with it.
+fn Packing.of(self, file: [u8]) -> (Text, Text, List<u8>) {
+  (size, half) = (file.size, file.size / 2)
+  match self {
+    :plain => ("accept", "*/*", file)
+    :identity => ("content-encoding", "Identity", file)
+    :labeled => ("content-type", "application/gzip", file)
+    :whole_range => ("content-range", "bytes 0-{size - 1}/{size}", file)
+    :first_part => ("content-range", "bytes 0-{half - 1}/{size}", file[..half])
+    :last_part => ("content-range", "bytes {half}-{size - 1}/{size}", file[half..])
+    :gzipped => ("content-encoding", "gzip", gzip.compress(file))
+    :form => (
+      "content-type",
+      "Multipart/Form-Data; boundary=b",
+      concat(["--b\r\ncontent-disposition: form-data; name=file\r\n\r\n", file, "\r\n--b--\r\n"]),
+    )
+  }
+}
+
+type SampleFile = List<u8> where it.size >= 2
+
+test "however a file is sent, it's either stored as it is or refused" (
+  file: SampleFile,
+  packing: Packing,
+  is_patch: Bool,
+) {
+  with_server(() => {
+    for name in ["1", "2"] { _ = upload_build(name, name) }
+    (method, path) = if is_patch { ("POST", "/patches?from=1&to=2") } else { ("PUT", "/builds/3") }
+    (header, value, body) = packing.of(file)
+    reply = builder().with_header(header, value).call_with_bytes(method, path, body)
+    if body == file {
+      expect reply.text_at("sha256") == codec.hex(sha256.sha256(file))
+    } else {
+      expect reply.status() == if header == "content-range" { 400 } else { 415 }
+      expect builder().get("/builds").int_at("builds.size") == 2
+      expect builder().get("/patches").int_at("patches.size") == 0
+    }
   })
 }
