@@ -41,4 +41,6 @@
 - A download checks a file's size but not its SHA-256, so a launcher has to check the route's digests.
 - A file may have 1 TiB and take 24 hours to upload. Uploaders are trusted, so only the disk limits
   how much is stored. `free_bytes` is at most 2^56.
+- An upload's body has to be the whole file and nothing else. A `Content-Range` for a part of it gets
+  400 `partial_upload`, and a `Content-Encoding` or a multipart form gets 415 `wrapped_upload`.
 - Uploads ignore an `idempotency-key` header, since repeating one is harmless.

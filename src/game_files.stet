@@ -53,6 +53,22 @@ fn Folder.discard(self, name: Str) {
 
 pub fn discard(file: GameFile) { folder().discard(file.name) }
 
+// What's accepted is kept for good, so refuse a body that says that it isn't just the file.
+fn check_is_whole_file(request: Request) {
+  if request.header("content-range") is some(range) {
+    is_whole = request.header("content-length")?.to_int() is some(size)
+      and range == "bytes 0-{size - 1}/{size}"
+    error.check(is_whole, "an upload can't be resumed, so send all of it", code: "partial_upload")
+  }
+
+  is_encoded =
+    not (request.header("content-encoding") else "identity").equals_no_case_ascii("identity")
+  is_form = (request.media_type() else "").starts_with("multipart/")
+  if is_encoded or is_form {
+    fail error.new(415, "send the file itself, not encoded or in a form", code: "wrapped_upload")
+  }
+}
+
 // Stores the request's body, and runs `save` as a change. To keep the file, `save` puts it in a
 // row.
 pub fn receive(
@@ -61,6 +77,7 @@ pub fn receive(
   edit out: http.Stream,
   save: saved_state.EditWith<State, GameFile, Response>,
 ) {
+  check_is_whole_file(request)
   name = database.change(rules.caller(caller), (state, tx) => {
     new_name = tx.new_id()
     if state.holds_file(new_name) { panic("an id is never used twice") }
