@@ -1,6 +1,6 @@
 import tasks
 import server/scenarios { anonymous, power_loss, start }
-import ./scenes { builder, manager, upload_build, with_server }
+import ./scenes { builder, manager, overwrite, upload_build, with_server }
 
 with scenarios
 
@@ -84,5 +84,14 @@ test "a resumed upload doesn't make the end of a file into a build" {
     resuming = builder().with_header("content-range", "bytes 5-9/10")
     expect resuming.call_with_bytes("PUT", "/builds/1.0", "world").status() == 400
     expect upload_build("1.0", "helloworld").status() == 201
+  })
+}
+
+test "uploading a damaged build again mends it" {
+  with_server(() => {
+    _ = upload_build("1.0", "abc")
+    overwrite("builds", "1.0", "aXc")
+    expect upload_build("1.0", "abc").status() == 200
+    expect anonymous().get("/builds/1.0/file").body == "abc"
   })
 }

@@ -1,6 +1,6 @@
 // Helpers for the tests that run the real server on a simulated network, disk and clock.
 import json
-import server/scenarios { Reply, TestClient, as_user, becomes_true }
+import server/scenarios { Reply, TestClient, as_user, becomes_true, stored_rows, write_file }
 import ./main
 import ./patch_writing { encode, insert }
 
@@ -57,4 +57,14 @@ pub fn link(from: Int, to: Int) -> Text {
   id = upload_patch("{from}", "{to}", encode([:copy_from(0, 999), insert("{to}")])).text_at("id")
   expect status_after_test(id) == "verified"
   id
+}
+
+// The name on the disk of a build's or a patch's file.
+pub fn file_name(table: Str, key: Str) -> Text {
+  row = stored_rows(table).first_where(row => row.key == key) else panic("it's stored")
+  json.parse(row.value).at("file").at("name").text()
+}
+
+pub fn overwrite(table: Str, key: Str, contents: [u8]) {
+  write_file("data/files/{file_name(table, key)}", contents)
 }

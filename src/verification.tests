@@ -1,22 +1,11 @@
 // A patch is only judged on the bytes that were uploaded, whatever has happened to the disk since.
-import json
 import server/scenarios {
-  anonymous, becomes_true, checkpoint, consistently, remove_file, stored_rows, wait, write_file,
+  anonymous, becomes_true, checkpoint, consistently, remove_file, wait, write_file,
 }
 import ./patch_writing { encode, insert }
-import ./scenes { builder, upload_build, upload_patch, with_server }
+import ./scenes { builder, file_name, overwrite, upload_build, upload_patch, with_server }
 
 with scenarios
-
-// The name on the disk of a build's or a patch's file.
-fn file_name(table: Str, key: Str) -> Text {
-  row = stored_rows(table).first_where(row => row.key == key) else panic("it's stored")
-  json.parse(row.value).at("file").at("name").text()
-}
-
-fn overwrite(table: Str, key: Str, contents: [u8]) {
-  write_file("data/files/{file_name(table, key)}", contents)
-}
 
 fn add_patch(patch: [u8]) -> Text { upload_patch("1", "2", patch).text_at("id") }
 fn right_patch() -> List<u8> { encode([:copy_from(0, 5), insert(" world")]) }
