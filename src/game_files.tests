@@ -1,9 +1,12 @@
 import codec
 import gzip
 import sha256
-import server/scenarios { anonymous, count_files_containing, kill, start }
+import server/scenarios { anonymous, count_files_containing, kill, power_loss, remove_file, start }
 import ./patch_writing { encode, insert }
-import ./scenes { builder, manager, upload_build, upload_patch, with_server }
+import ./scenes {
+  builder, file_name, manager, overwrite, status_after_test, upload_build, upload_patch,
+  with_server,
+}
 
 with scenarios
 
@@ -98,5 +101,58 @@ test "however a file is sent, it's either stored as it is or refused" (
       expect builder().get("/builds").int_at("builds.size") == 2
       expect builder().get("/patches").int_at("patches.size") == 0
     }
+  })
+}
+
+// Stores the builds "1" and "2", and returns the table, key and bytes of the second or of a patch.
+fn add_file(is_patch: Bool) -> (Text, Text, List<u8>) {
+  _ = (upload_build("1", "old"), upload_build("2", "new"))
+  if not is_patch { return ("builds", "2", copy "new".bytes) }
+
+  patch = encode([insert("new")])
+  id = upload_patch("1", "2", patch).text_at("id")
+  expect status_after_test(id) == "verified"
+  ("patches", id, patch)
+}
+
+fn upload_file(is_patch: Bool, file: [u8]) -> scenarios.Reply {
+  if is_patch { upload_patch("1", "2", file) } else { upload_build("2", file) }
+}
+
+test "once an upload is acknowledged, players get its bytes, whatever was on the disk" (
+  is_patch: Bool,
+  remains: List<u8>?,
+) {
+  with_server(() => {
+    (table, key, file) = add_file(is_patch)
+    if remains is some(bytes) {
+      overwrite(table, key, bytes)
+    } else {
+      remove_file("data/files/{file_name(table, key)}")
+    }
+
+    expect upload_file(is_patch, file).status() == 200
+    expect anonymous().get("/{table}/{key}/file").bytes() == file
+
+    // Other bytes never take their place.
+    expect upload_file(is_patch, "bad").status() == if is_patch { 202 } else { 409 }
+    power_loss()
+    start([])
+    expect anonymous().get("/{table}/{key}/file").bytes() == file
+  })
+}
+
+test "whatever fails, a repeated upload harms no sound file, and mends one if it's acknowledged" {
+  set_time_limit(5m)
+  with_server(() => {
+    (table, key, file) = add_file(false)
+    is_damaged = each(false, true)
+    if is_damaged { overwrite(table, key, "bad") }
+    reply = simulate(() => upload_file(false, file))
+
+    power_loss()
+    start([])
+    sent = anonymous().get("/{table}/{key}/file").bytes()
+    expect sent == file or (is_damaged and reply.end is not :status(200) and sent == "bad".bytes)
   })
 }
