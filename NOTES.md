@@ -38,6 +38,8 @@
   one, is listed as unused, and a player who asks for another target may still be given it.
 - If a patch or one of its builds can't be read, or doesn't have its recorded size and SHA-256, the
   patch stays `pending`. The log names the file, and the test is tried again until it's restored.
+- Uploading a stored build or patch again replaces its file with the new copy, which mends it if
+  it's damaged or missing. A patch that was waiting for that file gets its verdict at its next try.
 - A download checks a file's size but not its SHA-256, so a launcher has to check the route's digests.
 - A file may have 1 TiB and take 24 hours to upload. Uploaders are trusted, so only the disk limits
   how much is stored. `free_bytes` is at most 2^56.

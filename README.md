@@ -113,9 +113,10 @@ The proofs hold for every input, and take the store's library on trust.
   leaves a withdrawn build as the release.
 - Proved: no file of a stored build or patch is ever listed for removal, and an upload's file is
   removed only after it's been found on that list. Apart from the store's own work, the only other
-  changes to files are writing an upload, and making their folder and clearing out temporary files
-  at the start.
-- Checked at run time: a new upload's file doesn't have the name of a stored one.
+  changes to files are writing an upload, moving a repeated upload over the stored copy, and making
+  their folder and clearing out temporary files at the start.
+- Checked at run time: a new upload's file doesn't have the name of a stored one, and a repeated
+  upload has the size and SHA-256 of the file that it replaces.
 - Only tested: that accepted uploads and withdrawals survive crashes and disk faults, which leave
   no stray files.
 

@@ -4,7 +4,7 @@ import json { Json }
 import server/http { Anyone, Created, Reply, Request, SignedIn }
 import server/verbs { Verbs }
 import ./state { database, Build, BuildName }
-import ./game_files
+import ./game_files { Saved }
 
 pub fn add_routes(edit router: http.Router<Text>) {
   router.read("GET /builds", list)
@@ -54,12 +54,12 @@ fn upload(caller: SignedIn<Text>, edit out: http.Stream, name: BuildName, reques
         fail error.conflict("a different build has that name", code: "build_differs")
       }
 
-      return http.json_of(200, view(name, stored))
+      return Saved { file: stored.file, response: http.json_of(200, view(name, stored)) }
     }
 
     build = Build { file }
     state.builds.insert(name, build)
     state.loose_files.remove(file.name)
-    Created(view(name, build)).respond()
+    Saved { file, response: Created(view(name, build)).respond() }
   })
 }

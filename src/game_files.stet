@@ -1,11 +1,13 @@
 // Keeps the files of builds and patches, which the verifier has to read at any offset.
 //
 // A file is whole and synced before a row holds it. While no row does, its name is in
-// `State.loose_files`, so that it can be removed even after a crash. No other file is ever removed.
+// `State.loose_files`, so that it can be removed even after a crash. No other file is ever removed,
+// and a stored one is only ever replaced by an upload of the same bytes.
 import codec
 import error
 import file_changes
 import io
+import semaphore
 import settings
 import sha256
 import tasks
@@ -21,6 +23,10 @@ pub const upload_options: http.Options = http.Options {
 }
 
 pub data Folder { path: Path }
+
+// Its one permit is held to remove or renew a file, so that a renewal can't bring back the file of
+// a patch that has just been deleted.
+pub locked port FileTurn = semaphore.Semaphore
 
 // Call this once the store is open, and before any upload can begin.
 pub fn Folder.prepare(self) {
@@ -44,7 +50,7 @@ fn Folder.discard(self, name: Str) {
 
   if not database.state().loose_files.has(name) { return }
   as_cleanup(() => {
-    io.remove(@path_of(name))
+    semaphore.with_permit(FileTurn, () => io.remove(@path_of(name)))
     database.change(rules.no_caller(), (state, _) => state.loose_files.remove(name))
   }) catch e {
     Log.line("couldn't remove a file that's no longer needed: {e}")
@@ -52,6 +58,24 @@ fn Folder.discard(self, name: Str) {
 }
 
 pub fn discard(file: GameFile) { folder().discard(file.name) }
+
+// Puts a new copy of a stored file in its place, in case the disk has damaged or lost the old one.
+fn Folder.renew(self, stored: GameFile, fresh: GameFile) fails error.Error {
+  require fresh.size == stored.size and fresh.sha256 == stored.sha256
+  claim never uses files except [io.rename, saved_state.Store]
+  claim before io.rename(from, to, _) {
+    from == @path_of(fresh.name) and to == @path_of(stored.name)
+  }
+
+  semaphore.with_permit(FileTurn, () => if database.state().holds_file(stored.name) {
+    io.rename(@path_of(fresh.name), @path_of(stored.name))
+  }) catch e {
+    fail match e {
+      io.Error(failure) => failure.error()
+      tasks.CancelReason(_) => error.stopped("an upload was canceled")
+    }
+  }
+}
 
 // What's accepted is kept for good, so refuse a body that says that it isn't just the file.
 fn check_is_whole_file(request: Request) {
@@ -69,13 +93,16 @@ fn check_is_whole_file(request: Request) {
   }
 }
 
-// Stores the request's body, and runs `save` as a change. To keep the file, `save` puts it in a
-// row.
+// `file` is the one in the upload's row. After a repeated upload, it's an earlier one's.
+pub data Saved { file: GameFile, response: Response }
+
+// Stores the request's body, and runs `save` as a change. It either puts the file in a row, or
+// finds the row that has the same bytes.
 pub fn receive(
   caller: SignedIn<Text>,
   request: Request,
   edit out: http.Stream,
-  save: saved_state.EditWith<State, GameFile, Response>,
+  save: saved_state.EditWith<State, GameFile, Saved>,
 ) {
   check_is_whole_file(request)
   name = database.change(rules.caller(caller), (state, tx) => {
@@ -90,7 +117,7 @@ pub fn receive(
     fail e
   }
 
-  response = database.change(
+  saved = database.change(
     rules.caller(caller),
     (state, tx) => save(edit state, edit tx, file),
   ) catch e {
@@ -99,8 +126,15 @@ pub fn receive(
     fail e
   }
 
+  if saved.file.name != file.name {
+    folder().renew(saved.file, file) catch e {
+      discard(file)
+      fail e
+    }
+  }
+
   discard(file)
-  out.send(response)
+  out.send(saved.response)
 }
 
 fn write_body(name: Str, request: Request, edit out: http.Stream) -> GameFile {

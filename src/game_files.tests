@@ -1,6 +1,7 @@
 import codec
 import gzip
 import sha256
+import tasks
 import server/scenarios { anonymous, count_files_containing, kill, power_loss, remove_file, start }
 import ./patch_writing { encode, insert }
 import ./scenes {
@@ -154,5 +155,23 @@ test "whatever fails, a repeated upload harms no sound file, and mends one if it
     start([])
     sent = anonymous().get("/{table}/{key}/file").bytes()
     expect sent == file or (is_damaged and reply.end is not :status(200) and sent == "bad".bytes)
+  })
+}
+
+test "when a patch is deleted as it's uploaded again, it has a file exactly if it's stored" {
+  set_time_limit(5m)
+  with_server(() => {
+    (_, id, patch) = add_file(true)
+    delay = each(0..30)  // An upload takes longer, so the deletion has to wait to fall inside it.
+    simulate(only: [], () => tasks.each_index(2, i => {
+      if i == 0 {
+        _ = tasks.sleep(Duration.from_ms(delay))
+        expect manager().delete("/patches/{id}").status() == 204
+      } else {
+        expect upload_file(true, patch).status() is 200 | 202
+      }
+    }))
+
+    expect count_files_containing("PAT1") == builder().get("/patches").int_at("patches.size")
   })
 }

@@ -3,6 +3,7 @@
 import cores
 import file_changes
 import io
+import semaphore
 import settings
 import system
 import server/config
@@ -29,6 +30,7 @@ claim never uses files except [
   io.sync,
   file_changes.remove_temps,
   game_files.Folder.discard,
+  game_files.Folder.renew,
   game_files.write_body,
 ]
 
@@ -65,6 +67,7 @@ pub fn main() {
   http_config.validate(host)
   with saved_state.Store = database.open(),
       settings.Given = settings.give(folder),
+      game_files.FileTurn = semaphore.Semaphore.new(1),
       catalog_cache.Latest = catalog_cache.Slot() {
     folder.prepare()
     cores.each(config.core_count(port), _ => {

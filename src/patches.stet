@@ -5,7 +5,7 @@ import server/http { Accepted, Anyone, Reply, Request, SignedIn, Staff }
 import server/verbs { Verbs }
 import ./builds { PageQuery }
 import ./state { database, BuildName, Patch, State }
-import ./game_files
+import ./game_files { Saved }
 import ./verification
 
 pub fn add_routes(edit router: http.Router<Text>) {
@@ -83,7 +83,7 @@ fn upload(caller: SignedIn<Text>, edit out: http.Stream, ends: Ends, request: Re
     check_ends(state, ends)
     key = (ends.from, ends.to, file.sha256)
     if state.patches.find(it => it.contents, key) is some((id, stored)) {
-      return http.json_of(200, view(id, stored))
+      return Saved { file: stored.file, response: http.json_of(200, view(id, stored)) }
     }
 
     new_id = tx.new_id()
@@ -91,7 +91,7 @@ fn upload(caller: SignedIn<Text>, edit out: http.Stream, ends: Ends, request: Re
     state.patches.insert(new_id, patch)
     state.loose_files.remove(file.name)
     verification.request(edit tx, new_id)
-    Accepted(view(new_id, patch)).respond()
+    Saved { file, response: Accepted(view(new_id, patch)).respond() }
   })
 }
 
