@@ -7,5 +7,6 @@ limits src/main.stet
   // `including` lets an operator link a subfolder to another disk, which they name in MORE_DATA.
   may edit ($DATA or data) including $MORE_DATA
   only src/verification may use src/state.Patch.record_test
+  only src/catalog_cache may use src/catalog.Catalog.of
   only src/main, src/game_files may use files except files.read
   nobody may use saved_state.Tx.skip_proof

@@ -11,13 +11,14 @@ import server/http
 import server/saved_state
 import ./access
 import ./builds
+import ./catalog { Catalog }
 import ./catalog_cache
 import ./game_files
 import ./patches
 import ./players
 import ./releases
 import ./report
-import ./state { database }
+import ./state { database, State }
 import ./verification
 
 // Apart from the store, only an upload writes a file, and only a loose or temporary one is removed.
@@ -33,6 +34,13 @@ claim never uses files except [
   game_files.Folder.renew,
   game_files.write_body,
 ]
+
+// A catalog is costly, so it's only made with a permit, and after a look at the one that's cached.
+claim before saved_state.Database<State>.read<Frozen<Catalog>>(
+  _, _, _,
+) inside semaphore.with_permit {
+  catalog_cache.Slot.get called
+}
 
 fn add_routes(edit router: http.Router<Text>) {
   // A player can change nothing.
