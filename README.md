@@ -95,8 +95,8 @@ The proofs hold for every input, and take the store's library on trust.
   full files. Each step fits the space that they have by then, makes no withdrawn build, and has its
   file's true URL, sizes and digests. `download_bytes` is their sum, and no other such route has
   fewer. The planning refuses a player only if there's no such route.
-- Proved: every change raises the store's revision, and a cached catalog is only used if it has the
-  latest one.
+- Proved: every change raises the store's revision, and a cached catalog is only used if it's as new
+  as the store was at some time during the request.
 - Only tested: reading the query, which error a refusal has, and passing the new catalog and the
   reply through the server's library, which writes the JSON. src/model.tests compares the running
   server with a plain model.

@@ -4,6 +4,7 @@
 PATCHES is how many lead into each build. Run it in an empty folder, with the built server's path
 in PROGRAM and a free port in PORT.
 """
+import itertools
 import os
 import random
 import sys
@@ -49,6 +50,12 @@ with server() as process, ThreadPoolExecutor(16) as pool:
     release(str(BUILDS - 1))
     with timed("1,000 routes"):
         list(pool.map(ask, [rng.randrange(BUILDS - 1) for _ in range(1_000)]))
+    with timed("1,000 routes for 200 players at once, during uploads"), ThreadPoolExecutor(200) as crowd:
+        routes = [crowd.submit(ask, rng.randrange(BUILDS - 1)) for _ in range(1_000)]
+        for number in itertools.takewhile(lambda _: not routes[-1].done(), itertools.count()):
+            upload_build(f"nightly-{number}", b"")
+        for route in routes:
+            route.result()
     with timed("the report, while players keep asking"):
         pending = pool.submit(get, "/report", MANAGER)
         while not pending.done():

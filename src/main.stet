@@ -76,6 +76,7 @@ pub fn main() {
   with saved_state.Store = database.open(),
       settings.Given = settings.give(folder),
       game_files.FileTurn = semaphore.Semaphore.new(1),
+      catalog_cache.CatalogTurn = semaphore.Semaphore.new(1),
       catalog_cache.Latest = catalog_cache.Slot() {
     folder.prepare()
     cores.each(config.core_count(port), _ => {
