@@ -128,3 +128,11 @@ test "players who ask during a withdrawal don't leave the old routes in the cach
     expect steps_for("from=1&free_bytes=5000") == "full 3"
   })
 }
+
+test "a player whose build is unknown isn't told that its space was counted" {
+  with_server(() => {
+    add_versions(1)
+    expect ask("from=0.9&free_bytes=500").text_at("message")
+      == "the update needs 1000 bytes of free space"
+  })
+}
