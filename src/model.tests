@@ -110,6 +110,14 @@ fn Model.check_route(self, player: Player) {
   if @withdrawn.has(to) or fewest is none {
     expect reply.text_at("error")
       == if @withdrawn.has(to) { "withdrawn" } else { "not_enough_space" }
+    if not @withdrawn.has(to) {
+      // The player is told the least free space that would get them a route.
+      needed = reply.text_at("message").words().filter_map(word => word.to_int())[0]
+      least_disk = needed + size_of(player.installed)
+      expect @fewest_bytes(player.installed, to, least_disk) is not none
+      expect @fewest_bytes(player.installed, to, least_disk - 1) is none
+    }
+
     return
   }
 
