@@ -69,7 +69,8 @@ output. An offset or a length is 8 bytes, with the most significant first.
   and the old build.
 - For a `full`, it deletes the installed build first if the download wouldn't fit beside it.
 
-If even that leaves too little space, the answer is 409 `not_enough_space`.
+If even that leaves too little space, the answer is 409 `not_enough_space`, and its message says how
+much free space would do.
 
 **The report** calls a verified patch unused if it's in no route to the target, from any build and
 with any free space. `full_downloads` has the builds that get a full download even with unlimited

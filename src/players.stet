@@ -101,11 +101,9 @@ pub fn route_view(catalog: Catalog, query: RouteQuery) -> RouteView {
   }
 
   route = catalog.graph.route(installed, target, query.free_bytes) else {
-    needed = catalog.graph.builds[target].bytes
-    fail error.conflict(
-      "the build needs {needed} bytes, counting those of the installed one",
-      code: "not_enough_space",
-    )
+    builds = catalog.graph.builds
+    needed = builds[target].bytes - if installed is some(build) { builds[build].bytes } else { 0 }
+    fail error.conflict("the update needs {needed} bytes of free space", code: "not_enough_space")
   }
 
   steps = route.map(step => step_view(catalog, step))
