@@ -82,8 +82,9 @@ The proofs hold for every input, and take the store's library on trust.
 **Patches**
 - Proved: a patch gets a verdict only if it and both of its builds have their recorded SHA-256. It
   then passes exactly when its instructions make the target byte for byte, and the job marks no
-  other patch as verified. Looking up a patch to download succeeds exactly if it's verified and its
-  target isn't withdrawn.
+  other patch as verified.
+- Proved: a download of a patch begins only if it's verified and its target isn't withdrawn, and one
+  of a build only if that isn't withdrawn. Each is handed the file of the row that was asked for.
 - That supposes that each file has its recorded size, and reads the same throughout the test. Its
   size, and that its modification time hasn't changed meanwhile, are checked at run time.
 - Only tested: reading the files, the job queue, the wording of flaws, and sending a download. A

@@ -9,4 +9,5 @@ limits src/main.stet
   only src/verification may use src/state.Patch.record_test
   only src/catalog_cache may use src/catalog.Catalog.of
   only src/main, src/game_files may use files except files.read
+  only src/game_files, src/verification may use src/game_files.open
   nobody may use saved_state.Tx.skip_proof

@@ -2,8 +2,9 @@
 import error
 import json { Json }
 import server/http { Anyone, Created, Reply, Request, SignedIn }
+import server/saved_state { Database }
 import server/verbs { Verbs }
-import ./state { database, Build, BuildName }
+import ./state { database, Build, BuildName, State }
 import ./game_files { Saved }
 
 pub fn add_routes(edit router: http.Router<Text>) {
@@ -42,6 +43,12 @@ fn show(_: SignedIn<Text>, name: BuildName) -> BuildView {
 }
 
 fn download(_: Anyone, edit out: http.Stream, name: BuildName, request: Request) {
+  // What's sent is the file of the build that was asked for, and it isn't withdrawn.
+  claim before game_files.send(_, file, _, _) {
+    last Database<State>.state(_) returned state
+      and state.builds.row(name) == Build { file, is_withdrawn: false }
+  }
+
   build = database.state().available_build(name)
   game_files.send(request, build.file, "{name}.data", edit out)
 }

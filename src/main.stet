@@ -35,6 +35,9 @@ claim never uses files except [
   game_files.write_body,
 ]
 
+// Only the two routes that claim to check a file first may send one.
+claim never uses game_files.send except [builds.download, patches.download]
+
 // A catalog is costly, so it's only made with a permit, and after a look at the one that's cached.
 claim before saved_state.Database<State>.read<Frozen<Catalog>>(
   _, _, _,
