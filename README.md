@@ -106,9 +106,9 @@ The proofs hold for every input, and take the store's library on trust.
 **The report**
 - Proved: no player's reply has a patch that's listed as unused, whatever their build and space,
   for the same target and the same stored data. Each is listed with its true ends and size. The
-  search behind the list also finds every verified patch that's given out at no amount of space.
-- Only tested: that the reply has all that the search found, `full_downloads`, and that deleting
-  the unused patches changes nobody's route. Those tests use generated games of up to 60 builds.
+  list also has every verified patch that's given out at no amount of space.
+- Only tested: `full_downloads` and its reasons, and that deleting the unused patches changes
+  nobody's route. Those tests use generated games of up to 60 builds.
 
 **Stored data**
 - Proved: no change replaces or removes a build's file, alters a patch's file, ends or verdict, or

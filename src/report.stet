@@ -44,6 +44,12 @@ fn report_on(catalog: Catalog, target: Size) -> Report {
     }
   }
 
+  // It leaves out no verified patch that nobody is given.
+  claim every number, patch in catalog.patches {
+    usage.is_ever_given(catalog.graph, number, target)
+      or any unused in result.unused_patches { unused.id == patch.key }
+  }
+
   // Each is described as it's stored, so that a manager knows what they're deleting.
   claim every unused in result.unused_patches {
     catalog.source.patches.row(unused.id) is some(patch)

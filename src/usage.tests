@@ -42,6 +42,25 @@ test "the report agrees with the routes of every player" (sample: SampleGame, ta
   expect full_downloads(graph, target).map(found => found.build) == reinstalling
 }
 
+test "the reason for a full download is whether any patches lead to the target" (
+  sample: SampleGame,
+  target: BuildNumber,
+) {
+  graph = sample.graph()
+  if graph.builds[target].is_withdrawn { return }
+
+  var linked = Set<Size>.of([target])
+  for _ in graph.builds {
+    for patch in graph.patches {
+      if linked.has(patch.to) and not graph.builds[patch.to].is_withdrawn { linked.add(patch.from) }
+    }
+  }
+
+  for found in full_downloads(graph, target) {
+    expect (found.reason is :patches_are_larger) == linked.has(found.build)
+  }
+}
+
 // A history of 60 builds and 600 patches, most of them to a later build. Ties are common.
 fn long_game(seed: u64) -> Graph {
   var rng = random.new(seed)
