@@ -99,11 +99,12 @@ The proofs hold for every input, and take the store's library on trust.
   fewer. The planning refuses a player only if there's no such route.
 - Proved: every change raises the store's revision, and a cached catalog is only used if it's as new
   as the store was at some time during the request.
-- Only tested: reading the query, which error a refusal has, and passing the new catalog and the
-  reply through the server's library, which writes the JSON. src/model.tests compares the running
-  server with a plain model.
+- Only tested: reading the query, what a refusal says, that players who ask at once share one new
+  catalog, and that the server's library passes the catalog and the reply on as they are, and writes
+  the JSON. src/model.tests compares the running server with a plain model.
 
 **The report**
+- Proved: it's about the build that was asked for, or else the release.
 - Proved: no player's reply has a patch that's listed as unused, whatever their build and space,
   for the same target and the same stored data. Each is listed with its true ends and size. The
   list also has every verified patch that's given out at no amount of space.

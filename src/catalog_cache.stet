@@ -47,7 +47,12 @@ fn cached_since(revision: Int) -> Frozen<Catalog>? {
 }
 
 fn make_catalog(request: Request) -> Frozen<Catalog> {
-  fresh = database.read(request, state => Frozen.of(Catalog.of(state)))
+  fresh = database.read(request, state => {
+    claim identical(result.source, state)
+
+    Frozen.of(Catalog.of(state))
+  })
+
   Latest.put(fresh)
   fresh
 }

@@ -40,8 +40,16 @@ fn show_route(_: Anyone, request: Request, query: RouteQuery) -> RouteView {
       and identical(used.source, catalog.source)
   }
 
+  claim if succeeds {
+    last Request.compute<RouteView>(_, _) returned reply and reply == result
+  }
+
   catalog = catalog_cache.current(request)
-  request.compute(() => route_view(catalog, query))
+  request.compute(() => {
+    claim if succeeds { is_right_reply(catalog.source, query, result) }
+
+    route_view(catalog, query)
+  })
 }
 
 pub fn route_view(catalog: Catalog, query: RouteQuery) -> RouteView {

@@ -25,8 +25,10 @@ data Report is Json {
 }
 
 fn show_report(_: Staff<Text>, request: Request, query: ReportQuery) -> Report {
-  claim before report_on(used, _) {
-    last catalog_cache.current(_) returned catalog and identical(used.source, catalog.source)
+  claim before report_on(used, target) {
+    last catalog_cache.current(_) returned catalog
+      and identical(used.source, catalog.source)
+      and used.builds.get(target)?.key == (query.to else used.source.release)
   }
 
   catalog = catalog_cache.current(request)
@@ -35,6 +37,8 @@ fn show_report(_: Staff<Text>, request: Request, query: ReportQuery) -> Report {
 }
 
 fn report_on(catalog: Catalog, target: Size) -> Report {
+  claim catalog.builds.get(target)?.key == result.to
+
   // No player who's sent to this target is given an unused patch, whatever their build and space.
   claim every query: players.RouteQuery {
     if players.route_view(catalog, query) returns reply {
