@@ -9,6 +9,16 @@
   that isn't passing through. No step ever leads to one.
 - **Is a build secret until it's released?** It isn't here. Anyone can download a build that isn't
   withdrawn, and a route may pass through it, so keep internal builds on another server.
+- **Should stored files and verdicts be checked again?** They aren't. A file that's damaged after its
+  test is sent until someone uploads it again. A verdict is final, even one that the first version
+  of the server gave against a damaged file, so such a patch has to be deleted and uploaded again.
+  The alternative is a job that reads every file again, and stops offering what fails.
+- **May a player delete an installation that the server never stored?** Its size isn't known, so it
+  isn't counted, and they may be refused though the game would fit in its place. The alternative is
+  for the launcher to send that size.
+- **How many players download at once?** The server takes 3 downloads for each MiB of `STET_MEMORY`,
+  or fewer if it's short of file descriptors. Further ones wait for 30 s and get 503. Nothing limits
+  one address, so one client can hold them all. A limit would also hit players who share an address.
 
 ## Rules that must always hold
 1. I'm only offered a patch that has reproduced its target byte for byte.

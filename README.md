@@ -121,7 +121,7 @@ The proofs hold for every input, and take the store's library on trust.
 - Checked at run time: a new upload's file doesn't have the name of a stored one, and a repeated
   upload has the size and SHA-256 of the file that it replaces.
 - Only tested: that accepted uploads and withdrawals survive crashes and disk faults, which leave
-  no stray files.
+  no stray files, that only a whole file is accepted, and that uploading one again mends it.
 
 **Who may do what**
 - Proved: every route that writes needs a token.
@@ -136,6 +136,6 @@ The scripts in slow/ measured these on four cores.
 
 | Case | Result |
 |-|-|
-| Testing a patch between builds of 5 GiB | 13 s, mostly for their SHA-256, with 14 MB of memory |
-| Routes, with 5,000 builds and 92,530 patches | About 750 a second, with 280 MB of memory |
-| The report on those, in a history chosen to be hard | 23 s, while players keep asking |
+| Testing a patch between builds of 5 GiB | 11 s, mostly for their SHA-256, with 13 MB of memory |
+| Routes, with 5,000 builds and 92,530 patches | About 1,300 a second, or 1,100 during uploads, with 190 MB of memory |
+| The report on those, in a history chosen to be hard | 17 s, while players keep asking |
