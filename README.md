@@ -83,10 +83,10 @@ The proofs hold for every input, and take the store's library on trust.
 - Proved: a patch gets a verdict only if it and both of its builds have their recorded SHA-256. It
   then passes exactly when its instructions make the target byte for byte, and the job marks no
   other patch as verified.
-- Proved: a download of a patch begins only if it's verified and its target isn't withdrawn, and one
-  of a build only if that isn't withdrawn. Each is handed the file of the row that was asked for.
 - That supposes that each file has its recorded size, and reads the same throughout the test. Its
   size, and that its modification time hasn't changed meanwhile, are checked at run time.
+- Proved: a download of a patch begins only if it's verified and its target isn't withdrawn, and one
+  of a build only if that isn't withdrawn. Each is handed the file of the row that was asked for.
 - Only tested: reading the files, the job queue, the wording of flaws, and sending a download. A
   file that's damaged after the test is still sent if its size is right, and the launcher's check
   of the SHA-256 has to catch it.
@@ -108,12 +108,12 @@ The proofs hold for every input, and take the store's library on trust.
 - Proved: no player's reply has a patch that's listed as unused, whatever their build and space,
   for the same target and the same stored data. Each is listed with its true ends and size. The
   list also has every verified patch that's given out at no amount of space.
-- Only tested: `full_downloads` and its reasons, and that deleting the unused patches changes
-  nobody's route. Those tests use generated games of up to 60 builds.
+- Only tested: sending the report once it's made, `full_downloads` and its reasons, and that deleting
+  the unused patches changes nobody's route. The last two use generated games of up to 60 builds.
 
 **Stored data**
-- Proved: no change replaces or removes a build's file, alters a patch's file, ends or verdict, or
-  leaves a withdrawn build as the release.
+- Proved: no change to the store removes a build, alters the recorded file of a build or a patch,
+  alters a patch's ends or verdict, or leaves a withdrawn build as the release.
 - Proved: no file of a stored build or patch is ever listed for removal, and an upload's file is
   removed only after it's been found on that list. Apart from the store's own work, the only other
   changes to files are writing an upload, moving a repeated upload over the stored copy, and making
