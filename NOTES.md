@@ -1,14 +1,6 @@
 # Notes
 
 ## Open questions
-- **What does a step need of the player's disk?** The spec doesn't say. A patch is taken to need the
-  old build, the patch and the new build on disk together, after which the first two are deleted. A
-  full download needs only its own size, since the launcher can delete the outdated installation
-  first, which can't play online anyway. If a launcher must never do that, the rule has to change.
-- **May a route start at a withdrawn build?** It may here, since its players need a way off it, and
-  that isn't passing through. No step ever leads to one.
-- **Is a build secret until it's released?** It isn't here. Anyone can download a build that isn't
-  withdrawn, and a route may pass through it, so keep internal builds on another server.
 - **Should stored files and verdicts be checked again?** They aren't. A file that's damaged after its
   test is sent until someone uploads it again. A verdict is final, even one that the first version
   of the server gave against a damaged file, so such a patch has to be deleted and uploaded again.
@@ -16,9 +8,6 @@
 - **May a player delete an installation that the server never stored?** Its size isn't known, so it
   isn't counted, and they may be refused though the game would fit in its place. The alternative is
   for the launcher to send that size.
-- **How many players download at once?** The server takes 3 downloads for each MiB of `STET_MEMORY`,
-  or fewer if it's short of file descriptors. Further ones wait for 30 s and get 503. Nothing limits
-  one address, so one client can hold them all. A limit would also hit players who share an address.
 
 ## Rules that must always hold
 1. I'm only offered a patch that has reproduced its target byte for byte.
@@ -38,12 +27,18 @@
   (400 `same_build`). There may be several patches between two builds.
 - A `from` that the server never stored counts as no installation, and the route's `from` is null.
   Its size isn't known, so it adds nothing to the player's space.
+- A patch needs the old build, the patch and the new build on the player's disk together, after which
+  the first two are deleted. A full download needs only its own size, since the launcher can delete
+  the installation first.
+- A route may start at a withdrawn build, since its players need a way off it.
+- An unreleased build isn't secret. Anyone can download it, and a route may pass through it.
+- A verdict is final. To have a patch tested again, delete it and upload it again.
 - A route may begin with a full download of a smaller, older build and then patch it. Where patches
   alone cost the same as a route with a full download, the player gets the patches.
 - Withdrawing the release leaves none, and routes get 409 `no_release` until a manager releases a
   build. Reinstating a build doesn't release it again.
 - A withdrawn build, and any patch that leads to it, get 410, so a launcher should then ask for a
-  new route. It should do the same after a 404. A download that has already begun isn't cut off.
+  new route. It should do the same after a 404. A withdrawal cuts off no download that has begun.
 - The report is about one target. A patch that leads to a newer, unreleased build, or to a withdrawn
   one, is listed as unused, and a player who asks for another target may still be given it.
 - If a patch or one of its builds can't be read, or doesn't have its recorded size and SHA-256, the
@@ -51,6 +46,10 @@
 - Uploading a stored build or patch again replaces its file with the new copy, which mends it if
   it's damaged or missing. A patch that was waiting for that file gets its verdict at its next try.
 - A download checks a file's size but not its SHA-256, so a launcher has to check the route's digests.
+- There's no limit by address. The server takes 3 downloads for each MiB of `STET_MEMORY`, or fewer if
+  it's short of file descriptors, and one address may fill them all. Its next then waits for 30 s and
+  gets 503. Another address is still served at once, since the server makes room by cutting off a
+  download of the address that has the most.
 - A file may have 1 TiB and take 24 hours to upload. Uploaders are trusted, so only the disk limits
   how much is stored. `free_bytes` is at most 2^56.
 - An upload's body has to be the whole file and nothing else. A `Content-Range` for a part of it gets
