@@ -4,8 +4,8 @@ import tasks
 import server/scenarios { Reply, anonymous, kill, start }
 import ./patch_writing { encode, insert }
 import ./scenes {
-  add_versions, link, manager, release, status_after_test, upload_patch, version, with_server,
-  withdraw,
+  add_versions, link, manager, release, status_after_test, upload_patch, version, with_a_and_b,
+  with_server, withdraw,
 }
 
 with scenarios
@@ -134,5 +134,37 @@ test "a player whose build is unknown isn't told that its space was counted" {
     add_versions(1)
     expect ask("from=0.9&free_bytes=500").text_at("message")
       == "the update needs 1000 bytes of free space"
+  })
+}
+
+test "the game may take the place of an installation that the server never stored" {
+  with_a_and_b(_ => {
+    for from in ["from=ancient&", ""] {
+      expect steps_for("{from}free_bytes=500&installed_bytes=503") == "full b"
+      expect ask("{from}free_bytes=500&installed_bytes=503").json_at("from") == "null"
+
+      refusal = ask("{from}free_bytes=500&installed_bytes=502")
+      expect refusal.status() == 409 and refusal.text_at("error") == "not_enough_space"
+      expect refusal.text_at("message") == "the update needs 501 bytes of free space"
+    }
+  })
+}
+
+test "a stored build counts for its recorded size, whatever the player says" {
+  with_a_and_b(_ => {
+    refusal = ask("from=a&free_bytes=2&installed_bytes=5000")
+    expect refusal.status() == 409 and refusal.text_at("error") == "not_enough_space"
+    expect refusal.text_at("message") == "the update needs 3 bytes of free space"
+  })
+}
+
+test "installed_bytes has the same limits as free_bytes" {
+  with_a_and_b(_ => {
+    most = 1 << 56
+    expect steps_for("from=ancient&free_bytes={most}&installed_bytes={most}") == "full b"
+    for bytes in ["-1", "1e3", "", "{most + 1}"] {
+      expect ask("from=a&free_bytes={bytes}").status() == 400
+      expect ask("from=a&free_bytes=2000&installed_bytes={bytes}").status() == 400
+    }
   })
 }

@@ -68,3 +68,17 @@ pub fn file_name(table: Str, key: Str) -> Text {
 pub fn overwrite(table: Str, key: Str, contents: [u8]) {
   write_file("data/files/{file_name(table, key)}", contents)
 }
+
+pub fn build_a() -> Text { "a".repeat(1_000) }
+pub fn build_b() -> Text { build_a() + "new" }
+pub fn patch_a_to_b() -> List<u8> { encode([:copy_from(0, 1_000), insert("new")]) }
+
+// Runs a scene in which "b" is released, and passes it the id of a verified patch from "a".
+pub fn with_a_and_b(scene: fn(Str)) {
+  with_server(() => {
+    _ = (upload_build("a", build_a()), upload_build("b", build_b()), release("b"))
+    id = upload_patch("a", "b", patch_a_to_b()).text_at("id")
+    expect status_after_test(id) == "verified"
+    scene(id)
+  })
+}
