@@ -93,19 +93,23 @@ fn Model.fewest_bytes(self, at: Version?, to: Version, disk: Int, steps: Int = 4
 }
 
 type FreeBytes = Int where 0 <= it <= 14  // in fifties
-data Player { installed: Version?, wanted: Version?, free: FreeBytes }
+
+// `told` is the size that the player gives for their installation.
+data Player { installed: Version?, wanted: Version?, free: FreeBytes, told: FreeBytes? }
 
 fn Model.check_route(self, player: Player) {
   free = 50 * player.free
-  reply = anonymous().get(
-    "/route?from={player.installed?.name else ""}&to={player.wanted?.name else ""}&free_bytes={free}"
-  )
+  told = 50 * (player.told else 0)
+  ends = "from={player.installed?.name else ""}&to={player.wanted?.name else ""}"
+  size = if player.told is none { "" } else { "&installed_bytes={told}" }
+  reply = anonymous().get("/route?{ends}&free_bytes={free}{size}")
   to = player.wanted else @release else {
     expect reply.text_at("error") == "no_release"
     return
   }
 
-  disk = free + size_of(player.installed)
+  installed_bytes = if player.installed is none { told } else { size_of(player.installed) }
+  disk = free + installed_bytes
   fewest = @fewest_bytes(player.installed, to, disk)
   if @withdrawn.has(to) or fewest is none {
     expect reply.text_at("error")
@@ -113,7 +117,7 @@ fn Model.check_route(self, player: Player) {
     if not @withdrawn.has(to) {
       // The player is told the least free space that would get them a route.
       needed = reply.text_at("message").words().filter_map(word => word.to_int())[0]
-      least_disk = needed + size_of(player.installed)
+      least_disk = needed + installed_bytes
       expect @fewest_bytes(player.installed, to, least_disk) is not none
       expect @fewest_bytes(player.installed, to, least_disk - 1) is none
     }
@@ -164,6 +168,7 @@ test "every route is real, and as small as a plain model's" (
       model.check_route(player)
       model.act(action)
       model.check_route(player)
+      model.check_route(Player { installed: none, wanted: none, free: player.free, told: 7 })
     }
   })
 }

@@ -13,8 +13,14 @@ import ./usage
 
 pub fn add_routes(edit router: http.Router<Text>) { router.read("GET /route", show_route) }
 
-// `from` is any text, since an installation may be older than this server.
-pub data RouteQuery is http.Query { from: Text?, to: BuildName?, free_bytes: Size }
+// `from` is any text, since an installation may be older than this server. Its size is then
+// `installed_bytes`.
+pub data RouteQuery is http.Query {
+  from: Text?,
+  to: BuildName?,
+  free_bytes: Size,
+  installed_bytes: Size = 0,
+}
 
 pub type StepKind = full | patch
 
@@ -60,7 +66,7 @@ pub fn route_view(catalog: Catalog, query: RouteQuery) -> RouteView {
   }
 
   // Nobody is left with a withdrawn build, even on the way, or is turned away though the game would
-  // fit their disk.
+  // fit in place of their installation.
   claim if succeeds {
     every step in result.steps {
       build_named(catalog.source, step.build)?.is_withdrawn == false
@@ -70,7 +76,7 @@ pub fn route_view(catalog: Catalog, query: RouteQuery) -> RouteView {
   claim if wanted_build(catalog.source, query) is some(name)
       and build_named(catalog.source, name) is some(build)
       and not build.is_withdrawn
-      and build.file.size <= query.free_bytes {
+      and build.file.size <= query.free_bytes + installation_bytes(catalog.source, query) {
     succeeds
   }
 

@@ -168,3 +168,17 @@ test "installed_bytes has the same limits as free_bytes" {
     }
   })
 }
+
+test "a player gets a route exactly if the game fits in place of their installation" {
+  with_a_and_b(_ => {
+    for from in ["", "ancient", "a"] {
+      for free in [0, 2, 3, 500, 1_002, 1_003] {
+        for told in [0, 1, 502, 503, 1_003, 1 << 56] {
+          installed = if from == "a" { 1_000 } else { told }
+          reply = ask("from={from}&free_bytes={free}&installed_bytes={told}")
+          expect reply.status() == if free + installed >= 1_003 { 200 } else { 409 }
+        }
+      }
+    }
+  })
+}

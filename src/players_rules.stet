@@ -5,19 +5,22 @@ part of players
 // The full file of the build with this name, or the patch with this id.
 type Download = full(Text) | patch(Text)
 
-spec data Player { build: Text?, free: Int, downloaded: Int }
+// `installed` is the size of their installation, whether or not that's a stored build.
+spec data Player { build: Text?, installed: Int, free: Int, downloaded: Int }
 
 spec fn build_named(state: State, name: Str) -> Build? { state.builds.contents().get(name) }
 
-// A build that was never stored counts as no installation.
+// No patch leads from a build that was never stored, so it has no name here.
 spec fn installed_build(state: State, from: Text?) -> Text? {
   name = try from
   if build_named(state, name) is none { none } else { name }
 }
 
-spec fn bytes_of(state: State, build: Text?) -> Int {
-  name = build else return 0
-  build_named(state, name)?.file.size else 0
+spec fn bytes_of(state: State, name: Str) -> Int { build_named(state, name)?.file.size else 0 }
+
+spec fn installation_bytes(state: State, query: RouteQuery) -> Int {
+  name = installed_build(state, query.from) else return query.installed_bytes
+  bytes_of(state, name)
 }
 
 // Returns the player after one more download, or none if they can't or mustn't take it.
@@ -25,7 +28,7 @@ spec fn after_download(state: State, player: Player, download: Download) -> Play
   (to, bytes) = match download {
     :full(name) => {
       // The installed build may be deleted first.
-      if bytes_of(state, name) > player.free + bytes_of(state, player.build) { return none }
+      if bytes_of(state, name) > player.free + player.installed { return none }
       (name, bytes_of(state, name))
     }
     :patch(id) => {
@@ -41,7 +44,8 @@ spec fn after_download(state: State, player: Player, download: Download) -> Play
   if build_named(state, to)?.is_withdrawn != false { return none }
   Player {
     build: to,
-    free: player.free + bytes_of(state, player.build) - bytes_of(state, to),
+    installed: bytes_of(state, to),
+    free: player.free + player.installed - bytes_of(state, to),
     downloaded: player.downloaded + bytes,
   }
 }
@@ -49,6 +53,7 @@ spec fn after_download(state: State, player: Player, download: Download) -> Play
 spec fn after_downloads(state: State, query: RouteQuery, downloads: [Download]) -> Player? {
   last = downloads.last() else return Player {
     build: installed_build(state, query.from),
+    installed: installation_bytes(state, query),
     free: query.free_bytes,
     downloaded: 0,
   }
