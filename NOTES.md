@@ -5,9 +5,6 @@
   test is sent until someone uploads it again. A verdict is final, even one that the first version
   of the server gave against a damaged file, so such a patch has to be deleted and uploaded again.
   The alternative is a job that reads every file again, and stops offering what fails.
-- **May a player delete an installation that the server never stored?** Its size isn't known, so it
-  isn't counted, and they may be refused though the game would fit in its place. The alternative is
-  for the launcher to send that size.
 
 ## Rules that must always hold
 1. I'm only offered a patch that has reproduced its target byte for byte.
@@ -17,6 +14,8 @@
 5. Once a build or a patch has been accepted, its bytes never change, and a crash doesn't lose it.
 6. A patch that the report calls unused is in nobody's route to that target, whatever their space.
 7. Only build machines and release managers upload, and only release managers release or withdraw.
+8. If the game's full file is sound and fits in place of my installation, whose size the server has
+   or is told, I get a route.
 
 ## Other rules
 - A build's name has 1 to 100 letters, digits, dots, dashes or underscores, and doesn't start with a
@@ -25,8 +24,9 @@
   another under a new name.
 - A patch needs both of its builds to be stored first (409 `unknown_build`), and they must differ
   (400 `same_build`). There may be several patches between two builds.
-- A `from` that the server never stored counts as no installation, and the route's `from` is null.
-  Its size isn't known, so it adds nothing to the player's space.
+- If `from` is absent or was never stored, the route's `from` is null, and the installation's size is
+  `installed_bytes`, or 0 without it. That counts in every step, and in the free space that a refusal
+  names. For a stored `from`, the recorded size counts instead.
 - A patch needs the old build, the patch and the new build on the player's disk together, after which
   the first two are deleted. A full download needs only its own size, since the launcher can delete
   the installation first.
@@ -51,7 +51,7 @@
   gets 503. Another address is still served at once, since the server makes room by cutting off a
   download of the address that has the most.
 - A file may have 1 TiB and take 24 hours to upload. Uploaders are trusted, so only the disk limits
-  how much is stored. `free_bytes` is at most 2^56.
+  how much is stored. `free_bytes` and `installed_bytes` are each at most 2^56.
 - An upload's body has to be the whole file and nothing else. A `Content-Range` for a part of it gets
   400 `partial_upload`, and a `Content-Encoding` or a multipart form gets 415 `wrapped_upload`.
 - Uploads ignore an `idempotency-key` header, since repeating one is harmless.

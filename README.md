@@ -39,7 +39,7 @@ Players send no token. A release manager may also do all that a build machine ma
 
 | Who | Request | What it does |
 |-|-|-|
-| Player | `GET /route?from=BUILD&free_bytes=N` | Returns the route to the release, or to `&to=BUILD`. Leave `from` out for a new installation |
+| Player | `GET /route?from=BUILD&free_bytes=N` | Returns the route to the release, or to `&to=BUILD`. Leave `from` out for a new installation. Add `&installed_bytes=N` to have one counted that the server may never have stored |
 | Player | `GET /builds/NAME/file`, `GET /patches/ID/file` | Downloads a file, or a `Range` of it |
 | Player | `GET /release` | Names the released build |
 | Build machine | `PUT /builds/NAME` | Stores the body as a build. The same bytes again get 200, and others 409 |

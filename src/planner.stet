@@ -142,7 +142,7 @@ pub fn Plan.takes_patches(self, build: Size) -> Bool {
 }
 
 // Returns none if no route fits. `installed` is none for a player who has no stored build.
-pub fn Graph.route(self, installed: Size?, target: Size, free_bytes: Size) -> List<Step>? {
+pub fn Graph.route(self, installed: Size?, target: Size, free_bytes: Int) -> List<Step>? {
   require target < @builds.size, (installed else target) < @builds.size
 
   // The player can follow the route, and it ends at the target.

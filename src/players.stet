@@ -94,13 +94,17 @@ pub fn route_view(catalog: Catalog, query: RouteQuery) -> RouteView {
   target = catalog.target(query.to)
   installed = if query.from is some(name) { catalog.number_of(name) } else { none }
 
+  // Any other installation is replaced by a full download at the first step, so it's as good as
+  // free.
+  free_bytes = query.free_bytes + if installed is none { query.installed_bytes } else { 0 }
+
   // Any downloads that would do are steps that the planner has weighed.
   prove every other: List<Download> {
     if cost(catalog.source, query, other) is some(bytes) {
       catalog.graph.route_bytes(
         installed,
         target,
-        query.free_bytes,
+        free_bytes,
         other.map(download => step_of(catalog, download)),
       ) == bytes
     }
@@ -114,9 +118,10 @@ pub fn route_view(catalog: Catalog, query: RouteQuery) -> RouteView {
     )
   }
 
-  route = catalog.graph.route(installed, target, query.free_bytes) else {
+  route = catalog.graph.route(installed, target, free_bytes) else {
     builds = catalog.graph.builds
-    needed = builds[target].bytes - if installed is some(build) { builds[build].bytes } else { 0 }
+    replaced = if installed is some(build) { builds[build].bytes } else { query.installed_bytes }
+    needed = builds[target].bytes - replaced
     fail error.conflict("the update needs {needed} bytes of free space", code: "not_enough_space")
   }
 

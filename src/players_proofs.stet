@@ -22,8 +22,17 @@ spec fn is_same_build(catalog: Catalog, number: Int?, name: Text?) -> Bool {
 
 spec fn is_same_player(catalog: Catalog, numbered: planner.Progress, named: Player) -> Bool {
   is_same_build(catalog, numbered.build, named.build)
-    and numbered.free == named.free
     and numbered.downloaded == named.downloaded
+    and if named.build is some(name) {
+      numbered.free == named.free and named.installed == bytes_of(catalog.source, name)
+    } else {
+      numbered.free == named.free + named.installed
+    }
+}
+
+// The planner takes an installation that it has no number for as free space.
+spec fn planned_free_bytes(query: RouteQuery, installed: Int?) -> Int {
+  query.free_bytes + if installed is none { query.installed_bytes } else { 0 }
 }
 
 spec fn is_in_catalog(catalog: Catalog, step: Step) -> Bool {
@@ -76,7 +85,8 @@ proof fn steps_are_downloads(
     every i, step in steps { downloads[i] == download_of(catalog, step) }
   require views.size == steps.size,
     every i, view in views { describes(catalog.source, view, downloads[i]) }
-  claim if catalog.graph.follow(installed, query.free_bytes, steps) is some(numbered) {
+  claim if catalog.graph.follow(installed, planned_free_bytes(query, installed), steps)
+      is some(numbered) {
     after_downloads(catalog.source, query, downloads) is some(named)
       and is_same_player(catalog, numbered, named)
       and named.downloaded == views.sum(view => view.bytes)
@@ -92,7 +102,8 @@ proof fn steps_are_downloads(
       downloads[..count],
       views[..count],
     )
-    if catalog.graph.follow(installed, query.free_bytes, steps[..count]) is some(numbered)
+    if catalog.graph.follow(installed, planned_free_bytes(query, installed), steps[..count])
+          is some(numbered)
         and after_downloads(catalog.source, query, downloads[..count]) is some(named) {
       a_step_is_a_download(catalog, numbered, named, last)
     }
@@ -110,14 +121,15 @@ proof fn downloads_are_steps(
   require steps.size == downloads.size,
     every i, download in downloads { steps[i] == step_of(catalog, download) }
   claim if after_downloads(catalog.source, query, downloads) is some(named) {
-    catalog.graph.follow(installed, query.free_bytes, steps) is some(numbered)
+    catalog.graph.follow(installed, planned_free_bytes(query, installed), steps) is some(numbered)
       and is_same_player(catalog, numbered, named)
   }
 
   if downloads.last() is some(last) {
     count = downloads.size - 1
     downloads_are_steps(catalog, query, installed, downloads[..count], steps[..count])
-    if catalog.graph.follow(installed, query.free_bytes, steps[..count]) is some(numbered)
+    if catalog.graph.follow(installed, planned_free_bytes(query, installed), steps[..count])
+          is some(numbered)
         and after_downloads(catalog.source, query, downloads[..count]) is some(named) {
       a_download_is_a_step(catalog, numbered, named, last)
     }
