@@ -39,6 +39,15 @@ pub fn Patch.record_test(edit self, flaw: Flaw?) {
   @status = if flaw is some(found) { :rejected(found) } else { :verified }
 }
 
+// Whether a stored file is marked as damaged. `version` goes up whenever that changes, and whenever
+// the file is uploaded again.
+pub data Condition { is_damaged: Bool, version: Int }
+
+// A file, and the version that it had before someone opened it.
+pub type Look { pub readonly file: GameFile, pub readonly version: Int }
+
+pub data Finding { look: Look, is_damaged: Bool }
+
 pub data BuildIndexes { file: store.Index<Text> }
 
 BuildIndexes is store.Indexes<Text, Build> {
@@ -59,6 +68,8 @@ pub type State {
   pub patches: store.Table<Text, Patch, store.InMemory, PatchIndexes> = store.Table(),  // by id
   // The files that no row holds, by name, with the time since when.
   pub loose_files: store.Table<Text, Moment> = store.Table(),
+  // By the file's name. One that has never been marked or uploaded again has no row.
+  pub readonly conditions: store.Table<Text, Condition> = store.Table(),
   pub release: Text? = none,       // the name of the build that players are sent to
   pub readonly revision: Int = 0,  // counts the changes, so that a cache can tell that it's stale
 }
@@ -102,7 +113,64 @@ pub fn State.holds_file(self, name: Str) -> Bool {
 
 // Lists a file for removal, unless a row holds it.
 pub fn State.let_go_of_file(edit self, name: Str, now: Moment) {
-  if not @holds_file(name) { @loose_files.put(name, now) }
+  if @holds_file(name) { return }
+  @loose_files.put(name, now)
+  @conditions.remove(name)
+}
+
+pub spec fn State.has_mark(self, file: GameFile) -> Bool {
+  @conditions.row(file.name) is some(condition) and condition.is_damaged
+}
+
+pub fn State.is_marked(self, file: GameFile) -> Bool {
+  claim result == @has_mark(file)
+
+  @conditions.get(file.name)?.is_damaged else false
+}
+
+fn State.version_of(self, file: GameFile) -> Int { @conditions.get(file.name)?.version else 0 }
+
+pub fn State.look_at(self, file: GameFile) -> Look {
+  claim result.file == file and result.version == @version_of(file)
+
+  Look { file, version: @version_of(file) }
+}
+
+// Marks a file or clears its mark, unless something newer is known of it.
+pub fn State.record_finding(edit self, finding: Finding) {
+  // What was found in an old copy says nothing about the one that has replaced it.
+  claim if finding.look.version < (old self).version_of(finding.look.file) {
+    identical(self, old self)
+  }
+
+  claim if finding.look.version == (old self).version_of(finding.look.file)
+      and (old self).holds_file(finding.look.file.name) {
+    @has_mark(finding.look.file) == finding.is_damaged
+  }
+
+  claim @conditions.differs_only_at(old @conditions, finding.look.file.name)
+
+  file = finding.look.file
+  if finding.look.version == @version_of(file) and finding.is_damaged != @is_marked(file) {
+    @set_condition(file, finding.is_damaged)
+  }
+}
+
+// Call this once a new copy has taken the file's place.
+pub fn State.record_renewal(edit self, file: GameFile) {
+  // It has no mark, and every look that has begun is out of date.
+  claim if (old self).holds_file(file.name) {
+    not @has_mark(file) and @version_of(file) > (old self).version_of(file)
+  }
+
+  claim @conditions.differs_only_at(old @conditions, file.name)
+
+  @set_condition(file, is_damaged: false)
+}
+
+fn State.set_condition(edit self, file: GameFile, is_damaged: Bool) {
+  if not @holds_file(file.name) { return }  // Its patch has been deleted.
+  @conditions.put(file.name, Condition { is_damaged, version: @version_of(file) + 1 })
 }
 
 // No file that's listed for removal has the bytes of a build or a patch.
@@ -131,7 +199,7 @@ pub State is saved_state.Stored {
 
   // This runs after every change. If a rule is broken, nothing is saved.
   fn rules(before: State, after: State, edit tx: Tx) {
-    State { builds, patches, loose_files, release: _, revision } = after
+    State { builds, patches, loose_files, conditions, release: _, revision } = after
 
     // Players have these bytes installed, and patches were tested against them.
     builds_are_fixed = builds.all_changes(before.builds, (_, old_build, new_build) => {
@@ -190,6 +258,16 @@ pub State is saved_state.Stored {
     if not tx.skips_proof {
       proved require if before.keeps_its_files() { after.keeps_its_files() }
     }
+
+    // A finding is taken to be current if it has the file's version, so none may come round again.
+    kept_versions = tx.keeps_rule(
+      "a stored file's condition only changes to a higher version",
+      conditions.all_changes(before.conditions, (name, old_condition, new_condition) => {
+        condition = new_condition else return not after.holds_file(name)
+        condition.version > (old_condition?.version else 0)
+      }),
+    )
+    proved require kept_versions
 
     // A cached catalog is taken to be current if it has the State's revision.
     kept_revision = tx.keeps_rule("every change has a new revision", revision > before.revision)

@@ -6,14 +6,19 @@ fn patch_with(status: Status) -> Patch {
   Patch { from: "a", to: "b", file: fake_file("p"), status }
 }
 
+fn damage_in(state: State, name: Str) -> Finding {
+  Finding { look: state.look_at(fake_file(name)), is_damaged: true }
+}
+
 // Returns whether the rules allow this edit of a State that has the builds "a" and "b", and a patch
-// between them that's "new" and one that's "bad", and the loose file "upload".
+// between them that's "new" and one that's "bad" and marked, and the loose file "upload".
 fn is_allowed(make_edit: fn(edit State), role: Int = manager_role) -> Bool {
   var before = State {}
   for name in ["a", "b"] { before.builds.insert(name, Build { file: fake_file(name) }) }
   before.patches.insert("new", patch_with(:pending))
   before.patches.insert("bad", Patch { ..patch_with(:rejected(:bad_header)), file: fake_file("q") })
   before.loose_files.insert("upload", Moment.epoch())
+  before.record_finding(damage_in(before, "q"))
   var after = copy before, tx = saved_state.fake_tx("mia", Moment.epoch(), role)
   make_edit(edit after)
   saved_state.run_rules(before, after, edit tx)
@@ -122,4 +127,39 @@ test "a file is let go of only once no row holds it" {
     state.let_go_of_file("shared", Moment.epoch())
     expect state.loose_files.has("shared") == is_last
   }
+}
+
+test "a stored file's condition only changes to a higher version" {
+  version = each(0..=2)
+  expect is_allowed(state => state.conditions.put("q", Condition { is_damaged: false, version }))
+    == (version == 2)
+  expect not is_allowed(state => state.conditions.remove("q"))
+}
+
+test "a deleted patch's mark goes with it, and a late finding doesn't bring it back" {
+  expect is_allowed(state => {
+    state.patches.remove("bad")
+    state.let_go_of_file("q", Moment.epoch())
+    state.record_finding(damage_in(State {}, "q"))
+    expect state.conditions.size() == 0
+  })
+}
+
+test "a finding gives way to an upload or a mark that came after its look" {
+  file = fake_file("a")
+  var state = State {}
+  state.builds.insert("a", Build { file })
+
+  old_damage = damage_in(state, "a")
+  state.record_renewal(file)
+  state.record_finding(old_damage)
+  expect not state.is_marked(file)
+
+  was_sound = Finding { look: state.look_at(file), is_damaged: false }
+  state.record_finding(damage_in(state, "a"))
+  state.record_finding(was_sound)
+  expect state.is_marked(file)
+
+  state.record_finding(Finding { look: state.look_at(file), is_damaged: false })
+  expect not state.is_marked(file)
 }
