@@ -51,6 +51,8 @@ Players send no token. A release manager may also do all that a build machine ma
 | Release manager | `PUT` or `DELETE /builds/NAME/withdrawal` | Withdraws a build, or reinstates it |
 | Release manager | `GET /report` | Lists `unused_patches` and `full_downloads` for the release, or for `?to=BUILD` |
 | Release manager | `DELETE /patches/ID` | Deletes a patch |
+| Release manager | `POST /check` | Begins to read every stored file in the background, unless a check is running, and gets 202 |
+| Release manager | `GET /check` | Says whether a check is `running`, and lists the `damaged_builds` and `damaged_patches`, sorted |
 
 A refusal looks like `{"error": "not_enough_space", "message": "…"}`. `GET /healthz` is for monitors.
 

@@ -10,4 +10,6 @@ limits src/main.stet
   only src/catalog_cache may use src/catalog.Catalog.of
   only src/main, src/game_files may use files except files.read
   only src/game_files, src/verification may use src/game_files.open
+  only src/game_files may use src/state.State.record_renewal
+  only src/checks may use src/state.State.record_finding
   nobody may use saved_state.Tx.skip_proof

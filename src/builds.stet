@@ -44,13 +44,17 @@ fn show(_: SignedIn<Text>, name: BuildName) -> BuildView {
 
 fn download(_: Anyone, edit out: http.Stream, name: BuildName, request: Request) {
   // What's sent is the file of the build that was asked for, and it isn't withdrawn.
-  claim before game_files.send(_, file, _, _) {
+  claim before game_files.send(_, sent, _, _) {
     last Database<State>.state(_) returned state
-      and state.builds.row(name) == Build { file, is_withdrawn: false }
+      and state.builds.row(name) == Build { file: sent.file, is_withdrawn: false }
   }
 
-  build = database.state().available_build(name)
-  game_files.send(request, build.file, "{name}.data", edit out)
+  look = {
+    state = database.state()
+    state.look_at(state.available_build(name).file)
+  }
+
+  game_files.send(request, look, "{name}.data", edit out)
 }
 
 // Sending the same bytes again succeeds, so a build machine can retry without harm.

@@ -14,7 +14,8 @@ import tasks
 import server/http { Request, Response, SignedIn }
 import server/rules
 import server/saved_state { Tx }
-import ./state { database, GameFile, State }
+import ./state { database, Finding, GameFile, Look, State }
+import ./verifier
 
 pub const upload_options: http.Options = http.Options {
   max_body: 1 << 40,
@@ -59,7 +60,8 @@ fn Folder.discard(self, name: Str) {
 
 pub fn discard(file: GameFile) { folder().discard(file.name) }
 
-// Puts a new copy of a stored file in its place, in case the disk has damaged or lost the old one.
+// Puts a new copy of a stored file in its place, in case the disk has damaged or lost the old one,
+// and clears its mark.
 fn Folder.renew(self, stored: GameFile, fresh: GameFile) fails error.Error {
   require fresh.size == stored.size and fresh.sha256 == stored.sha256
   claim never uses files except [io.rename, saved_state.Store]
@@ -67,14 +69,28 @@ fn Folder.renew(self, stored: GameFile, fresh: GameFile) fails error.Error {
     from == @path_of(fresh.name) and to == @path_of(stored.name)
   }
 
-  semaphore.with_permit(FileTurn, () => if database.state().holds_file(stored.name) {
+  // The version goes up after the move, so whoever opened the old copy has an older one.
+  claim before saved_state.Database.change(_, _, _) { io.rename returned _ }
+  claim if succeeds {
+    after io.rename(_, _, _) returned _ { saved_state.Database.change returned _ }
+  }
+
+  is_moved = semaphore.with_permit(FileTurn, () => {
+    if not database.state().holds_file(stored.name) { return false }
     io.rename(@path_of(fresh.name), @path_of(stored.name))
+    true
   }) catch e {
     fail match e {
       io.Error(failure) => failure.error()
       tasks.CancelReason(_) => error.stopped("an upload was canceled")
     }
   }
+
+  if not is_moved { return }
+  database.change(rules.no_caller(), (state, tx) => {
+    tx.allow_when_full()
+    state.record_renewal(stored)
+  })
 }
 
 // What's accepted is kept for good, so refuse a body that says that it isn't just the file.
@@ -154,18 +170,62 @@ pub fn damaged(file: GameFile) -> error.Error {
   error.other("the stored file {file.name} doesn't have its recorded size and SHA-256")
 }
 
-pub fn open(file: GameFile) -> io.File fails error.Error {
-  {
-    opened = io.open(folder().path_of(file.name))
-    if opened.size() != file.size { fail damaged(file) }
-    opened
-  } catch io.Error(e) {
+pub fn open(look: Look) -> io.File fails error.Error {
+  (open_whole(look) else fail damaged(look.file)) catch io.Error(e) {
     fail error.other("a stored file can't be read: {e}")
   }
 }
 
+// Returns none if the file is missing or has the wrong size. No other failure shows that it's
+// damaged.
+fn open_whole(look: Look) -> io.File? fails io.Error {
+  opened = io.open(folder().path_of(look.file.name)) catch e {
+    if e.reason is :missing | :not_folder | :not_file { return none }
+    fail e
+  }
+
+  stat = opened.stat()
+  if stat.kind is :file and stat.size == look.file.size { opened } else { none }
+}
+
+// Reads all of a stored file, to find out whether it's damaged.
+pub fn inspect(file: GameFile) -> Finding fails io.Error {
+  look = database.state().look_at(file)
+  opened = open_whole(look) else return Finding { look, is_damaged: true }
+  Finding { look, is_damaged: not opened.fail_if_changed(() => is_intact(opened, file)) }
+}
+
+const chunk_size = 128 << 10
+
+fn is_intact(opened: io.File, file: GameFile) -> Bool fails io.Error {
+  claim never uses files except [files.read]
+  claim every contents: List<u8> {
+    if succeeds and io.holds(opened.name, contents) {
+      result == (contents.size == file.size and verifier.is_digest_of(file.sha256, contents))
+    }
+  }
+
+  if opened.size() != file.size { return false }
+
+  var hash = sha256.Sha256.new(), done: Size = 0
+  while done < file.size {
+    invariant every contents: List<u8> {
+      if io.holds(opened.name, contents) {
+        contents.size == file.size and hash.has_input(contents[..done])
+      }
+    }
+
+    if not tasks.yield_now() { fail opened.error(:canceled) }
+    count = min(file.size - done, chunk_size)
+    hash.add(opened.read_exact(done, count) else return false)
+    done += count
+  }
+
+  codec.hex(hash.digest()) == file.sha256
+}
+
 // The bytes at a URL never change, so any range may be sent, and a player can resume a download.
-pub fn send(request: Request, file: GameFile, name: Str, edit out: http.Stream) {
+pub fn send(request: Request, look: Look, name: Str, edit out: http.Stream) {
   head = http.user_file_download("application/octet-stream", name, [])
-  out.send_file(request, open(file), head.header("etag", "\"{file.sha256}\""))
+  out.send_file(request, open(look), head.header("etag", "\"{look.file.sha256}\""))
 }

@@ -13,6 +13,7 @@ import ./access
 import ./builds
 import ./catalog { Catalog }
 import ./catalog_cache
+import ./checks
 import ./game_files
 import ./patches
 import ./players
@@ -52,6 +53,7 @@ fn add_routes(edit router: http.Router<Text>) {
   }
 
   builds.add_routes(edit router)
+  checks.add_routes(edit router)
   patches.add_routes(edit router)
   players.add_routes(edit router)
   releases.add_routes(edit router)

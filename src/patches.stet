@@ -62,16 +62,21 @@ fn show(_: SignedIn<Text>, id: Str) -> PatchView {
 
 fn download(_: Anyone, edit out: http.Stream, id: Str, request: Request) {
   // What's sent is the file of the patch that was asked for, and players may have it.
-  claim before game_files.send(_, file, _, _) {
+  claim before game_files.send(_, sent, _, _) {
     last Database<State>.state(_) returned state
       and state.patches.row(id) is some(stored)
-      and stored.file == file
+      and stored.file == sent.file
       and stored.status is :verified
       and state.builds.row(stored.to)?.is_withdrawn == false
   }
 
-  patch = database.state().offered_patch(id)
-  game_files.send(request, patch.file, "{patch.from}-to-{patch.to}.patch", edit out) catch e {
+  (look, name) = {
+    state = database.state()
+    patch = state.offered_patch(id)
+    (state.look_at(patch.file), "{patch.from}-to-{patch.to}.patch")
+  }
+
+  game_files.send(request, look, name, edit out) catch e {
     _ = database.state().offered_patch(id)  // If it has just been deleted, that's the answer.
     fail e
   }

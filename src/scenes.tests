@@ -1,6 +1,8 @@
 // Helpers for the tests that run the real server on a simulated network, disk and clock.
 import json
-import server/scenarios { Reply, TestClient, as_user, becomes_true, stored_rows, write_file }
+import server/scenarios {
+  Reply, TestClient, as_user, becomes_true, read_file_bytes, remove_file, stored_rows, write_file,
+}
 import ./main
 import ./patch_writing { encode, insert }
 
@@ -67,6 +69,32 @@ pub fn file_name(table: Str, key: Str) -> Text {
 
 pub fn overwrite(table: Str, key: Str, contents: [u8]) {
   write_file("data/files/{file_name(table, key)}", contents)
+}
+
+// Changes the last byte of a stored file.
+pub fn spoil(table: Str, key: Str) {
+  var contents = read_file_bytes("data/files/{file_name(table, key)}") else panic("it has a file")
+  contents[contents.size - 1] ^= 1
+  overwrite(table, key, contents)
+}
+
+pub fn lose_file(table: Str, key: Str) { remove_file("data/files/{file_name(table, key)}") }
+
+// The names of the builds that are marked as damaged, and then the ids of the patches.
+pub fn marks() -> List<Text> {
+  reply = manager().get("/check")
+  json.decode<List<Text>>(reply.json_at("damaged_builds"))
+    + json.decode<List<Text>>(reply.json_at("damaged_patches"))
+}
+
+pub fn marks_after_check() -> List<Text> {
+  expect becomes_true(5m, () => manager().get("/check").json_at("running") == "false")
+  marks()
+}
+
+pub fn check_files() -> List<Text> {
+  expect manager().post("/check", "").status() == 202
+  marks_after_check()
 }
 
 pub fn build_a() -> Text { "a".repeat(1_000) }

@@ -71,6 +71,7 @@ pub type State {
   // By the file's name. One that has never been marked or uploaded again has no row.
   pub readonly conditions: store.Table<Text, Condition> = store.Table(),
   pub release: Text? = none,       // the name of the build that players are sent to
+  pub is_checking: Bool = false,   // whether a check of the files is running
   pub readonly revision: Int = 0,  // counts the changes, so that a cache can tell that it's stale
 }
 
@@ -199,7 +200,7 @@ pub State is saved_state.Stored {
 
   // This runs after every change. If a rule is broken, nothing is saved.
   fn rules(before: State, after: State, edit tx: Tx) {
-    State { builds, patches, loose_files, conditions, release: _, revision } = after
+    State { builds, patches, loose_files, conditions, release: _, is_checking, revision } = after
 
     // Players have these bytes installed, and patches were tested against them.
     builds_are_fixed = builds.all_changes(before.builds, (_, old_build, new_build) => {
@@ -288,6 +289,11 @@ pub State is saved_state.Stored {
     tx.guard_rule(
       "only a release manager releases, withdraws, reinstates or deletes",
       needs_no_manager or tx.role >= manager_role,
+    )
+
+    tx.guard_rule(
+      "only a release manager begins a check",
+      before.is_checking or not is_checking or tx.role >= manager_role,
     )
   }
 }

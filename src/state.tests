@@ -1,5 +1,7 @@
 // Each test breaks a rule in `State.rules` on purpose. The routes never do, so nothing else would
 // notice if a rule were weakened or removed.
+pub fn empty_state() -> State { State {} }
+
 fn fake_file(name: Str = "") -> GameFile { GameFile { name, size: 0, sha256: name } }
 
 fn patch_with(status: Status) -> Patch {
@@ -162,4 +164,9 @@ test "a finding gives way to an upload or a mark that came after its look" {
 
   state.record_finding(Finding { look: state.look_at(file), is_damaged: false })
   expect not state.is_marked(file)
+}
+
+test "only a release manager begins a check" {
+  role = each(0, builder_role, manager_role)
+  expect is_allowed(state => state.is_checking = true, role) == (role == manager_role)
 }

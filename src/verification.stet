@@ -6,7 +6,7 @@ import server/http
 import server/jobs
 import server/saved_state { Database, Tx }
 import ./game_files
-import ./state { database, GameFile, State }
+import ./state { database, Look, State }
 import ./verifier { FileRole, Flaw, PatchFiles }
 
 // A job holds a patch's id.
@@ -81,18 +81,28 @@ fn verify(job: jobs.Job<Text>) -> Outcome {
     state = database.state()
     row = state.patches.get(job.value) else return :patch_was_deleted
     (
-      row.file,
-      state.builds.get(row.from)?.file else panic("a patch's builds are stored"),
-      state.builds.get(row.to)?.file else panic("a patch's builds are stored"),
+      state.look_at(row.file),
+      state.look_at(state.builds.get(row.from)?.file else panic("a patch's builds are stored")),
+      state.look_at(state.builds.get(row.to)?.file else panic("a patch's builds are stored")),
     )
   }
 
   :tested(judge_files(patch, source, target))
 }
 
-fn judge_files(patch: GameFile, source: GameFile, target: GameFile) -> Flaw? {
-  sizes = verifier.Sizes { patch: patch.size, source: source.size, target: target.size }
-  digests = verifier.Digests { patch: patch.sha256, source: source.sha256, target: target.sha256 }
+fn judge_files(patch: Look, source: Look, target: Look) -> Flaw? {
+  sizes = verifier.Sizes {
+    patch: patch.file.size,
+    source: source.file.size,
+    target: target.file.size,
+  }
+
+  digests = verifier.Digests {
+    patch: patch.file.sha256,
+    source: source.file.sha256,
+    target: target.file.sha256,
+  }
+
   files = OpenFiles {
     patch: game_files.open(patch),
     source: game_files.open(source),
@@ -102,9 +112,9 @@ fn judge_files(patch: GameFile, source: GameFile, target: GameFile) -> Flaw? {
   files.fail_if_changed(() => with PatchFiles = files {
     verifier.judge(sizes, digests) catch verifier.Damaged { file } {
       fail game_files.damaged(match file {
-        :patch => patch
-        :source => source
-        :target => target
+        :patch => patch.file
+        :source => source.file
+        :target => target.file
       })
     }
   })

@@ -1,0 +1,116 @@
+// The check, which reads every stored file to find those that are damaged.
+//
+// It's a chain of jobs. Each reads a batch of files, in the order of their names, and saves what it
+// found along with the next job. So a restart repeats only one batch.
+import backoff
+import error
+import json { Json }
+import tasks
+import server/http { Accepted, Reply, Request, Response, Staff }
+import server/jobs
+import server/saved_state { Tx }
+import server/verbs { Verbs }
+import ./game_files
+import ./state { database, Finding, GameFile, State }
+
+// A job holds the name of the last file that has been read, or "" at first.
+data Batches {}
+Batches is jobs.Queue { name = "check batches" }
+
+const options: jobs.Options = jobs.Options {
+  waits: [5s],
+  give_up: :not_ever,
+  try_timeout: forever,
+  limits: tasks.Limits { cpu: :total(forever) },
+}
+
+pub fn add_routes(edit router: http.Router<Text>) {
+  router.write("POST /check", begin)
+  router.read("GET /check", show)
+  router.background(() => Batches {}.run(database, :exact, check_batch, save, options))
+}
+
+data Begun is Json { running: Bool }
+
+fn begin(caller: Staff<Text>, request: Request) -> Response {
+  database.write(request, caller, (state, tx) => {
+    if not state.is_checking { Batches {}.add(edit tx, "", "") }
+    state.is_checking = true
+    Accepted(Begun { running: true }).respond()
+  })
+}
+
+data CheckView is Json { running: Bool, damaged_builds: List<Text>, damaged_patches: List<Text> }
+
+fn show(_: Staff<Text>, request: Request) -> CheckView {
+  database.read(request, state => {
+    var builds = List<Text>(), patches = List<Text>()
+    for row in state.conditions.all() {
+      if not row.value().is_damaged { continue }
+      builds.append(state.builds.all_with_key(it => it.file, row.key()).keys())
+      patches.append(state.patches.all_with_key(it => it.file, row.key()).keys())
+    }
+
+    CheckView {
+      running: state.is_checking,
+      damaged_builds: builds.sorted(),
+      damaged_patches: patches.sorted(),
+    }
+  })
+}
+
+// `next` is what the next job holds, if there are more files.
+data Batch { files: List<GameFile>, next: Text? }
+
+// Saving a batch makes the players' catalog stale, so small files are read many at a time. A large
+// one is read by itself, so that no finding has to wait for it.
+fn batch_after(
+  state: State,
+  name: Str,
+  max_files: Size = 1_000,
+  max_bytes: Size = 256 << 20,
+) -> Batch {
+  builds = state.builds.all_by(it => it.file).after(name).limit(max_files + 1)
+  patches = state.patches.all_by(it => it.file).after(name).limit(max_files + 1)
+  waiting = builds.map(row => row.value().file) + patches.map(row => row.value().file)
+
+  var files = List<GameFile>(), bytes = 0
+  for file in waiting.sorted_by(file => file.name[..]) {
+    bytes += file.size
+    if files.last() is some(last) and (files.size == max_files or bytes > max_bytes) {
+      return Batch { files, next: last.name }
+    }
+
+    files.push(file)
+  }
+
+  Batch { files, next: none }
+}
+
+data Outcome { findings: List<Finding>, next: Text? }
+
+fn check_batch(job: jobs.Job<Text>) -> Outcome {
+  batch = batch_after(database.state(), job.value)
+  Outcome { findings: batch.files.filter_map(file => check_file(file)), next: batch.next }
+}
+
+// A passing failure has the batch tried again. A file that keeps failing in some other way, as when
+// it may not be read, is left as it is, or it would keep this check from ending and the next from
+// beginning.
+fn check_file(file: GameFile) -> Finding? {
+  if not tasks.yield_now() { fail error.stopped("the check was canceled") }
+  backoff.retry_any_failure(() => game_files.inspect(file), first_delay: 1s) catch e {
+    if e.reason.is_transient() or tasks.is_canceled() { fail e.no_effect_error() }
+    Log.line("the check has skipped a file that can't be read: {e}")
+    return none
+  }
+}
+
+fn save(edit state: State, edit tx: Tx, _after: Str, outcome: Outcome) {
+  for finding in outcome.findings { state.record_finding(finding) }
+  if outcome.next is some(name) {
+    Batches {}.add(edit tx, "", name)
+  } else {
+    state.is_checking = false
+  }
+}

@@ -1,0 +1,164 @@
+import server/scenarios { anonymous, checkpoint, kill, power_loss, start, wait }
+import ./scenes {
+  build_a, build_b, builder, check_files, lose_file, manager, marks, marks_after_check, overwrite,
+  patch_a_to_b, spoil, upload_build, upload_patch, with_a_and_b, with_server, file_name,
+}
+import ./state { Build, Patch, empty_state }
+
+with scenarios
+
+test "a check marks each file that's missing or has other bytes, and the marks survive a restart" {
+  with_a_and_b(id => {
+    expect manager().get("/check").body
+      == `{"running":false,"damaged_builds":[],"damaged_patches":[]}`
+    for name in ["short", "lost", "long"] { _ = upload_build(name, "abc") }
+    rejected = upload_patch("b", "a", "junk").text_at("id")
+    expect scenes.status_after_test(rejected) == "rejected" and check_files().is_empty()
+
+    overwrite("builds", "short", "ab")
+    overwrite("builds", "long", "abcd")
+    lose_file("builds", "lost")
+    for patch in [id, rejected] { spoil("patches", patch) }
+    expect check_files() == ["long", "lost", "short", id, rejected]
+    expect builder().get("/patches/{id}").text_at("status") == "verified"
+
+    power_loss()
+    start([])
+    expect manager().get("/check").json_at("damaged_builds") == `["long","lost","short"]`
+    expect marks() == ["long", "lost", "short", id, rejected]
+  })
+}
+
+test "a mark goes when the file is uploaded again, found sound or deleted" {
+  with_a_and_b(id => {
+    for name in ["a", "b"] { spoil("builds", name) }
+    spoil("patches", id)
+    expect check_files() == ["a", "b", id]
+
+    expect upload_build("a", "other bytes").status() == 409 and marks() == ["a", "b", id]
+    expect upload_build("a", build_a()).status() == 200 and marks() == ["b", id]
+    overwrite("builds", "b", build_b())
+    expect check_files() == [id]
+    expect manager().delete("/patches/{id}").status() == 204 and marks().is_empty()
+  })
+}
+
+test "the check is for release managers" {
+  with_server(() => {
+    for method in ["POST", "GET"] {
+      expect anonymous().call(method, "/check", "").status() == 401
+      expect builder().call(method, "/check", "").status() == 403
+    }
+
+    expect check_files().is_empty()
+  })
+}
+
+test "whatever fails, an acknowledged check finishes, and marks just what's damaged" {
+  set_time_limit(5m)
+  with_a_and_b(_ => {
+    spoil("builds", "b")
+    reply = simulate(() => {
+      sent = manager().post("/check", "")
+      wait(1s)
+      sent
+    })
+
+    found = marks_after_check()
+    expect found == ["b"] or (found.is_empty() and reply.end is not :status(202))
+  })
+}
+
+fn deny_reading(names: [Text]) {
+  paths = names.map(name => "data/files/{file_name("builds", name)}")
+  scenarios.main_host().edit_disk(disk => disk.denied = paths)
+}
+
+test "while too many files are open, a check marks nothing and waits" {
+  with_a_and_b(_ => {
+    spoil("builds", "b")
+    for _ in 0..12 { Disk.open.answer_next(:failed(:too_many)) }
+    _ = manager().post("/check", "")
+    wait(10s)
+    expect manager().get("/check").json_at("running") == "true" and marks().is_empty()
+    expect marks_after_check() == ["b"]
+  })
+}
+
+test "a file that can't be read is logged and left as it is, and the check goes on" {
+  with_a_and_b(id => {
+    spoil("builds", "b")
+    expect check_files() == ["b"]
+
+    since = checkpoint()
+    spoil("patches", id)
+    deny_reading(["a", "b"])
+    expect check_files() == ["b", id] and since.was_logged(file_name("builds", "a"))
+  })
+}
+
+test "an upload outranks the damage that a check has found but not yet saved" {
+  with_a_and_b(_ => {
+    spoil("builds", "a")
+    deny_reading(["b"])  // This holds the check up after it has read "a".
+    _ = manager().post("/check", "")
+    wait(1s)
+    expect upload_build("a", build_a()).status() == 200
+    expect manager().get("/check").json_at("running") == "true" and marks_after_check().is_empty()
+  })
+}
+
+test "asking for a check while one is running begins no second one" {
+  with_a_and_b(_ => {
+    deny_reading(["b"])
+    _ = manager().post("/check", "")
+    wait(1s)
+    spoil("builds", "a")  // Only a second check would see this.
+    expect check_files().is_empty() and scenarios.consistently(1m, () => marks().is_empty())
+  })
+}
+
+test "a check that a restart interrupts still finishes" {
+  with_a_and_b(id => {
+    spoil("patches", id)
+
+    // These hold the check up for longer than a shutdown waits.
+    names = List.filled_by(12, number => "{number}")
+    for name in names { _ = upload_build(name, name) }
+    deny_reading(names)
+    _ = manager().post("/check", "")
+    wait(1s)
+    if each(true, false) { power_loss() } else { scenarios.send_sigterm() }
+    start([])
+    expect manager().get("/check").json_at("running") == "true" and marks_after_check() == [id]
+  })
+}
+
+type Few = Int where 1 <= it <= 5
+
+test "the batches have every stored file once" (
+  files: Map<u8, (Bool, Few)>,
+  max_files: Few,
+  max_bytes: Few,
+) {
+  var state = empty_state()
+  for number, (is_build, size) in files {
+    file = GameFile { name: "{number}", size: size - 1, sha256: "{number}" }
+    if is_build {
+      state.builds.insert("{~number}", Build { file })
+    } else {
+      state.patches.insert("{~number}", Patch("a", "b", file))
+    }
+  }
+
+  var names = List<Text>(), next: Text? = ""
+  while next is some(name) {
+    batch = batch_after(state, name, max_files, max_bytes)
+    expect batch.files.size <= max_files
+    expect batch.files.size == 1 or batch.files.sum(file => file.size) <= max_bytes
+    names.append(batch.files.map(file => file.name))
+    next = batch.next
+  }
+
+  expect names == files.keys().map(number => "{number}").sorted()
+}
