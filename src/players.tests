@@ -1,26 +1,14 @@
 import codec
 import sha256
 import tasks
-import server/scenarios { Reply, anonymous, kill, start }
+import server/scenarios { anonymous, kill, start }
 import ./patch_writing { encode, insert }
 import ./scenes {
-  add_versions, link, manager, release, status_after_test, upload_patch, version, with_a_and_b,
-  with_server, withdraw,
+  add_versions, ask, link, manager, release, status_after_test, steps_for, upload_patch, version,
+  with_a_and_b, with_server, withdraw,
 }
 
 with scenarios
-
-fn ask(query: Str) -> Reply { anonymous().get("/route?{query}") }
-
-// Describes a route as in "full 1, patch 2".
-fn steps_for(query: Str) -> Text {
-  reply = ask(query)
-  List
-    .filled_by(reply.int_at("steps.size"), i => {
-      "{reply.text_at("steps.{i}.kind")} {reply.text_at("steps.{i}.build")}"
-    })
-    .join(", ")
-}
 
 fn hash_of(bytes: [u8]) -> Text { codec.hex(sha256.sha256(bytes)) }
 

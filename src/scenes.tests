@@ -1,7 +1,8 @@
 // Helpers for the tests that run the real server on a simulated network, disk and clock.
 import json
 import server/scenarios {
-  Reply, TestClient, as_user, becomes_true, read_file_bytes, remove_file, stored_rows, write_file,
+  Reply, TestClient, anonymous, as_user, becomes_true, read_file_bytes, remove_file, stored_rows,
+  write_file,
 }
 import ./main
 import ./patch_writing { encode, insert }
@@ -41,6 +42,18 @@ pub fn release(name: Str) -> Reply {
 }
 
 pub fn withdraw(name: Str) -> Reply { manager().put("/builds/{name}/withdrawal", "") }
+
+pub fn ask(query: Str) -> Reply { anonymous().get("/route?{query}") }
+
+// Describes a route as in "full 1, patch 2".
+pub fn steps_for(query: Str) -> Text {
+  reply = ask(query)
+  List
+    .filled_by(reply.int_at("steps.size"), i => {
+      "{reply.text_at("steps.{i}.kind")} {reply.text_at("steps.{i}.build")}"
+    })
+    .join(", ")
+}
 
 // The contents of a sample build. Each has 1,000 bytes, and only the last tells them apart.
 pub fn version(number: Int) -> Text { "{".".repeat(999)}{number}" }
