@@ -43,10 +43,11 @@ fn show(_: SignedIn<Text>, name: BuildName) -> BuildView {
 }
 
 fn download(_: Anyone, edit out: http.Stream, name: BuildName, request: Request) {
-  // What's sent is the file of the build that was asked for, and it isn't withdrawn.
+  // What's sent is the file of the build that was asked for, and it isn't withdrawn or marked.
   claim before game_files.send(_, sent, _, _) {
     last Database<State>.state(_) returned state
       and state.builds.row(name) == Build { file: sent.file, is_withdrawn: false }
+      and not state.has_mark(sent.file)
   }
 
   look = {

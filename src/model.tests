@@ -6,7 +6,8 @@ import sha256
 import server/scenarios { anonymous, kill, start }
 import ./patch_writing { encode, insert }
 import ./scenes {
-  manager, release, status_after_test, upload_build, upload_patch, with_server, withdraw,
+  check_files, manager, marks, overwrite, release, status_after_test, upload_build, upload_patch,
+  with_server, withdraw,
 }
 
 // The names aren't in this order, and the server numbers its builds by name.
@@ -19,6 +20,8 @@ table Version | blocks: Int {
 
 type Padding = Int where 0 <= it <= 2
 
+type Stored = build(Version) | patch(u8)
+
 type Action =
   | add_patch(Version, Version, Padding)
   | add_wrong_patch(Version, Version)
@@ -26,6 +29,10 @@ type Action =
   | withdraw(Version)
   | reinstate(Version)
   | release(Version)
+  | spoil(Stored)
+  | put_back(Stored)
+  | upload_again(Stored)
+  | check_files
   | crash
 
 fn contents(version: Version) -> Text { "{".".repeat(200 * version.blocks)}{Int(version)}" }
@@ -37,8 +44,33 @@ fn patch_to(to: Version, padding: Int, last_byte: Str) -> List<u8> {
   encode(copies + List.filled(padding, insert("")) + [insert(last_byte)])
 }
 
-data Link { id: Text, from: Version, to: Version, bytes: Int }
-type Model { links: List<Link> = [], withdrawn: List<Version> = [], release: Version? = :new_one }
+data Link { id: Text, from: Version, to: Version, patch: List<u8> }
+
+// `spoiled` and `marked` have builds' names and patches' ids.
+type Model {
+  links: List<Link> = [],
+  withdrawn: List<Version> = [],
+  release: Version? = :new_one,
+  spoiled: Set<Text> = Set(),
+  marked: Set<Text> = Set(),
+}
+
+// Returns a stored file's table, its key and its right bytes.
+fn Model.file(self, stored: Stored) -> (Text, Text, List<u8>)? {
+  match stored {
+    :build(version) => ("builds", version.name, copy contents(version).bytes)
+    :patch(number) => {
+      if @links.is_empty() { return none }
+      link = @links[Int(number) % @links.size]
+      ("patches", link.id, link.patch)
+    }
+  }
+}
+
+fn Model.forget_damage(edit self, key: Str) {
+  @spoiled.retain(other => other != key)
+  @marked.retain(other => other != key)
+}
 
 fn Model.act(edit self, action: Action) {
   match action {
@@ -47,7 +79,8 @@ fn Model.act(edit self, action: Action) {
       id = upload_patch(from.name, to.name, patch).text_at("id")
       _ = anonymous().get("/route?free_bytes=0")  // This may cache a catalog without the verdict.
       expect status_after_test(id) == "verified"
-      @links.push_unique(Link { id, from, to, bytes: patch.size })
+      @links.push_unique(Link { id, from, to, patch })
+      @forget_damage(id)
     }
     :add_wrong_patch(from, to) => if from != to {
       expect status_after_test(upload_patch(from.name, to.name, patch_to(to, 0, "")).text_at("id"))
@@ -56,6 +89,7 @@ fn Model.act(edit self, action: Action) {
     :delete_patch(number) => if not @links.is_empty() {
       link = @links.remove(Int(number) % @links.size)
       expect manager().delete("/patches/{link.id}").status() == 204
+      @forget_damage(link.id)
     }
     :withdraw(version) => {
       expect withdraw(version.name).status() == 204
@@ -70,21 +104,48 @@ fn Model.act(edit self, action: Action) {
       expect release(version.name).status() == if @withdrawn.has(version) { 410 } else { 200 }
       if not @withdrawn.has(version) { @release = version }
     }
+    :spoil(stored) => if @file(stored) is some((table, key, bytes)) {
+      overwrite(table, key, bytes.map(byte => ~byte))
+      @spoiled.add(key)
+    }
+    :put_back(stored) => if @file(stored) is some((table, key, bytes)) {
+      overwrite(table, key, bytes)
+      @spoiled.retain(other => other != key)
+    }
+    :upload_again(stored) => if @file(stored) is some((_, key, bytes)) {
+      reply = if @links.first_where(link => link.id == key) is some(link) {
+        upload_patch(link.from.name, link.to.name, bytes)
+      } else {
+        upload_build(key, bytes)
+      }
+
+      expect reply.status() == 200
+      @forget_damage(key)
+    }
+    :check_files => {
+      _ = check_files()
+      @marked = @spoiled
+    }
     :crash => {
       kill()
       start([])
     }
   }
+
+  expect Set.of(marks()) == @marked
 }
 
 // Tries every sequence of at most `steps` downloads, on a disk of this size.
 fn Model.fewest_bytes(self, at: Version?, to: Version, disk: Int, steps: Int = 4) -> Int? {
   if at == to { return 0 }
   if steps == 0 { return none }
-  fulls = Version.all.filter(next => size_of(next) <= disk).map(next => (next, size_of(next)))
+  fulls = Version.all
+    .filter(next => size_of(next) <= disk and not @marked.has(next.name))
+    .map(next => (next, size_of(next)))
   patches = @links
-    .filter(link => at == link.from and size_of(at) + link.bytes + size_of(link.to) <= disk)
-    .map(link => (link.to, link.bytes))
+    .filter(link => not @marked.has(link.id))
+    .filter(link => at == link.from and size_of(at) + link.patch.size + size_of(link.to) <= disk)
+    .map(link => (link.to, link.patch.size))
 
   (fulls + patches)
     .filter(((next, _)) => not @withdrawn.has(next))
@@ -111,6 +172,11 @@ fn Model.check_route(self, player: Player) {
   installed_bytes = if player.installed is none { told } else { size_of(player.installed) }
   disk = free + installed_bytes
   fewest = @fewest_bytes(player.installed, to, disk)
+  if not @withdrawn.has(to) and fewest is none and @marked.has(to.name) {
+    expect reply.text_at("error") == "damaged_file"
+    return
+  }
+
   if @withdrawn.has(to) or fewest is none {
     expect reply.text_at("error")
       == if @withdrawn.has(to) { "withdrawn" } else { "not_enough_space" }
@@ -129,7 +195,11 @@ fn Model.check_route(self, player: Player) {
   for i in 0..reply.int_at("steps.size") {
     next = Version.from_name(reply.text_at("steps.{i}.build")) else panic("it's a build")
     url = reply.text_at("steps.{i}.url")
-    file = anonymous().get(url).bytes()
+    key = url.split('/').get(2) else panic("a URL has a key")
+    expect not @marked.has(key)
+
+    // Until a check finds it, a spoiled file is sent as it is on the disk.
+    file = anonymous().get(url).bytes().map(byte => if @spoiled.has(key) { ~byte } else { byte })
     expect reply.int_at("steps.{i}.bytes") == file.size
       and reply.text_at("steps.{i}.sha256") == digest(file)
     expect reply.int_at("steps.{i}.build_bytes") == size_of(next)
@@ -156,6 +226,7 @@ type Turns = List<(Action, Player)> where it.size <= 12
 
 test "every route is real, and as small as a plain model's" (
   first_links: [(Version, Version, Padding); 5],
+  first_marks: [Stored?; 2],
   turns: Turns,
 ) with scenarios {
   set_time_limit(5m)
@@ -164,6 +235,8 @@ test "every route is real, and as small as a plain model's" (
     _ = release("new_one")
     var model = Model {}
     for (from, to, padding) in first_links { model.act(:add_patch(from, to, padding)) }
+    for stored in first_marks { model.act(:spoil(stored else continue)) }
+    model.act(:check_files)
     for (action, player) in turns {
       model.check_route(player)
       model.act(action)

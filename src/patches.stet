@@ -68,6 +68,7 @@ fn download(_: Anyone, edit out: http.Stream, id: Str, request: Request) {
       and stored.file == sent.file
       and stored.status is :verified
       and state.builds.row(stored.to)?.is_withdrawn == false
+      and not state.has_mark(sent.file)
   }
 
   (look, name) = {

@@ -80,6 +80,11 @@ pub fn route_view(catalog: Catalog, query: RouteQuery) -> RouteView {
     succeeds
   }
 
+  // Nobody is sent to a file that's marked as damaged.
+  claim if succeeds {
+    every step in result.steps { has_unmarked_file(catalog.source, step) }
+  }
+
   // The report relies on this.
   claim if succeeds {
     every target, build in catalog.builds {

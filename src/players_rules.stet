@@ -27,6 +27,9 @@ spec fn installation_bytes(state: State, query: RouteQuery) -> Int {
 spec fn after_download(state: State, player: Player, download: Download) -> Player? {
   (to, bytes) = match download {
     :full(name) => {
+      build = try build_named(state, name)
+      if state.has_mark(build.file) { return none }
+
       // The installed build may be deleted first.
       if bytes_of(state, name) > player.free + player.installed { return none }
       (name, bytes_of(state, name))
@@ -34,6 +37,7 @@ spec fn after_download(state: State, player: Player, download: Download) -> Play
     :patch(id) => {
       patch = try state.patches.row(id)
       if patch.status is not :verified or player.build != patch.from { return none }
+      if state.has_mark(patch.file) { return none }
 
       // The installed build stays until the new one has been written.
       if patch.file.size + bytes_of(state, patch.to) > player.free { return none }
@@ -81,6 +85,20 @@ spec fn patch_url(id: Str) -> [u8] { "/patches/".bytes + id.bytes + "/file".byte
 
 pub spec fn has_patch(reply: RouteView, id: Str) -> Bool {
   any step in reply.steps { step.url.bytes == patch_url(id) }
+}
+
+// The step's URL is that of a stored file that isn't marked as damaged.
+spec fn has_unmarked_file(state: State, step: StepView) -> Bool {
+  match step.kind {
+    :full => step.url.bytes == build_url(step.build)
+      and build_named(state, step.build) is some(build)
+      and not state.has_mark(build.file)
+    :patch => any id: Text {
+      step.url.bytes == patch_url(id)
+        and state.patches.row(id) is some(patch)
+        and not state.has_mark(patch.file)
+    }
+  }
 }
 
 // The step says where this download is, what its file is, and what build it makes.

@@ -54,10 +54,12 @@ fn report_on(catalog: Catalog, target: Size) -> Report {
       or any unused in result.unused_patches { unused.id == patch.key }
   }
 
-  // Each is described as it's stored, so that a manager knows what they're deleting.
+  // Each is described as it's stored, so that a manager knows what they're deleting. None is
+  // marked as damaged, since that one may be needed once it's mended.
   claim every unused in result.unused_patches {
     catalog.source.patches.row(unused.id) is some(patch)
       and (unused.from, unused.to, unused.bytes) == (patch.from, patch.to, patch.file.size)
+      and not catalog.source.has_mark(patch.file)
   }
 
   unused_patches = usage.unused_patches(catalog.graph, target).map(number => {
