@@ -1,21 +1,25 @@
 # Notes
 
 ## Open questions
-- **Should stored files and verdicts be checked again?** They aren't. A file that's damaged after its
-  test is sent until someone uploads it again. A verdict is final, even one that the first version
-  of the server gave against a damaged file, so such a patch has to be deleted and uploaded again.
-  The alternative is a job that reads every file again, and stops offering what fails.
+- **What should a check do with a file that it can never read,** as with a bad sector or the wrong
+  permissions? That doesn't show that the bytes are wrong, so after four tries the check logs the
+  file's name, leaves its mark as it was, and goes on. `GET /check` doesn't show it, and it stays in
+  routes. The alternatives are to mark it, or to keep the check running, which would block the next.
 
 ## Rules that must always hold
 1. I'm only offered a patch that has reproduced its target byte for byte.
 2. My route leads from my build to the one that I want, and every step fits my disk.
 3. No other route that fits my disk has fewer bytes to download, and I get a route whenever one fits.
+   One with a marked file doesn't count.
 4. My route never takes me to a withdrawn build.
 5. Once a build or a patch has been accepted, its bytes never change, and a crash doesn't lose it.
 6. A patch that the report calls unused is in nobody's route to that target, whatever their space.
 7. Only build machines and release managers upload, and only release managers release or withdraw.
 8. If the game's full file is sound and fits in place of my installation, whose size the server has
    or is told, I get a route.
+9. I'm never routed to a file that the server has marked as damaged, and I get the fewest bytes among
+   the routes that are left and fit my disk.
+10. A file that I've just uploaded again is never left marked for the old copy's damage.
 
 ## Other rules
 - A build's name has 1 to 100 letters, digits, dots, dashes or underscores, and doesn't start with a
@@ -45,6 +49,11 @@
   patch stays `pending`. The log names the file, and the test is tried again until it's restored.
 - Uploading a stored build or patch again replaces its file with the new copy, which mends it if
   it's damaged or missing. A patch that was waiting for that file gets its verdict at its next try.
+- A stored file is damaged if it's missing, or doesn't have its recorded size and SHA-256. A check
+  reads them all, even those of withdrawn builds and rejected patches, and goes on after a restart.
+- A passing failure, such as too many open files, marks nothing. A check waits until it has passed.
+- A mark survives a restart, and doesn't change a patch's `status`. It's cleared only by uploading the
+  file again, by a later check that finds it sound, or by deleting its patch.
 - A download checks a file's size but not its SHA-256, so a launcher has to check the route's digests.
 - There's no limit by address. The server takes 3 downloads for each MiB of `STET_MEMORY`, or fewer if
   it's short of file descriptors, and one address may fill them all. Its next then waits for 30 s and

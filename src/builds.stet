@@ -52,7 +52,7 @@ fn download(_: Anyone, edit out: http.Stream, name: BuildName, request: Request)
 
   look = {
     state = database.state()
-    state.look_at(state.available_build(name).file)
+    state.look_for_download(state.available_build(name).file)
   }
 
   game_files.send(request, look, "{name}.data", edit out)

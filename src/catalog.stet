@@ -1,4 +1,5 @@
-// The stored builds and the verified patches, numbered for the planner.
+// The stored builds and the usable patches, numbered for the planner. A patch is usable if it's
+// verified and isn't marked as damaged.
 part catalog_rules
 
 import error
@@ -20,9 +21,9 @@ pub type Catalog {
 }
   claim @revision == @source.revision and @release == @source.release
 
-  // It has nothing but stored builds and verified patches, and it leaves none of them out.
+  // It has nothing but stored builds and usable patches, and it leaves none of them out.
   claim are_stored_builds(@source, @builds, @graph.builds) and are_numbered(@builds, @numbers)
-  claim are_verified_patches(@source, @builds, @patches, @graph.patches)
+  claim are_usable_patches(@source, @builds, @patches, @graph.patches)
   claim every a, entry in @patches {
     every b in 0..a { @patches[b].key != entry.key }
   }
@@ -30,7 +31,7 @@ pub type Catalog {
     if @source.builds.row(name) is not none { @numbers.has(name) }
   }
   claim every id: Text {
-    if is_verified(@source, id) { has_key(@patches, id) }
+    if is_usable(@source, id) { has_key(@patches, id) }
   }
 
 pub fn Catalog.of(state: State) -> Catalog {
@@ -44,13 +45,17 @@ pub fn Catalog.of(state: State) -> Catalog {
     build = row.value()
     numbers[row.key()] = builds.size
     builds.push(Entry { key: row.key(), sha256: build.file.sha256 })
-    graph_builds.push(planner.Build { bytes: build.file.size, is_withdrawn: build.is_withdrawn })
+    graph_builds.push(planner.Build {
+      bytes: build.file.size,
+      is_withdrawn: build.is_withdrawn,
+      is_damaged: state.is_marked(build.file),
+    })
   }
 
   var patches = List<Entry>(), graph_patches = List<planner.Patch>()
   for row in state.patches.all() {
     patch = row.value()
-    if patch.status is not :verified { continue }
+    if patch.status is not :verified or state.is_marked(patch.file) { continue }
     patches.push(Entry { key: row.key(), sha256: patch.file.sha256 })
     graph_patches.push(planner.Patch {
       from: numbers.get(patch.from) else panic("a patch's builds are stored"),

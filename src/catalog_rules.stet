@@ -6,18 +6,15 @@ spec fn is_stored_build(state: State, entry: Entry, build: planner.Build) -> Boo
   stored = state.builds.row(entry.key) else return false
   build.bytes == stored.file.size
     and build.is_withdrawn == stored.is_withdrawn
+    and build.is_damaged == state.has_mark(stored.file)
     and entry.sha256 == stored.file.sha256
 }
 
-// This entry and its patch in the graph describe a stored patch that has been verified.
-spec fn is_verified_patch(
-  state: State,
-  builds: [Entry],
-  entry: Entry,
-  patch: planner.Patch,
-) -> Bool {
+// This entry and its patch in the graph describe a stored patch that's usable.
+spec fn is_usable_patch(state: State, builds: [Entry], entry: Entry, patch: planner.Patch) -> Bool {
   stored = state.patches.row(entry.key) else return false
   stored.status is :verified
+    and not state.has_mark(stored.file)
     and patch.bytes == stored.file.size
     and entry.sha256 == stored.file.sha256
     and builds.get(patch.from)?.key == stored.from
@@ -29,14 +26,14 @@ spec fn are_stored_builds(state: State, entries: [Entry], builds: [planner.Build
     and every number, entry in entries { is_stored_build(state, entry, builds[number]) }
 }
 
-spec fn are_verified_patches(
+spec fn are_usable_patches(
   state: State,
   builds: [Entry],
   entries: [Entry],
   patches: [planner.Patch],
 ) -> Bool {
   entries.size == patches.size
-    and every number, entry in entries { is_verified_patch(state, builds, entry, patches[number]) }
+    and every number, entry in entries { is_usable_patch(state, builds, entry, patches[number]) }
 }
 
 // Each build is listed once, and its name leads to its place.
@@ -45,8 +42,10 @@ spec fn are_numbered(builds: [Entry], numbers: Map<Text, Size>) -> Bool {
     and every number, entry in builds { numbers.get(entry.key) == number }
 }
 
-spec fn is_verified(state: State, id: Str) -> Bool {
-  state.patches.row(id) is some(patch) and patch.status is :verified
+spec fn is_usable(state: State, id: Str) -> Bool {
+  state.patches.row(id) is some(patch)
+    and patch.status is :verified
+    and not state.has_mark(patch.file)
 }
 
 spec fn has_key(entries: [Entry], key: Str) -> Bool {

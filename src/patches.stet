@@ -74,7 +74,7 @@ fn download(_: Anyone, edit out: http.Stream, id: Str, request: Request) {
   (look, name) = {
     state = database.state()
     patch = state.offered_patch(id)
-    (state.look_at(patch.file), "{patch.from}-to-{patch.to}.patch")
+    (state.look_for_download(patch.file), "{patch.from}-to-{patch.to}.patch")
   }
 
   game_files.send(request, look, name, edit out) catch e {

@@ -6,7 +6,8 @@
 // step fits doesn't depend on the steps before it.
 part planner_rules, planner_proofs, planner_stability
 
-pub data Build { bytes: Size, is_withdrawn: Bool }
+// A damaged build can't be downloaded in full, but patches may lead from it and to it.
+pub data Build { bytes: Size, is_withdrawn: Bool, is_damaged: Bool }
 
 // A patch has a header, so it's never empty, and a cheapest route never goes round in a circle.
 pub type PatchBytes = Size where it >= 1
@@ -112,7 +113,7 @@ fn Graph.cheapest_reinstall(self, chains: [Chain?], room: Int) -> Reinstall? {
   var best: Reinstall? = none
   for number, build in @builds {
     chain = chains[number] else continue
-    if build.is_withdrawn or build.bytes > room { continue }
+    if build.is_withdrawn or build.is_damaged or build.bytes > room { continue }
     bytes = build.bytes + chain.bytes
     if best is some(known) and known.bytes <= bytes { continue }
     best = Reinstall { build: number, bytes }
@@ -159,11 +160,17 @@ pub fn Graph.route(self, installed: Size?, target: Size, free_bytes: Int) -> Lis
     }
   }
 
-  // Nobody is given a withdrawn build, or is turned away though the game would fit their disk.
+  // Nobody is given a withdrawn build, or is turned away though a sound game would fit their disk.
   claim every step in result else [] { not @makes_withdrawn_build(step) }
   claim if not @builds[target].is_withdrawn
+      and not @builds[target].is_damaged
       and @builds[target].bytes <= free_bytes + @installed_bytes(installed) {
     result is not none
+  }
+
+  // Nobody downloads a damaged build.
+  claim every step in result else [] {
+    if step is :full(build) { @builds.get(build)?.is_damaged == false }
   }
 
   // The report relies on these. A route has only patches that are given out at the player's room,

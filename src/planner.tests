@@ -61,6 +61,7 @@ fn after_step(graph: Graph, player: Player, step: Step) -> Player? {
   var next = player
   match step {
     :full(build) => {
+      if graph.builds[build].is_damaged { return none }
       next.free += old_bytes
       next.free -= graph.builds[build].bytes
       if next.free < 0 { return none }

@@ -62,7 +62,11 @@ spec fn is_waiting(chains: [Chain?], waiting: [(Int, Size)], build: Size) -> Boo
 spec fn Graph.reinstall_bytes(self, chains: [Chain?], build: Int, room: Int) -> Int? {
   full = try @builds.get(build)
   chain = try chain_at(chains, build)
-  if full.is_withdrawn or full.bytes > room { none } else { full.bytes + chain.bytes }
+  if full.is_withdrawn or full.is_damaged or full.bytes > room {
+    none
+  } else {
+    full.bytes + chain.bytes
+  }
 }
 
 // No reinstall of the first `count` builds is cheaper.

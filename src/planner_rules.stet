@@ -8,7 +8,7 @@ pub spec data Progress { build: Int?, free: Int, downloaded: Int }
 pub spec fn Graph.take_step(self, player: Progress, step: Step) -> Progress? {
   (to, download) = match step {
     :full(build) => {
-      if build >= @builds.size { return none }
+      if build >= @builds.size or @builds[build].is_damaged { return none }
 
       // The installed build may be deleted first.
       if @builds[build].bytes > player.free + @installed_bytes(player.build) { return none }

@@ -65,8 +65,8 @@ pub fn route_view(catalog: Catalog, query: RouteQuery) -> RouteView {
     has_no_route(catalog.source, query)
   }
 
-  // Nobody is left with a withdrawn build, even on the way, or is turned away though the game would
-  // fit in place of their installation.
+  // Nobody is left with a withdrawn build, even on the way, or is turned away though a sound game
+  // would fit in place of their installation.
   claim if succeeds {
     every step in result.steps {
       build_named(catalog.source, step.build)?.is_withdrawn == false
@@ -76,6 +76,7 @@ pub fn route_view(catalog: Catalog, query: RouteQuery) -> RouteView {
   claim if wanted_build(catalog.source, query) is some(name)
       and build_named(catalog.source, name) is some(build)
       and not build.is_withdrawn
+      and not catalog.source.has_mark(build.file)
       and build.file.size <= query.free_bytes + installation_bytes(catalog.source, query) {
     succeeds
   }
@@ -125,6 +126,13 @@ pub fn route_view(catalog: Catalog, query: RouteQuery) -> RouteView {
 
   route = catalog.graph.route(installed, target, free_bytes) else {
     builds = catalog.graph.builds
+    if builds[target].is_damaged {
+      fail error.conflict(
+        "that build's file is damaged, and no other route fits",
+        code: "damaged_file",
+      )
+    }
+
     replaced = if installed is some(build) { builds[build].bytes } else { query.installed_bytes }
     needed = builds[target].bytes - replaced
     fail error.conflict("the update needs {needed} bytes of free space", code: "not_enough_space")

@@ -9,13 +9,17 @@ type SamplePatchBytes = Int where 1 <= it <= 6
 type OneInSix = Int where 0 <= it < 6
 
 pub data SampleGame {
-  builds: [(SampleBytes, OneInSix); 5],
+  builds: [(SampleBytes, OneInSix, OneInSix); 5],
   patches: [(BuildNumber, BuildNumber, SamplePatchBytes)?; 12],
 }
 
 pub fn SampleGame.graph(self) -> Graph {
   Graph(
-    @builds.map(((bytes, die)) => Build { bytes, is_withdrawn: die == 3 }),
+    @builds.map(((bytes, first_die, second_die)) => Build {
+      bytes,
+      is_withdrawn: first_die == 3,
+      is_damaged: second_die >= 4,
+    }),
     @patches.filter_map(patch => patch.map(((from, to, bytes)) => Patch { from, to, bytes })),
   )
 }
@@ -27,7 +31,11 @@ pub fn game(
   withdrawn: [Size] = [],
 ) -> Graph {
   Graph(
-    List.filled_by(sizes.size, i => Build { bytes: sizes[i], is_withdrawn: withdrawn.has(i) }),
+    List.filled_by(sizes.size, i => Build {
+      bytes: sizes[i],
+      is_withdrawn: withdrawn.has(i),
+      is_damaged: false,
+    }),
     patches.map(((from, to, bytes)) => Patch { from, to, bytes }),
   )
 }

@@ -83,6 +83,10 @@ pub fn withdrawn_build() -> error.Error {
   error.new(410, "that build is withdrawn", code: "withdrawn")
 }
 
+pub fn damaged_file() -> error.Error {
+  error.new(410, "that file is damaged, so ask for a new route", code: "damaged_file")
+}
+
 // Fails unless players may have this build.
 pub fn State.available_build(self, name: Str) -> Build {
   claim succeeds == (@builds.row(name)?.is_withdrawn == false)
@@ -135,6 +139,12 @@ pub fn State.look_at(self, file: GameFile) -> Look {
   claim result.file == file and result.version == @version_of(file)
 
   Look { file, version: @version_of(file) }
+}
+
+// Fails if the file is marked.
+pub fn State.look_for_download(self, file: GameFile) -> Look {
+  if @is_marked(file) { fail damaged_file() }
+  @look_at(file)
 }
 
 // Marks a file or clears its mark, unless something newer is known of it.

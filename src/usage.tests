@@ -28,7 +28,9 @@ test "the report agrees with the routes of every player" (sample: SampleGame, ta
   for installed in 0..=graph.builds.size {
     for free in 0..=30 {
       build = if installed < graph.builds.size { Size.of(installed) } else { none }
-      for step in graph.route(build, target, free) else [] {
+      route = graph.route(build, target, free)
+      if free == 30 and route is none and build is some(number) { reinstalling.push(number) }
+      for step in route else [] {
         match step {
           :patch(number) => used.add(number)
           :full(_) => if free == 30 and build is some(number) { reinstalling.push(number) }
@@ -67,6 +69,7 @@ fn long_game(seed: u64) -> Graph {
   builds = List.filled_by(60, number => planner.Build {
     bytes: 20 + rng.below(60),
     is_withdrawn: number < 59 and rng.below(10) == 0,
+    is_damaged: rng.below(10) == 0,
   })
 
   patches = List.filled_by(600, _ => {
@@ -101,8 +104,10 @@ test "in a long history, deleting all of the unused patches changes nobody's rou
     }
   }
 
-  reinstalling = List<Size>
-    .filled_by(60, build => build)
-    .filter(build => (graph.route(build, 59, 1_000) else []).first() is some(:full(_)))
+  reinstalling = List<Size>.filled_by(60, build => build).filter(build => {
+    route = graph.route(build, 59, 1_000) else return true
+    route.first() is some(:full(_))
+  })
+
   expect full_downloads(graph, 59).map(found => found.build) == reinstalling
 }
