@@ -1,8 +1,8 @@
 // What players and release managers see once a stored file is damaged.
 import server/scenarios { Reply, anonymous, power_loss, start }
 import ./scenes {
-  ask, build_b, builder, check_files, manager, marks, overwrite, patch_a_to_b, release, spoil,
-  steps_for, upload_patch, with_a_and_b, withdraw, status_after_test,
+  ask, build_b, builder, check_files, lose_file, manager, marks, overwrite, patch_a_to_b, release,
+  spoil, steps_for, upload_patch, with_a_and_b, withdraw, status_after_test,
 }
 
 with scenarios
@@ -83,5 +83,18 @@ test "a download that's refused for another reason doesn't mention damage" {
     _ = withdraw("b")
     expect refusal(download("builds", "b")) == "410 withdrawn"
     expect refusal(download("patches", id)) == "410 withdrawn"
+  })
+}
+
+test "a download marks a patch that's missing or cut short" {
+  with_a_and_b(id => {
+    if each(true, false) {
+      lose_file("patches", id)
+    } else {
+      overwrite("patches", id, patch_a_to_b()[..32])
+    }
+
+    expect refusal(download("patches", id)) == "410 damaged_file"
+    expect marks() == [id] and steps_for("from=a&free_bytes=2000") == "full b"
   })
 }
