@@ -1,6 +1,6 @@
 import server/scenarios { anonymous, checkpoint, kill, power_loss, start, wait }
 import ./scenes {
-  build_a, build_b, builder, check_files, lose_file, manager, marks, marks_after_check, overwrite,
+  build_a, build_b, builder, check_files, deny_reading, lose_file, manager, marks, marks_after_check, overwrite,
   patch_a_to_b, spoil, upload_build, upload_patch, with_a_and_b, with_server, file_name,
 }
 import ./state { Build, Patch, empty_state }
@@ -67,11 +67,6 @@ test "whatever fails, an acknowledged check finishes, and marks just what's dama
     found = marks_after_check()
     expect found == ["b"] or (found.is_empty() and reply.end is not :status(202))
   })
-}
-
-fn deny_reading(names: [Text]) {
-  paths = names.map(name => "data/files/{file_name("builds", name)}")
-  scenarios.main_host().edit_disk(disk => disk.denied = paths)
 }
 
 test "while too many files are open, a check marks nothing and waits" {

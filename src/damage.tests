@@ -1,8 +1,11 @@
 // What players and release managers see once a stored file is damaged.
-import server/scenarios { Reply, anonymous, power_loss, start }
+import tasks
+import server/scenarios { Reply, anonymous, power_loss, start, wait }
+import ./patch_writing { encode, insert }
 import ./scenes {
-  ask, build_b, builder, check_files, lose_file, manager, marks, overwrite, patch_a_to_b, release,
-  spoil, steps_for, upload_patch, with_a_and_b, withdraw, status_after_test,
+  ask, build_a, build_b, upload_build, builder, check_files, deny_reading, lose_file, manager,
+  marks, overwrite, patch_a_to_b, release, spoil, steps_for, upload_patch, with_a_and_b, withdraw,
+  status_after_test,
 }
 
 with scenarios
@@ -96,5 +99,114 @@ test "a download marks a patch that's missing or cut short" {
 
     expect refusal(download("patches", id)) == "410 damaged_file"
     expect marks() == [id] and steps_for("from=a&free_bytes=2000") == "full b"
+  })
+}
+
+type Damage = lost | emptied | grown | changed
+
+fn damage(table: Str, key: Str, kind: Damage) {
+  match kind {
+    :lost => lose_file(table, key)
+    :emptied => overwrite(table, key, "")
+    :grown => overwrite(table, key, build_b() + "er")
+    :changed => spoil(table, key)
+  }
+}
+
+test "a download that can't be sent is marked, so the next route does without it" {
+  with_a_and_b(id => {
+    (table, key, query) = each(
+      ("builds", "a", "to=a&free_bytes=9000"),
+      ("builds", "b", "free_bytes=9000"),
+      ("patches", id, "from=a&free_bytes=9000"),
+    )
+
+    url = "/{table}/{key}/file"
+    damage(table, key, each(:lost, :emptied, :grown))
+    expect ask(query).contains(url)
+
+    (header, value) = each(("accept", "*/*"), ("range", "bytes=1-"))
+    expect refusal(anonymous().with_header(header, value).get(url)) == "410 damaged_file"
+    expect marks() == [key] and not ask(query).contains(url)
+  })
+}
+
+fn other_patch() -> List<u8> { encode([:copy_from(0, 999), insert("anew")]) }
+
+test "a patch's test marks whichever of its files it finds damaged" {
+  with_a_and_b(_ => {
+    deny_reading(["a"])  // This holds up the test until the damage is done.
+    id = upload_patch("a", "b", other_patch()).text_at("id")
+    wait(2s)
+    expect marks().is_empty()
+
+    (table, key) = each(("builds", "a"), ("builds", "b"), ("patches", id))
+    damage(table, key, each(Damage.all))
+    deny_reading([])
+    wait(1m)
+    expect marks() == [key] and builder().get("/patches/{id}").text_at("status") == "pending"
+
+    _ = (
+      upload_build("a", build_a()),
+      upload_build("b", build_b()),
+      upload_patch("a", "b", other_patch()),
+    )
+    wait(2m)
+    expect status_after_test(id) == "verified" and marks().is_empty()
+  })
+}
+
+// The ways in which the server comes to read the file of "b".
+type Reader = check | download | patch_test
+
+fn set_off(reader: Reader) {
+  _ = match reader {
+    :check => manager().post("/check", "")
+    :download => download("builds", "b")
+    :patch_test => upload_patch("a", "b", other_patch())
+  }
+}
+
+test "whatever fails, no sound file is marked" {
+  set_time_limit(5m)
+  with_a_and_b(_ => {
+    reader = each(Reader.all)
+    simulate(() => {
+      set_off(reader)
+      wait(1s)
+    })
+
+    wait(1m)
+    expect marks().is_empty()
+  })
+}
+
+test "having too many files open marks none" {
+  with_a_and_b(_ => {
+    Disk.open.answer_next(:failed(:too_many))
+    expect download("builds", "b").status() == 500 and marks().is_empty()
+    expect download("builds", "b").body == build_b()
+  })
+}
+
+test "whoever is reading the old copy, a file that's uploaded again is left with no mark" {
+  set_time_limit(10m)
+  with_a_and_b(_ => {
+    reader = each(Reader.all)
+    damage("builds", "b", if reader is :download { :emptied } else { :changed })
+    head_start = Duration.from_ms(5 * each(-4..=4))
+    simulate(only: [], () => tasks.each_index(2, i => {
+      _ = tasks.sleep(max(0s, if i == 0 { head_start } else { 0s - head_start }))
+      if i == 0 {
+        set_off(reader)
+      } else {
+        expect upload_build("b", build_b()).status() == 200 and marks().is_empty()
+      }
+
+      wait(1s)
+    }))
+
+    wait(1m)
+    expect marks().is_empty()
   })
 }

@@ -93,6 +93,12 @@ pub fn spoil(table: Str, key: Str) {
 
 pub fn lose_file(table: Str, key: Str) { remove_file("data/files/{file_name(table, key)}") }
 
+// From now on, the server may read every file but those of these builds.
+pub fn deny_reading(names: [Text]) {
+  paths = names.map(name => "data/files/{file_name("builds", name)}")
+  scenarios.main_host().edit_disk(disk => disk.denied = paths)
+}
+
 // The names of the builds that are marked as damaged, and then the ids of the patches.
 pub fn marks() -> List<Text> {
   reply = manager().get("/check")
