@@ -47,6 +47,7 @@
   one, is listed as unused, and a player who asks for another target may still be given it.
 - If a patch or one of its builds can't be read, or doesn't have its recorded size and SHA-256, the
   patch stays `pending`. The log names the file, and the test is tried again until it's restored.
+  The test marks the first damaged file that it meets, and clears no mark.
 - Uploading a stored build or patch again replaces its file with the new copy, which mends it if
   it's damaged or missing. A patch that was waiting for that file gets its verdict at its next try.
 - A stored file is damaged if it's missing, or doesn't have its recorded size and SHA-256. A check
@@ -55,6 +56,7 @@
 - A mark survives a restart, and doesn't change a patch's `status`. It's cleared only by uploading the
   file again, by a later check that finds it sound, or by deleting its patch.
 - A download checks a file's size but not its SHA-256, so a launcher has to check the route's digests.
+  It marks a file that's missing or has the wrong size before it answers 410, so the next route avoids it.
 - There's no limit by address. The server takes 3 downloads for each MiB of `STET_MEMORY`, or fewer if
   it's short of file descriptors, and one address may fill them all. Its next then waits for 30 s and
   gets 503. Another address is still served at once, since the server makes room by cutting off a

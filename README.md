@@ -79,7 +79,8 @@ with any free space. `full_downloads` has the builds that get a full download ev
 space, and the `reason` is `no_patches` or `patches_are_larger`.
 
 **A damaged file** is one that's missing, or doesn't have its recorded size and SHA-256. A check
-marks it. To mend it, upload it again, or put its bytes back and run another check. Until then:
+marks it, and so does a download or a patch's test that meets it, though a download doesn't work out
+the SHA-256. To mend it, upload it again, or put its bytes back and run another check. Until then:
 - It's in no route, and its download gets 410 `damaged_file`, unless it would get 404 or 410 anyway.
 - A marked build loses only its full download. Patches from it and to it are still offered, and it
   may be the release. If no route to it fits, the answer is 409 `damaged_file`.

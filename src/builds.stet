@@ -10,7 +10,7 @@ import ./game_files { Saved }
 pub fn add_routes(edit router: http.Router<Text>) {
   router.read("GET /builds", list)
   router.read("GET /builds/:name", show)
-  router.stream("GET /builds/:name/file", download)
+  router.stream_with_access("GET /builds/:name/file", download)
   router.with(game_files.upload_options, group => group.write_stream("PUT /builds/:name", upload))
 }
 
@@ -42,7 +42,7 @@ fn show(_: SignedIn<Text>, name: BuildName) -> BuildView {
   view(name, error.found(database.state().builds.get(name)))
 }
 
-fn download(_: Anyone, edit out: http.Stream, name: BuildName, request: Request) {
+fn download(_: Anyone<http.NoLimit>, edit out: http.Stream, name: BuildName, request: Request) {
   // What's sent is the file of the build that was asked for, and it isn't withdrawn or marked.
   claim before game_files.send(_, sent, _, _) {
     last Database<State>.state(_) returned state

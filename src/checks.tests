@@ -1,7 +1,8 @@
 import server/scenarios { anonymous, checkpoint, kill, power_loss, start, wait }
 import ./scenes {
-  build_a, build_b, builder, check_files, deny_reading, lose_file, manager, marks, marks_after_check, overwrite,
-  patch_a_to_b, spoil, upload_build, upload_patch, with_a_and_b, with_server, file_name,
+  build_a, build_b, builder, check_files, deny_reading, lose_file, manager, marks,
+  marks_after_check, overwrite, patch_a_to_b, spoil, upload_build, upload_patch, with_a_and_b,
+  with_server, file_name,
 }
 import ./state { Build, Patch, empty_state }
 

@@ -14,7 +14,7 @@ import tasks
 import server/http { Request, Response, SignedIn }
 import server/rules
 import server/saved_state { Tx }
-import ./state { database, Finding, GameFile, Look, State }
+import ./state { database, Finding, GameFile, Look, State, damaged_file }
 import ./verifier
 
 pub const upload_options: http.Options = http.Options {
@@ -166,13 +166,28 @@ fn write_body(name: Str, request: Request, edit out: http.Stream) -> GameFile {
   GameFile { name, size, sha256: codec.hex(hash.digest()) }
 }
 
-pub fn damaged(file: GameFile) -> error.Error {
-  error.other("the stored file {file.name} doesn't have its recorded size and SHA-256")
+// Whoever meets a damaged file gives up on it anyway, so a mark that can't be saved is only logged.
+pub fn mark_damaged(look: Look) {
+  if not database.state().holds_file(look.file.name) { return }  // Its patch has just been deleted.
+  Log.line(
+    "the stored file {look.file.name} is missing, or doesn't have its recorded size and SHA-256"
+  )
+  if database.state().is_marked(look.file) { return }
+
+  as_cleanup(() => database.change(rules.no_caller(), (state, tx) => {
+    tx.allow_when_full()
+    state.record_finding(Finding { look, is_damaged: true })
+  })) catch e {
+    Log.line("couldn't mark a damaged file: {e}")
+  }
 }
 
+// Marks the file and fails, if it's missing or has the wrong size.
 pub fn open(look: Look) -> io.File fails error.Error {
-  (open_whole(look) else fail damaged(look.file)) catch io.Error(e) {
-    fail error.other("a stored file can't be read: {e}")
+  opened = open_whole(look) catch e { fail error.other("a stored file can't be read: {e}") }
+  opened else {
+    mark_damaged(look)
+    fail damaged_file()
   }
 }
 
@@ -226,6 +241,16 @@ fn is_intact(opened: io.File, file: GameFile) -> Bool fails io.Error {
 
 // The bytes at a URL never change, so any range may be sent, and a player can resume a download.
 pub fn send(request: Request, look: Look, name: Str, edit out: http.Stream) {
+  // Marking the file is the only change that a player can set off. It needs no rate limit, since a
+  // marked file's download doesn't get this far.
+  claim never uses saved_state.Store except [mark_damaged]
+
   head = http.user_file_download("application/octet-stream", name, [])
-  out.send_file(request, open(look), head.header("etag", "\"{look.file.sha256}\""))
+  http.any_write_in_read(edit out, stream => {
+    opened = open(look)
+    stream.send_file(request, opened, head.header("etag", "\"{look.file.sha256}\"")) catch e {
+      _ = as_cleanup(() => open(look)) catch _ {}  // This marks it if it was cut short meanwhile.
+      fail e
+    }
+  })
 }

@@ -47,7 +47,7 @@ claim before saved_state.Database<State>.read<Frozen<Catalog>>(
 }
 
 fn add_routes(edit router: http.Router<Text>) {
-  // A player can change nothing.
+  // No route that writes is open to players, though a download may mark a damaged file.
   claim before http.Router.adds(_, route, _) {
     not route.writes or route.entry is :credential | :staff
   }

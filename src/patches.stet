@@ -13,7 +13,7 @@ pub fn add_routes(edit router: http.Router<Text>) {
   router.read("GET /patches", list)
   router.read("GET /patches/:id", show)
   router.write("DELETE /patches/:id", delete)
-  router.stream("GET /patches/:id/file", download)
+  router.stream_with_access("GET /patches/:id/file", download)
   router.with(game_files.upload_options, group => group.write_stream("POST /patches", upload))
 }
 
@@ -60,7 +60,7 @@ fn show(_: SignedIn<Text>, id: Str) -> PatchView {
   view(id, error.found(database.state().patches.get(id)))
 }
 
-fn download(_: Anyone, edit out: http.Stream, id: Str, request: Request) {
+fn download(_: Anyone<http.NoLimit>, edit out: http.Stream, id: Str, request: Request) {
   // What's sent is the file of the patch that was asked for, and players may have it.
   claim before game_files.send(_, sent, _, _) {
     last Database<State>.state(_) returned state

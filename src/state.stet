@@ -84,7 +84,7 @@ pub fn withdrawn_build() -> error.Error {
 }
 
 pub fn damaged_file() -> error.Error {
-  error.new(410, "that file is damaged, so ask for a new route", code: "damaged_file")
+  error.new(410, "the stored file is damaged", code: "damaged_file")
 }
 
 // Fails unless players may have this build.

@@ -6,7 +6,7 @@ import server/http
 import server/jobs
 import server/saved_state { Database, Tx }
 import ./game_files
-import ./state { database, Look, State }
+import ./state { database, Look, State, damaged_file }
 import ./verifier { FileRole, Flaw, PatchFiles }
 
 // A job holds a patch's id.
@@ -111,11 +111,13 @@ fn judge_files(patch: Look, source: Look, target: Look) -> Flaw? {
 
   files.fail_if_changed(() => with PatchFiles = files {
     verifier.judge(sizes, digests) catch verifier.Damaged { file } {
-      fail game_files.damaged(match file {
-        :patch => patch.file
-        :source => source.file
-        :target => target.file
+      game_files.mark_damaged(match file {
+        :patch => patch
+        :source => source
+        :target => target
       })
+
+      fail damaged_file()
     }
   })
 }

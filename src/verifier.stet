@@ -280,9 +280,9 @@ pub fn judge(sizes: Sizes, digests: Digests, chunk: ChunkSize = 128 << 10) -> Fl
   }
 
   // No sound file is called damaged.
-  claim if fails Damaged(_) {
+  claim if fails Damaged(found) {
     every files: Contents {
-      if files_hold(sizes, files) { not are_intact(files, digests) }
+      if files_hold(sizes, files) { not is_intact(files, digests, found.file) }
     }
   }
 

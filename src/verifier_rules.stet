@@ -36,10 +36,18 @@ pub spec fn is_digest_of(hex: Str, contents: [u8]) -> Bool {
   hex == codec.hex_of(sha256.sha256_of(contents))
 }
 
+pub spec fn is_intact(files: Contents, digests: Digests, file: FileRole) -> Bool {
+  match file {
+    :patch => is_digest_of(digests.patch, files.patch)
+    :source => is_digest_of(digests.source, files.source)
+    :target => is_digest_of(digests.target, files.target)
+  }
+}
+
 pub spec fn are_intact(files: Contents, digests: Digests) -> Bool {
-  is_digest_of(digests.patch, files.patch)
-    and is_digest_of(digests.source, files.source)
-    and is_digest_of(digests.target, files.target)
+  is_intact(files, digests, :patch)
+    and is_intact(files, digests, :source)
+    and is_intact(files, digests, :target)
 }
 
 pub spec fn Sizes.of(self, file: FileRole) -> Int {
