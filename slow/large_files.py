@@ -37,4 +37,13 @@ with server() as process:
 
     last_block = {"range": f"bytes={(BLOCKS - 1) * MIB}-"}
     assert fetch("GET", "/builds/2/file", status=206, headers=last_block) == block(0)
+
+    for name in os.listdir("data/files"):
+        if os.path.getsize(f"data/files/{name}") == BLOCKS * MIB:
+            with open(f"data/files/{name}", "r+b") as file:
+                file.seek(-1, os.SEEK_END)
+                file.write(bytes([NOISE[-1] ^ 1]))
+    with timed("checking both builds, whose last bytes are wrong"):
+        fetch("POST", "/check", token=MANAGER, status=202)
+        assert after_check() == {"running": False, "damaged_builds": ["1", "2"], "damaged_patches": []}
     print(peak_memory(process))

@@ -62,4 +62,19 @@ with server() as process, ThreadPoolExecutor(16) as pool:
             list(pool.map(ask, [rng.randrange(BUILDS - 1) for _ in range(200)]))
         report = pending.result()
     print(len(report["unused_patches"]), "unused patches,", len(report["full_downloads"]), "full downloads")
+    with timed("a check, while players keep asking"):
+        fetch("POST", "/check", token=MANAGER, status=202)
+        while get("/check", MANAGER)["running"]:
+            list(pool.map(ask, [rng.randrange(BUILDS - 1) for _ in range(200)]))
+        assert after_check() == {"running": False, "damaged_builds": [], "damaged_patches": []}
+    print(peak_memory(process))
+
+    os.rename("data/files", "elsewhere")
+    with timed("a check that finds every file missing"):
+        fetch("POST", "/check", token=MANAGER, status=202)
+        assert after_check()["damaged_patches"] == sorted(ids)
+    os.rename("elsewhere", "data/files")
+    with timed("a check that finds them all again"):
+        fetch("POST", "/check", token=MANAGER, status=202)
+        assert after_check() == {"running": False, "damaged_builds": [], "damaged_patches": []}
     print(peak_memory(process))

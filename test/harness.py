@@ -66,6 +66,19 @@ def after_test(patch_id, seconds=600):
     return patch
 
 
+def wait_until(is_done, seconds=600):
+    deadline = time.monotonic() + seconds
+    while not is_done():
+        assert time.monotonic() < deadline, "the server took too long"
+        time.sleep(0.02)
+
+
+def after_check():
+    """Waits until no check is running, and returns the marks."""
+    wait_until(lambda: not get("/check", MANAGER)["running"])
+    return get("/check", MANAGER)
+
+
 def copy(offset, length):
     return b"C" + struct.pack(">QQ", offset, length)
 

@@ -1,0 +1,56 @@
+#!/usr/bin/env python3
+"""Damages the built server's files in ways that need a real disk, real sockets or a real limit."""
+import contextlib
+import glob
+import http.client
+import os
+import resource
+import time
+from concurrent.futures import ThreadPoolExecutor
+
+from harness import *
+
+LARGE = bytes(64 << 20)
+SMALL = [f"{number:04}" for number in range(1_100)]  # more than one batch of a check
+
+
+def paths_with_size(size):
+    return [path for path in glob.glob("data/files/*") if os.path.getsize(path) == size]
+
+
+with server() as process:
+    upload_build("large", LARGE)
+    (large,) = paths_with_size(len(LARGE))
+
+    # A file that's cut short in the middle of a download is marked.
+    player = http.client.HTTPConnection("127.0.0.1", int(os.environ["PORT"]))
+    player.request("GET", "/builds/large/file")
+    download = player.getresponse()
+    os.truncate(large, len(LARGE) // 2)
+    with contextlib.suppress(http.client.IncompleteRead, ConnectionResetError):
+        download.read()
+        raise AssertionError("the download should have broken off")
+    wait_until(lambda: get("/check", MANAGER)["damaged_builds"] == ["large"], seconds=30)
+    fetch("PUT", "/builds/large", LARGE, BUILDER)
+
+    # With no file descriptor to spare, nothing is marked, and a check waits.
+    limits = resource.prlimit(process.pid, resource.RLIMIT_NOFILE)
+    resource.prlimit(process.pid, resource.RLIMIT_NOFILE, (3, limits[1]))
+    fetch("POST", "/check", token=MANAGER, status=202)
+    time.sleep(1)
+    assert get("/check", MANAGER) == {"running": True, "damaged_builds": [], "damaged_patches": []}
+    resource.prlimit(process.pid, resource.RLIMIT_NOFILE, limits)
+    assert after_check()["damaged_builds"] == []
+
+    with ThreadPoolExecutor(16) as pool:
+        list(pool.map(lambda name: upload_build(name, name.encode()), SMALL))
+    for path in paths_with_size(4):
+        with open(path, "w") as file:
+            file.write("junk")
+    os.remove(large)
+    os.mkdir(large)
+    fetch("POST", "/check", token=MANAGER, status=202)
+
+# The server was killed as that check began.
+with server():
+    assert after_check()["damaged_builds"] == SMALL + ["large"]
