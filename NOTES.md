@@ -45,6 +45,7 @@
   new route. It should do the same after a 404. A withdrawal cuts off no download that has begun.
 - The report is about one target. A patch that leads to a newer, unreleased build, or to a withdrawn
   one, is listed as unused, and a player who asks for another target may still be given it.
+  A sound patch that's only of use together with a marked file is listed too, so mend before deleting.
 - If a patch or one of its builds can't be read, or doesn't have its recorded size and SHA-256, the
   patch stays `pending`. The log names the file, and the test is tried again until it's restored.
   The test marks the first damaged file that it meets, and clears no mark.
@@ -56,11 +57,11 @@
 - A mark survives a restart, and doesn't change a patch's `status`. It's cleared only by uploading the
   file again, by a later check that finds it sound, or by deleting its patch.
 - A download checks a file's size but not its SHA-256, so a launcher has to check the route's digests.
-  It marks a file that's missing or has the wrong size before it answers 410, so the next route avoids it.
+  If the file is missing or has the wrong size, it's marked before the 410, so the next route avoids it.
 - There's no limit by address. The server takes 3 downloads for each MiB of `STET_MEMORY`, or fewer if
-  it's short of file descriptors, and one address may fill them all. Its next then waits for 30 s and
-  gets 503. Another address is still served at once, since the server makes room by cutting off a
-  download of the address that has the most.
+  it's short of file descriptors, and one address may fill them all. Its next then gets 503, unless one
+  ends within 30 s. Another address is still served at once, since the server makes room by cutting
+  off a download of the address that has the most.
 - A file may have 1 TiB and take 24 hours to upload. Uploaders are trusted, so only the disk limits
   how much is stored. `free_bytes` and `installed_bytes` are each at most 2^56.
 - An upload's body has to be the whole file and nothing else. A `Content-Range` for a part of it gets

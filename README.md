@@ -97,17 +97,32 @@ The proofs hold for every input, and take the store's library on trust.
 - That supposes that each file has its recorded size, and reads the same throughout the test. Its
   size, and that its modification time hasn't changed meanwhile, are checked at run time.
 - Proved: a download of a patch begins only if it's verified and its target isn't withdrawn, and one
-  of a build only if that isn't withdrawn. Each is handed the file of the row that was asked for.
+  of a build only if that isn't withdrawn. Each is handed the file of the row that was asked for,
+  which had no mark when that row was read.
 - Only tested: reading the files, the job queue, the wording of flaws, and sending a download. A
-  file that's damaged after the test is still sent if its size is right, and the launcher's check
-  of the SHA-256 has to catch it.
+  damaged file of the right size is still sent until it's marked, and the launcher's check of the
+  SHA-256 has to catch it.
+
+**Damaged files**
+- Proved: once a check has opened and read a file, it calls it intact exactly if it has its recorded
+  size and SHA-256. The verifier calls a file damaged only if it doesn't have its SHA-256. Both
+  suppose that the file reads the same throughout.
+- Proved: recording a new upload of a file clears its mark and raises its version, which never goes
+  down while it's stored. Recording what was found at an older version changes nothing. Recording
+  what was found at the current one sets or clears the mark, and no other file's.
+- Only tested: that checks, downloads, patch tests and uploads record those things, that a check
+  reaches every file and outlasts a restart, telling a missing file from a passing failure, and the
+  lists in `GET /check`.
 
 **Routes**
-- Proved: the planner's catalog has every stored build and every verified patch, and nothing else.
+- Proved: the planner's catalog has every stored build and every verified patch that isn't marked,
+  and nothing else.
 - Proved: a reply leads from the player's build to the one that they want, by verified patches and
-  full files. Each step fits the space that they have by then, makes no withdrawn build, and has its
-  file's true URL, sizes and digests. `download_bytes` is their sum, and no other such route has
-  fewer. The planning refuses a player only if there's no such route.
+  full files, none of them marked. Each step fits the space that they have by then, makes no
+  withdrawn build, and has its file's true URL, sizes and digests. `download_bytes` is their sum, and
+  no other such route has fewer. The planning refuses a player only if there's no such route.
+- Proved: a player gets a route if the build that they want is neither withdrawn nor marked, and fits
+  in place of their installation. That has its recorded size, or else `installed_bytes`.
 - Proved: every change raises the store's revision, and a cached catalog is only used if it's as new
   as the store was at some time during the request.
 - Only tested: reading the query, what a refusal says, that players who ask at once share one new
@@ -117,8 +132,9 @@ The proofs hold for every input, and take the store's library on trust.
 **The report**
 - Proved: it's about the build that was asked for, or else the release.
 - Proved: no player's reply has a patch that's listed as unused, whatever their build and space,
-  for the same target and the same stored data. Each is listed with its true ends and size. The
-  list also has every verified patch that's given out at no amount of space.
+  for the same target and the same stored data. Each is listed with its true ends and size, and
+  isn't marked. The list has every verified patch that's unmarked and is given out at no amount
+  of space.
 - Only tested: sending the report once it's made, `full_downloads` and its reasons, and that deleting
   the unused patches changes nobody's route. The last two use generated games of up to 60 builds.
 
@@ -135,12 +151,13 @@ The proofs hold for every input, and take the store's library on trust.
   no stray files, that only a whole file is accepted, and that uploading one again mends it.
 
 **Who may do what**
-- Proved: every route that writes needs a token.
+- Proved: every route that's declared to write needs a token. The two downloads need none, and may
+  mark their file. The compiler checks that sending a file reaches the store in no other way.
 - Checked on every change: only a build machine or a release manager uploads, and only a release
-  manager releases, withdraws, reinstates or deletes.
+  manager releases, withdraws, reinstates, deletes or begins a check.
 - Only tested: tokens, and who gets into each route.
 
-test/launcher.py also updates a game through the built server.
+test/launcher.py also updates a game through the built server, and test/damage.py damages its files.
 
 ## Size and speed
 The scripts in slow/ measured these on four cores.
@@ -148,5 +165,7 @@ The scripts in slow/ measured these on four cores.
 | Case | Result |
 |-|-|
 | Testing a patch between builds of 5 GiB | 11 s, mostly for their SHA-256, with 13 MB of memory |
+| Checking those two builds | 7 s |
 | Routes, with 5,000 builds and 92,530 patches | About 1,300 a second, or 1,100 during uploads, with 190 MB of memory |
 | The report on those, in a history chosen to be hard | 17 s, while players keep asking |
+| Checking those 97,530 small files, from the system's cache | 1 s, while players keep asking |
