@@ -39,6 +39,7 @@ pub fn Catalog.of(state: State) -> Catalog {
 
   var builds = List<Entry>(), graph_builds = List<planner.Build>(), numbers = Map<Text, Size>()
   for row in state.builds.all() {
+    // Each build so far is a stored one, and its name leads to its place.
     invariant are_stored_builds(state, builds, graph_builds)
     invariant every name, number in numbers { builds.get(number)?.key == name }
 

@@ -111,7 +111,6 @@ proof fn less_room_gives_nothing_new(
   less_room_is_no_cheaper(graph, target, wide, more, tight, less, patch.to)
   the_reinstall_remains(graph, target, wide, more, tight, less)
 
-  prove graph.is_followable(wide.chains, patch.from, target, more)
   rival = chain_at(wide.chains, patch.from)?.first_patch else return
   given_chains_remain(graph, target, wide, more, tight, less, graph.patches[rival].to)
 
