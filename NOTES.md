@@ -55,7 +55,8 @@
   reads them all, even those of withdrawn builds and rejected patches, and goes on after a restart.
 - A passing failure, such as too many open files, marks nothing. A check waits until it has passed.
 - A mark survives a restart, and doesn't change a patch's `status`. It's cleared only by uploading the
-  file again, by a later check that finds it sound, or by deleting its patch.
+  file again, by a later check that finds it sound, or by deleting its patch. So a file that's put
+  back on the disk counts as damaged until the next check.
 - A download checks a file's size but not its SHA-256, so a launcher has to check the route's digests.
   If the file is missing or has the wrong size, it's marked before the 410, so the next route avoids it.
 - There's no limit by address. The server takes 3 downloads for each MiB of `STET_MEMORY`, or fewer if
