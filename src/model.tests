@@ -3,7 +3,7 @@
 // query, the JSON, the downloads, and that every kind of change reaches the cached catalog.
 import codec
 import sha256
-import server/scenarios { anonymous, kill, start }
+import server/scenarios { anonymous, kill, start, wait }
 import ./patch_writing { encode, insert }
 import ./scenes {
   check_files, manager, marks, overwrite, release, status_after_test, upload_build, upload_patch,
@@ -72,19 +72,36 @@ fn Model.forget_damage(edit self, key: Str) {
   @marked.retain(other => other != key)
 }
 
+// Returns the patch's id. But if it's new and one of its builds is spoiled, its test marks that
+// build and gives no verdict. The patch is then deleted, since the model doesn't know when it'd be
+// retried.
+fn Model.upload_for_verdict(edit self, from: Version, to: Version, patch: [u8]) -> Text? {
+  reply = upload_patch(from.name, to.name, patch)
+  id = reply.text_at("id")
+  if reply.status() == 200 { return id }
+  spoiled = [from, to].first_where(version => @spoiled.has(version.name)) else return id
+
+  wait(1s)
+  @marked.add(spoiled.name)
+  expect Set.of(marks()) == @marked
+    and manager().get("/patches/{id}").text_at("status") == "pending"
+  expect manager().delete("/patches/{id}").status() == 204
+  none
+}
+
 fn Model.act(edit self, action: Action) {
   match action {
     :add_patch(from, to, padding) => if from != to {
       patch = patch_to(to, padding, "{Int(to)}")
-      id = upload_patch(from.name, to.name, patch).text_at("id")
+      id = @upload_for_verdict(from, to, patch) else return
       _ = anonymous().get("/route?free_bytes=0")  // This may cache a catalog without the verdict.
       expect status_after_test(id) == "verified"
       @links.push_unique(Link { id, from, to, patch })
       @forget_damage(id)
     }
     :add_wrong_patch(from, to) => if from != to {
-      expect status_after_test(upload_patch(from.name, to.name, patch_to(to, 0, "")).text_at("id"))
-        == "rejected"
+      id = @upload_for_verdict(from, to, patch_to(to, 0, "")) else return
+      expect status_after_test(id) == "rejected"
     }
     :delete_patch(number) => if not @links.is_empty() {
       link = @links.remove(Int(number) % @links.size)
