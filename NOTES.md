@@ -1,25 +1,27 @@
 # Notes
 
 ## Open questions
-- **What should a check do with a file that it can never read,** as with a bad sector or the wrong
-  permissions? That doesn't show that the bytes are wrong, so after four tries the check logs the
-  file's name, leaves its mark as it was, and goes on. `GET /check` doesn't show it, and it stays in
-  routes. The alternatives are to mark it, or to keep the check running, which would block the next.
+- **Should a tie between two routes go to the one with no step in place?** The ticket only ranks routes
+  by their bytes, so ties are broken as for any launcher. A player may then be given one patch in place,
+  though two smaller ones of exactly the same total would have fitted beside their build.
 
 ## Rules that must always hold
 1. I'm only offered a patch that has reproduced its target byte for byte.
 2. My route leads from my build to the one that I want, and every step fits my disk.
-3. No other route that fits my disk has fewer bytes to download, and I get a route whenever one fits.
-   One with a marked file doesn't count.
+3. No other route that my launcher can take on my disk has fewer bytes to download, and I get a route
+   whenever one fits. One with a marked file doesn't count.
 4. My route never takes me to a withdrawn build.
 5. Once a build or a patch has been accepted, its bytes never change, and a crash doesn't lose it.
-6. A patch that the report calls unused is in nobody's route to that target, whatever their space.
+6. A patch that the report calls unused is in nobody's route to that target, whatever their space,
+   in place or not.
 7. Only build machines and release managers upload, and only release managers release or withdraw.
 8. If the game's full file is sound and fits in place of my installation, whose size the server has
    or is told, I get a route.
 9. I'm never routed to a file that the server has marked as damaged, and I get the fewest bytes among
    the routes that are left and fit my disk.
 10. A file that I've just uploaded again is never left marked for the old copy's damage.
+11. If I take a step in place as README.md describes, I end with its build byte for byte, and never
+    need more disk than I have.
 
 ## Other rules
 - A build's name has 1 to 100 letters, digits, dots, dashes or underscores, and doesn't start with a
@@ -32,8 +34,15 @@
   `installed_bytes`, or 0 without it. That counts in every step, and in the free space that a refusal
   names. For a stored `from`, the recorded size counts instead.
 - A patch needs the old build, the patch and the new build on the player's disk together, after which
-  the first two are deleted. A full download needs only its own size, since the launcher can delete
-  the installation first.
+  the first two are deleted. In place, it needs the patch, plus the larger of the new build and the old
+  build with its shift. A full download needs only its own size, since the launcher can delete the
+  installation first.
+- A step is in place only if the launcher asked with `in_place=true`, and the patch fits in no other way.
+- A patch's shift is saved with its verdict, comes only from bytes that have its recorded SHA-256, and
+  never changes. A pending or rejected patch has none.
+- A patch that an older version verified gets its shift in the background, from its own file alone, and
+  until then isn't offered in place. If it's damaged, it's marked, and gets its shift once that's cleared.
+  Meanwhile the report may call it unused, so wait for the shifts before deleting.
 - A route may start at a withdrawn build, since its players need a way off it.
 - An unreleased build isn't secret. Anyone can download it, and a route may pass through it.
 - A verdict is final. To have a patch tested again, delete it and upload it again.
@@ -46,6 +55,8 @@
 - The report is about one target. A patch that leads to a newer, unreleased build, or to a withdrawn
   one, is listed as unused, and a player who asks for another target may still be given it.
   A sound patch that's only of use together with a marked file is listed too, so mend before deleting.
+- The report's `free_bytes` and `in_place` affect only `full_downloads`. A patch is unused only if
+  neither kind of launcher is given it.
 - If a patch or one of its builds can't be read, or doesn't have its recorded size and SHA-256, the
   patch stays `pending`. The log names the file, and the test is tried again until it's restored.
   The test marks the first damaged file that it meets, and clears no mark.
@@ -53,7 +64,10 @@
   it's damaged or missing. A patch that was waiting for that file gets its verdict at its next try.
 - A stored file is damaged if it's missing, or doesn't have its recorded size and SHA-256. A check
   reads them all, even those of withdrawn builds and rejected patches, and goes on after a restart.
+- A check also marks a file that it still can't read after four tries, as with a bad sector or the
+  wrong permissions. Nothing else marks such a file, so until then its download gets 500.
 - A passing failure, such as too many open files, marks nothing. A check waits until it has passed.
+  A file that another program is writing during the last try is logged, and its mark left as it was.
 - A mark survives a restart, and doesn't change a patch's `status`. It's cleared only by uploading the
   file again, by a later check that finds it sound, or by deleting its patch. So a file that's put
   back on the disk counts as damaged until the next check.
