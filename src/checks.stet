@@ -95,14 +95,20 @@ fn check_batch(job: jobs.Job<Text>) -> Outcome {
 }
 
 // A passing failure has the batch tried again. A file that keeps failing in some other way, as when
-// it may not be read, is left as it is, or it would keep this check from ending and the next from
-// beginning.
+// it may not be read, is marked, since no player could download it either.
 fn check_file(file: GameFile) -> Finding? {
   if not tasks.yield_now() { fail error.stopped("the check was canceled") }
-  backoff.retry_any_failure(() => game_files.inspect(file), first_delay: 1s) catch e {
+  var look = database.state().look_at(file)
+  backoff.retry_any_failure(first_delay: 1s, () => {
+    look = database.state().look_at(file)  // It may have been uploaded again since the last try.
+    game_files.inspect(look)
+  }) catch e {
     if e.reason.is_transient() or tasks.is_canceled() { fail e.no_effect_error() }
-    Log.line("the check has skipped a file that can't be read: {e}")
-    return none
+    Log.line("the check can't read a file: {e}")
+
+    // One that's being written may be sound, and waiting for it could keep the check from ending.
+    if e.reason is :changed { return none }
+    Finding { look, is_damaged: true }
   }
 }
 

@@ -81,7 +81,7 @@ test "while too many files are open, a check marks nothing and waits" {
   })
 }
 
-test "a file that can't be read is logged and left as it is, and the check goes on" {
+test "a file that can't be read is logged and marked, until a later check finds it sound" {
   with_a_and_b(id => {
     spoil("builds", "b")
     expect check_files() == ["b"]
@@ -89,7 +89,22 @@ test "a file that can't be read is logged and left as it is, and the check goes 
     since = checkpoint()
     spoil("patches", id)
     deny_reading(["a", "b"])
-    expect check_files() == ["b", id] and since.was_logged(file_name("builds", "a"))
+    expect check_files() == ["a", "b", id] and since.was_logged(file_name("builds", "a"))
+    expect anonymous().get("/builds/a/file").text_at("error") == "damaged_file"
+
+    deny_reading([])
+    expect check_files() == ["b", id]
+  })
+}
+
+test "a file that can be read at a later try isn't marked" {
+  with_a_and_b(_ => {
+    deny_reading(["a"])
+    _ = manager().post("/check", "")
+    wait(1s)
+    expect manager().get("/check").json_at("running") == "true"
+    deny_reading([])
+    expect marks_after_check().is_empty()
   })
 }
 
@@ -100,7 +115,7 @@ test "an upload outranks the damage that a check has found but not yet saved" {
     _ = manager().post("/check", "")
     wait(1s)
     expect upload_build("a", build_a()).status() == 200
-    expect manager().get("/check").json_at("running") == "true" and marks_after_check().is_empty()
+    expect manager().get("/check").json_at("running") == "true" and marks_after_check() == ["b"]
   })
 }
 
@@ -110,7 +125,7 @@ test "asking for a check while one is running begins no second one" {
     _ = manager().post("/check", "")
     wait(1s)
     spoil("builds", "a")  // Only a second check would see this.
-    expect check_files().is_empty() and scenarios.consistently(1m, () => marks().is_empty())
+    expect check_files() == ["b"] and scenarios.consistently(1m, () => marks() == ["b"])
   })
 }
 
@@ -126,7 +141,8 @@ test "a check that a restart interrupts still finishes" {
     wait(1s)
     if each(true, false) { power_loss() } else { scenarios.send_sigterm() }
     start([])
-    expect manager().get("/check").json_at("running") == "true" and marks_after_check() == [id]
+    expect manager().get("/check").json_at("running") == "true"
+    expect marks_after_check() == names.sorted() + [id]
   })
 }
 

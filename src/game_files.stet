@@ -204,10 +204,9 @@ fn open_whole(look: Look) -> io.File? fails io.Error {
 }
 
 // Reads all of a stored file, to find out whether it's damaged.
-pub fn inspect(file: GameFile) -> Finding fails io.Error {
-  look = database.state().look_at(file)
+pub fn inspect(look: Look) -> Finding fails io.Error {
   opened = open_whole(look) else return Finding { look, is_damaged: true }
-  Finding { look, is_damaged: not opened.fail_if_changed(() => is_intact(opened, file)) }
+  Finding { look, is_damaged: not opened.fail_if_changed(() => is_intact(opened, look.file)) }
 }
 
 const chunk_size = 128 << 10

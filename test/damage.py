@@ -42,6 +42,24 @@ with server() as process:
     resource.prlimit(process.pid, resource.RLIMIT_NOFILE, limits)
     assert after_check()["damaged_builds"] == []
 
+    # A check marks a patch whose file is a link to itself, and an upload mends that.
+    old = os.urandom(1_000)
+    patch = b"PAT1" + copy(0, 400) + insert(b"0123456789") + copy(400, 600)
+    upload_build("a", old)
+    upload_build("b", old[:400] + b"0123456789" + old[400:])
+    patch_id = upload_patch("a", "b", patch)
+    assert after_test(patch_id)["status"] == "verified"
+    (path,) = paths_with_size(len(patch))
+    os.remove(path)
+    os.symlink(os.path.basename(path), path)
+    fetch("POST", "/check", token=MANAGER, status=202)
+    assert after_check() == {"running": False, "damaged_builds": [], "damaged_patches": [patch_id]}
+    assert b'"damaged_file"' in fetch("GET", f"/patches/{patch_id}/file", status=410)
+    assert [step["url"] for step in get("/route?from=a&to=b&free_bytes=2000&in_place=true")["steps"]] == ["/builds/b/file"]
+    fetch("POST", "/patches?from=a&to=b", patch, BUILDER)
+    assert get("/check", MANAGER)["damaged_patches"] == []
+    assert fetch("GET", f"/patches/{patch_id}/file") == patch
+
     with ThreadPoolExecutor(16) as pool:
         list(pool.map(lambda name: upload_build(name, name.encode()), SMALL))
     for path in paths_with_size(4):
