@@ -25,6 +25,7 @@ data PatchView is Json {
   sha256: Text,
   status: Text,
   flaw: Text?,
+  shift_bytes: Int?,
 }
 
 fn view(id: Str, patch: Patch) -> PatchView {
@@ -43,6 +44,7 @@ fn view(id: Str, patch: Patch) -> PatchView {
     sha256: file.sha256,
     status,
     flaw,
+    shift_bytes: patch.shift,
   }
 }
 

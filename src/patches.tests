@@ -38,6 +38,26 @@ test "a wrong patch is rejected with its flaw, and is never sent" {
   })
 }
 
+test "a patch shows its shift wherever it shows that it's verified, and at no other time" {
+  with_two_builds(() => {
+    patch = encode([insert("hello w"), :copy_from(4, 1), insert("rld")])
+    pending = upload_patch("1", "2", patch)
+    id = pending.text_at("id")
+    wrong = upload_patch("1", "2", wrong_patch()).text_at("id")
+    expect status_after_test(id) == "verified" and status_after_test(wrong) == "rejected"
+    expect not pending.contains("shift") and not builder().get("/patches/{wrong}").contains("shift")
+
+    if each(false, true) {
+      scenarios.power_loss()
+      scenarios.start([])
+    }
+
+    expect builder().get("/patches/{id}").int_at("shift_bytes") == 3
+    expect builder().get("/patches").int_at("patches.0.shift_bytes") == 3
+    expect upload_patch("1", "2", patch).int_at("shift_bytes") == 3
+  })
+}
+
 test "a patch is tested against its own source" {
   with_two_builds(() => {
     _ = upload_build("0", "jello")
@@ -79,6 +99,7 @@ test "whatever fails, an acknowledged patch is kept, and gets the right verdict"
       id = upload_patch("1", "2", patches[i]).text_at("id")
       if replies[i].end is :status(202) { expect id == replies[i].text_at("id") }
       expect status_after_test(id) == verdict
+      expect builder().get("/patches/{id}").contains(`"shift_bytes":0`) == (verdict == "verified")
     }
   })
 }

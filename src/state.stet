@@ -3,7 +3,7 @@ import error
 import server/saved_state { Tx }
 import server/store
 import ./access { builder_role, manager_role }
-import ./verifier { Flaw }
+import ./verifier { Flaw, Verdict }
 
 const name_characters = ascii_set_where(c => c.is_letter() or c.is_digit() or c is '.' | '-' | '_')
 
@@ -24,6 +24,7 @@ pub type Patch {
   pub readonly to: Text,
   pub readonly file: GameFile,
   pub readonly status: Status = :pending,
+  pub readonly shift: Size? = none,  // An older version verified patches without one.
 }
 
 pub Patch is store.Row
@@ -31,12 +32,18 @@ pub Patch is store.Row
 pub fn Patch.new(from: Str, to: Str, file: GameFile) -> Patch { Patch { from, to, file } }
 
 // This is the only way to verify a patch, and package.stet lets only src/verification call it.
-pub fn Patch.record_test(edit self, flaw: Flaw?) {
+pub fn Patch.record_test(edit self, verdict: Verdict) {
   claim (@status is :verified)
-    == (old @status is :verified or (old @status is :pending and flaw is none))
+    == (old @status is :verified or (old @status is :pending and verdict is :passed(_)))
 
   if @status is not :pending { return }
-  @status = if flaw is some(found) { :rejected(found) } else { :verified }
+  match verdict {
+    :passed(shift) => {
+      @status = :verified
+      @shift = shift
+    }
+    :flawed(flaw) => @status = :rejected(flaw)
+  }
 }
 
 // Whether a stored file is marked as damaged. `version` goes up whenever that changes, and whenever
@@ -233,6 +240,18 @@ pub State is saved_state.Stored {
       patches_are_sound,
     )
     proved require kept_patches
+
+    shifts_are_fixed = patches.all_changes(before.patches, (_, old_patch, new_patch) => {
+      patch = new_patch else return true
+      if old_patch?.shift is some(shift) { return patch.shift == shift }
+      (patch.shift is not none) == (patch.status is :verified)
+    })
+
+    kept_shifts = tx.keeps_rule(
+      "a patch gets a shift exactly if it's verified, and that never changes",
+      shifts_are_fixed,
+    )
+    proved require kept_shifts
 
     kept_release = tx.keeps_rule(
       "the release is a stored build that isn't withdrawn",

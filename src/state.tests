@@ -5,7 +5,8 @@ pub fn empty_state() -> State { State {} }
 fn fake_file(name: Str = "") -> GameFile { GameFile { name, size: 0, sha256: name } }
 
 fn patch_with(status: Status) -> Patch {
-  Patch { from: "a", to: "b", file: fake_file("p"), status }
+  shift: Size? = if status is :verified { 10 } else { none }
+  Patch { from: "a", to: "b", file: fake_file("p"), status, shift }
 }
 
 fn damage_in(state: State, name: Str) -> Finding {
@@ -45,6 +46,13 @@ test "only a patch's verdict is added, and that's final" {
   expect not is_allowed(state => state.patches.put("new", Patch("a", "b", fake_file("other"))))
   expect not is_allowed(state => state.patches.put("new", Patch("b", "a", fake_file("p"))))
   expect not is_allowed(state => _ = state.patches.update("bad", patch => patch.status = :verified))
+}
+
+test "a patch gets a shift exactly if it's verified" {
+  status: Status = each(:pending, :verified, :rejected(:bad_header))
+  shift: Size? = each(none, 0, 10)
+  expect is_allowed(state => state.patches.put("new", Patch { ..patch_with(status), shift }))
+    == ((shift is not none) == (status is :verified))
 }
 
 fn withdraw(edit state: State, name: Str) {

@@ -7,7 +7,7 @@ import server/jobs
 import server/saved_state { Database, Tx }
 import ./game_files
 import ./state { database, Look, State, damaged_file }
-import ./verifier { FileRole, Flaw, PatchFiles }
+import ./verifier { FileRole, PatchFiles, Verdict }
 
 // A job holds a patch's id.
 data Verifications {}
@@ -50,7 +50,7 @@ OpenFiles is PatchFiles {
 }
 
 // A file is read once for its digest and again for the test, so it mustn't be written in between.
-fn OpenFiles.fail_if_changed(self, judge: fn() -> Flaw? fails error.Error) -> Flaw? {
+fn OpenFiles.fail_if_changed(self, judge: fn() -> Verdict fails error.Error) -> Verdict {
   @patch.fail_if_changed(
     () => @source.fail_if_changed(() => @target.fail_if_changed(judge))
   ) catch io.Error(e) {
@@ -58,12 +58,12 @@ fn OpenFiles.fail_if_changed(self, judge: fn() -> Flaw? fails error.Error) -> Fl
   }
 }
 
-type Outcome = tested(Flaw?) | patch_was_deleted
+type Outcome = tested(Verdict) | patch_was_deleted
 
 fn verify(job: jobs.Job<Text>) -> Outcome {
   // A failure to read is never taken for a verdict.
-  claim if succeeds and result is :tested(flaw) {
-    last verifier.judge(_, _, _) returned found and found == flaw
+  claim if succeeds and result is :tested(verdict) {
+    last verifier.judge(_, _, _) returned found and found == verdict
   }
 
   // The verdict is about this patch and its own two builds.
@@ -90,7 +90,7 @@ fn verify(job: jobs.Job<Text>) -> Outcome {
   :tested(judge_files(patch, source, target))
 }
 
-fn judge_files(patch: Look, source: Look, target: Look) -> Flaw? {
+fn judge_files(patch: Look, source: Look, target: Look) -> Verdict {
   sizes = verifier.Sizes {
     patch: patch.file.size,
     source: source.file.size,
@@ -128,10 +128,10 @@ fn save(edit state: State, edit _tx: Tx, patch_id: Str, outcome: Outcome) {
   claim every id: Text {
     if state.patches.row(id)?.status is some(:verified) {
       (old state).patches.row(id)?.status is some(:verified)
-        or (id == patch_id and outcome is :tested(none))
+        or (id == patch_id and outcome is :tested(:passed(_)))
     }
   }
 
-  :tested(flaw) = outcome else return
-  _ = state.patches.update(patch_id, patch => patch.record_test(flaw))
+  :tested(verdict) = outcome else return
+  _ = state.patches.update(patch_id, patch => patch.record_test(verdict))
 }

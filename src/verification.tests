@@ -72,13 +72,13 @@ test "there's no verdict if a file is written during the test" {
       target: io.open("target"),
     }
 
-    expect files.fail_if_changed(() => :bad_header) == :bad_header
+    expect files.fail_if_changed(() => :flawed(:bad_header)) == :flawed(:bad_header)
 
     wait(1s)  // A write in the same tick of the clock would leave the time of the file as it was.
     written = io.open_to_write(each("patch", "source", "target"))
     expect files.fail_if_changed(() => {
       written.write_at(0, "j") catch _ { panic("the disk works") }
-      none
+      :passed(0)
     }) fails _
   })
 }

@@ -1,5 +1,5 @@
-// Tests whether a patch turns its source into its target. It reads the three files a chunk at a
-// time and writes nothing, so its memory doesn't grow with them.
+// Tests whether a patch turns its source into its target, and works out its shift. It reads the
+// three files a chunk at a time and writes nothing, so its memory doesn't grow with them.
 //
 // A patch is "PAT1" and then any number of instructions, each of which adds to the output:
 //
@@ -7,6 +7,9 @@
 //     'I' length bytes     adds the `length` bytes that follow
 //
 // An offset or a length is 8 bytes, with the most significant first.
+//
+// A patch's *shift* is how far the source has to be moved along its file, so that the output can be
+// written over it without reaching any byte that's still to be copied.
 part verifier_rules, verifier_proofs
 
 import codec
@@ -64,6 +67,7 @@ fn read_file(file: FileRole, at: Size, count: Size) -> List<u8> {
 }
 
 pub type ChunkSize = Size where it >= 1
+const usual_chunk = 128 << 10
 
 // The part of a file that was read last. Most instructions are short, so this saves most reads.
 type Window { file: FileRole, size: Size, chunk: ChunkSize, start: Size = 0, bytes: List<u8> = [] }
@@ -84,6 +88,15 @@ fn Window.load(edit self, at: Size, count: Size) {
     @bytes = read_file(@file, at, min(max(count, @chunk), @size - at))
     @start = at
   }
+}
+
+// Moves the window on to the bytes that follow it, and keeps enough of its end for an instruction
+// that lies across the two.
+fn Window.slide(edit self, following: [u8]) {
+  dropped = max(@bytes.size - copy_size, 0)
+  @bytes.remove_range(0, dropped)
+  @bytes.extend(following)
+  @start += dropped
 }
 
 fn Window.loaded(self, at: Size, count: Size) -> [u8] { @bytes[at - @start..at - @start + count] }
@@ -268,13 +281,57 @@ fn digest_of(file: FileRole, size: Size, chunk: ChunkSize) -> Text {
   codec.hex(hash.digest())
 }
 
-// Returns the patch's first flaw, or none if it reproduces the target. A file that can't be read,
-// or that's damaged, is a failure and never a flaw.
-pub fn judge(sizes: Sizes, digests: Digests, chunk: ChunkSize = 128 << 10) -> Flaw? {
+// Returns the patch's shift, or none if an instruction is invalid. It reads no other file.
+//
+// A wrong shift would ruin installations, and no comparison with the target would show it. So each
+// byte is read just once, for both the digest and the instructions.
+pub fn measure_shift(sizes: Sizes, digest: Str, chunk: ChunkSize = usual_chunk) -> Size? {
+  var patch = Window { file: :patch, size: sizes.patch, chunk }
+  var hash = sha256.Sha256.new(), done: Size = 0
+  var scan: Scan? = Scan { at: magic.size, made: 0, shift: 0 }
+  while done < sizes.patch {
+    count = min(sizes.patch - done, chunk)
+    bytes = read_file(:patch, done, count)
+    hash.add(bytes)
+    patch.slide(bytes)
+    done += count
+    if scan is some(so_far) { scan = scan_until(edit patch, so_far, done, sizes) }
+  }
+
+  if codec.hex(hash.digest()) != digest { fail Damaged { file: :patch } }
+  scan?.shift
+}
+
+// The instructions before `at` make `made` bytes, and need this shift.
+data Scan { at: Size, made: Size, shift: Size }
+
+// Goes on through the instructions that can be decoded from the bytes before `end`. Returns none at
+// an invalid one.
+fn scan_until(edit patch: Window, start: Scan, end: Size, sizes: Sizes) -> Scan? {
+  var scan = start
+  while scan.at < patch.size and min(scan.at + copy_size, patch.size) <= end {
+    :valid(instruction) = decode(edit patch, scan.at, sizes.source) else return none
+    if instruction.length > sizes.target - scan.made { return none }
+    if instruction.origin is :source and instruction.length > 0 {
+      scan.shift = max(scan.shift, scan.made - instruction.from)
+    }
+
+    scan.made += instruction.length
+    scan.at = instruction.next
+  }
+
+  scan
+}
+
+pub type Verdict = passed(shift: Size) | flawed(Flaw)
+
+// A patch passes if it reproduces the target. A file that can't be read, or that's damaged, is a
+// failure and never a flaw.
+pub fn judge(sizes: Sizes, digests: Digests, chunk: ChunkSize = usual_chunk) -> Verdict {
   claim if succeeds {
     every files: Contents {
       if files_hold(sizes, files) {
-        are_intact(files, digests) and (result is none) == reproduces(files)
+        are_intact(files, digests) and (result is :passed(_)) == reproduces(files)
       }
     }
   }
@@ -286,8 +343,9 @@ pub fn judge(sizes: Sizes, digests: Digests, chunk: ChunkSize = 128 << 10) -> Fl
     }
   }
 
-  if digest_of(:patch, sizes.patch, chunk) != digests.patch { fail Damaged { file: :patch } }
+  shift = measure_shift(sizes, digests.patch, chunk)
   if digest_of(:source, sizes.source, chunk) != digests.source { fail Damaged { file: :source } }
   if digest_of(:target, sizes.target, chunk) != digests.target { fail Damaged { file: :target } }
-  find_flaw(sizes, chunk)
+  if find_flaw(sizes, chunk) is some(flaw) { return :flawed(flaw) }
+  :passed(shift else panic("a patch with no flaw has no invalid instruction"))
 }

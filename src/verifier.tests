@@ -30,7 +30,7 @@ test "a file with any wrong byte is damaged, and gets no verdict" {
   }
 
   chunk: ChunkSize = each(1, 3, 1_000)
-  with PatchFiles = files { expect judge(sizes, digests, chunk) is none }
+  with PatchFiles = files { expect judge(sizes, digests, chunk) == :passed(0) }
 
   for (file, size) in [
     (FileRole.patch, sizes.patch),
@@ -135,4 +135,84 @@ test "a damaged patch gets the same answer at any chunk size, without a panic" (
   var damaged = copy patch
   damaged[Int(place) % patch.size] = byte
   expect flaw_of(damaged, source, target, chunk) == flaw_of(damaged, source, target, 1 << 20)
+  expect measured(damaged, source, target, chunk) == measured(damaged, source, target, 1 << 20)
+}
+
+// The builds aren't there to be read, since only their sizes are needed.
+fn measured(patch: [u8], source: [u8], target: [u8], chunk: ChunkSize) -> Size? {
+  sizes = Sizes { patch: patch.size, source: source.size, target: target.size }
+  with PatchFiles = InMemory { patch, source: [], target: [] } {
+    measure_shift(sizes, digest(patch), chunk)
+  }
+}
+
+test "the shift is the furthest that a copy of any bytes moves them along" {
+  cases: List<(List<Piece>, Size)> = [
+    ([], 0),
+    ([:copied(4, 6)], 0),
+    ([:copied(0, 4), :inserted([1, 2]), :copied(4, 6)], 2),
+    ([:copied(0, 10), :inserted([1, 2, 3]), :copied(0, 0)], 0),
+    ([:copied(1, 9), :copied(0, 1), :copied(9, 1)], 9),
+  ]
+
+  for (pieces, shift) in cases {
+    (patch, target) = patch_and_target("0123456789", pieces)
+    for chunk in 1..=60 { expect measured(patch, "0123456789", target, chunk) == shift }
+  }
+}
+
+// Patches in place a file whose items are all different, so that no misplaced read goes unnoticed.
+fn works_in_place(source_size: Size, pieces: [Piece], shift: Size) -> Bool {
+  var file = List.filled(shift, -1) + List<Int>.filled_by(source_size, i => i), made = 0
+  for piece in pieces {
+    (offset, length) = match piece {
+      :copied(start, wanted) => {
+        at = Int(start) % (source_size + 1)
+        (at, Int(wanted) % (source_size - at + 1))
+      }
+      :inserted(bytes) => (0, bytes.size)
+    }
+
+    for i in 0..length {
+      if piece is :copied(_, _) and file[offset + shift + i] != offset + i { return false }
+      if made < file.size { file[made] = -1 }
+      made += 1
+    }
+  }
+
+  true
+}
+
+test "the shift is the least with which no copy reads what has been overwritten" (
+  source: List<u8>,
+  pieces: List<Piece>,
+  chunk: SmallChunk,
+) {
+  (patch, target) = patch_and_target(source, pieces)
+  shift = measured(patch, source, target, chunk) else panic("it's valid")
+  expect works_in_place(source.size, pieces, shift)
+  expect shift == 0 or not works_in_place(source.size, pieces, shift - 1)
+}
+
+// A disk whose second answer about any byte can't be trusted.
+type ReadOnce { patch: List<u8>, done: Size = 0 }
+
+ReadOnce is PatchFiles {
+  fn read(edit self, file: FileRole, at: Size, count: Size) -> PatchFiles.read {
+    expect file is :patch and at == @done
+    @done += count
+    :ok(copy @patch[at..at + count])
+  }
+}
+
+test "the shift comes from the very bytes whose digest is checked" (
+  source: List<u8>,
+  pieces: List<Piece>,
+  chunk: SmallChunk,
+) {
+  (patch, target) = patch_and_target(source, pieces)
+  sizes = Sizes { patch: patch.size, source: source.size, target: target.size }
+  with PatchFiles = ReadOnce { patch } {
+    expect measure_shift(sizes, digest(patch), chunk) is not none
+  }
 }
