@@ -11,6 +11,7 @@ import server/jobs
 import server/saved_state { Tx }
 import server/verbs { Verbs }
 import ./game_files
+import ./shifts
 import ./state { database, Finding, GameFile, State }
 
 // A job holds the name of the last file that has been read, or "" at first.
@@ -113,7 +114,12 @@ fn check_file(file: GameFile) -> Finding? {
 }
 
 fn save(edit state: State, edit tx: Tx, _after: Str, outcome: Outcome) {
-  for finding in outcome.findings { state.record_finding(finding) }
+  for finding in outcome.findings {
+    was_marked = state.is_marked(finding.look.file)
+    state.record_finding(finding)
+    if was_marked { shifts.request_if_mended(state, edit tx, finding.look.file) }
+  }
+
   if outcome.next is some(name) {
     Batches {}.add(edit tx, "", name)
   } else {

@@ -14,6 +14,7 @@ import tasks
 import server/http { Request, Response, SignedIn }
 import server/rules
 import server/saved_state { Tx }
+import ./shifts
 import ./state { database, Finding, GameFile, Look, State, damaged_file }
 import ./verifier
 
@@ -90,6 +91,7 @@ fn Folder.renew(self, stored: GameFile, fresh: GameFile) fails error.Error {
   database.change(rules.no_caller(), (state, tx) => {
     tx.allow_when_full()
     state.record_renewal(stored)
+    shifts.request_if_mended(state, edit tx, stored)
   })
 }
 

@@ -19,6 +19,7 @@ import ./patches
 import ./players
 import ./releases
 import ./report
+import ./shifts
 import ./state { database, State }
 import ./verification
 
@@ -58,6 +59,7 @@ fn add_routes(edit router: http.Router<Text>) {
   players.add_routes(edit router)
   releases.add_routes(edit router)
   report.add_routes(edit router)
+  shifts.run_in_background(edit router)
   verification.run_in_background(edit router)
   router.health("/healthz", () => true)
 }

@@ -10,9 +10,9 @@ import ./patch_writing { encode, insert }
 const builder_token = "builder-token-0123456789"
 const manager_token = "manager-token-0123456789"
 
-pub fn with_server(scene: fn()) {
+pub fn with_server(scene: fn(), autostart: Bool = true) {
   tokens = ["BUILDER_TOKENS=ci:{builder_token}", "MANAGER_TOKENS=mia:{manager_token}"]
-  scenarios.run(main.main, settings: tokens, scene)
+  scenarios.run(main.main, autostart, settings: tokens, scene)
 }
 
 pub fn builder() -> TestClient {
@@ -35,6 +35,10 @@ pub fn upload_patch(from: Str, to: Str, patch: [u8]) -> Reply {
 pub fn status_after_test(id: Str) -> Text {
   expect becomes_true(1m, () => builder().get("/patches/{id}").text_at("status") != "pending")
   builder().get("/patches/{id}").text_at("status")
+}
+
+pub fn shift_of(id: Str) -> Int? {
+  json.parse(builder().get("/patches/{id}").body).at("shift_bytes").opt_int()
 }
 
 pub fn release(name: Str) -> Reply {

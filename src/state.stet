@@ -46,6 +46,15 @@ pub fn Patch.record_test(edit self, verdict: Verdict) {
   }
 }
 
+pub fn Patch.lacks_shift(self) -> Bool { @status is :verified and @shift is none }
+
+// package.stet lets only src/shifts call this.
+pub fn Patch.record_shift(edit self, shift: Size) {
+  require @lacks_shift()
+
+  @shift = shift
+}
+
 // Whether a stored file is marked as damaged. `version` goes up whenever that changes, and whenever
 // the file is uploaded again.
 pub data Condition { is_damaged: Bool, version: Int }
@@ -61,12 +70,17 @@ BuildIndexes is store.Indexes<Text, Build> {
   fn add_keys(edit self, _name: Text, build: Build) { @file.add(build.file.name) }
 }
 
-pub data PatchIndexes { contents: store.Index<(Text, Text, Text)>, file: store.Index<Text> }
+pub data PatchIndexes {
+  contents: store.Index<(Text, Text, Text)>,
+  file: store.Index<Text>,
+  file_without_shift: store.Index<Text>,
+}
 
 PatchIndexes is store.Indexes<Text, Patch> {
   fn add_keys(edit self, _id: Text, patch: Patch) {
     @contents.add_unique((patch.from, patch.to, patch.file.sha256))
     @file.add(patch.file.name)
+    if patch.lacks_shift() { @file_without_shift.add(patch.file.name) }
   }
 }
 
@@ -232,11 +246,12 @@ pub State is saved_state.Stored {
       was = old_patch
         else return patch.status is :pending and builds.has(patch.from) and builds.has(patch.to)
 
-      was.status is :pending and (patch.from, patch.to, patch.file) == (was.from, was.to, was.file)
+      (was.status is :pending or patch.status == was.status)
+        and (patch.from, patch.to, patch.file) == (was.from, was.to, was.file)
     })
 
     kept_patches = tx.keeps_rule(
-      "a patch starts untested between stored builds, and only its verdict is added",
+      "a patch starts untested between stored builds, and only its verdict and its shift are added",
       patches_are_sound,
     )
     proved require kept_patches

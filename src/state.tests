@@ -14,12 +14,15 @@ fn damage_in(state: State, name: Str) -> Finding {
 }
 
 // Returns whether the rules allow this edit of a State that has the builds "a" and "b", and a patch
-// between them that's "new" and one that's "bad" and marked, and the loose file "upload".
+// between them that's "new" and one that's "bad" and marked, and the loose file "upload". Two more
+// patches are verified: "good" with a shift, and "old" without one.
 fn is_allowed(make_edit: fn(edit State), role: Int = manager_role) -> Bool {
   var before = State {}
   for name in ["a", "b"] { before.builds.insert(name, Build { file: fake_file(name) }) }
   before.patches.insert("new", patch_with(:pending))
   before.patches.insert("bad", Patch { ..patch_with(:rejected(:bad_header)), file: fake_file("q") })
+  before.patches.insert("good", Patch { ..patch_with(:verified), file: fake_file("r") })
+  before.patches.insert("old", Patch { ..patch_with(:verified), file: fake_file("s"), shift: none })
   before.loose_files.insert("upload", Moment.epoch())
   before.record_finding(damage_in(before, "q"))
   var after = copy before, tx = saved_state.fake_tx("mia", Moment.epoch(), role)
@@ -53,6 +56,20 @@ test "a patch gets a shift exactly if it's verified" {
   shift: Size? = each(none, 0, 10)
   expect is_allowed(state => state.patches.put("new", Patch { ..patch_with(status), shift }))
     == ((shift is not none) == (status is :verified))
+}
+
+test "a verified patch may get the shift that it lacks, and changes in no other way" {
+  id = each("old", "good")
+  expect is_allowed(state => _ = state.patches.update(id, patch => patch.shift = 11))
+    == (id == "old")
+  expect not is_allowed(state => _ = state.patches.update("good", patch => patch.shift = none))
+  expect not is_allowed(state => _ = state.patches.update(id, patch => {
+    patch.shift = 10
+    patch.to = "a"
+  }))
+
+  status: Status = each(:pending, :rejected(:bad_header))
+  expect not is_allowed(state => _ = state.patches.update(id, patch => patch.status = status))
 }
 
 fn withdraw(edit state: State, name: Str) {

@@ -18,7 +18,7 @@ pub fn request(edit tx: Tx, patch_id: Str) { Verifications {}.add(edit tx, tx.us
 
 // The time that a test takes grows with its files. It only fails if one of them can't be read or
 // is damaged, so it's tried until an operator has mended that.
-const options: jobs.Options = jobs.Options {
+pub const options: jobs.Options = jobs.Options {
   give_up: :not_ever,
   max_concurrent: 4,
   try_timeout: forever,
@@ -29,23 +29,24 @@ pub fn run_in_background(edit router: http.Router<Text>) {
   router.background(() => Verifications {}.run(database, :exact, verify, save, options))
 }
 
+fn read_part(file: io.File, at: Size, count: Size) -> PatchFiles.read {
+  if not tasks.yield_now() {
+    return :failed(error.stopped("the test of a patch was canceled"))
+  }
+
+  bytes = file.read_exact(at, count) catch e { return :failed(e.error()) }
+  :ok(bytes else return :failed(error.other("a stored file has become shorter")))
+}
+
 type OpenFiles { patch: io.File, source: io.File, target: io.File }
 
 OpenFiles is PatchFiles {
   fn read(self, role: FileRole, at: Size, count: Size) -> PatchFiles.read {
-    if not tasks.yield_now() {
-      return :failed(error.stopped("the test of a patch was canceled"))
+    match role {
+      :patch => read_part(@patch, at, count)
+      :source => read_part(@source, at, count)
+      :target => read_part(@target, at, count)
     }
-
-    bytes = match role {
-      :patch => @patch.read_exact(at, count)
-      :source => @source.read_exact(at, count)
-      :target => @target.read_exact(at, count)
-    } catch e {
-      return :failed(e.error())
-    }
-
-    :ok(bytes else return :failed(error.other("a stored file has become shorter")))
   }
 }
 
@@ -134,4 +135,25 @@ fn save(edit state: State, edit _tx: Tx, patch_id: Str, outcome: Outcome) {
 
   :tested(verdict) = outcome else return
   _ = state.patches.update(patch_id, patch => patch.record_test(verdict))
+}
+
+type OpenPatch { file: io.File }
+
+OpenPatch is PatchFiles {
+  fn read(self, role: FileRole, at: Size, count: Size) -> PatchFiles.read {
+    if role is not :patch { panic("a shift is worked out from the patch alone") }
+    read_part(@file, at, count)
+  }
+}
+
+// Returns the shift of a patch that's already verified. Marks its file and fails, if it's damaged.
+pub fn measure_file(patch: Look, sizes: verifier.Sizes) -> Size {
+  shift = with PatchFiles = OpenPatch { file: game_files.open(patch) } {
+    verifier.measure_shift(sizes, patch.file.sha256) catch verifier.Damaged(_) {
+      game_files.mark_damaged(patch)
+      fail damaged_file()
+    }
+  }
+
+  shift else panic("a verified patch has no invalid instruction")
 }

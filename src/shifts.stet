@@ -1,0 +1,74 @@
+// The job that works out the shift of a patch that an older version verified without one.
+//
+// Each start adds a job for every such patch. A marked patch has none, and gets one when its mark
+// is cleared.
+import server/http
+import server/jobs
+import server/rules
+import server/saved_state { Tx }
+import ./state { database, GameFile, State }
+import ./verification
+import ./verifier
+
+// A job holds a patch's id, which is also its owner. New patches have their own queue, so they
+// don't wait for these.
+data Measurements {}
+Measurements is jobs.Queue { name = "shifts" }
+
+pub fn run_in_background(edit router: http.Router<Text>) {
+  router.background(request_all)
+  router.background(
+    () => Measurements {}.run(database, :exact, measure, save, verification.options)
+  )
+}
+
+fn request_all() {
+  waiting = database.state().patches.all_by(it => it.file_without_shift).keys()
+  for ids in waiting.chunks(1_000) {
+    database.change(rules.no_caller(), (state, tx) => {
+      for id in ids { request(state, edit tx, id) }
+    })
+  }
+}
+
+// Call this in any change that may have cleared a file's mark.
+pub fn request_if_mended(state: State, edit tx: Tx, file: GameFile) {
+  for id in state.patches.all_with_key(it => it.file_without_shift, file.name).keys() {
+    request(state, edit tx, id)
+  }
+}
+
+fn request(state: State, edit tx: Tx, patch_id: Str) {
+  if not is_due(state, patch_id) { return }
+  Measurements {}.remove_for(edit tx, patch_id)  // That one may have seen the mark, or be put off.
+  Measurements {}.add(edit tx, patch_id, patch_id)
+}
+
+fn is_due(state: State, patch_id: Str) -> Bool {
+  state.patches.get(patch_id) is some(patch)
+    and patch.lacks_shift()
+    and not state.is_marked(patch.file)
+}
+
+// Returns none if there's nothing to do.
+fn measure(job: jobs.Job<Text>) -> Size? {
+  (look, sizes) = {
+    state = database.state()
+    if not is_due(state, job.value) { return none }
+    patch = state.patches.get(job.value) else panic("a patch that's due is stored")
+    source = state.builds.get(patch.from) else panic("a patch's builds are stored")
+    target = state.builds.get(patch.to) else panic("a patch's builds are stored")
+    (
+      state.look_at(patch.file),
+      verifier.Sizes { patch: patch.file.size, source: source.file.size, target: target.file.size },
+    )
+  }
+
+  verification.measure_file(look, sizes)
+}
+
+fn save(edit state: State, edit _tx: Tx, patch_id: Str, measured: Size?) {
+  shift = measured else return
+  if state.patches.get(patch_id)?.lacks_shift() != true { return }
+  _ = state.patches.update(patch_id, patch => patch.record_shift(shift))
+}

@@ -1,0 +1,144 @@
+// These start the server on data that was written by the last version without shifts.
+import json
+import tasks
+import server/scenarios {
+  becomes_true, consistently, power_loss, remove_file, start, wait, write_file,
+}
+import ./patch_writing { encode, insert }
+import ./scenes { builder, check_files, manager, marks, shift_of, upload_patch, with_server }
+
+with scenarios
+
+// "a" has 1,000 bytes, and the release "b" has 10 more after the first 400. "s" is "a" with its
+// first 100 bytes moved to the end.
+const old_data = embed "../test/data_without_shifts/"
+const a_to_b = "066481cb0151a0069351dc32e910dc79"
+const a_to_s = "066481cb01ab78e0ea5d7fc89816837a"
+const rejected = "066481cb0218d89a91ad334810c9623b"
+
+const a_file = "data/files/066481cb013a3017bd4447c205b9d11d"
+const b_file = "data/files/066481cb014200f27c2e43724bfc5c9d"
+const a_to_b_file = "data/files/066481cb014db8bfc4ec4451a9b8707c"
+
+fn patch_to_b() -> List<u8> {
+  encode([:copy_from(0, 400), insert("0123456789"), :copy_from(400, 600)])
+}
+
+// The scene has to start the server.
+fn with_old_data(scene: fn()) {
+  with_server(autostart: false, () => {
+    for (name, contents) in old_data { write_file("data/{name}", contents) }
+    scene()
+  })
+}
+
+fn comes_to_have(id: Str, shift: Int, time: Duration = 2s) -> Bool {
+  becomes_true(time, () => {
+    expect builder().get("/patches/{id}").text_at("status") == "verified"
+    shift_of(id) is not none
+  }) and shift_of(id) == shift
+}
+
+fn stays_without_shift(id: Str) -> Bool { consistently(1m, () => shift_of(id) is none) }
+
+fn spoil(path: Str) {
+  var contents = scenarios.read_file_bytes(path) else panic("it's in the old data")
+  contents[contents.size - 1] ^= 1
+  write_file(path, contents)
+}
+
+fn deny_reading(paths: [Text]) { scenarios.main_host().edit_disk(disk => disk.denied = paths) }
+
+test "each verified patch gets its shift, even if its builds are damaged" {
+  with_old_data(() => {
+    if each(false, true) {
+      remove_file(a_file)
+      spoil(b_file)
+    }
+
+    start([])
+    expect comes_to_have(a_to_b, 10) and comes_to_have(a_to_s, 900)
+    expect stays_without_shift(rejected) and marks().is_empty()
+  })
+}
+
+test "a damaged patch is marked, holds up no other, and gets its shift once it's mended" {
+  with_old_data(() => {
+    if each(true, false) { spoil(a_to_b_file) } else { remove_file(a_to_b_file) }
+    start([])
+    expect comes_to_have(a_to_s, 900) and stays_without_shift(a_to_b) and marks() == [a_to_b]
+
+    if each(false, true) {
+      power_loss()
+      start([])
+    }
+
+    wait(1h)
+    if each(true, false) {
+      expect upload_patch("a", "b", patch_to_b()).status() == 200
+    } else {
+      write_file(a_to_b_file, patch_to_b())
+      _ = check_files()
+    }
+
+    expect comes_to_have(a_to_b, 10) and marks().is_empty()
+  })
+}
+
+test "a patch that can't be read isn't marked, and gets its shift once it can be" {
+  with_old_data(() => {
+    deny_reading([a_to_b_file])
+    start([])
+    expect comes_to_have(a_to_s, 900) and stays_without_shift(a_to_b) and marks().is_empty()
+    deny_reading([])
+    expect comes_to_have(a_to_b, 10, 15m)
+  })
+}
+
+test "a patch that's deleted before it has a shift leaves no job behind" {
+  with_old_data(() => {
+    deny_reading([a_to_b_file])
+    start([])
+    wait(1s)
+    expect scenarios.stored_rows("kit_jobs").size == 1
+    expect manager().delete("/patches/{a_to_b}").status() == 204
+    wait(1m)
+    expect scenarios.stored_rows("kit_jobs").is_empty()
+  })
+}
+
+test "whatever fails, a patch whose new upload is acknowledged gets its shift" {
+  set_time_limit(5m)
+  with_old_data(() => {
+    spoil(a_to_b_file)
+    start([])
+    reply = simulate(() => {
+      sent = upload_patch("a", "b", patch_to_b())
+      wait(1s)
+      sent
+    })
+
+    if reply.end is not :status(200) { expect upload_patch("a", "b", patch_to_b()).status() == 200 }
+    expect comes_to_have(a_to_b, 10, 5m) and comes_to_have(a_to_s, 900, 5m) and marks().is_empty()
+  })
+}
+
+test "a patch gets its shift though its damaged copy is being read as it's uploaded again" {
+  set_time_limit(5m)
+  with_old_data(() => {
+    spoil(a_to_b_file)
+    deny_reading([a_to_b_file])  // This puts the job off until a known time.
+    start([])
+    wait(500ms)
+    deny_reading([])
+    next_try = json.parse(scenarios.stored_rows("kit_jobs")[0].value).at("next_try_at").int()
+    head_start = 4 * each(-2..=10)
+    simulate(only: [], () => {
+      _ = tasks.sleep(Moment.from_ms(next_try - head_start) - Clock.now())
+      expect upload_patch("a", "b", patch_to_b()).status() == 200
+      wait(1s)
+    })
+
+    expect comes_to_have(a_to_b, 10) and marks().is_empty()
+  })
+}

@@ -1,0 +1,2 @@
+
+4261229348 7245 20 2 2882
