@@ -62,6 +62,7 @@ pub fn Catalog.of(state: State) -> Catalog {
       from: numbers.get(patch.from) else panic("a patch's builds are stored"),
       to: numbers.get(patch.to) else panic("a patch's builds are stored"),
       bytes: planner.PatchBytes.of(patch.file.size) else panic("a verified patch has a header"),
+      shift: patch.shift,
     })
   }
 

@@ -16,6 +16,7 @@ spec fn is_usable_patch(state: State, builds: [Entry], entry: Entry, patch: plan
   stored.status is :verified
     and not state.has_mark(stored.file)
     and patch.bytes == stored.file.size
+    and patch.shift == stored.shift
     and entry.sha256 == stored.file.sha256
     and builds.get(patch.from)?.key == stored.from
     and builds.get(patch.to)?.key == stored.to

@@ -4,6 +4,8 @@
 // A player's *room* is their free space plus the size of their installed build. Each step ends by
 // deleting all but the build that it made, so the room is the same at every step, and whether a
 // step fits doesn't depend on the steps before it.
+//
+// `in_place` says whether the player's launcher can write a new build over the old one.
 part planner_rules, planner_proofs, planner_stability
 
 // A damaged build can't be downloaded in full, but patches may lead from it and to it.
@@ -11,7 +13,9 @@ pub data Build { bytes: Size, is_withdrawn: Bool, is_damaged: Bool }
 
 // A patch has a header, so it's never empty, and a cheapest route never goes round in a circle.
 pub type PatchBytes = Size where it >= 1
-pub data Patch { from: Size, to: Size, bytes: PatchBytes }
+
+// One whose shift isn't known yet can't be applied in place.
+pub data Patch { from: Size, to: Size, bytes: PatchBytes, shift: Size? }
 
 // Downloads the full file of a build, or a patch.
 pub type Step = full(Size) | patch(Size)
@@ -39,8 +43,14 @@ pub fn Graph.new(take builds: List<Build>, take patches: List<Patch>) -> Graph {
 }
 
 // The old build, the patch and the new build are all on the disk until the patch has been applied.
-pub fn Graph.room_for_patch(self, patch: Patch) -> Int {
-  @builds[patch.from].bytes + patch.bytes + @builds[patch.to].bytes
+// In place, the two builds share one file.
+pub fn Graph.room_for_patch(self, patch: Patch, in_place: Bool) -> Int {
+  (from, to) = (@builds[patch.from].bytes, @builds[patch.to].bytes)
+  if in_place and patch.shift is some(shift) {
+    return patch.bytes + min(from + to, max(from + shift, to))
+  }
+
+  patch.bytes + from + to
 }
 
 // The cheapest way from some build to the target by patches alone. The target's has no patch.
@@ -54,9 +64,9 @@ fn Graph.rank(self, number: Size) -> (Int, Size, Size) {
 }
 
 // Dijkstra's search, backward from the target.
-fn Graph.cheapest_chains(self, target: Size, room: Int) -> List<Chain?> {
+fn Graph.cheapest_chains(self, target: Size, room: Int, in_place: Bool) -> List<Chain?> {
   require target < @builds.size
-  claim @are_followable(result, target, room) and @are_cheapest(result, room)
+  claim @are_followable(result, target, room, in_place) and @are_cheapest(result, room, in_place)
 
   var chains = List<Chain?>.filled(@builds.size, none)
   var waiting = Heap<(Int, Size)>.of([], (a, b) => a < b)
@@ -66,9 +76,9 @@ fn Graph.cheapest_chains(self, target: Size, room: Int) -> List<Chain?> {
   while waiting.pop((a, b) => a < b) is some((bytes, build)) {
     // Every chain so far is a real way to the target. A patch can only improve on one if the build
     // that it leads to is still waiting, so once none is, they're all the cheapest.
-    invariant @are_followable(chains, target, room)
+    invariant @are_followable(chains, target, room, in_place)
     invariant every number in 0..@patches.size {
-      @is_no_shortcut(chains, number, room)
+      @is_no_shortcut(chains, number, room, in_place)
         or is_waiting(chains, waiting.items(), @patches[number].to)
     }
 
@@ -77,16 +87,19 @@ fn Graph.cheapest_chains(self, target: Size, room: Int) -> List<Chain?> {
 
     for done, number in @patches_into[build] {
       invariant chains[build]?.bytes == bytes
-      invariant every i in 0..done { @is_no_shortcut(chains, @patches_into[build][i], room) }
+      invariant every i in 0..done {
+        @is_no_shortcut(chains, @patches_into[build][i], room, in_place)
+      }
+
       invariant every other in 0..@patches.size {
         @patches[other].to == build
-          or @is_no_shortcut(chains, other, room)
+          or @is_no_shortcut(chains, other, room, in_place)
           or is_waiting(chains, waiting.items(), @patches[other].to)
       }
 
       patch = @patches[number]
       total = bytes + patch.bytes
-      if @room_for_patch(patch) > room { continue }
+      if @room_for_patch(patch, in_place) > room { continue }
       if chains[patch.from] is some(known) {
         if known.bytes < total { continue }
         if known.bytes == total and @rank(known.first_patch else continue) <= @rank(number) {
@@ -125,11 +138,11 @@ fn Graph.cheapest_reinstall(self, chains: [Chain?], room: Int) -> Reinstall? {
 // The routes to one target for every player who has the same room.
 pub type Plan { pub readonly chains: List<Chain?>, pub readonly reinstall: Reinstall? }
 
-pub fn Graph.plan(self, target: Size, room: Int) -> Plan {
+pub fn Graph.plan(self, target: Size, room: Int, in_place: Bool) -> Plan {
   require target < @builds.size
-  claim @is_plan(result, target, room)
+  claim @is_plan(result, target, room, in_place)
 
-  chains = @cheapest_chains(target, room)
+  chains = @cheapest_chains(target, room, in_place)
   Plan { reinstall: @cheapest_reinstall(chains, room), chains }
 }
 
@@ -143,19 +156,25 @@ pub fn Plan.takes_patches(self, build: Size) -> Bool {
 }
 
 // Returns none if no route fits. `installed` is none for a player who has no stored build.
-pub fn Graph.route(self, installed: Size?, target: Size, free_bytes: Int) -> List<Step>? {
+pub fn Graph.route(
+  self,
+  installed: Size?,
+  target: Size,
+  free_bytes: Int,
+  in_place: Bool = false,
+) -> List<Step>? {
   require target < @builds.size, (installed else target) < @builds.size
 
   // The player can follow the route, and it ends at the target.
   claim if result is some(route) {
-    @route_bytes(installed, target, free_bytes, route) is not none
+    @route_bytes(installed, target, free_bytes, route, in_place) is not none
   }
 
   // If any sequence of steps would do, there's a route, and it downloads no more.
   claim every other: List<Step> {
-    if @route_bytes(installed, target, free_bytes, other) is some(other_bytes) {
+    if @route_bytes(installed, target, free_bytes, other, in_place) is some(other_bytes) {
       result is some(route)
-        and @route_bytes(installed, target, free_bytes, route) is some(bytes)
+        and @route_bytes(installed, target, free_bytes, route, in_place) is some(bytes)
         and bytes <= other_bytes
     }
   }
@@ -177,31 +196,31 @@ pub fn Graph.route(self, installed: Size?, target: Size, free_bytes: Int) -> Lis
   // and each of those is in the route from its source.
   claim every step in result else [] {
     if step is :patch(number) {
-      @is_given(number, target, free_bytes + @installed_bytes(installed))
+      @is_given(number, target, free_bytes + @installed_bytes(installed), in_place)
     }
   }
 
   claim every number, patch in @patches {
     if installed == patch.from
-        and @is_given(number, target, free_bytes + @installed_bytes(installed)) {
+        and @is_given(number, target, free_bytes + @installed_bytes(installed), in_place) {
       result is some(route) and route.first() == :patch(number)
     }
   }
 
   room = free_bytes + if installed is some(build) { @builds[build].bytes } else { 0 }
-  plan = @plan(target, room)
+  plan = @plan(target, room, in_place)
   prove every other: List<Step> {
-    if @route_bytes(installed, target, free_bytes, other) is some(other_bytes) {
+    if @route_bytes(installed, target, free_bytes, other, in_place) is some(other_bytes) {
       planned_bytes(plan, installed) is some(bytes) and bytes <= other_bytes
     }
   } by {
-    no_route_is_cheaper(self, plan, installed, free_bytes, room, other)
+    no_route_is_cheaper(self, plan, installed, free_bytes, room, other, in_place)
   }
 
   prove every number in 0..@patches.size {
-    if @is_given(number, target, room) { @gives(plan, number) }
+    if @is_given(number, target, room, in_place) { @gives(plan, number) }
   } by {
-    plan_covers(self, target, plan, room, room, number)
+    plan_covers(self, target, plan, room, room, number, in_place)
   }
 
   var steps = List<Step>()
@@ -214,8 +233,8 @@ pub fn Graph.route(self, installed: Size?, target: Size, free_bytes: Int) -> Lis
   }
 
   while plan.chains[at]?.first_patch is some(number) {
-    invariant at < @builds.size and @is_followable(plan.chains, at, target, room)
-    invariant @follow(installed, free_bytes, steps) is some(player)
+    invariant at < @builds.size and @is_followable(plan.chains, at, target, room, in_place)
+    invariant @follow(installed, free_bytes, steps, in_place) is some(player)
       and player.build == at
       and player.free + @builds[at].bytes == room
       and plan.chains[at] is some(rest)

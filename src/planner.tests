@@ -52,8 +52,12 @@ test "a route leaves a withdrawn build, but never enters one" {
   expect graph.route(0, 1, 1_000) is none
 }
 
+test "a patch with no shift isn't applied in place" {
+  expect is_route(game([100, 100], [(0, 1, 5)]).route(0, 1, 104, in_place: true), [:full(1)])
+}
+
 // The model: a player who counts their free space as a launcher would, and knows nothing of room.
-data Player { build: Int?, free: Int, downloaded: Int = 0 }
+data Player { build: Int?, free: Int, in_place: Bool, downloaded: Int = 0 }
 
 // Returns none if the player can't take this step.
 fn after_step(graph: Graph, player: Player, step: Step) -> Player? {
@@ -71,9 +75,14 @@ fn after_step(graph: Graph, player: Player, step: Step) -> Player? {
     :patch(number) => {
       patch = graph.patches[number]
       if player.build != patch.from { return none }
-      next.free -= patch.bytes + graph.builds[patch.to].bytes
-      if next.free < 0 { return none }
-      next.free += patch.bytes + old_bytes
+      new_bytes = graph.builds[patch.to].bytes
+      next.free -= patch.bytes
+      if next.free < new_bytes {
+        longest_file = max(old_bytes + try patch.shift, new_bytes)
+        if not player.in_place or next.free < longest_file - old_bytes { return none }
+      }
+
+      next.free += patch.bytes + old_bytes - new_bytes
       next.downloaded += patch.bytes
       next.build = patch.to
     }
@@ -103,11 +112,12 @@ test "a route can be followed, and trying every other finds none smaller" (
   installed: BuildNumber?,
   target: BuildNumber,
   free: FreeBytes,
+  in_place: Bool,
 ) {
   graph = sample.graph()
-  var player = Player { build: installed, free }
+  var player = Player { build: installed, free, in_place }
   fewest = fewest_bytes(graph, player, target, [player.build])
-  route = graph.route(installed, target, free) else {
+  route = graph.route(installed, target, free, in_place) else {
     expect fewest is none
     return
   }

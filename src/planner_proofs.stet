@@ -1,11 +1,17 @@
 // What the search maintains, and why that makes its route the cheapest.
 part of planner
 
-spec fn Graph.is_usable(self, patch: Patch, room: Int) -> Bool {
-  @builds.get(patch.from) is some(from)
-    and @builds.get(patch.to) is some(to)
-    and not to.is_withdrawn
-    and from.bytes + patch.bytes + to.bytes <= room
+spec fn Graph.fits(self, patch: Patch, room: Int, in_place: Bool) -> Bool {
+  from = @builds.get(patch.from) else return false
+  to = @builds.get(patch.to) else return false
+  from.bytes + patch.bytes + to.bytes <= room
+    or (in_place
+      and patch.shift is some(shift)
+      and patch.bytes + max(from.bytes + shift, to.bytes) <= room)
+}
+
+spec fn Graph.is_usable(self, patch: Patch, room: Int, in_place: Bool) -> Bool {
+  @builds.get(patch.to)?.is_withdrawn == false and @fits(patch, room, in_place)
 }
 
 spec fn chain_at(chains: [Chain?], build: Int) -> Chain? {
@@ -13,21 +19,34 @@ spec fn chain_at(chains: [Chain?], build: Int) -> Chain? {
 }
 
 // The chain of `build` starts with a usable patch, and leaves enough bytes for the rest.
-spec fn Graph.is_followable(self, chains: [Chain?], build: Int, target: Int, room: Int) -> Bool {
+spec fn Graph.is_followable(
+  self,
+  chains: [Chain?],
+  build: Int,
+  target: Int,
+  room: Int,
+  in_place: Bool,
+) -> Bool {
   chain = chain_at(chains, build) else return true
   number = chain.first_patch else return build == target and chain.bytes == 0
   patch = @patches.get(number) else return false
   rest = chain_at(chains, patch.to) else return false
   patch.from == build
-    and @is_usable(patch, room)
+    and @is_usable(patch, room, in_place)
     and 0 <= rest.bytes
     and patch.bytes + rest.bytes <= chain.bytes
 }
 
-spec fn Graph.are_followable(self, chains: [Chain?], target: Int, room: Int) -> Bool {
+spec fn Graph.are_followable(
+  self,
+  chains: [Chain?],
+  target: Int,
+  room: Int,
+  in_place: Bool,
+) -> Bool {
   chains.size == @builds.size
     and chain_at(chains, target)?.bytes == 0
-    and every build in 0..chains.size { @is_followable(chains, build, target, room) }
+    and every build in 0..chains.size { @is_followable(chains, build, target, room, in_place) }
 }
 
 // Patch `a` is `b`, or wins a tie with it.
@@ -40,18 +59,24 @@ spec fn Graph.wins_tie(self, a: Int, b: Int) -> Bool {
 }
 
 // Taking this patch wouldn't improve on the chain of its source, or win a tie with it.
-spec fn Graph.is_no_shortcut(self, chains: [Chain?], number: Int, room: Int) -> Bool {
+spec fn Graph.is_no_shortcut(
+  self,
+  chains: [Chain?],
+  number: Int,
+  room: Int,
+  in_place: Bool,
+) -> Bool {
   patch = @patches.get(number) else return true
   rest = chain_at(chains, patch.to) else return true
-  if not @is_usable(patch, room) { return true }
+  if not @is_usable(patch, room, in_place) { return true }
   chain = chain_at(chains, patch.from) else return false
   chain.bytes < patch.bytes + rest.bytes
     or (chain.bytes == patch.bytes + rest.bytes
       and @wins_tie(chain.first_patch else number, number))
 }
 
-spec fn Graph.are_cheapest(self, chains: [Chain?], room: Int) -> Bool {
-  every number in 0..@patches.size { @is_no_shortcut(chains, number, room) }
+spec fn Graph.are_cheapest(self, chains: [Chain?], room: Int, in_place: Bool) -> Bool {
+  every number in 0..@patches.size { @is_no_shortcut(chains, number, room, in_place) }
 }
 
 spec fn is_waiting(chains: [Chain?], waiting: [(Int, Size)], build: Size) -> Bool {
@@ -89,9 +114,9 @@ spec fn Graph.is_cheapest_reinstall(
     }
 }
 
-pub spec fn Graph.is_plan(self, plan: Plan, target: Int, room: Int) -> Bool {
-  @are_followable(plan.chains, target, room)
-    and @are_cheapest(plan.chains, room)
+pub spec fn Graph.is_plan(self, plan: Plan, target: Int, room: Int, in_place: Bool) -> Bool {
+  @are_followable(plan.chains, target, room, in_place)
+    and @are_cheapest(plan.chains, room, in_place)
     and @is_cheapest_reinstall(plan.reinstall, plan.chains, room, @builds.size)
 }
 
@@ -110,26 +135,27 @@ proof fn no_route_is_cheaper(
   free: Int,
   room: Int,
   steps: [Step],
+  in_place: Bool,
 ) {
   require room == free + graph.installed_bytes(installed)
-  require graph.are_cheapest(plan.chains, room)
+  require graph.are_cheapest(plan.chains, room, in_place)
   require graph.is_cheapest_reinstall(plan.reinstall, plan.chains, room, graph.builds.size)
-  claim if graph.follow(installed, free, steps) is some(player) {
+  claim if graph.follow(installed, free, steps, in_place) is some(player) {
     player.downloaded >= 0 and player.free + graph.installed_bytes(player.build) == room
   }
 
-  claim if graph.follow(installed, free, steps) is some(player)
+  claim if graph.follow(installed, free, steps, in_place) is some(player)
       and chain_at(plan.chains, player.build else -1) is some(rest) {
     planned_bytes(plan, installed) is some(bytes) and bytes <= player.downloaded + rest.bytes
   }
 
   if steps.last() is some(last) {
-    no_route_is_cheaper(graph, plan, installed, free, room, steps[..steps.size - 1])
+    no_route_is_cheaper(graph, plan, installed, free, room, steps[..steps.size - 1], in_place)
     match last {
       :full(build) => prove if graph.reinstall_bytes(plan.chains, build, room) is some(bytes) {
         plan.reinstall is some(chosen) and chosen.bytes <= bytes
       }
-      :patch(number) => prove graph.is_no_shortcut(plan.chains, number, room)
+      :patch(number) => prove graph.is_no_shortcut(plan.chains, number, room, in_place)
     }
   }
 }

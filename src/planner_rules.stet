@@ -5,7 +5,7 @@ part of planner
 pub spec data Progress { build: Int?, free: Int, downloaded: Int }
 
 // Returns the player after one more step, or none if they can't take it.
-pub spec fn Graph.take_step(self, player: Progress, step: Step) -> Progress? {
+pub spec fn Graph.take_step(self, player: Progress, step: Step, in_place: Bool) -> Progress? {
   (to, download) = match step {
     :full(build) => {
       if build >= @builds.size or @builds[build].is_damaged { return none }
@@ -18,8 +18,11 @@ pub spec fn Graph.take_step(self, player: Progress, step: Step) -> Progress? {
       patch = try @patches.get(number)
       if player.build != patch.from { return none }
 
-      // The installed build stays until the new one has been written.
-      if patch.bytes + @builds[patch.to].bytes > player.free { return none }
+      // The installed build stays until the new one has been written, or else its file grows.
+      fits_beside = patch.bytes + @builds[patch.to].bytes <= player.free
+      growth = @builds[patch.to].bytes - @builds[patch.from].bytes
+      fits_in_place = patch.shift is some(shift) and patch.bytes + max(shift, growth) <= player.free
+      if not (fits_beside or (in_place and fits_in_place)) { return none }
       (patch.to, patch.bytes)
     }
   }
@@ -38,9 +41,15 @@ pub spec fn Graph.installed_bytes(self, build: Int?) -> Int {
 }
 
 // Returns the player after all of these steps, or none if they can't take one of them.
-pub spec fn Graph.follow(self, installed: Int?, free: Int, steps: [Step]) -> Progress? {
+pub spec fn Graph.follow(
+  self,
+  installed: Int?,
+  free: Int,
+  steps: [Step],
+  in_place: Bool,
+) -> Progress? {
   last = steps.last() else return Progress { build: installed, free, downloaded: 0 }
-  @take_step(try @follow(installed, free, steps[..steps.size - 1]), last)
+  @take_step(try @follow(installed, free, steps[..steps.size - 1], in_place), last, in_place)
 }
 
 // Returns the bytes that these steps download, or none if they don't get the player to the target.
@@ -50,8 +59,9 @@ pub spec fn Graph.route_bytes(
   target: Int,
   free: Int,
   steps: [Step],
+  in_place: Bool,
 ) -> Int? {
-  player = try @follow(installed, free, steps)
+  player = try @follow(installed, free, steps, in_place)
   if player.build == target { player.downloaded } else { none }
 }
 

@@ -13,6 +13,17 @@ import ./usage
 
 pub fn add_routes(edit router: http.Router<Text>) { router.read("GET /route", show_route) }
 
+// A Bool in a query would also take other words, such as "1".
+pub table Flag | is_true: Bool {
+  yes          | true
+  no           | false
+}
+
+pub Flag is http.Query {
+  yes as "true"
+  no as "false"
+}
+
 // `from` is any text, since an installation may be older than this server. Its size is then
 // `installed_bytes`.
 pub data RouteQuery is http.Query {
@@ -20,11 +31,12 @@ pub data RouteQuery is http.Query {
   to: BuildName?,
   free_bytes: Size,
   installed_bytes: Size = 0,
+  in_place: Flag = :no,
 }
 
-pub type StepKind = full | patch
+pub type StepKind = full | patch | patch_in_place
 
-// The first three fields after `kind` describe the download, and the others the build that it
+// The first three fields after `kind` describe the download, and the next three the build that it
 // makes.
 pub data StepView {
   kind: StepKind,
@@ -34,7 +46,10 @@ pub data StepView {
   build: Text,
   build_bytes: Int,
   build_sha256: Text,
+  shift_bytes: Size?,  // only for a patch in place
 }
+
+StepView is Json
 
 pub data RouteView { from: Text?, to: Text, download_bytes: Int, steps: List<StepView> }
 RouteView is Json { writes_null = true }
@@ -86,6 +101,11 @@ pub fn route_view(catalog: Catalog, query: RouteQuery) -> RouteView {
     every step in result.steps { has_unmarked_file(catalog.source, step) }
   }
 
+  // Nobody runs out of disk during a step, or is told to patch in place unless they said they can.
+  claim if succeeds {
+    every step in result.steps { is_safe_to_take(catalog.source, query, step) }
+  }
+
   // The report relies on this.
   claim if succeeds {
     every target, build in catalog.builds {
@@ -112,6 +132,7 @@ pub fn route_view(catalog: Catalog, query: RouteQuery) -> RouteView {
         target,
         free_bytes,
         other.map(download => step_of(catalog, download)),
+        query.in_place.is_true,
       ) == bytes
     }
   } by {
@@ -124,8 +145,9 @@ pub fn route_view(catalog: Catalog, query: RouteQuery) -> RouteView {
     )
   }
 
-  route = catalog.graph.route(installed, target, free_bytes) else {
-    builds = catalog.graph.builds
+  builds = catalog.graph.builds
+  replaced = if installed is some(build) { builds[build].bytes } else { query.installed_bytes }
+  route = catalog.graph.route(installed, target, free_bytes, query.in_place.is_true) else {
     if builds[target].is_damaged {
       fail error.conflict(
         "that build's file is damaged, and no other route fits",
@@ -133,12 +155,11 @@ pub fn route_view(catalog: Catalog, query: RouteQuery) -> RouteView {
       )
     }
 
-    replaced = if installed is some(build) { builds[build].bytes } else { query.installed_bytes }
     needed = builds[target].bytes - replaced
     fail error.conflict("the update needs {needed} bytes of free space", code: "not_enough_space")
   }
 
-  steps = route.map(step => step_view(catalog, step))
+  steps = route.map(step => step_view(catalog, step, query.free_bytes + replaced))
   spec downloads = route.map(step => download_of(catalog, step))
   proof steps_are_downloads(catalog, query, installed, route, downloads, steps)
   RouteView {
@@ -149,8 +170,12 @@ pub fn route_view(catalog: Catalog, query: RouteQuery) -> RouteView {
   }
 }
 
-fn step_view(catalog: Catalog, step: Step) -> StepView {
-  claim describes(catalog.source, result, download_of(catalog, step))
+fn step_view(catalog: Catalog, step: Step, room: Int) -> StepView {
+  claim every query: RouteQuery {
+    if room == disk_bytes(catalog.source, query) {
+      describes(catalog.source, query, result, download_of(catalog, step))
+    }
+  }
 
   graph = catalog.graph
   (kind, folder, download, bytes, build) = match step {
@@ -158,7 +183,9 @@ fn step_view(catalog: Catalog, step: Step) -> StepView {
       (StepKind.full, "builds", catalog.builds[build], graph.builds[build].bytes, build)
     :patch(number) => {
       patch = graph.patches[number]
-      (StepKind.patch, "patches", catalog.patches[number], patch.bytes, patch.to)
+      fits_beside = graph.room_for_patch(patch, in_place: false) <= room
+      how = if fits_beside { StepKind.patch } else { StepKind.patch_in_place }
+      (how, "patches", catalog.patches[number], patch.bytes, patch.to)
     }
   }
 
@@ -170,5 +197,10 @@ fn step_view(catalog: Catalog, step: Step) -> StepView {
     build: catalog.builds[build].key,
     build_bytes: graph.builds[build].bytes,
     build_sha256: catalog.builds[build].sha256,
+    shift_bytes: if kind is :patch_in_place and step is :patch(number) {
+      graph.patches[number].shift
+    } else {
+      none
+    },
   }
 }

@@ -47,11 +47,13 @@ proof fn a_step_is_a_download(
   numbered: planner.Progress,
   named: Player,
   step: Step,
+  in_place: Bool,
 ) {
   require is_same_player(catalog, numbered, named)
-  claim if catalog.graph.take_step(numbered, step) is some(next) {
+  claim if catalog.graph.take_step(numbered, step, in_place) is some(next) {
     is_in_catalog(catalog, step)
-      and after_download(catalog.source, named, download_of(catalog, step)) is some(player)
+      and after_download(catalog.source, named, download_of(catalog, step), in_place)
+        is some(player)
       and is_same_player(catalog, next, player)
   }
 }
@@ -61,14 +63,15 @@ proof fn a_download_is_a_step(
   numbered: planner.Progress,
   named: Player,
   download: Download,
+  in_place: Bool,
 ) {
   require is_same_player(catalog, numbered, named)
-  claim if after_download(catalog.source, named, download) is some(player) {
-    catalog.graph.take_step(numbered, step_of(catalog, download)) is some(next)
+  claim if after_download(catalog.source, named, download, in_place) is some(player) {
+    catalog.graph.take_step(numbered, step_of(catalog, download), in_place) is some(next)
       and is_same_player(catalog, next, player)
   }
 
-  if after_download(catalog.source, named, download) is none { return }
+  if after_download(catalog.source, named, download, in_place) is none { return }
   if download is :full(name) { prove catalog.source.builds.row(name) is not none }
 }
 
@@ -84,9 +87,13 @@ proof fn steps_are_downloads(
   require downloads.size == steps.size,
     every i, step in steps { downloads[i] == download_of(catalog, step) }
   require views.size == steps.size,
-    every i, view in views { describes(catalog.source, view, downloads[i]) }
-  claim if catalog.graph.follow(installed, planned_free_bytes(query, installed), steps)
-      is some(numbered) {
+    every i, view in views { describes(catalog.source, query, view, downloads[i]) }
+  claim if catalog.graph.follow(
+    installed,
+    planned_free_bytes(query, installed),
+    steps,
+    query.in_place.is_true,
+  ) is some(numbered) {
     after_downloads(catalog.source, query, downloads) is some(named)
       and is_same_player(catalog, numbered, named)
       and named.downloaded == views.sum(view => view.bytes)
@@ -102,10 +109,14 @@ proof fn steps_are_downloads(
       downloads[..count],
       views[..count],
     )
-    if catalog.graph.follow(installed, planned_free_bytes(query, installed), steps[..count])
-          is some(numbered)
+    if catalog.graph.follow(
+      installed,
+      planned_free_bytes(query, installed),
+      steps[..count],
+      query.in_place.is_true,
+    ) is some(numbered)
         and after_downloads(catalog.source, query, downloads[..count]) is some(named) {
-      a_step_is_a_download(catalog, numbered, named, last)
+      a_step_is_a_download(catalog, numbered, named, last, query.in_place.is_true)
     }
   }
 }
@@ -121,17 +132,25 @@ proof fn downloads_are_steps(
   require steps.size == downloads.size,
     every i, download in downloads { steps[i] == step_of(catalog, download) }
   claim if after_downloads(catalog.source, query, downloads) is some(named) {
-    catalog.graph.follow(installed, planned_free_bytes(query, installed), steps) is some(numbered)
-      and is_same_player(catalog, numbered, named)
+    catalog.graph.follow(
+      installed,
+      planned_free_bytes(query, installed),
+      steps,
+      query.in_place.is_true,
+    ) is some(numbered) and is_same_player(catalog, numbered, named)
   }
 
   if downloads.last() is some(last) {
     count = downloads.size - 1
     downloads_are_steps(catalog, query, installed, downloads[..count], steps[..count])
-    if catalog.graph.follow(installed, planned_free_bytes(query, installed), steps[..count])
-          is some(numbered)
+    if catalog.graph.follow(
+      installed,
+      planned_free_bytes(query, installed),
+      steps[..count],
+      query.in_place.is_true,
+    ) is some(numbered)
         and after_downloads(catalog.source, query, downloads[..count]) is some(named) {
-      a_download_is_a_step(catalog, numbered, named, last)
+      a_download_is_a_step(catalog, numbered, named, last, query.in_place.is_true)
     }
   }
 }

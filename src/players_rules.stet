@@ -24,7 +24,12 @@ spec fn installation_bytes(state: State, query: RouteQuery) -> Int {
 }
 
 // Returns the player after one more download, or none if they can't or mustn't take it.
-spec fn after_download(state: State, player: Player, download: Download) -> Player? {
+spec fn after_download(
+  state: State,
+  player: Player,
+  download: Download,
+  in_place: Bool,
+) -> Player? {
   (to, bytes) = match download {
     :full(name) => {
       build = try build_named(state, name)
@@ -39,8 +44,12 @@ spec fn after_download(state: State, player: Player, download: Download) -> Play
       if patch.status is not :verified or player.build != patch.from { return none }
       if state.has_mark(patch.file) { return none }
 
-      // The installed build stays until the new one has been written.
-      if patch.file.size + bytes_of(state, patch.to) > player.free { return none }
+      // The installed build stays until the new one has been written, or else its file grows.
+      fits_beside = patch.file.size + bytes_of(state, patch.to) <= player.free
+      growth = bytes_of(state, patch.to) - player.installed
+      fits_in_place =
+        patch.shift is some(shift) and patch.file.size + max(shift, growth) <= player.free
+      if not (fits_beside or (in_place and fits_in_place)) { return none }
       (patch.to, patch.file.size)
     }
   }
@@ -62,7 +71,12 @@ spec fn after_downloads(state: State, query: RouteQuery, downloads: [Download]) 
     downloaded: 0,
   }
 
-  after_download(state, try after_downloads(state, query, downloads[..downloads.size - 1]), last)
+  after_download(
+    state,
+    try after_downloads(state, query, downloads[..downloads.size - 1]),
+    last,
+    query.in_place.is_true,
+  )
 }
 
 spec fn wanted_build(state: State, query: RouteQuery) -> Text? {
@@ -93,7 +107,7 @@ spec fn has_unmarked_file(state: State, step: StepView) -> Bool {
     :full => step.url.bytes == build_url(step.build)
       and build_named(state, step.build) is some(build)
       and not state.has_mark(build.file)
-    :patch => any id: Text {
+    :patch | :patch_in_place => any id: Text {
       step.url.bytes == patch_url(id)
         and state.patches.row(id) is some(patch)
         and not state.has_mark(patch.file)
@@ -101,21 +115,51 @@ spec fn has_unmarked_file(state: State, step: StepView) -> Bool {
   }
 }
 
-// The step says where this download is, what its file is, and what build it makes.
-spec fn describes(state: State, step: StepView, download: Download) -> Bool {
+// All that the game and its downloads may take up at once.
+spec fn disk_bytes(state: State, query: RouteQuery) -> Int {
+  query.free_bytes + installation_bytes(state, query)
+}
+
+// The launcher knows this kind of step, and taking it in that way doesn't overfill the disk.
+spec fn is_safe_to_take(state: State, query: RouteQuery, step: StepView) -> Bool {
+  left = disk_bytes(state, query) - step.bytes
+  if step.kind is :full { return left >= 0 }
+  any id: Text {
+    step.url.bytes == patch_url(id)
+      and state.patches.row(id) is some(patch)
+      and if step.kind is :patch {
+        bytes_of(state, patch.from) + step.build_bytes <= left
+      } else {
+        query.in_place.is_true
+          and patch.shift is some(shift)
+          and step.shift_bytes == shift
+          and bytes_of(state, patch.from) + shift <= left
+          and step.build_bytes <= left
+      }
+  }
+}
+
+// The step says where this download is, what its file is, what build it makes, and how. A patch is
+// only applied in place if there's no room for both builds.
+spec fn describes(state: State, query: RouteQuery, step: StepView, download: Download) -> Bool {
   made = build_named(state, step.build) else return false
   step.build_bytes == made.file.size and step.build_sha256 == made.file.sha256 and match download {
     :full(name) => step.kind is :full
+      and step.shift_bytes is none
       and step.url.bytes == build_url(name)
       and step.build == name
       and step.bytes == made.file.size
       and step.sha256 == made.file.sha256
     :patch(id) => state.patches.row(id) is some(patch)
-      and step.kind is :patch
       and step.url.bytes == patch_url(id)
       and step.build == patch.to
       and step.bytes == patch.file.size
       and step.sha256 == patch.file.sha256
+      and if bytes_of(state, patch.from) + step.bytes + made.file.size <= disk_bytes(state, query) {
+        step.kind is :patch and step.shift_bytes is none
+      } else {
+        step.kind is :patch_in_place and step.shift_bytes == patch.shift
+      }
   }
 }
 
@@ -130,7 +174,7 @@ spec fn describes_route(
     and wanted_build(state, query) == reply.to
     and cost(state, query, downloads) == reply.download_bytes
     and reply.steps.size == downloads.size
-    and every i, step in reply.steps { describes(state, step, downloads[i]) }
+    and every i, step in reply.steps { describes(state, query, step, downloads[i]) }
 }
 
 spec fn is_right_reply(state: State, query: RouteQuery, reply: RouteView) -> Bool {

@@ -10,7 +10,7 @@ type OneInSix = Int where 0 <= it < 6
 
 pub data SampleGame {
   builds: [(SampleBytes, OneInSix, OneInSix); 5],
-  patches: [(BuildNumber, BuildNumber, SamplePatchBytes)?; 12],
+  patches: [(BuildNumber, BuildNumber, SamplePatchBytes, SampleBytes?)?; 12],
 }
 
 pub fn SampleGame.graph(self) -> Graph {
@@ -20,11 +20,16 @@ pub fn SampleGame.graph(self) -> Graph {
       is_withdrawn: first_die == 3,
       is_damaged: second_die >= 4,
     }),
-    @patches.filter_map(patch => patch.map(((from, to, bytes)) => Patch { from, to, bytes })),
+    @patches.filter_map(patch => patch.map(((from, to, bytes, shift)) => Patch {
+      from,
+      to,
+      bytes,
+      shift,
+    })),
   )
 }
 
-// Builds of these sizes, and patches that are each `(from, to, bytes)`.
+// Builds of these sizes, and patches that are each `(from, to, bytes)` and have no shift.
 pub fn game(
   sizes: [Size],
   patches: [(Size, Size, planner.PatchBytes)],
@@ -36,6 +41,6 @@ pub fn game(
       is_withdrawn: withdrawn.has(i),
       is_damaged: false,
     }),
-    patches.map(((from, to, bytes)) => Patch { from, to, bytes }),
+    patches.map(((from, to, bytes)) => Patch { from, to, bytes, shift: none }),
   )
 }

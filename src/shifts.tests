@@ -41,6 +41,8 @@ fn comes_to_have(id: Str, shift: Int, time: Duration = 2s) -> Bool {
 
 fn stays_without_shift(id: Str) -> Bool { consistently(1m, () => shift_of(id) is none) }
 
+fn steps_with(free: Int) -> Text { scenes.steps_for("from=a&in_place=true&free_bytes={free}") }
+
 fn spoil(path: Str) {
   var contents = scenarios.read_file_bytes(path) else panic("it's in the old data")
   contents[contents.size - 1] ^= 1
@@ -85,13 +87,17 @@ test "a damaged patch is marked, holds up no other, and gets its shift once it's
   })
 }
 
-test "a patch that can't be read isn't marked, and gets its shift once it can be" {
+test "a patch that can't be read isn't marked, and is offered only the old way until it can be" {
   with_old_data(() => {
     deny_reading([a_to_b_file])
     start([])
     expect comes_to_have(a_to_s, 900) and stays_without_shift(a_to_b) and marks().is_empty()
+    expect steps_with(1_067) == "patch b" and steps_with(1_066) == "full b"
+
     deny_reading([])
     expect comes_to_have(a_to_b, 10, 15m)
+    expect [1_067, 1_066, 67, 66].map(steps_with)
+      == ["patch b", "patch_in_place b", "patch_in_place b", "full b"]
   })
 }
 

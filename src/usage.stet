@@ -3,15 +3,17 @@ import ./planner { Graph, Plan }
 
 const ample_room = Int.max_value()
 
-pub spec fn is_ever_given(graph: Graph, number: Int, target: Int) -> Bool {
-  any room: Int { room >= 0 and graph.is_given(number, target, room) }
+spec fn is_given_in_some_room(graph: Graph, number: Int, target: Int, in_place: Bool) -> Bool {
+  any room: Int { room >= 0 and graph.is_given(number, target, room, in_place) }
 }
 
-// Returns the patches that are in no route to the target, from any build and with any free space.
-//
-// A patch that's too large for most players may be the only one that fits another's disk, so one
-// plan isn't enough. But a plan stays the same as the room shrinks, until one of the patches that
-// it uses no longer fits. So each round goes straight to that room, and leaves one more patch out.
+pub spec fn is_ever_given(graph: Graph, number: Int, target: Int) -> Bool {
+  is_given_in_some_room(graph, number, target, in_place: false)
+    or is_given_in_some_room(graph, number, target, in_place: true)
+}
+
+// Returns the patches that are in no route to the target, from any build, with any free space and
+// for either kind of launcher.
 pub fn unused_patches(graph: Graph, target: Size) -> List<Size> {
   claim every number in result {
     number < graph.patches.size and not is_ever_given(graph, number, target)
@@ -21,40 +23,58 @@ pub fn unused_patches(graph: Graph, target: Size) -> List<Size> {
     result.has(number) or is_ever_given(graph, number, target)
   }
 
-  var is_used = List.filled(graph.patches.size, false), room = ample_room
-  while room >= 0 {
-    // The marks are right for every room that's larger than this one.
-    invariant is_used.size == graph.patches.size
-    invariant every number, used in is_used {
-      if used { is_ever_given(graph, number, target) }
-    }
-
-    invariant every number in 0..is_used.size, larger: Int {
-      if larger > room and graph.is_given(number, target, larger) { is_used[number] }
-    }
-
-    plan = graph.plan(target, room)
-    room_needed = mark_given(graph, plan, edit is_used)
-
-    prove every number in 0..is_used.size, less: Int {
-      if room_needed <= less <= room and graph.is_given(number, target, less) { is_used[number] }
-    } by {
-      planner.plan_covers(graph, target, plan, room, less, number)
-    }
-
-    room = room_needed - 1
-  }
-
+  is_used = used_patches(graph, target, in_place: false)
+  is_used_in_place = used_patches(graph, target, in_place: true)
   var unused = List<Size>()
   for number, used in is_used {
-    if not used { unused.push(number) }
+    if not used and not is_used_in_place[number] { unused.push(number) }
   }
 
   unused
 }
 
+// Says of each patch whether this kind of launcher is ever given it.
+//
+// A patch that's too large for most players may be the only one that fits another's disk, so one
+// plan isn't enough. But a plan stays the same as the room shrinks, until one of the patches that
+// it uses no longer fits. So each round goes straight to that room, and leaves one more patch out.
+fn used_patches(graph: Graph, target: Size, in_place: Bool) -> List<Bool> {
+  claim result.size == graph.patches.size
+  claim every number, used in result {
+    used == is_given_in_some_room(graph, number, target, in_place)
+  }
+
+  var is_used = List.filled(graph.patches.size, false), room = ample_room
+  while room >= 0 {
+    // The marks are right for every room that's larger than this one.
+    invariant is_used.size == graph.patches.size
+    invariant every number, used in is_used {
+      if used { is_given_in_some_room(graph, number, target, in_place) }
+    }
+
+    invariant every number in 0..is_used.size, larger: Int {
+      if larger > room and graph.is_given(number, target, larger, in_place) { is_used[number] }
+    }
+
+    plan = graph.plan(target, room, in_place)
+    room_needed = mark_given(graph, plan, in_place, edit is_used)
+
+    prove every number in 0..is_used.size, less: Int {
+      if room_needed <= less <= room and graph.is_given(number, target, less, in_place) {
+        is_used[number]
+      }
+    } by {
+      planner.plan_covers(graph, target, plan, room, less, number, in_place)
+    }
+
+    room = room_needed - 1
+  }
+
+  is_used
+}
+
 // Marks the patches that this plan gives to someone, and returns the least room in which all fit.
-fn mark_given(graph: Graph, plan: Plan, edit is_used: [Bool]) -> Int {
+fn mark_given(graph: Graph, plan: Plan, in_place: Bool, edit is_used: [Bool]) -> Int {
   proved require is_used.size == graph.patches.size and every build, chain in plan.chains {
     if chain?.first_patch is some(number) { graph.patches.get(number)?.from == build }
   }
@@ -63,7 +83,7 @@ fn mark_given(graph: Graph, plan: Plan, edit is_used: [Bool]) -> Int {
     used == ((old is_used)[number] or graph.gives(plan, number))
   }
 
-  claim result >= 0 and graph.still_fits(plan, result)
+  claim result >= 0 and graph.still_fits(plan, result, in_place)
 
   var room_needed = 0
   for build, chain in plan.chains {
@@ -71,7 +91,7 @@ fn mark_given(graph: Graph, plan: Plan, edit is_used: [Bool]) -> Int {
     number = chain?.first_patch else continue
     if not plan.takes_patches(build) { continue }
     is_used[number] = true
-    room_needed = max(room_needed, graph.room_for_patch(graph.patches[number]))
+    room_needed = max(room_needed, graph.room_for_patch(graph.patches[number], in_place))
   }
 
   room_needed
@@ -82,7 +102,7 @@ pub data FullDownload { build: Size, reason: Reason }
 
 // Returns the builds whose route starts with a full download even when space is no limit.
 pub fn full_downloads(graph: Graph, target: Size) -> List<FullDownload> {
-  plan = graph.plan(target, ample_room)
+  plan = graph.plan(target, ample_room, in_place: false)
   var found = List<FullDownload>()
   for build, chain in plan.chains {
     if plan.takes_patches(build) { continue }

@@ -30,6 +30,10 @@ test "the report agrees with the routes of every player" (sample: SampleGame, ta
       build = if installed < graph.builds.size { Size.of(installed) } else { none }
       route = graph.route(build, target, free)
       if free == 30 and route is none and build is some(number) { reinstalling.push(number) }
+      for step in graph.route(build, target, free, in_place: true) else [] {
+        if step is :patch(number) { used.add(number) }
+      }
+
       for step in route else [] {
         match step {
           :patch(number) => used.add(number)
@@ -74,7 +78,12 @@ fn long_game(seed: u64) -> Graph {
 
   patches = List.filled_by(600, _ => {
     from = rng.below(60)
-    planner.Patch { from, to: (from + 55 + rng.below(20)) % 60, bytes: 1 + rng.below(15) }
+    planner.Patch {
+      from,
+      to: (from + 55 + rng.below(20)) % 60,
+      bytes: 1 + rng.below(15),
+      shift: Size.of(rng.below(25) - 5),
+    }
   })
 
   Graph(builds, patches)
@@ -95,12 +104,15 @@ test "in a long history, deleting all of the unused patches changes nobody's rou
   // No step needs more than 100 bytes of free space.
   for build in installed.map(number => Size.of(Int(number) % 61 - 1)) {
     for free in 0..=100 by 3 {
-      renumbered = pruned.route(build, 59, free).map(route => route.map(step => match step {
-        :patch(number) => planner.Step.patch(kept[number])
-        :full(_) => step
-      }))
+      for in_place in [false, true] {
+        renumbered = pruned.route(build, 59, free, in_place)
+          .map(route => route.map(step => match step {
+            :patch(number) => planner.Step.patch(kept[number])
+            :full(_) => step
+          }))
 
-      expect renumbered == graph.route(build, 59, free)
+        expect renumbered == graph.route(build, 59, free, in_place)
+      }
     }
   }
 

@@ -1,0 +1,132 @@
+// What players and release managers see now that a launcher may patch in place.
+import random
+import server/scenarios { power_loss, start }
+import ./patch_writing { Instruction, encode, insert }
+import ./scenes {
+  ask, check_files, manager, release, shift_of, spoil, status_after_test, steps_for, upload_build,
+  upload_patch, with_server, withdraw,
+}
+
+with scenarios
+
+fn noise(size: Size) -> List<u8> {
+  var rng = random.new(u64(size))
+  List.filled_by(size, _ => u8(rng.below(256)))
+}
+
+const a = noise(1_000)
+const b = concat([a[..400], "0123456789", a[400..]])
+
+// Stores a build and a verified patch that makes it, and returns the patch's id.
+fn add_build(name: Str, contents: [u8], from: Str, patch: [Instruction]) -> Text {
+  _ = upload_build(name, contents)
+  id = upload_patch(from, name, encode(patch)).text_at("id")
+  expect status_after_test(id) == "verified"
+  id
+}
+
+// Runs a scene in which "b" is released, and passes it the id of a patch of 57 bytes from "a".
+fn with_patch(scene: fn(Str)) {
+  with_server(() => {
+    _ = upload_build("a", a)
+    id = add_build("b", b, "a", [:copy_from(0, 400), insert("0123456789"), :copy_from(400, 600)])
+    _ = release("b")
+    scene(id)
+  })
+}
+
+fn query(to: Str, free: Int) -> Text { "from=a&in_place=true&to={to}&free_bytes={free}" }
+fn steps_to(to: Str, free: Int) -> Text { steps_for(query(to, free)) }
+
+test "a patch is applied in place only if the launcher can, and it fits in no other way" {
+  with_patch(id => {
+    if each(false, true) {
+      power_loss()
+      start([])
+    }
+
+    expect shift_of(id) == 10
+    expect steps_to("b", 1_067) == "patch b" and not ask(query("b", 1_067)).contains("shift_bytes")
+    for free in [1_066, 67] {
+      expect steps_to("b", free) == "patch_in_place b"
+      expect ask(query("b", free)).int_at("steps.0.shift_bytes") == 10
+    }
+
+    expect steps_to("b", 66) == "full b" and not ask(query("b", 66)).contains("shift_bytes")
+    expect steps_for("from=a&free_bytes=1066&in_place=false") == "full b"
+    expect steps_for("from=a&free_bytes=1066") == "full b"
+  })
+}
+
+test "in_place is true or false" {
+  with_patch(_ => {
+    for word in ["maybe", "", "1", "0", "on", "yes", "TRUE"] {
+      expect ask("from=a&free_bytes=1066&in_place={word}").status() == 400
+    }
+  })
+}
+
+test "a patch with a shift of 0 needs space for itself, and for what the build gains" {
+  with_patch(_ => {
+    to_d = add_build("d", a[400..], "a", [:copy_from(400, 600)])
+    to_e = add_build("e", concat([a, "new"]), "a", [
+      :copy_from(0, 1_000),
+      insert("new"),
+      :copy_from(0, 0),
+    ])
+    expect shift_of(to_d) == 0 and shift_of(to_e) == 0
+    expect steps_to("d", 21) == "patch_in_place d" and steps_to("d", 20) == "full d"
+    expect steps_to("e", 53) == "patch_in_place e" and steps_to("e", 52) == "full e"
+    expect ask(query("d", 21)).int_at("steps.0.shift_bytes") == 0
+  })
+}
+
+// Describes a route of one step as in "patch 38", with the bytes of its download.
+fn only_step(to: Str, free: Int) -> Text {
+  reply = ask(query(to, free))
+  expect reply.int_at("steps.size") == 1
+  "{reply.text_at("steps.0.kind")} {reply.int_at("download_bytes")}"
+}
+
+test "a larger patch with a smaller shift serves those with less space, so it isn't unused" {
+  with_patch(id => {
+    s = concat([a[100..], a[..100]])
+    small = add_build("s", s, "a", [:copy_from(100, 900), :copy_from(0, 100)])
+    large = add_build("s", s, "a", [:copy_from(100, 900), :insert(a[..100])])
+    expect shift_of(small) == 900 and shift_of(large) == 0
+    expect [129, 130, 937, 938, 1_038].map(free => only_step("s", free))
+      == ["full 1000", "patch_in_place 130", "patch_in_place 130", "patch_in_place 38", "patch 38"]
+
+    report = manager().get("/report?to=s")
+    expect report.int_at("unused_patches.size") == 1 and report.text_at("unused_patches.0.id") == id
+  })
+}
+
+test "a route may mix the two kinds of patch, and passes through no withdrawn build" {
+  with_patch(_ => {
+    _ = add_build("f", b + noise(500), "b", [:copy_from(0, 1_010), :insert(noise(500))])
+    expect steps_to("f", 1_067) == "patch b, patch_in_place f"
+    expect ask(query("f", 1_067)).int_at("download_bytes") == 587
+    expect steps_to("f", 1_040) == "patch_in_place b, patch_in_place f"
+    expect steps_to("f", 1_039) == "full f"
+
+    _ = withdraw("b")
+    expect steps_to("f", 1_067) == "full f"
+  })
+}
+
+test "a patch in place leads to a damaged build, even after a full download, unless it's marked" {
+  with_patch(id => {
+    spoil("builds", "b")
+    expect check_files() == ["b"] and steps_to("b", 67) == "patch_in_place b"
+    refusal = ask(query("b", 66))
+    expect refusal.status() == 409 and refusal.text_at("error") == "damaged_file"
+
+    recovery = "in_place=true&free_bytes=67&installed_bytes=1000"
+    expect steps_for(recovery) == "full a, patch_in_place b"
+    expect ask(recovery).int_at("download_bytes") == 1_057
+
+    spoil("patches", id)
+    expect check_files() == ["b", id] and ask(query("b", 67)).text_at("error") == "damaged_file"
+  })
+}
