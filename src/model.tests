@@ -46,6 +46,20 @@ fn patch_to(to: Version, padding: Int, last_byte: Str) -> List<u8> {
 
 data Link { id: Text, from: Version, to: Version, patch: List<u8> }
 
+// Every copy is from the start, so the last one moves its bytes furthest.
+fn Link.shift(self) -> Int { 200 * (@to.blocks - 1) }
+
+// Returns how a launcher would apply this patch on a disk of this size.
+fn Link.kind(self, disk: Int, in_place: Bool) -> Str? {
+  left = disk - @patch.size
+  if size_of(@from) + size_of(@to) <= left { return "patch" }
+  if in_place and max(size_of(@to), size_of(@from) + @shift()) <= left {
+    "patch_in_place"
+  } else {
+    none
+  }
+}
+
 // `spoiled` and `marked` have builds' names and patches' ids.
 type Model {
   links: List<Link> = [],
@@ -153,7 +167,14 @@ fn Model.act(edit self, action: Action) {
 }
 
 // Tries every sequence of at most `steps` downloads, on a disk of this size.
-fn Model.fewest_bytes(self, at: Version?, to: Version, disk: Int, steps: Int = 4) -> Int? {
+fn Model.fewest_bytes(
+  self,
+  at: Version?,
+  to: Version,
+  disk: Int,
+  in_place: Bool,
+  steps: Int = 4,
+) -> Int? {
   if at == to { return 0 }
   if steps == 0 { return none }
   fulls = Version.all
@@ -161,26 +182,32 @@ fn Model.fewest_bytes(self, at: Version?, to: Version, disk: Int, steps: Int = 4
     .map(next => (next, size_of(next)))
   patches = @links
     .filter(link => not @marked.has(link.id))
-    .filter(link => at == link.from and size_of(at) + link.patch.size + size_of(link.to) <= disk)
+    .filter(link => at == link.from and link.kind(disk, in_place) is not none)
     .map(link => (link.to, link.patch.size))
 
   (fulls + patches)
     .filter(((next, _)) => not @withdrawn.has(next))
-    .filter_map(((next, bytes)) => bytes + try @fewest_bytes(next, to, disk, steps - 1))
+    .filter_map(((next, bytes)) => bytes + try @fewest_bytes(next, to, disk, in_place, steps - 1))
     .min()
 }
 
 type FreeBytes = Int where 0 <= it <= 14  // in fifties
 
 // `told` is the size that the player gives for their installation.
-data Player { installed: Version?, wanted: Version?, free: FreeBytes, told: FreeBytes? }
+data Player {
+  installed: Version?,
+  wanted: Version?,
+  free: FreeBytes,
+  told: FreeBytes?,
+  in_place: Bool,
+}
 
 fn Model.check_route(self, player: Player) {
   free = 50 * player.free
   told = 50 * (player.told else 0)
   ends = "from={player.installed?.name else ""}&to={player.wanted?.name else ""}"
   size = if player.told is none { "" } else { "&installed_bytes={told}" }
-  reply = anonymous().get("/route?{ends}&free_bytes={free}{size}")
+  reply = anonymous().get("/route?{ends}&free_bytes={free}{size}&in_place={player.in_place}")
   to = player.wanted else @release else {
     expect reply.text_at("error") == "no_release"
     return
@@ -188,7 +215,7 @@ fn Model.check_route(self, player: Player) {
 
   installed_bytes = if player.installed is none { told } else { size_of(player.installed) }
   disk = free + installed_bytes
-  fewest = @fewest_bytes(player.installed, to, disk)
+  fewest = @fewest_bytes(player.installed, to, disk, player.in_place)
   if not @withdrawn.has(to) and fewest is none and @marked.has(to.name) {
     expect reply.text_at("error") == "damaged_file"
     return
@@ -201,8 +228,8 @@ fn Model.check_route(self, player: Player) {
       // The player is told the least free space that would get them a route.
       needed = reply.text_at("message").words().filter_map(word => word.to_int())[0]
       least_disk = needed + installed_bytes
-      expect @fewest_bytes(player.installed, to, least_disk) is not none
-      expect @fewest_bytes(player.installed, to, least_disk - 1) is none
+      expect @fewest_bytes(player.installed, to, least_disk, player.in_place) is not none
+      expect @fewest_bytes(player.installed, to, least_disk - 1, player.in_place) is none
     }
 
     return
@@ -225,10 +252,14 @@ fn Model.check_route(self, player: Player) {
     if reply.text_at("steps.{i}.kind") == "full" {
       expect file == contents(next).bytes and file.size <= disk
     } else {
-      expect @links.any(
-        link => url == "/patches/{link.id}/file" and at == link.from and link.to == next
-      )
-      expect size_of(at) + file.size + size_of(next) <= disk
+      link = @links.first_where(it => url == "/patches/{it.id}/file") else panic("it's a patch")
+      kind = reply.text_at("steps.{i}.kind")
+      expect at == link.from and link.to == next and link.kind(disk, player.in_place) == kind
+      if kind == "patch_in_place" {
+        expect reply.int_at("steps.{i}.shift_bytes") == link.shift()
+      } else {
+        expect not reply.json_at("steps.{i}").contains("shift_bytes")
+      }
     }
 
     at = next
@@ -258,7 +289,7 @@ test "every route is real, and as small as a plain model's" (
       model.check_route(player)
       model.act(action)
       model.check_route(player)
-      model.check_route(Player { installed: none, wanted: none, free: player.free, told: 7 })
+      model.check_route(Player { ..player, installed: none, wanted: none, told: 7 })
     }
   })
 }
