@@ -94,10 +94,11 @@ test "a larger patch with a smaller shift serves those with less space, so it is
     small = add_build("s", s, "a", [:copy_from(100, 900), :copy_from(0, 100)])
     large = add_build("s", s, "a", [:copy_from(100, 900), :insert(a[..100])])
     expect shift_of(small) == 900 and shift_of(large) == 0
-    expect [129, 130, 937, 938, 1_038].map(free => only_step("s", free))
+    expect [129, 130, 937, 938, 1_038].map(bytes => only_step("s", bytes))
       == ["full 1000", "patch_in_place 130", "patch_in_place 130", "patch_in_place 38", "patch 38"]
 
-    report = manager().get("/report?to=s")
+    free = each("", "&free_bytes=0", "&free_bytes=130", "&free_bytes=9000")
+    report = manager().get("/report?to=s{free}&in_place={each(true, false)}")
     expect report.int_at("unused_patches.size") == 1 and report.text_at("unused_patches.0.id") == id
   })
 }
@@ -128,5 +129,32 @@ test "a patch in place leads to a damaged build, even after a full download, unl
 
     spoil("patches", id)
     expect check_files() == ["b", id] and ask(query("b", 67)).text_at("error") == "damaged_file"
+  })
+}
+
+fn full_downloads(options: Str) -> Text {
+  manager().get("/report?{options}").json_at("full_downloads")
+}
+
+test "the report lists who gets a full download with a given space and launcher" {
+  with_patch(_ => {
+    _ = upload_build("z", "z".repeat(1_000))
+    for options in ["free_bytes=67", "free_bytes=66&in_place=true", "free_bytes=0&in_place=true"] {
+      expect full_downloads(options)
+        == `[{"build":"a","reason":"not_enough_space"},{"build":"z","reason":"no_patches"}]`
+    }
+
+    for options in ["free_bytes=67&in_place=true", "free_bytes={1 << 56}", "in_place=true", ""] {
+      expect full_downloads(options) == `[{"build":"z","reason":"no_patches"}]`
+    }
+
+    for options in [
+      "free_bytes=-1",
+      "free_bytes=",
+      "free_bytes={(1 << 56) + 1}",
+      "in_place=maybe",
+    ] {
+      expect manager().get("/report?{options}").status() == 400
+    }
   })
 }

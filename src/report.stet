@@ -1,4 +1,5 @@
 // The route that shows release managers which patches they could delete, and which they lack.
+import error
 import json { Json }
 import server/http { Request, Staff }
 import server/verbs { Verbs }
@@ -13,7 +14,8 @@ pub fn add_routes(edit router: http.Router<Text>) {
   router.with(http.Options { time_limit: 10m }, group => group.read("GET /report", show_report))
 }
 
-data ReportQuery is http.Query { to: BuildName? }
+// An empty `free_bytes` is `some(none)`, so that it can be refused as it is for a route.
+data ReportQuery is http.Query { to: BuildName?, free_bytes: Size??, in_place: players.Flag = :no }
 
 data UnusedPatch { id: Text, from: Text, to: Text, bytes: Int }
 data FullDownload { build: Text, reason: Text }
@@ -25,21 +27,25 @@ data Report is Json {
 }
 
 fn show_report(_: Staff<Text>, request: Request, query: ReportQuery) -> Report {
-  claim before report_on(used, target) {
+  claim before report_on(used, target, _, _) {
     last catalog_cache.current(_) returned catalog
       and identical(used.source, catalog.source)
       and used.builds.get(target)?.key == (query.to else used.source.release)
   }
 
+  if query.free_bytes is some(none) { fail error.bad_request("free_bytes: it can't be empty") }
   catalog = catalog_cache.current(request)
   target = catalog.target(query.to)
-  request.compute(() => report_on(catalog, target))
+  request.compute(
+    () => report_on(catalog, target, query.free_bytes else none, query.in_place.is_true)
+  )
 }
 
-fn report_on(catalog: Catalog, target: Size) -> Report {
+fn report_on(catalog: Catalog, target: Size, free_bytes: Size?, in_place: Bool) -> Report {
   claim catalog.builds.get(target)?.key == result.to
 
-  // No player who's sent to this target is given an unused patch, whatever their build and space.
+  // No player who's sent to this target is given an unused patch, whatever their build, space and
+  // launcher.
   claim every query: players.RouteQuery {
     if players.route_view(catalog, query) returns reply {
       every unused in result.unused_patches {
@@ -72,7 +78,7 @@ fn report_on(catalog: Catalog, target: Size) -> Report {
     }
   })
 
-  full_downloads = usage.full_downloads(catalog.graph, target).map(found => {
+  full_downloads = usage.full_downloads(catalog.graph, target, free_bytes, in_place).map(found => {
     FullDownload { build: catalog.builds[found.build].key, reason: found.reason.name }
   })
 

@@ -97,20 +97,50 @@ fn mark_given(graph: Graph, plan: Plan, in_place: Bool, edit is_used: [Bool]) ->
   room_needed
 }
 
-pub type Reason = no_patches | patches_are_larger
+pub type Reason = no_patches | patches_are_larger | not_enough_space
 pub data FullDownload { build: Size, reason: Reason }
 
-// Returns the builds whose route starts with a full download even when space is no limit.
-pub fn full_downloads(graph: Graph, target: Size) -> List<FullDownload> {
-  plan = graph.plan(target, ample_room, in_place: false)
+// Returns the builds whose players get a full download or no route. With no `free_bytes`, space is
+// no limit.
+pub fn full_downloads(
+  graph: Graph,
+  target: Size,
+  free_bytes: Size? = none,
+  in_place: Bool = false,
+) -> List<FullDownload> {
+  ample = graph.plan(target, ample_room, in_place)
+  takes_patches = if free_bytes is some(free) {
+    who_takes_patches(graph, target, free, in_place)
+  } else {
+    List.filled_by(graph.builds.size, build => ample.takes_patches(build))
+  }
+
   var found = List<FullDownload>()
-  for build, chain in plan.chains {
-    if plan.takes_patches(build) { continue }
-    found.push(FullDownload {
-      build,
-      reason: if chain is none { :no_patches } else { :patches_are_larger },
-    })
+  for build, chain in ample.chains {
+    if takes_patches[build] { continue }
+    reason: Reason = if ample.takes_patches(build) {
+      :not_enough_space
+    } else if chain is none {
+      :no_patches
+    } else {
+      :patches_are_larger
+    }
+
+    found.push(FullDownload { build, reason })
   }
 
   found
+}
+
+// Says of each build whether a player with this free space does without a full download. Their
+// room depends on their build's size, so each size has its own plan.
+fn who_takes_patches(graph: Graph, target: Size, free_bytes: Size, in_place: Bool) -> List<Bool> {
+  numbers = List<Size>.filled_by(graph.builds.size, build => build)
+  var takes_patches = List.filled(graph.builds.size, false)
+  for bytes, builds in numbers.group_by(build => graph.builds[build].bytes) {
+    plan = graph.plan(target, free_bytes + bytes, in_place)
+    for build in builds { takes_patches[build] = plan.takes_patches(build) }
+  }
+
+  takes_patches
 }

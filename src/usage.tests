@@ -67,6 +67,38 @@ test "the reason for a full download is whether any patches lead to the target" 
   }
 }
 
+test "with limited space, the full downloads agree with each player's route" (
+  sample: SampleGame,
+  target: BuildNumber,
+  in_place: Bool,
+) {
+  graph = sample.graph()
+  if graph.builds[target].is_withdrawn { return }
+
+  unlimited = full_downloads(graph, target)
+  expect full_downloads(graph, target, none, in_place) == unlimited
+  for free in 0..=20 {
+    var expected = List<FullDownload>()
+    for build in 0..graph.builds.size {
+      if graph.route(build, target, free, in_place) is some(route)
+          and route.all(step => step is :patch(_)) {
+        continue
+      }
+
+      expected.push(unlimited.first_where(found => found.build == build)
+        else FullDownload { build, reason: :not_enough_space })
+    }
+
+    expect full_downloads(graph, target, free, in_place) == expected
+  }
+}
+
+test "less space can spare a player a full download, if the patch after it no longer fits" {
+  graph = game([10, 20, 200, 100], [(0, 3, 50), (1, 2, 1), (2, 3, 1)])
+  expect full_downloads(graph, 3) == [FullDownload { build: 0, reason: :patches_are_larger }]
+  expect full_downloads(graph, 3, 150) == [FullDownload { build: 1, reason: :not_enough_space }]
+}
+
 // A history of 60 builds and 600 patches, most of them to a later build. Ties are common.
 fn long_game(seed: u64) -> Graph {
   var rng = random.new(seed)
