@@ -30,7 +30,10 @@ with server() as process:
         upload_build("1", map(block, range(BLOCKS)))
         upload_build("2", map(block, backward))
     with timed("testing a right patch"):
-        assert after_test(upload_patch("1", "2", patch_of(backward)))["status"] == "verified"
+        right = after_test(upload_patch("1", "2", patch_of(backward)))
+        assert (right["status"], right["shift_bytes"]) == ("verified", (BLOCKS - 1) * MIB)
+    (step,) = get(f"/route?from=1&to=2&in_place=true&free_bytes={right['bytes'] + right['shift_bytes']}")["steps"]
+    assert (step["kind"], step["shift_bytes"]) == ("patch_in_place", right["shift_bytes"])
     with timed("testing one whose last copy is wrong"):
         flaw = after_test(upload_patch("1", "2", patch_of(backward[:-1] + [1])))["flaw"]
         assert flaw == f"the output differs from the target at byte {(BLOCKS - 1) * MIB + 7}"

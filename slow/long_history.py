@@ -35,8 +35,8 @@ def add_patch(link):
     return upload_patch(source, target, b"PAT1" + insert(bytes(new_bytes)) + copies)
 
 
-def ask(build):
-    route = get(f"/route?from={build}&free_bytes=100000")
+def ask(build, options="free_bytes=100000"):
+    route = get(f"/route?from={build}&{options}")
     assert route["steps"][-1]["build"] == route["to"]
 
 
@@ -50,6 +50,8 @@ with server() as process, ThreadPoolExecutor(16) as pool:
     release(str(BUILDS - 1))
     with timed("1,000 routes"):
         list(pool.map(ask, [rng.randrange(BUILDS - 1) for _ in range(1_000)]))
+    with timed("1,000 routes in place"):
+        list(pool.map(lambda _: ask(rng.randrange(BUILDS - 1), "free_bytes=25000&in_place=true"), range(1_000)))
     with timed("1,000 routes for 200 players at once, during uploads"), ThreadPoolExecutor(200) as crowd:
         routes = [crowd.submit(ask, rng.randrange(BUILDS - 1)) for _ in range(1_000)]
         for number in itertools.takewhile(lambda _: not routes[-1].done(), itertools.count()):
@@ -62,6 +64,10 @@ with server() as process, ThreadPoolExecutor(16) as pool:
             list(pool.map(ask, [rng.randrange(BUILDS - 1) for _ in range(200)]))
         report = pending.result()
     print(len(report["unused_patches"]), "unused patches,", len(report["full_downloads"]), "full downloads")
+    with timed("the report for a given free space"):
+        limited = get("/report?free_bytes=25000&in_place=true", MANAGER)
+        assert limited["unused_patches"] == report["unused_patches"]
+    print(len(limited["full_downloads"]), "full downloads")
     with timed("a check, while players keep asking"):
         fetch("POST", "/check", token=MANAGER, status=202)
         while get("/check", MANAGER)["running"]:

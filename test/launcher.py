@@ -40,10 +40,32 @@ def apply(patch, source):
     return bytes(output)
 
 
-def update(name, installed, free):
+def apply_in_place(patch, source, shift):
+    """Returns the new build, and the most that its file held on the way."""
+    with open("game.data", "w+b", buffering=0) as file:
+        file.write(bytes(shift) + source)
+        file.seek(0)
+        at = 4
+        while at < len(patch):
+            if patch[at : at + 1] == b"C":
+                offset, length = struct.unpack_from(">QQ", patch, at + 1)
+                for done in range(0, length, 4096):
+                    file.write(os.pread(file.fileno(), min(4096, length - done), offset + shift + done))
+                at += 17
+            else:
+                (length,) = struct.unpack_from(">Q", patch, at + 1)
+                file.write(patch[at + 9 : at + 9 + length])
+                at += 9 + length
+        longest = os.path.getsize("game.data")
+        file.truncate()
+        file.seek(0)
+        return file.read(), longest
+
+
+def update(name, installed, free, options=""):
     """Follows a route on a disk with this much free space, and returns its steps and the result."""
     disk = len(installed) + free
-    steps = get(f"/route?from={name}&free_bytes={free}")["steps"]
+    steps = get(f"/route?from={name}&free_bytes={free}{options}")["steps"]
     for step in steps:
         half = step["bytes"] // 2  # Each download breaks off, and is resumed.
         download = b"".join(
@@ -54,6 +76,9 @@ def update(name, installed, free):
         if step["kind"] == "full":
             assert len(download) <= disk
             installed = download
+        elif step["kind"] == "patch_in_place":
+            installed, longest = apply_in_place(download, installed, step["shift_bytes"])
+            assert len(download) + longest <= disk
         else:
             output = apply(download, installed)
             assert len(installed) + len(download) + len(output) <= disk
@@ -83,6 +108,16 @@ with server() as process:
     needed = SIZE + max(len(coarse_patch), len(fine_patch))
     assert update("1", first, needed) == (["patch", "patch"], third)
     assert update("1", first, needed - 1) == (["full"], third)
+    assert update("1", first, needed - 1, "&in_place=true")[1] == third
+
+    shifts = [get(f"/patches/{patch}", BUILDER)["shift_bytes"] for patch in right]
+    needed = max(len(coarse_patch) + shifts[0], len(fine_patch) + shifts[1])
+    assert update("1", first, needed, "&in_place=true") == (["patch", "patch_in_place"], third)
+    assert update("1", first, needed - 1, "&in_place=true") == (["full"], third)
+
+    # An interrupted step leaves a file that's no build, and a full download takes its place.
+    ruined = bytes(shifts[0]) + first
+    assert update("", ruined, 0, f"&in_place=true&installed_bytes={len(ruined)}") == (["full"], third)
     assert get("/report", MANAGER) == {"to": "3", "unused_patches": [], "full_downloads": []}
 
     # An upload that breaks off stores nothing.
