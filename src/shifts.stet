@@ -5,7 +5,7 @@
 import server/http
 import server/jobs
 import server/rules
-import server/saved_state { Tx }
+import server/saved_state { Database, Tx }
 import ./state { database, GameFile, State }
 import ./verification
 import ./verifier
@@ -52,6 +52,19 @@ fn is_due(state: State, patch_id: Str) -> Bool {
 
 // Returns none if there's nothing to do.
 fn measure(job: jobs.Job<Text>) -> Size? {
+  // The shift is the one that was worked out for this patch's recorded SHA-256.
+  claim if succeeds and result is some(shift) {
+    last verifier.measure_shift(_, _, _) returned found and found == shift
+  }
+
+  claim before verifier.measure_shift(given, digest, _) {
+    last Database<State>.state(_) returned state
+      and state.patches.row(job.value) is some(patch)
+      and (given.patch, digest) == (patch.file.size, patch.file.sha256)
+      and state.builds.row(patch.from)?.file.size == given.source
+      and state.builds.row(patch.to)?.file.size == given.target
+  }
+
   (look, sizes) = {
     state = database.state()
     if not is_due(state, job.value) { return none }
@@ -68,6 +81,15 @@ fn measure(job: jobs.Job<Text>) -> Size? {
 }
 
 fn save(edit state: State, edit _tx: Tx, patch_id: Str, measured: Size?) {
+  claim every id: Text {
+    state.patches.row(id)?.shift
+      == if id == patch_id and (old state).patches.row(id)?.lacks_shift() == true {
+        measured
+      } else {
+        (old state).patches.row(id)?.shift
+      }
+  }
+
   shift = measured else return
   if state.patches.get(patch_id)?.lacks_shift() != true { return }
   _ = state.patches.update(patch_id, patch => patch.record_shift(shift))

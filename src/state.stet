@@ -26,6 +26,7 @@ pub type Patch {
   pub readonly status: Status = :pending,
   pub readonly shift: Size? = none,  // An older version verified patches without one.
 }
+  claim @shift is none or @status is :verified
 
 pub Patch is store.Row
 

@@ -133,6 +133,17 @@ fn save(edit state: State, edit _tx: Tx, patch_id: Str, outcome: Outcome) {
     }
   }
 
+  // It gets the shift that its test found, and no other patch's changes.
+  claim every id: Text {
+    if id == patch_id
+        and outcome is :tested(:passed(shift))
+        and (old state).patches.row(id)?.status is some(:pending) {
+      state.patches.row(id)?.shift == shift
+    } else {
+      state.patches.row(id)?.shift == (old state).patches.row(id)?.shift
+    }
+  }
+
   :tested(verdict) = outcome else return
   _ = state.patches.update(patch_id, patch => patch.record_test(verdict))
 }

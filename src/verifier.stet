@@ -22,6 +22,7 @@ pub port PatchFiles {
   // Returns exactly `count` bytes, which are all inside the file.
   read(file: FileRole, at: Size, count: Size) readonly within forever
     -> ok(List<u8>) | failed(error.Error)
+    guarded claim if result is :ok(bytes) { bytes.size == count }
 }
 
 pub data Sizes { patch: Size, source: Size, target: Size }
@@ -93,6 +94,17 @@ fn Window.load(edit self, at: Size, count: Size) {
 // Moves the window on to the bytes that follow it, and keeps enough of its end for an instruction
 // that lies across the two.
 fn Window.slide(edit self, following: [u8]) {
+  spec end = (old @start) + (old @bytes).size
+  claim @is_on_same_file(old self) and @start + @bytes.size == end + following.size
+  claim @start <= max(old @start, end - copy_size)
+  claim every contents: List<u8> {
+    if (old self).shows(contents)
+        and end + following.size <= contents.size
+        and following == contents[end..end + following.size] {
+      @shows(contents)
+    }
+  }
+
   dropped = max(@bytes.size - copy_size, 0)
   @bytes.remove_range(0, dropped)
   @bytes.extend(following)
@@ -174,6 +186,18 @@ fn decode(edit patch: Window, at: Size, source_size: Size) -> Decoded {
         patch.shows(contents) and describes(result, contents, at, source)
       }
     }
+  }
+
+  claim if succeeds and result is :valid(instruction) {
+    every contents: List<u8>, made: Int {
+      if file_holds(patch.file, contents) and (old patch).shows(contents) {
+        tells_shift(instruction, contents, at, made)
+      }
+    }
+  }
+
+  claim if (old patch).covers_instruction(at) {
+    patch == old patch and PatchFiles.read never called
   }
 
   left = patch.size - at
@@ -286,10 +310,42 @@ fn digest_of(file: FileRole, size: Size, chunk: ChunkSize) -> Text {
 // A wrong shift would ruin installations, and no comparison with the target would show it. So each
 // byte is read just once, for both the digest and the instructions.
 pub fn measure_shift(sizes: Sizes, digest: Str, chunk: ChunkSize = usual_chunk) -> Size? {
+  claim if succeeds {
+    every files: Contents {
+      if have_sizes(files, sizes) and file_holds(:patch, files.patch) {
+        is_digest_of(digest, files.patch)
+          and if reproduces(files) { result is some(shift) and shift == shift_of(files.patch) }
+      }
+    }
+  }
+
+  claim if fails Damaged(found) {
+    found.file is :patch and every files: Contents {
+      if have_sizes(files, sizes) and file_holds(:patch, files.patch) {
+        not is_digest_of(digest, files.patch)
+      }
+    }
+  }
+
   var patch = Window { file: :patch, size: sizes.patch, chunk }
   var hash = sha256.Sha256.new(), done: Size = 0
   var scan: Scan? = Scan { at: magic.size, made: 0, shift: 0 }
   while done < sizes.patch {
+    invariant patch.file is :patch
+      and patch.size == sizes.patch
+      and patch.start + patch.bytes.size == done <= sizes.patch
+    invariant if scan is some(so_far) {
+      patch.start <= so_far.at and has_reached(so_far, done, patch.size)
+    }
+
+    invariant every files: Contents {
+      if have_sizes(files, sizes) and file_holds(:patch, files.patch) {
+        hash.has_input(files.patch[..done])
+          and patch.shows(files.patch)
+          and is_on_course(scan, files)
+      }
+    }
+
     count = min(sizes.patch - done, chunk)
     bytes = read_file(:patch, done, count)
     hash.add(bytes)
@@ -308,9 +364,40 @@ data Scan { at: Size, made: Size, shift: Size }
 // Goes on through the instructions that can be decoded from the bytes before `end`. Returns none at
 // an invalid one.
 fn scan_until(edit patch: Window, start: Scan, end: Size, sizes: Sizes) -> Scan? {
+  proved require patch.file is :patch and patch.size == sizes.patch
+  proved require patch.start <= start.at and patch.start + patch.bytes.size == end
+  claim patch == old patch and PatchFiles.read never called
+  claim if succeeds and result is some(reached) {
+    start.at <= reached.at and has_reached(reached, end, patch.size)
+  }
+
+  claim if succeeds {
+    every files: Contents {
+      if have_sizes(files, sizes) and patch.shows(files.patch) and is_on_course(start, files) {
+        is_on_course(result, files)
+      }
+    }
+  }
+
   var scan = start
   while scan.at < patch.size and min(scan.at + copy_size, patch.size) <= end {
-    :valid(instruction) = decode(edit patch, scan.at, sizes.source) else return none
+    invariant patch == old patch and start.at <= scan.at
+    invariant every files: Contents {
+      if have_sizes(files, sizes) and patch.shows(files.patch) and is_on_course(start, files) {
+        is_on_course(scan, files)
+      }
+    }
+
+    decoded = decode(edit patch, scan.at, sizes.source)
+    prove every files: Contents {
+      if have_sizes(files, sizes)
+          and patch.shows(files.patch)
+          and makes_rest(files, scan.at, scan.made) {
+        goes_on(files, decoded, scan.made)
+      }
+    }
+
+    :valid(instruction) = decoded else return none
     if instruction.length > sizes.target - scan.made { return none }
     if instruction.origin is :source and instruction.length > 0 {
       scan.shift = max(scan.shift, scan.made - instruction.from)
@@ -333,6 +420,12 @@ pub fn judge(sizes: Sizes, digests: Digests, chunk: ChunkSize = usual_chunk) -> 
       if files_hold(sizes, files) {
         are_intact(files, digests) and (result is :passed(_)) == reproduces(files)
       }
+    }
+  }
+
+  claim if succeeds and result is :passed(found) {
+    every files: Contents {
+      if files_hold(sizes, files) { found == shift_of(files.patch) }
     }
   }
 

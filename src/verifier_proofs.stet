@@ -45,3 +45,34 @@ spec fn goes_on(files: Contents, decoded: Decoded, made: Int) -> Bool {
     and origin[from..from + length] == files.target[made..made + length]
     and makes_rest(files, instruction.next, made + length)
 }
+
+// A right patch's shift is the larger of the scan's and that of the instructions that remain.
+spec fn is_on_course(scan: Scan?, files: Contents) -> Bool {
+  if not reproduces(files) { return true }
+  so_far = scan else return false
+  makes_rest(files, so_far.at, so_far.made)
+    and shift_of(files.patch)
+      == max(so_far.shift, shift_from(files.patch[so_far.at..], so_far.made))
+}
+
+// `instruction` is all that the one at `at` adds to the shift.
+spec fn tells_shift(instruction: Instruction, patch: [u8], at: Int, made: Int) -> Bool {
+  if not 0 <= at < instruction.next <= patch.size { return false }
+  own = if instruction.origin is :source and instruction.length > 0 {
+    made - instruction.from
+  } else {
+    0
+  }
+
+  shift_from(patch[at..], made)
+    == max(own, shift_from(patch[instruction.next..], made + instruction.length))
+}
+
+spec fn Window.covers_instruction(self, at: Int) -> Bool {
+  @start <= at and min(at + copy_size, @size) <= @start + @bytes.size
+}
+
+// The scan has finished, or its next instruction may need bytes from `end` on.
+spec fn has_reached(scan: Scan, end: Int, size: Int) -> Bool {
+  scan.at >= size or end < min(scan.at + copy_size, size)
+}

@@ -32,6 +32,32 @@ pub spec fn reproduces(files: Contents) -> Bool {
     and output_of(files.patch[4..], files.source) == some(files.target)
 }
 
+// The shift that these instructions need, if their output begins at `made`.
+pub spec fn shift_from(instructions: [u8], made: Int) -> Int {
+  decreases instructions.size
+  claim result >= 0
+
+  if instructions.size >= 17 and instructions[0] == 'C' {
+    offset = big_endian(instructions[1..9])
+    length = big_endian(instructions[9..17])
+    later = shift_from(instructions[17..], made + length)
+    return if length > 0 { max(made - offset, later) } else { later }
+  }
+
+  if instructions.size >= 9 and instructions[0] == 'I' {
+    length = big_endian(instructions[1..9])
+    if 9 + length <= instructions.size {
+      return shift_from(instructions[9 + length..], made + length)
+    }
+  }
+
+  0
+}
+
+pub spec fn shift_of(patch: [u8]) -> Int {
+  if patch.size < 4 { 0 } else { shift_from(patch[4..], 0) }
+}
+
 pub spec fn is_digest_of(hex: Str, contents: [u8]) -> Bool {
   hex == codec.hex_of(sha256.sha256_of(contents))
 }
@@ -67,11 +93,15 @@ pub spec fn file_holds(role: FileRole, contents: [u8]) -> Bool {
   }
 }
 
-pub spec fn files_hold(sizes: Sizes, files: Contents) -> Bool {
+pub spec fn have_sizes(files: Contents, sizes: Sizes) -> Bool {
   sizes.patch == files.patch.size
-    and file_holds(:patch, files.patch)
     and sizes.source == files.source.size
-    and file_holds(:source, files.source)
     and sizes.target == files.target.size
+}
+
+pub spec fn files_hold(sizes: Sizes, files: Contents) -> Bool {
+  have_sizes(files, sizes)
+    and file_holds(:patch, files.patch)
+    and file_holds(:source, files.source)
     and file_holds(:target, files.target)
 }
