@@ -10,7 +10,7 @@
 //
 // A patch's *shift* is how far the source has to be moved along its file, so that the output can be
 // written over it without reaching any byte that's still to be copied.
-part verifier_rules, verifier_proofs
+part verifier_rules, verifier_proofs, verifier_in_place
 
 import codec
 import error
@@ -319,6 +319,15 @@ pub fn measure_shift(sizes: Sizes, digest: Str, chunk: ChunkSize = usual_chunk) 
     }
   }
 
+  // No player who patches in place with it is left with a broken game.
+  claim if succeeds and result is some(shift) {
+    every files: Contents {
+      if have_sizes(files, sizes) and file_holds(:patch, files.patch) and reproduces(files) {
+        reproduces_in_place(files, shift)
+      }
+    }
+  }
+
   claim if fails Damaged(found) {
     found.file is :patch and every files: Contents {
       if have_sizes(files, sizes) and file_holds(:patch, files.patch) {
@@ -352,6 +361,12 @@ pub fn measure_shift(sizes: Sizes, digest: Str, chunk: ChunkSize = usual_chunk) 
     patch.slide(bytes)
     done += count
     if scan is some(so_far) { scan = scan_until(edit patch, so_far, done, sizes) }
+  }
+
+  prove every files: Contents {
+    if reproduces(files) { reproduces_in_place(files, shift_of(files.patch)) }
+  } by {
+    its_shift_is_enough(files)
   }
 
   if codec.hex(hash.digest()) != digest { fail Damaged { file: :patch } }
@@ -425,7 +440,9 @@ pub fn judge(sizes: Sizes, digests: Digests, chunk: ChunkSize = usual_chunk) -> 
 
   claim if succeeds and result is :passed(found) {
     every files: Contents {
-      if files_hold(sizes, files) { found == shift_of(files.patch) }
+      if files_hold(sizes, files) {
+        found == shift_of(files.patch) and reproduces_in_place(files, found)
+      }
     }
   }
 
