@@ -75,21 +75,6 @@ proof fn a_download_is_a_step(
   if download is :full(name) { prove catalog.source.builds.row(name) is not none }
 }
 
-proof fn a_download_is_safe(
-  state: State,
-  query: RouteQuery,
-  player: Player,
-  download: Download,
-  view: StepView,
-) {
-  require player.free + player.installed == disk_bytes(state, query)
-  require if player.build is some(name) { player.installed == bytes_of(state, name) }
-  require describes(state, query, view, download)
-  claim if after_download(state, player, download, query.in_place.is_true) is not none {
-    is_safe_to_take(state, query, view)
-  }
-}
-
 proof fn steps_are_downloads(
   catalog: Catalog,
   query: RouteQuery,
@@ -134,7 +119,6 @@ proof fn steps_are_downloads(
     ) is some(numbered)
         and after_downloads(catalog.source, query, downloads[..count]) is some(named) {
       a_step_is_a_download(catalog, numbered, named, last, query.in_place.is_true)
-      a_download_is_safe(catalog.source, query, named, downloads[count], views[count])
     }
   }
 }

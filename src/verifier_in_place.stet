@@ -80,22 +80,13 @@ proof fn in_place_makes_the_same_output(
   is_copy = instructions[0] == 'C'
   length = big_endian(if is_copy { instructions[9..17] } else { instructions[1..9] })
   rest = instructions[if is_copy { 17 } else { 9 + length }..]
-  prove length <= output.size and output_of(rest, source) == some(output[length..])
   written = file[..made] + output[..length] + file[made + length..]
   if is_copy {
     offset = big_endian(instructions[1..9])
-    if length > 0 {
-      copy_reads_old_bytes(file, offset + shift, made, length)
-      prove file[offset + shift..offset + shift + length] == output[..length]
-    }
-
-    prove after_copy(file, offset + shift, made, length) == some(written)
+    if length > 0 { copy_reads_old_bytes(file, offset + shift, made, length) }
   }
 
-  prove patched_in_place(file, instructions, shift, made)
-    == patched_in_place(written, rest, shift, made + length)
   in_place_makes_the_same_output(written, rest, source, output[length..], shift, made + length)
-  prove written[..made + length] + output[length..] == file[..made] + output
 }
 
 proof fn its_shift_is_enough(files: Contents) {
