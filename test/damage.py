@@ -42,6 +42,15 @@ with server() as process:
     resource.prlimit(process.pid, resource.RLIMIT_NOFILE, limits)
     assert after_check()["damaged_builds"] == []
 
+    # A sound file that's touched during every try isn't marked, and the check still ends.
+    fetch("POST", "/check", token=MANAGER, status=202)
+    deadline = time.monotonic() + 120
+    while get("/check", MANAGER)["running"]:
+        assert time.monotonic() < deadline, "the check didn't end"
+        os.utime(large)
+        time.sleep(0.002)
+    assert get("/check", MANAGER)["damaged_builds"] == []
+
     # A check marks a patch whose file is a link to itself, and an upload mends that.
     old = os.urandom(1_000)
     patch = b"PAT1" + copy(0, 400) + insert(b"0123456789") + copy(400, 600)
