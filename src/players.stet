@@ -49,7 +49,7 @@ pub data StepView {
   shift_bytes: Size?,  // only for a patch in place
 }
 
-StepView is Json
+StepView is Json  // Unlike its route, a step leaves out a field that's none.
 
 pub data RouteView { from: Text?, to: Text, download_bytes: Int, steps: List<StepView> }
 RouteView is Json { writes_null = true }
