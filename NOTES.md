@@ -1,9 +1,10 @@
 # Notes
 
 ## Open questions
-- **Should a tie between two routes go to the one with no step in place?** The ticket only ranks routes
-  by their bytes, so ties are broken as for any launcher. A player may then be given one patch in place,
-  though two smaller ones of exactly the same total would have fitted beside their build.
+- **What becomes of an earlier release that's withdrawn while another build is the release?** The ticket
+  would go back to it, but rule 4 forbids that, so the server passes over it to the latest one that isn't
+  withdrawn. The ticket only takes the release out of the order, so such a build keeps its place, and counts
+  again if it's reinstated in time. Once it has been passed over, it's out until a manager releases it again.
 
 ## Rules that must always hold
 1. I'm only offered a patch that has reproduced its target byte for byte.
@@ -22,6 +23,9 @@
 10. A file that I've just uploaded again is never left marked for the old copy's damage.
 11. If I take a step in place as README.md describes, I end with its build byte for byte, and never
     need more disk than I have.
+12. If I withdraw the release and there's one to go back to, no player is told that there's no release,
+    even for a moment or after a crash.
+13. The server never makes a build the release unless a manager has released it before.
 
 ## Other rules
 - A build's name has 1 to 100 letters, digits, dots, dashes or underscores, and doesn't start with a
@@ -48,8 +52,13 @@
 - A verdict is final. To have a patch tested again, delete it and upload it again.
 - A route may begin with a full download of a smaller, older build and then patch it. Where patches
   alone cost the same as a route with a full download, the player gets the patches.
-- Withdrawing the release leaves none, and routes get 409 `no_release` until a manager releases a
-  build. Reinstating a build doesn't release it again.
+- Between routes of equal bytes, the one that has no step in place isn't preferred.
+- The server remembers the order in which builds were released, and releasing one again moves it to the
+  end. In data from before it did, the present release counts as the first.
+- Withdrawing the release takes it out of that order, and goes back to the latest earlier release that
+  isn't withdrawn, even if its file is marked. Any withdrawn ones that it passes over leave the order too.
+  If none is left, routes get 409 `no_release` until a manager releases a build.
+- Withdrawing any other build, or reinstating one, changes neither the release nor the order.
 - A withdrawn build, and any patch that leads to it, get 410, so a launcher should then ask for a
   new route. It should do the same after a 404. A withdrawal cuts off no download that has begun.
 - The report is about one target. A patch that leads to a newer, unreleased build, or to a withdrawn
