@@ -64,7 +64,7 @@ fn Link.kind(self, disk: Int, in_place: Bool) -> Str? {
 type Model {
   links: List<Link> = [],
   withdrawn: List<Version> = [],
-  release: Version? = :new_one,
+  released: List<Version> = [:new_one],  // in order, so the last is the release
   spoiled: Set<Text> = Set(),
   marked: Set<Text> = Set(),
 }
@@ -125,7 +125,7 @@ fn Model.act(edit self, action: Action) {
     :withdraw(version) => {
       expect withdraw(version.name).status() == 204
       @withdrawn.push_unique(version)
-      if @release == version { @release = none }
+      while @released.last() is some(last) and @withdrawn.has(last) { _ = @released.pop() }
     }
     :reinstate(version) => {
       expect manager().delete("/builds/{version.name}/withdrawal").status() == 204
@@ -133,7 +133,9 @@ fn Model.act(edit self, action: Action) {
     }
     :release(version) => {
       expect release(version.name).status() == if @withdrawn.has(version) { 410 } else { 200 }
-      if not @withdrawn.has(version) { @release = version }
+      if not @withdrawn.has(version) {
+        @released = @released.filter(other => other != version) + [version]
+      }
     }
     :spoil(stored) => if @file(stored) is some((table, key, bytes)) {
       overwrite(table, key, bytes.map(byte => ~byte))
@@ -208,7 +210,7 @@ fn Model.check_route(self, player: Player) {
   ends = "from={player.installed?.name else ""}&to={player.wanted?.name else ""}"
   size = if player.told is none { "" } else { "&installed_bytes={told}" }
   reply = anonymous().get("/route?{ends}&free_bytes={free}{size}&in_place={player.in_place}")
-  to = player.wanted else @release else {
+  to = player.wanted else @released.last() else {
     expect reply.text_at("error") == "no_release"
     return
   }

@@ -3,7 +3,7 @@ import error
 import json { Json }
 import server/http { Anyone, Request, Response, Staff }
 import server/verbs { Verbs }
-import ./state { database, BuildName, State }
+import ./state { database, BuildName }
 
 pub fn add_routes(edit router: http.Router<Text>) {
   router.read("GET /release", show)
@@ -21,31 +21,23 @@ data NewRelease is Json { build: BuildName }
 
 fn set_release(caller: Staff<Text>, request: Request, new: NewRelease) -> Response {
   database.write(request, caller, (state, _) => {
-    _ = state.available_build(new.build)
-    state.release = new.build
+    state.release_build(new.build)
     http.json_of(200, Release { build: new.build })
   })
 }
 
-// A bad build has to be stopped at once, so this works even on the release, and then there's none.
+// A bad build has to be stopped at once, so this works even if it leaves no release.
 fn add_withdrawal(caller: Staff<Text>, request: Request, name: BuildName) -> Response {
   database.write(request, caller, (state, tx) => {
     tx.allow_when_full()
-    set_withdrawn(edit state, name, true)
-    if state.release == name { state.release = none }
+    state.withdraw(name)
     http.empty(204)
   })
 }
 
 fn remove_withdrawal(caller: Staff<Text>, request: Request, name: BuildName) -> Response {
   database.write(request, caller, (state, _) => {
-    set_withdrawn(edit state, name, false)
+    if not state.builds.update(name, build => build.is_withdrawn = false) { fail error.not_found() }
     http.empty(204)
   })
-}
-
-fn set_withdrawn(edit state: State, name: Str, is_withdrawn: Bool) {
-  if not state.builds.update(name, build => build.is_withdrawn = is_withdrawn) {
-    fail error.not_found()
-  }
 }

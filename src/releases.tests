@@ -52,7 +52,7 @@ test "nothing that makes a withdrawn build is sent until it's reinstated" {
   })
 }
 
-test "withdrawing the release leaves none, and withdrawing another build leaves it alone" {
+test "withdrawing the only release leaves none, and withdrawing another build leaves it alone" {
   with_server(() => {
     for name in ["1", "2"] { _ = upload_build(name, name) }
     _ = release("2")

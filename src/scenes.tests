@@ -47,6 +47,8 @@ pub fn release(name: Str) -> Reply {
 
 pub fn withdraw(name: Str) -> Reply { manager().put("/builds/{name}/withdrawal", "") }
 
+pub fn reinstate(name: Str) -> Reply { manager().delete("/builds/{name}/withdrawal") }
+
 pub fn ask(query: Str) -> Reply { anonymous().get("/route?{query}") }
 
 // Describes a route as in "full 1, patch 2".

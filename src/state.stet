@@ -85,6 +85,17 @@ PatchIndexes is store.Indexes<Text, Patch> {
   }
 }
 
+// `replaced_at` is the State's revision when another build was released in its place.
+pub data EarlierRelease { replaced_at: Int }
+
+pub data EarlierReleaseIndexes { replaced_at: store.Index<Int> }
+
+EarlierReleaseIndexes is store.Indexes<Text, EarlierRelease> {
+  fn add_keys(edit self, _name: Text, earlier: EarlierRelease) {
+    @replaced_at.add(earlier.replaced_at)
+  }
+}
+
 pub type State {
   pub builds: store.Table<Text, Build, store.InMemory, BuildIndexes> = store.Table(),   // by name
   pub patches: store.Table<Text, Patch, store.InMemory, PatchIndexes> = store.Table(),  // by id
@@ -92,9 +103,13 @@ pub type State {
   pub loose_files: store.Table<Text, Moment> = store.Table(),
   // By the file's name. One that has never been marked or uploaded again has no row.
   pub readonly conditions: store.Table<Text, Condition> = store.Table(),
-  pub release: Text? = none,       // the name of the build that players are sent to
-  pub is_checking: Bool = false,   // whether a check of the files is running
-  pub readonly revision: Int = 0,  // counts the changes, so that a cache can tell that it's stale
+  // The builds that were released before the present one, by name.
+  earlier_releases: store.Table<Text, EarlierRelease, store.InMemory, EarlierReleaseIndexes> =
+    store.Table(),
+  pub readonly release: Text? = none,  // the name of the build that players are sent to
+  pub is_checking: Bool = false,       // whether a check of the files is running
+  // This counts the changes, so that a cache can tell that it's stale.
+  pub readonly revision: Int = 0,
 }
 
 pub State is store.Tables
@@ -131,6 +146,35 @@ pub fn State.offered_patch(self, id: Str) -> Patch {
   if patch.status is not :verified { fail error.not_found() }
   _ = @available_build(patch.to)
   patch
+}
+
+// Fails unless players may have this build. package.stet lets only src/releases call this.
+pub fn State.release_build(edit self, name: Str) {
+  _ = @available_build(name)
+  if @release is some(replaced) {
+    @earlier_releases.put(replaced, EarlierRelease { replaced_at: @revision })
+  }
+
+  @earlier_releases.remove(name)
+  @release = name
+}
+
+// If this is the release, the one before takes its place in the same change.
+pub fn State.withdraw(edit self, name: Str) {
+  if not @builds.update(name, build => build.is_withdrawn = true) { fail error.not_found() }
+  if @release == name { @go_back() }
+}
+
+// Releases the latest earlier release that isn't withdrawn, and forgets any that it passes over.
+fn State.go_back(edit self) {
+  @release = none
+  for name in @earlier_releases.all_by(it => it.replaced_at).reversed().keys() {
+    @earlier_releases.remove(name)
+    if @builds.get(name)?.is_withdrawn == false {
+      @release = name
+      return
+    }
+  }
 }
 
 // Whether a build or a patch has its bytes in this file.
@@ -232,7 +276,16 @@ pub State is saved_state.Stored {
 
   // This runs after every change. If a rule is broken, nothing is saved.
   fn rules(before: State, after: State, edit tx: Tx) {
-    State { builds, patches, loose_files, conditions, release: _, is_checking, revision } = after
+    State {
+      builds,
+      patches,
+      loose_files,
+      conditions,
+      earlier_releases,
+      release,
+      is_checking,
+      revision,
+    } = after
 
     // Players have these bytes installed, and patches were tested against them.
     builds_are_fixed = builds.all_changes(before.builds, (_, old_build, new_build) => {
@@ -327,7 +380,8 @@ pub State is saved_state.Stored {
       adds_nothing or tx.role >= builder_role,
     )
 
-    needs_no_manager = after.release == before.release
+    needs_no_manager = release == before.release
+      and earlier_releases.all_changes(before.earlier_releases, (_, _, _) => false)
       and builds.all_old_rows(before.builds, _ => false)
       and patches.all_changes(before.patches, (id, _, _) => patches.has(id))
 

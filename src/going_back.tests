@@ -1,0 +1,153 @@
+// What players and release managers see once the release is withdrawn.
+import json
+import random
+import server/scenarios { anonymous, power_loss, start }
+import ./patch_writing { encode }
+import ./scenes {
+  ask, builder, check_files, manager, reinstate, release, spoil, status_after_test, steps_for,
+  upload_build, upload_patch, with_server, withdraw,
+}
+
+with scenarios
+
+// Runs a scene with the builds "a", "b" and "c" and no release, and passes it the id of a patch of
+// 21 bytes from "b" to "a".
+fn with_builds(scene: fn(Str)) {
+  with_server(() => {
+    var rng = random.new(1)
+    a = rng.bytes(1_000)
+    _ = upload_build("a", a)
+    _ = upload_build("b", a + rng.bytes(3))
+    _ = upload_build("c", rng.bytes(1_000))
+    id = upload_patch("b", "a", encode([:copy_from(0, 1_000)])).text_at("id")
+    expect status_after_test(id) == "verified"
+    scene(id)
+  })
+}
+
+fn release_in_order(names: [Text]) {
+  for name in names { expect release(name).status() == 200 }
+}
+
+fn released() -> Text? {
+  json.parse(anonymous().get("/release").body).at("build").opt_text()
+}
+
+fn release_after_withdrawing(name: Str) -> Text? {
+  expect withdraw(name).status() == 204
+  released()
+}
+
+fn restart() {
+  power_loss()
+  start([])
+}
+
+test "routes and the report go back to the build that was released before" {
+  with_builds(id => {
+    release_in_order(["a", "b"])
+    expect steps_for("from=a&free_bytes=2000") == "full b"  // This caches a catalog.
+    expect release_after_withdrawing("b") == "a"
+    if each(false, true) { restart() }
+
+    expect released() == "a"
+    expect steps_for("from=b&free_bytes=2000") == "patch a"
+    expect ask("from=b&free_bytes=2000").text_at("steps.0.url") == "/patches/{id}/file"
+    expect steps_for("from=a&free_bytes=2000") == ""
+    expect steps_for("from=c&free_bytes=2000") == "full a"
+
+    report = manager().get("/report")
+    expect report.text_at("to") == "a" and report.int_at("unused_patches.size") == 0
+  })
+}
+
+test "each withdrawal of the release goes back a step, until there's none" {
+  with_builds(_ => {
+    release_in_order(["a", "b", "c"])
+    restart()
+    expect release_after_withdrawing("c") == "b"
+    expect release_after_withdrawing("c") == "b"
+    expect release_after_withdrawing("b") == "a"
+    expect release_after_withdrawing("a") is none
+
+    refusal = ask("free_bytes=2000")
+    expect refusal.status() == 409 and refusal.text_at("error") == "no_release"
+  })
+}
+
+test "a build that was never released is never gone back to" {
+  with_builds(_ => {
+    release_in_order(["c", "a"])
+    expect release_after_withdrawing("b") == "a"
+    expect reinstate("b").status() == 204
+    expect release_after_withdrawing("a") == "c"
+  })
+}
+
+test "releasing a build again moves it to the end of the order" {
+  with_builds(_ => {
+    release_in_order(["a", "b", "a", "a"])
+    expect release_after_withdrawing("a") == "b"
+    if each(false, true) { expect reinstate("a").status() == 204 }
+    expect release_after_withdrawing("b") is none
+  })
+}
+
+test "reinstating a release that was withdrawn doesn't put it back in the order" {
+  with_builds(_ => {
+    release_in_order(["a", "b"])
+    expect withdraw("b").status() == 204 and reinstate("b").status() == 204 and released() == "a"
+    expect release_after_withdrawing("a") is none
+    expect release("b").status() == 200 and released() == "b"
+  })
+}
+
+test "a build machine can't change the order" {
+  with_builds(_ => {
+    release_in_order(["a"])
+    expect builder().put("/release", `{"build":"c"}`).status() == 403
+    release_in_order(["b"])
+    expect builder().put("/builds/b/withdrawal", "").status() == 403 and released() == "b"
+    expect release_after_withdrawing("b") == "a"
+  })
+}
+
+test "a release that's refused doesn't change the order" {
+  with_builds(_ => {
+    release_in_order(["a", "b"])
+    _ = withdraw("c")
+    expect release("c").status() == 410 and release("d").status() == 404
+    expect reinstate("c").status() == 204 and release_after_withdrawing("b") == "a"
+  })
+}
+
+test "an earlier release that's withdrawn is passed over, and leaves the order" {
+  with_builds(_ => {
+    release_in_order(["a", "b", "c"])
+    expect release_after_withdrawing("b") == "c"
+    expect release_after_withdrawing("c") == "a"
+
+    expect reinstate("b").status() == 204 and reinstate("c").status() == 204 and released() == "a"
+    release_in_order(["c"])
+    expect release_after_withdrawing("c") == "a"
+    expect release_after_withdrawing("a") is none
+  })
+}
+
+test "an earlier release keeps its place if it's reinstated before it's passed over" {
+  with_builds(_ => {
+    release_in_order(["a", "b", "c"])
+    expect withdraw("a").status() == 204 and reinstate("a").status() == 204
+    expect release_after_withdrawing("c") == "b"
+    expect release_after_withdrawing("b") == "a"
+  })
+}
+
+test "the server goes back to a build whose file is marked, since patches still lead to it" {
+  with_builds(_ => {
+    release_in_order(["c", "a", "b"])
+    spoil("builds", "a")
+    expect check_files() == ["a"] and release_after_withdrawing("b") == "a"
+    expect steps_for("from=b&free_bytes=2000") == "patch a"
+  })
+}
