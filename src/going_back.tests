@@ -1,7 +1,7 @@
 // What players and release managers see once the release is withdrawn.
 import json
 import random
-import server/scenarios { anonymous, power_loss, start }
+import server/scenarios { anonymous, power_loss, start, write_file }
 import ./patch_writing { encode }
 import ./scenes {
   ask, builder, check_files, manager, reinstate, release, spoil, status_after_test, steps_for,
@@ -149,5 +149,25 @@ test "the server goes back to a build whose file is marked, since patches still 
     spoil("builds", "a")
     expect check_files() == ["a"] and release_after_withdrawing("b") == "a"
     expect steps_for("from=b&free_bytes=2000") == "patch a"
+  })
+}
+
+// The last version that kept no order wrote this. It has the same builds and patch as above, though
+// with other bytes, and "a" and then "b" were released.
+const old_data = embed "../test/data_without_release_order/"
+
+test "in data that has no order, the present release counts as the first" {
+  with_server(autostart: false, () => {
+    for (name, contents) in old_data { write_file("data/{name}", contents) }
+    start([])
+    expect released() == "b"
+
+    if each(true, false) {
+      release_in_order(["c"])
+      if each(false, true) { restart() }
+      expect release_after_withdrawing("c") == "b"
+    }
+
+    expect release_after_withdrawing("b") is none
   })
 }

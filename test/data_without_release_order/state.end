@@ -1,0 +1,2 @@
+
+1497886326 5155 15 2 2948
