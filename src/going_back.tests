@@ -1,7 +1,8 @@
 // What players and release managers see once the release is withdrawn.
 import json
 import random
-import server/scenarios { anonymous, power_loss, start, write_file }
+import tasks
+import server/scenarios { anonymous, power_loss, set_disk_fault, start, write_file }
 import ./patch_writing { encode }
 import ./scenes {
   ask, builder, check_files, manager, reinstate, release, spoil, status_after_test, steps_for,
@@ -169,5 +170,109 @@ test "in data that has no order, the present release counts as the first" {
     }
 
     expect release_after_withdrawing("b") is none
+  })
+}
+
+test "whatever fails, players who ask during a withdrawal are sent to one release or the other" {
+  with_builds(_ => {
+    release_in_order(["c", "a", "b"])
+    replies = simulate(() => tasks.map_index(3, i => match i {
+      0 => withdraw("b")
+      1 => anonymous().get("/release")
+      else => ask("from=c&free_bytes=2000")
+    }))
+
+    if replies[1].end is :status(200) { expect replies[1].text_at("build") is "a" | "b" }
+    if replies[2].end is :status(200) { expect replies[2].text_at("to") is "a" | "b" }
+    expect not replies[2].contains("no_release") and not replies[2].contains("withdrawn")
+
+    // The withdrawal and the step back were saved together, or not at all.
+    is_withdrawn = builder().get("/builds/b").json_at("is_withdrawn") == "true"
+    expect is_withdrawn or replies[0].end is not :status(204)
+    expect released() == if is_withdrawn { "a" } else { "b" }
+    expect release_after_withdrawing("b") == "a"  // A retry goes no further back.
+  })
+}
+
+test "when managers withdraw the last two releases at once, the one before those is left" {
+  with_builds(_ => {
+    release_in_order(["a", "b", "c"])
+    simulate(only: [], () => tasks.each_index(4, i => {
+      if i < 3 { expect withdraw(["b", "c", "c"][i]).status() == 204 }
+      expect ask("free_bytes=2000").status() == 200
+    }))
+
+    expect released() == "a"
+  })
+}
+
+test "when one manager releases a build as another withdraws the release, the order is kept" {
+  with_builds(_ => {
+    release_in_order(["a", "b"])
+    statuses = simulate(only: [], () => {
+      tasks.map_index(2, i => if i == 0 { release("c").status() } else { withdraw("b").status() })
+    })
+
+    expect statuses == [200, 204] and released() == "c"
+    expect release_after_withdrawing("c") == "a"
+  })
+}
+
+test "the server goes back even when its disk has no space left" {
+  with_builds(_ => {
+    release_in_order(["a", "b"])
+    scenarios.main_host().edit_disk(disk => disk.free_bytes = 0)
+    expect upload_build("d", "d").status() == 507
+    expect release_after_withdrawing("b") == "a"
+  })
+}
+
+test "a withdrawal that can't be saved leaves the release and the order as they were" {
+  with_builds(_ => {
+    release_in_order(["a", "b"])
+    set_disk_fault(:full)  // This refuses every write, even to the store's reserve.
+    expect withdraw("b").status() == 507 and released() == "b"
+
+    set_disk_fault(:ok)
+    restart()
+    expect release_after_withdrawing("b") == "a"
+  })
+}
+
+type Name = a | b | c
+type Action = release(Name) | withdraw(Name) | reinstate(Name) | restart
+type Actions = List<Action> where it.size <= 20
+
+// src/model.tests has these actions too, but among so many others that its order stays short.
+test "the release is the last in a plain list" (first: [Name; 4], actions: Actions) {
+  set_time_limit(2m)
+  with_builds(_ => {
+    var order = List<Text>(), withdrawn = Set<Text>()
+    for action in first.map(name => Action.release(name)) + actions {
+      match action {
+        :release(build) => if release(build.name).status() == 200 {
+          order = order.filter(name => name != build.name) + [build.name]
+        }
+        :withdraw(build) => {
+          _ = withdraw(build.name)
+          withdrawn.add(build.name)
+          while order.last() is some(last) and withdrawn.has(last) { _ = order.pop() }
+        }
+        :reinstate(build) => {
+          _ = reinstate(build.name)
+          withdrawn.retain(name => name != build.name)
+        }
+        :restart => restart()
+      }
+
+      expect released() == order.last()
+    }
+
+    // Going all the way back shows the rest of the order.
+    for name in reverse order.filter(it => not withdrawn.has(it)) {
+      expect released() == name and withdraw(name).status() == 204
+    }
+
+    expect released() is none
   })
 }
