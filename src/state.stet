@@ -168,9 +168,16 @@ pub fn State.withdraw(edit self, name: Str) {
 // Releases the latest earlier release that isn't withdrawn, and forgets any that it passes over.
 fn State.go_back(edit self) {
   @release = none
-  for name in @earlier_releases.all_by(it => it.replaced_at).reversed().keys() {
+  latest_first = @earlier_releases.all_by(it => it.replaced_at).reversed().keys()
+  for done, name in latest_first {
+    invariant every i in 0..done { not @is_available(latest_first[i]) }
+    invariant every other: Text {
+      @earlier_releases.row(other)
+        == if latest_first[..done].has(other) { none } else { (old @earlier_releases).row(other) }
+    }
+
     @earlier_releases.remove(name)
-    if @builds.get(name)?.is_withdrawn == false {
+    if @is_available(name) {
       @release = name
       return
     }
@@ -260,10 +267,9 @@ spec fn State.keeps_its_files(self) -> Bool {
 
 pub proof fn new_state_keeps_its_files() { claim State {}.keeps_its_files() }
 
-fn State.has_sound_release(self) -> Bool {
-  name = @release else return true
-  @builds.get(name)?.is_withdrawn == false
-}
+fn State.is_available(self, name: Str) -> Bool { @builds.get(name)?.is_withdrawn == false }
+
+fn State.has_sound_release(self) -> Bool { @is_available(@release else return true) }
 
 pub const database = saved_state.Database<State>.new()
 
@@ -327,6 +333,35 @@ pub State is saved_state.Stored {
       after.has_sound_release() or not before.has_sound_release(),
     )
     proved require kept_release
+
+    // A release's place in the order is the revision at which it was replaced, so it joins at the
+    // end.
+    order_is_kept = earlier_releases.all_changes(before.earlier_releases, (name, _, new_row) => {
+      earlier = new_row else return release == name or not after.is_available(name)
+      before.release == name and earlier.replaced_at == before.revision
+    })
+
+    kept_order = tx.keeps_rule(
+      "only the release joins the earlier ones, and one leaves only if it's released or withdrawn",
+      order_is_kept,
+    )
+    proved require kept_order
+
+    withdraws_release =
+      before.release is some(was) and before.is_available(was) and not after.is_available(was)
+    kept_way_back = tx.keeps_rule(
+      "withdrawing the release makes no build the release but an earlier one",
+      not withdraws_release
+        or (release is none)
+        or (release is some(next) and before.earlier_releases.has(next)),
+    )
+    proved require kept_way_back
+
+    kept_a_release = tx.keeps_rule(
+      "the release only ends when no earlier one is left",
+      before.release is none or release is not none or earlier_releases.size() == 0,
+    )
+    proved require kept_a_release
 
     // A loose file gets removed, so a row that takes a file has to take it off that list.
     kept_files = tx.keeps_rule(

@@ -25,6 +25,10 @@ fn is_allowed(make_edit: fn(edit State), role: Int = manager_role) -> Bool {
   before.patches.insert("old", Patch { ..patch_with(:verified), file: fake_file("s"), shift: none })
   before.loose_files.insert("upload", Moment.epoch())
   before.record_finding(damage_in(before, "q"))
+  is_allowed_from(before, make_edit, role)
+}
+
+fn is_allowed_from(before: State, make_edit: fn(edit State), role: Int = manager_role) -> Bool {
   var after = copy before, tx = saved_state.fake_tx("mia", Moment.epoch(), role)
   make_edit(edit after)
   saved_state.run_rules(before, after, edit tx)
@@ -88,6 +92,45 @@ test "the release is a stored build that isn't withdrawn" {
   })
 
   expect not is_allowed(state => state.release = "c")
+}
+
+// "a", "b" and "c" were released in that order, and "d" never was.
+fn with_releases() -> State {
+  var state = State {}
+  for name in ["a", "b", "c", "d"] { state.builds.insert(name, Build { file: fake_file(name) }) }
+  state.earlier_releases.insert("a", EarlierRelease { replaced_at: 1 })
+  state.earlier_releases.insert("b", EarlierRelease { replaced_at: 2 })
+  state.release = "c"
+  state.revision = 3
+  state
+}
+
+test "only the release joins the earlier ones, at their end" {
+  name = each("a", "c", "d")
+  replaced_at = each(0, 3)
+  expect is_allowed_from(with_releases(), state => {
+    state.earlier_releases.put(name, EarlierRelease { replaced_at })
+    state.release = "d"
+  }) == (name == "c" and replaced_at == 3)
+}
+
+test "an earlier release leaves the order only if it's released or withdrawn" {
+  var before = with_releases()
+  expect is_allowed_from(before, state => state.release_build("a"))
+  expect not is_allowed_from(before, state => state.earlier_releases.remove("a"))
+
+  withdraw(edit before, "a")
+  expect is_allowed_from(before, state => state.earlier_releases.remove("a"))
+  expect not is_allowed_from(before, state => state.earlier_releases.remove("a"), builder_role)
+}
+
+test "withdrawing the release goes back to an earlier one, if any is left" {
+  next: Text? = each("b", "d", none)
+  expect is_allowed_from(with_releases(), state => {
+    withdraw(edit state, "c")
+    if next is some(name) { state.earlier_releases.remove(name) }
+    state.release = next
+  }) == (next == "b")
 }
 
 test "only a release manager releases, withdraws, reinstates or deletes" {
