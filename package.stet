@@ -8,7 +8,6 @@ limits src/main.stet
   may edit ($DATA or data) including $MORE_DATA
   only src/verification may use src/state.Patch.record_test
   only src/shifts may use src/state.Patch.record_shift
-  only src/releases may use src/state.State.release_build
   only src/catalog_cache may use src/catalog.Catalog.of
   only src/main, src/game_files may use files except files.read
   only src/game_files, src/verification may use src/game_files.open, src/game_files.mark_damaged

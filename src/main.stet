@@ -40,6 +40,9 @@ claim never uses files except [
 // Only the two routes that claim to check a file first may send one.
 claim never uses game_files.send except [builds.download, patches.download]
 
+// A build that has never been the release only becomes it at a manager's request.
+claim never uses State.release_build except [releases.set_release]
+
 // A catalog is costly, so it's only made with a permit, and after a look at the one that's cached.
 claim before saved_state.Database<State>.read<Frozen<Catalog>>(
   _, _, _,

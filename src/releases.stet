@@ -3,7 +3,7 @@ import error
 import json { Json }
 import server/http { Anyone, Request, Response, Staff }
 import server/verbs { Verbs }
-import ./state { database, BuildName }
+import ./state { database, BuildName, State }
 
 pub fn add_routes(edit router: http.Router<Text>) {
   router.read("GET /release", show)
@@ -20,6 +20,8 @@ fn show(_: Anyone) -> Release { Release { build: database.state().release } }
 data NewRelease is Json { build: BuildName }
 
 fn set_release(caller: Staff<Text>, request: Request, new: NewRelease) -> Response {
+  claim before State.release_build(_, name) { name == new.build }
+
   database.write(request, caller, (state, _) => {
     state.release_build(new.build)
     http.json_of(200, Release { build: new.build })
