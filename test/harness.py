@@ -57,6 +57,10 @@ def release(name):
     fetch("PUT", "/release", json.dumps({"build": name}), MANAGER, 200, {"content-type": "application/json"})
 
 
+def withdraw(name):
+    fetch("PUT", f"/builds/{name}/withdrawal", token=MANAGER, status=204)
+
+
 def after_test(patch_id, seconds=600):
     """Waits until the server has tested a patch, and returns it."""
     deadline = time.monotonic() + seconds
