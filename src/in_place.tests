@@ -103,6 +103,14 @@ test "a larger patch with a smaller shift serves those with less space, so it is
   })
 }
 
+test "between routes of equal bytes, the one with no step in place isn't preferred" {
+  with_patch(_ => {
+    _ = add_build("t", a[..21], "a", [:copy_from(0, 21)])
+    expect only_step("t", 21) == "patch_in_place 21"
+    expect steps_for("from=a&to=t&free_bytes=21") == "full t"
+  })
+}
+
 test "a route may mix the two kinds of patch, and passes through no withdrawn build" {
   with_patch(_ => {
     _ = add_build("f", b + noise(500), "b", [:copy_from(0, 1_010), :insert(noise(500))])
