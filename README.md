@@ -48,14 +48,35 @@ Players send no token. A release manager may also do all that a build machine ma
 | Build machine | `GET /patches/ID` | Shows its `status`: `pending`, `verified` with its `shift_bytes`, or `rejected` with a `flaw` |
 | Build machine | `GET /builds/NAME` | Shows its size, its SHA-256 and whether it's withdrawn |
 | Build machine | `GET /builds`, `GET /patches` | Lists up to `?limit=` (100, and at most 1,000). Pass the reply's `next` as `?cursor=` |
-| Release manager | `PUT /release` | Releases the build in `{"build": NAME}` |
-| Release manager | `PUT` or `DELETE /builds/NAME/withdrawal` | Withdraws a build, or reinstates it |
+| Release manager | `PUT /release` | Releases the build in `{"build": NAME}`, and remembers the release that it replaces |
+| Release manager | `PUT` or `DELETE /builds/NAME/withdrawal` | Withdraws a build, or reinstates it. Withdrawing the release goes back to the one before |
 | Release manager | `GET /report` | Lists `unused_patches` and `full_downloads` for the release, or for `?to=BUILD`. Add `free_bytes` and `in_place` to see who gets a full download with those |
 | Release manager | `DELETE /patches/ID` | Deletes a patch |
 | Release manager | `POST /check` | Begins to read every stored file in the background, unless a check is running, and gets 202 |
 | Release manager | `GET /check` | Says whether a check is `running`, and lists the `damaged_builds` and `damaged_patches`, sorted |
 
 A refusal looks like `{"error": "not_enough_space", "message": "…"}`. `GET /healthz` is for monitors.
+
+**To go back to the previous release,** withdraw the bad one. The build that was released before it
+becomes the release in the same change, so players are never left without one, and routes and the
+report follow at once. The reply is 204, and `GET /release` tells you where it went.
+
+```sh
+curl -H "$MANAGER" -X PUT $URL/builds/1.1/withdrawal
+curl $URL/release
+```
+
+- The server remembers the order of releases, also across restarts. Releasing a build again moves it
+  to the end.
+- Withdraw the new release too, and it goes back another step. With nothing to go back to, as in "Try
+  it", there's no release, and a route to it gets 409 `no_release` until you release a build.
+- Withdrawing any other build leaves the release as it is, so repeating a withdrawal is harmless. An
+  earlier release that's still withdrawn when its turn comes is passed over, and leaves the order.
+- Reinstating a build leaves the release as it is, and doesn't put the build back in the order. To
+  undo a withdrawal of the release, reinstate the build and then release it.
+- Players who have the bad build get a full download, unless verified patches lead back from it.
+- In data from a version that kept no order, the present release counts as the first. Such a version
+  won't open data that has an earlier release in it, so make a backup before you upgrade.
 
 **A patch** is the four bytes `PAT1`, and then any number of instructions, each of which adds to the
 output. An offset or a length is 8 bytes, with the most significant first.
@@ -177,6 +198,18 @@ The proofs hold for every input, and take the store's library on trust.
 - Only tested: sending the report once it's made, `full_downloads` and its reasons, and that deleting
   the unused patches changes nobody's route. The last two use generated games of up to 60 builds.
 
+**Going back**
+- Proved: releasing a build makes the release that it replaces the latest earlier one, and the rest
+  keep their order. No change to the store adds any other build to the earlier releases.
+- Proved: withdrawing the release makes the latest earlier one that isn't withdrawn the release, in the
+  same change, and leaves none only if there's no such build. Those before it keep their order.
+  Withdrawing any other build changes neither the release nor the order.
+- Proved: only `PUT /release` uses the function that releases a build, and for the build that it was
+  sent. The compiler checks that nothing outside src/state.stet sets the release in another way.
+- Only tested: that the withdrawal's route withdraws the build that it names, that reinstating changes
+  neither the release nor the order, what `GET /release` says, and that all this outlasts crashes and
+  disk faults. So is the upgrade, on test/data_without_release_order, which the version before wrote.
+
 **Stored data**
 - Proved: no change to the store removes a build, alters the recorded file of a build or a patch,
   alters a patch's ends, verdict or shift, or leaves a withdrawn build as the release. None verifies a
@@ -197,16 +230,18 @@ The proofs hold for every input, and take the store's library on trust.
   manager releases, withdraws, reinstates, deletes or begins a check.
 - Only tested: tokens, and who gets into each route.
 
-test/launcher.py also updates a game through the built server, in place too, and test/damage.py damages
-its files.
+test/launcher.py also updates a game through the built server, in place too, test/damage.py damages
+its files, and test/many_releases.py goes back through thousands of releases.
 
 ## Size and speed
-These were measured on four cores, the last two by hand and the rest by the scripts in slow/.
+These were measured on four cores: going back by `test/many_releases.py 100000`, the last two by hand,
+and the rest by the scripts in slow/.
 
 | Case | Result |
 |-|-|
 | Testing a patch between builds of 5 GiB | 8 s, mostly for their SHA-256, with 14 MB of memory |
 | Checking those two builds | 7 s |
+| Going back, with 100,000 releases | About 10 ms a step, or under 0.5 s to pass over nearly all of them |
 | Routes, with 5,000 builds and 92,530 patches | About 1,900 a second, or 1,300 during uploads, with 180 MB of memory |
 | The report on those, in a history chosen to be hard | 22 s, while players keep asking, or 24 s with `free_bytes` |
 | Checking those 97,530 small files, from the system's cache | 1 s, while players keep asking |
