@@ -184,7 +184,9 @@ test "whatever fails, players who ask during a withdrawal are sent to one releas
 
     if replies[1].end is :status(200) { expect replies[1].text_at("build") is "a" | "b" }
     if replies[2].end is :status(200) { expect replies[2].text_at("to") is "a" | "b" }
-    expect not replies[2].contains("no_release") and not replies[2].contains("withdrawn")
+    if replies[2].end is :status(_) {  // A crash may cut the reply off, and leave nothing to read.
+      expect not replies[2].contains("no_release") and not replies[2].contains("withdrawn")
+    }
 
     // The withdrawal and the step back were saved together, or not at all.
     is_withdrawn = builder().get("/builds/b").json_at("is_withdrawn") == "true"
