@@ -136,67 +136,72 @@ is a passing one. To mend it, upload it again, or put its bytes back and run ano
   at all is in `full_downloads`, as `no_patches`.
 
 ## What's proved, and what's only tested
-The proofs hold for every input, and take the store's library on trust.
+The proofs hold for every input, and take the store's library on trust. They start from the size and
+SHA-256 that were recorded for each upload, and recording those is only tested. Those that read a
+file suppose that it reads the same throughout. A *marked* file is one that's marked as damaged.
 
 **Patches**
 - Proved: a patch gets a verdict only if it and both of its builds have their recorded SHA-256. It
-  then passes exactly when its instructions make the target byte for byte, and the job marks no
-  other patch as verified.
-- That supposes that each file has its recorded size, and reads the same throughout the test. Its
-  size, and that its modification time hasn't changed meanwhile, are checked at run time.
+  then passes exactly when its instructions make the target byte for byte. Testing one patch never
+  verifies another.
+- Checked at run time: each of the three files has its recorded size, which that proof supposes, and
+  its modification time doesn't change during the test.
 - Proved: a download of a patch begins only if it's verified and its target isn't withdrawn, and one
-  of a build only if that isn't withdrawn. Each is handed the file of the row that was asked for,
-  which had no mark when that row was read.
+  of a build only if that isn't withdrawn. The file that's chosen is the one that was asked for, and
+  wasn't marked when it was looked up.
 - Only tested: reading the files, the job queue, the wording of flaws, and sending a download. A
   damaged file of the right size is still sent until it's marked, and the launcher's check of the
   SHA-256 has to catch it.
 
 **Patching in place**
 - Proved: a shift is only worked out from bytes that have the patch's recorded SHA-256. If the patch
-  reproduces its target, it's the number that's defined above, and following the instructions in place
-  then leaves the target byte for byte, in a file that's never longer than the larger of the new build
-  and the old build with its shift. That supposes that the player's old build is intact.
-- Proved: each job returns the shift that it found for its own patch, and saves that for no other.
+  reproduces its target, it's the number that's defined above.
+- Proved: once an intact old build has been moved by that shift, following the instructions in place
+  leaves the target byte for byte. The file never needs to be longer than the larger of the new build
+  and the old build with its shift.
+- Proved: a shift is saved for the patch that it was worked out from, and for no other.
 - Only tested: showing `shift_bytes` with a patch's status, and that every older patch comes to have
   one, despite restarts and damage. Those tests start on test/data_without_shifts, which the last
   version without shifts wrote.
 
 **Damaged files**
-- Proved: once a check has opened and read a file, it calls it intact exactly if it has its recorded
-  size and SHA-256. The verifier calls a file damaged only if it doesn't have its SHA-256. Both
-  suppose that the file reads the same throughout.
-- Proved: recording a new upload of a file clears its mark and raises its version, which never goes
-  down while it's stored. Recording what was found at an older version changes nothing. Recording
-  what was found at the current one sets or clears the mark, and no other file's.
-- Only tested: that checks, downloads, patch tests and uploads record those things, that a check
-  reaches every file and outlasts a restart, telling a missing or unreadable file from a passing
-  failure, and the lists in `GET /check`.
+- Proved: the comparison that a check makes passes exactly if the file has its recorded size and
+  SHA-256. The one in a patch's test never fails a file that has them.
+- Proved: recording a new upload of a file clears its mark, and whatever was found in the old copy is
+  ignored from then on. Recording an up-to-date finding sets or clears that file's mark, and no other.
+- Only tested: that checks, downloads, patch tests and uploads record the right thing for the right
+  file. So it isn't proved that the files that end up marked are the damaged ones.
+- Only tested: that a check reaches every file and outlasts a restart, telling a missing or unreadable
+  file from a passing failure, and the lists in `GET /check`.
 
 **Routes**
-- Proved: the planner's catalog has every stored build and every verified patch that isn't marked,
-  and nothing else.
+- Proved: a route is planned from all of the stored builds and all of the verified, unmarked patches,
+  and from nothing else. The server caches those, but never uses a copy that lacks a change that was
+  saved before the request.
 - Proved: a reply leads from the player's build to the one that they want, by verified patches and
   full files, none of them marked. Each step fits the space that they have by then, makes no
-  withdrawn build, and has its file's true URL, sizes and digests. `download_bytes` is their sum, and
-  no other such route has fewer. The planning refuses a player only if there's no such route.
-- Proved: a patch counts as fitting if it fits the old way or, with `in_place=true` and a stored shift,
-  in place. A step is `patch_in_place` only if it doesn't fit the old way, and then has that shift.
-- Proved: a player gets a route if the build that they want is neither withdrawn nor marked, and fits
-  in place of their installation. That has its recorded size, or else `installed_bytes`.
-- Proved: every change raises the store's revision, and a cached catalog is only used if it's as new
-  as the store was at some time during the request.
+  withdrawn build, and has the right URL and the recorded sizes and digests. `download_bytes` is the
+  steps' total, and no other such route has fewer.
+- Proved: the planning refuses a player only if there's no such route. So they get one if the build
+  that they want is neither withdrawn nor marked, and would fit once their installation is deleted.
+  An installation counts at its recorded size, or else at `installed_bytes`.
+- Proved: a patch counts as fitting if there's room for it and both builds or, with `in_place=true` and
+  a stored shift, to apply it in place. A step is `patch_in_place` only if there's no room for both
+  builds beside the patch, and it then has that shift.
 - Only tested: reading the query, what a refusal says, that players who ask at once share one new
-  catalog, and that the server's library passes the catalog and the reply on as they are, and writes
+  cached copy, and that the server's library passes that copy and the reply on as they are, and writes
   the JSON. src/model.tests compares the running server with a plain model.
 
 **The report**
 - Proved: it's about the build that was asked for, or else the release.
 - Proved: no player's reply has a patch that's listed as unused, whatever their build, space and
-  launcher, for the same target and the same stored data. Each is listed with its true ends and size,
-  and isn't marked. The list has every verified patch that's unmarked and is given to neither kind of
-  launcher at any amount of space.
-- Only tested: sending the report once it's made, `full_downloads` and its reasons, and that deleting
-  the unused patches changes nobody's route. The last two use generated games of up to 60 builds.
+  launcher. That's for the same target and the same stored data, so a listed patch may be needed after
+  a release, a withdrawal or a change of marks.
+- Proved: the list has every verified, unmarked patch that no player would be given, with its two
+  builds and its size. It has no marked patch.
+- Only tested: reading the query, sending the report, `full_downloads` and its reasons, and that
+  deleting the unused patches changes nobody's route. The last two use generated games of up to 60
+  builds.
 
 **Going back**
 - Proved: releasing a build makes the release that it replaces the latest earlier one, and the rest
@@ -204,31 +209,34 @@ The proofs hold for every input, and take the store's library on trust.
 - Proved: withdrawing the release makes the latest earlier one that isn't withdrawn the release, in the
   same change, and leaves none only if there's no such build. Those before it keep their order.
   Withdrawing any other build changes neither the release nor the order.
+- That promises a release, and not a route to it. The server goes back even to a marked build.
 - Proved: only `PUT /release` uses the function that releases a build, and for the build that it was
   sent. The compiler checks that nothing outside src/state.stet sets the release in another way.
-- Only tested: that the withdrawal's route withdraws the build that it names, that reinstating changes
-  neither the release nor the order, what `GET /release` says, and that all this outlasts crashes and
-  disk faults. So is the upgrade, on test/data_without_release_order, which the version before wrote.
+- Only tested: that a request to withdraw a build acts on the one that it names, that reinstating
+  changes neither the release nor the order, what `GET /release` says, and that all this outlasts
+  crashes and disk faults. So is the upgrade, on test/data_without_release_order, which the version
+  before wrote.
 
 **Stored data**
 - Proved: no change to the store removes a build, alters the recorded file of a build or a patch,
-  alters a patch's ends, verdict or shift, or leaves a withdrawn build as the release. None verifies a
-  patch without a shift, or gives one to a patch that isn't verified.
-- Proved: no file of a stored build or patch is ever listed for removal, and an upload's file is
-  removed only after it's been found on that list. Apart from the store's own work, the only other
-  changes to files are writing an upload, moving a repeated upload over the stored copy, and making
-  their folder and clearing out temporary files at the start.
+  alters a patch's two builds, verdict or shift, or leaves a withdrawn build as the release. None
+  verifies a patch without a shift, or gives one to a patch that isn't verified.
+- Proved: the server removes an upload's file only after finding it on its list of unneeded files, and
+  the file of a stored build or patch is never on that list.
+- Proved: apart from that and the store's own work, the only changes to files are writing an upload,
+  moving a repeated upload over the stored copy, and making their folder and clearing out temporary
+  files at the start.
 - Checked at run time: a new upload's file doesn't have the name of a stored one, and a repeated
   upload has the size and SHA-256 of the file that it replaces.
 - Only tested: that accepted uploads and withdrawals survive crashes and disk faults, which leave
   no stray files, that only a whole file is accepted, and that uploading one again mends it.
 
 **Who may do what**
-- Proved: every route that's declared to write needs a token. The two downloads need none, and may
+- Proved: every request that's declared to write needs a token. The two downloads need none, and may
   mark their file. The compiler checks that sending a file reaches the store in no other way.
 - Checked on every change: only a build machine or a release manager uploads, and only a release
   manager releases, withdraws, reinstates, deletes or begins a check.
-- Only tested: tokens, and who gets into each route.
+- Only tested: tokens, and who may make each request.
 
 test/launcher.py also updates a game through the built server, in place too, test/damage.py damages
 its files, and test/many_releases.py goes back through thousands of releases.
