@@ -62,3 +62,59 @@ I saw each of these. README.md or NOTES.md allows it, or doesn't rule it out, bu
   and a full disk, which was simulated.
 - Not tried: a file of 1 TiB, filling every download slot, or a report whose answer depends on a shift
   that's still being worked out.
+
+## 2027-01-08, of 8bdcdf3
+A second review of the same code, which looked where the first didn't. I found no new bug that I'd
+count as one. The two above are still open.
+
+### For the owner to decide
+I saw each of these. The numbers go on from the list above.
+
+9. **When memory is short, every route fails long before uploads are refused,** and `/healthz` says `ok`.
+   - With `STET_MEMORY=64M`, 400 builds and 44,000 patches, routes and the report got 507, and later 503.
+     The server went on to accept nearly 100,000 patches.
+   - With `STET_MEMORY=128M`, about 6,000 builds and 92,530 patches, routes worked after a start. After one
+     `PUT /release` they all got 507 `over_memory`, and still did a minute later. A restart mended it until
+     the next release. With 144M all was well.
+   - That's under the 180 MB that README.md measured, so I don't call it a bug. But NOTES.md says that only
+     the disk limits how much is stored. Should uploads be refused first, or `/healthz` fail?
+10. **Ordinary players are sent through an unreleased build,** so nobody has to guess its name, as in 6.
+    Release `b`. Upload the next build `c`, a patch from `a` to `c`, and one from `c` back to `b`, to be
+    ready for going back. With no patch from `a` to `b`, a player on `a` is told to install `c` and then
+    `b`. Only withdrawing `c` would stop that.
+11. **A check that's asked for while another runs can give a false all-clear.** Begin a check of `a` and a
+    later build of 3 GB, spoil `a` after it has been read, and send `POST /check` again. That gets the same
+    202, and the check ends with nothing listed. A third finds `a`. Should the second be queued?
+12. **The report on a very long, hard history takes minutes, or never comes.** `slow/long_history.py 25000`
+    makes 472,530 patches, five times README.md's case. The report took 546 s on an idle server, and got
+    504 after ten minutes on a busy machine. An ordinary growing game of 25,000 builds and 74,889 patches
+    took 0.1 s, or up to 34 s with `free_bytes`.
+13. **A patch can stay `pending` for ten minutes after its build is mended.** Once the build's file had been
+    missing for a quarter of an hour, the tries were ten minutes apart. Uploading the build and the patch
+    again, a check and a restart didn't bring the next one forward.
+14. **After an upgrade, the report can list a needed patch as unused,** as NOTES.md warns, and its reply
+    doesn't say that shifts are still due. It listed the only patch that fitted in place with
+    `free_bytes=2000`, and a moment later gave that to the player. Without it, they download 525,288 bytes
+    and not 1,030.
+15. **A store that's cut short after a kill starts with only a line in the log,** as a bad copy of a running
+    server's folder might. Release `a`, `b` and `c`, withdraw `c`, kill the server, and cut 30 bytes from
+    the last records of `DATA/state.1`: `c` is the release again. Cut 300, and `c` is unknown and its file
+    is removed. That's the store's library, and after a clean stop it refuses to start instead.
+16. **The same bytes under a new name cost a full download.** A player on `b` is sent all of `b2`, though
+    their SHA-256 is the same, unless someone uploads a patch between them.
+
+### What I tried
+- Every download slot filled, from one address and from 200, and with 256 file descriptors. Routes,
+  uploads, withdrawals and the report were still served at once.
+- Failed reads, syncs, renames and removals, and slow syncs, injected into the built server's system calls.
+  No accepted upload was lost, and no stray file outlasted a restart. A bad sector is marked by a check,
+  though until then its download gets 503 `unsure`, where NOTES.md says 500.
+- 1,800 uploads whose callers hung up as they ended, players who hang up while the cached copy is made,
+  a single core, and transfers that last over a minute.
+- Upgrades from 442bbe5, ebe3da8 and ceb968d, each killed with patches pending and an upload under way,
+  and then starting the older version again.
+- A pipe, a socket, a folder and bad links in place of a stored file. A check marked each, and uploading
+  again mended all but the folder, which gets 500.
+- HEAD and conditional downloads, idempotency keys, names such as `null` and `withdrawal`, paging, odd
+  token settings, and two servers on one folder.
+- Not tried: a file of 1 TiB, a real full disk, or a proxy in front.
