@@ -1,10 +1,7 @@
 # Notes
 
 ## Open questions
-- **What becomes of an earlier release that's withdrawn while another build is the release?** The ticket
-  would go back to it, but rule 4 forbids that, so the server passes over it to the latest one that isn't
-  withdrawn. The ticket only takes the release out of the order, so such a build keeps its place, and counts
-  again if it's reinstated in time. Once it has been passed over, it's out until a manager releases it again.
+None.
 
 ## Rules that must always hold
 1. I'm only offered a patch that has reproduced its target byte for byte.
@@ -58,7 +55,9 @@
 - Withdrawing the release takes it out of that order, and goes back to the latest earlier release that
   isn't withdrawn, even if its file is marked. Any withdrawn ones that it passes over leave the order too.
   If none is left, routes get 409 `no_release` until a manager releases a build.
-- Withdrawing any other build, or reinstating one, changes neither the release nor the order.
+- Withdrawing any other build, or reinstating one, changes neither the release nor the order. So an earlier
+  release that's withdrawn keeps its place if it's reinstated before its turn comes. Once it has been passed
+  over, it's out of the order until a manager releases it again.
 - A withdrawn build, and any patch that leads to it, get 410, so a launcher should then ask for a
   new route. It should do the same after a 404. A withdrawal cuts off no download that has begun.
 - The report is about one target. A patch that leads to a newer, unreleased build, or to a withdrawn
