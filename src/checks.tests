@@ -1,8 +1,8 @@
-import server/scenarios { anonymous, checkpoint, kill, power_loss, start, wait }
+import server/scenarios { anonymous, becomes_true, checkpoint, kill, power_loss, start, wait }
 import ./scenes {
   build_a, build_b, builder, check_files, deny_reading, lose_file, manager, marks,
   marks_after_check, overwrite, patch_a_to_b, spoil, upload_build, upload_patch, with_a_and_b,
-  with_server, file_name,
+  with_server, file_name, is_checking, release,
 }
 import ./state { Build, Patch, empty_state }
 
@@ -76,7 +76,7 @@ test "while too many files are open, a check marks nothing and waits" {
     for _ in 0..12 { Disk.open.answer_next(:failed(:too_many)) }
     _ = manager().post("/check", "")
     wait(10s)
-    expect manager().get("/check").json_at("running") == "true" and marks().is_empty()
+    expect is_checking() and marks().is_empty()
     expect marks_after_check() == ["b"]
   })
 }
@@ -102,9 +102,29 @@ test "a file that can be read at a later try isn't marked" {
     deny_reading(["a"])
     _ = manager().post("/check", "")
     wait(1s)
-    expect manager().get("/check").json_at("running") == "true"
+    expect is_checking()
     deny_reading([])
     expect marks_after_check().is_empty()
+  })
+}
+
+fn ends_within(time: Duration) -> Bool { becomes_true(time, () => not is_checking()) }
+
+test "a check of 100 unreadable builds and a spoiled release ends within 15 s" {
+  with_server(() => {
+    names = List.filled_by(100, number => number.zero_pad(2))
+    _ = (upload_build("a", build_a()), release("a"))
+    for name in names { _ = upload_build(name, name) }
+    spoil("builds", "a")
+    deny_reading(names)
+
+    _ = manager().post("/check", "")
+    expect ends_within(15s) and marks() == names + ["a"]
+    download = anonymous().get("/builds/a/file")
+    expect download.status() == 410 and download.text_at("error") == "damaged_file"
+
+    deny_reading([])
+    expect check_files() == ["a"]
   })
 }
 
@@ -115,7 +135,7 @@ test "an upload outranks the damage that a check has found but not yet saved" {
     _ = manager().post("/check", "")
     wait(1s)
     expect upload_build("a", build_a()).status() == 200
-    expect manager().get("/check").json_at("running") == "true" and marks_after_check() == ["b"]
+    expect is_checking() and marks_after_check() == ["b"]
   })
 }
 
@@ -141,7 +161,7 @@ test "a check that a restart interrupts still finishes" {
     wait(1s)
     if each(true, false) { power_loss() } else { scenarios.send_sigterm() }
     start([])
-    expect manager().get("/check").json_at("running") == "true"
+    expect is_checking()
     expect marks_after_check() == names.sorted() + [id]
   })
 }

@@ -112,8 +112,12 @@ pub fn marks() -> List<Text> {
     + json.decode<List<Text>>(reply.json_at("damaged_patches"))
 }
 
+pub fn is_checking() -> Bool {
+  json.decode<Bool>(manager().get("/check").json_at("running"))
+}
+
 pub fn marks_after_check() -> List<Text> {
-  expect becomes_true(5m, () => manager().get("/check").json_at("running") == "false")
+  expect becomes_true(5m, () => not is_checking())
   marks()
 }
 
