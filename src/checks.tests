@@ -128,6 +128,39 @@ test "a check of 100 unreadable builds and a spoiled release ends within 15 s" {
   })
 }
 
+type Plight = sound | spoiled | lost | unreadable | briefly_unreadable
+type Plights = List<Plight> where it.size <= 20
+
+// Each build is named by its place in the list.
+fn names_where(plights: [Plight], is_wanted: fn(Plight) -> Bool) -> List<Text> {
+  var names = List<Text>()
+  for number, plight in plights {
+    if is_wanted(plight) { names.push(number.zero_pad(2)) }
+  }
+
+  names
+}
+
+test "whichever files can't be read, a check marks other damage at once, and soon ends" (
+  plights: Plights,
+) {
+  set_time_limit(5m)
+  with_server(() => {
+    for name in names_where(plights, _ => true) { _ = upload_build(name, name) }
+    for name in names_where(plights, it => it is :spoiled) { spoil("builds", name) }
+    for name in names_where(plights, it => it is :lost) { lose_file("builds", name) }
+    deny_reading(names_where(plights, it => it is :unreadable | :briefly_unreadable))
+
+    _ = manager().post("/check", "")
+    wait(3s)
+    expect marks() == names_where(plights, it => it is :spoiled | :lost)
+
+    deny_reading(names_where(plights, it => it is :unreadable))
+    expect ends_within(12s)
+    expect marks() == names_where(plights, it => it is :spoiled | :lost | :unreadable)
+  })
+}
+
 test "an upload outranks the damage that a check has found but not yet saved" {
   with_a_and_b(_ => {
     spoil("builds", "a")

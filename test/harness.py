@@ -77,9 +77,9 @@ def wait_until(is_done, seconds=600):
         time.sleep(0.02)
 
 
-def after_check():
+def after_check(seconds=600):
     """Waits until no check is running, and returns the marks."""
-    wait_until(lambda: not get("/check", MANAGER)["running"])
+    wait_until(lambda: not get("/check", MANAGER)["running"], seconds)
     return get("/check", MANAGER)
 
 
