@@ -73,8 +73,9 @@ None.
 - A stored file is damaged if it's missing, or doesn't have its recorded size and SHA-256. A check
   reads them all, even those of withdrawn builds and rejected patches, and goes on after a restart.
 - A check also marks a file that it still can't read after four tries, as with a bad sector or the
-  wrong permissions. Nothing else marks such a file, so until then its download gets 500.
-- A passing failure, such as too many open files, marks nothing. A check waits until it has passed.
+  wrong permissions. Nothing else marks such a file, so until then its download gets 500 or 503.
+  The tries are 1, 2 and 4 s apart, and meanwhile the check goes on reading and marking other files.
+- A passing failure, such as too many open files, marks nothing. A check doesn't end until it has passed.
   A file that another program is writing during the last try is logged, and its mark left as it was.
 - A mark survives a restart, and doesn't change a patch's `status`. It's cleared only by uploading the
   file again, by a later check that finds it sound, or by deleting its patch. So a file that's put

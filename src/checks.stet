@@ -1,8 +1,8 @@
 // The check, which reads every stored file to find those that are damaged.
 //
 // It's a chain of jobs. Each reads a batch of files, in the order of their names, and saves what it
-// found along with the next job. So a restart repeats only one batch.
-import backoff
+// found along with the next job. So a restart repeats only one batch. The files that it couldn't
+// read go to a second queue, so that nothing waits for their later tries.
 import error
 import json { Json }
 import tasks
@@ -18,9 +18,27 @@ import ./state { database, Finding, GameFile, State }
 data Batches {}
 Batches is jobs.Queue { name = "check batches" }
 
+// The wait before each of a file's four tries. The first applies only when they begin again, after
+// a passing failure.
+const waits_before_try = [5s, 1s, 2s, 4s]
+
+type Tries = Int where 0 <= it < waits_before_try.size
+
+// Files that couldn't be read, and how many tries they've had.
+data Unread { files: List<GameFile>, tries: Tries }
+Unread is Json { is_saved = true }
+
+data Retries {}
+
+Retries is jobs.Queue {
+  name = "check retries"
+  Value = Unread
+}
+
 const options: jobs.Options = jobs.Options {
   waits: [5s],
   give_up: :not_ever,
+  max_concurrent: 4,
   try_timeout: forever,
   limits: tasks.Limits { cpu: :total(forever) },
 }
@@ -29,6 +47,7 @@ pub fn add_routes(edit router: http.Router<Text>) {
   router.write("POST /check", begin)
   router.read("GET /check", show)
   router.background(() => Batches {}.run(database, :exact, check_batch, save, options))
+  router.background(() => Retries {}.run(database, :exact, retry, save, options))
 }
 
 data Begun is Json { running: Bool }
@@ -88,41 +107,62 @@ fn batch_after(
   Batch { files, next: none }
 }
 
-data Outcome { findings: List<Finding>, next: Text? }
+data Outcome { findings: List<Finding>, unread: Unread, next: Text? = none }
 
 fn check_batch(job: jobs.Job<Text>) -> Outcome {
   batch = batch_after(database.state(), job.value)
-  Outcome { findings: batch.files.filter_map(file => check_file(file)), next: batch.next }
+  Outcome { ..try_each(batch.files, earlier_tries: 0), next: batch.next }
 }
 
-// A passing failure has the batch tried again. A file that keeps failing in some other way, as when
-// it may not be read, is marked, since no player could download it either.
-fn check_file(file: GameFile) -> Finding? {
-  if not tasks.yield_now() { fail error.stopped("the check was canceled") }
-  var look = database.state().look_at(file)
-  backoff.retry_any_failure(first_delay: 1s, () => {
-    look = database.state().look_at(file)  // It may have been uploaded again since the last try.
-    game_files.inspect(look)
-  }) catch e {
-    if e.reason.is_transient() or tasks.is_canceled() { fail e.no_effect_error() }
-    Log.line("the check can't read a file: {e}")
+fn retry(job: jobs.Job<Unread>) -> Outcome {
+  // A job that slept would keep one of the queue's few places from the others.
+  (waited, wait) = (Clock.now() - job.added_at, waits_before_try[job.value.tries])
+  if 0s <= waited < wait { fail jobs.again_in(wait - waited) }
+  try_each(job.value.files, job.value.tries)
+}
 
-    // One that's being written may be sound, and waiting for it could keep the check from ending.
-    if e.reason is :changed { return none }
-    Finding { look, is_damaged: true }
+// A file that fails its last try, as when it may not be read, is marked, since no player could
+// download it either. But if that failure is a passing one, its tries begin again.
+fn try_each(files: [GameFile], earlier_tries: Tries) -> Outcome {
+  is_last_try = earlier_tries == waits_before_try.size - 1
+  var findings = List<Finding>(), unread = List<GameFile>()
+  for file in files {
+    if not tasks.yield_now() { fail error.stopped("the check was canceled") }
+    look = database.state().look_at(file)
+    finding = game_files.inspect(look) catch e {
+      if tasks.is_canceled() { fail e.no_effect_error() }
+      if not is_last_try or e.reason.is_transient() {
+        if is_last_try and unread.is_empty() { Log.line("the check is waiting for a file: {e}") }
+        unread.push(file)
+        continue
+      }
+
+      Log.line("the check can't read a file: {e}")
+
+      // One that's being written may be sound, and waiting for it could keep the check from ending.
+      if e.reason is :changed { continue }
+      Finding { look, is_damaged: true }
+    }
+
+    findings.push(finding)
   }
+
+  tries = if is_last_try { 0 } else { earlier_tries + 1 }
+  Outcome { findings, unread: Unread { files: unread, tries } }
 }
 
-fn save(edit state: State, edit tx: Tx, _after: Str, outcome: Outcome) {
+fn save<Job>(edit state: State, edit tx: Tx, _job: Job, outcome: Outcome) {
   for finding in outcome.findings {
     was_marked = state.is_marked(finding.look.file)
     state.record_finding(finding)
     if was_marked { shifts.request_if_mended(state, edit tx, finding.look.file) }
   }
 
-  if outcome.next is some(name) {
-    Batches {}.add(edit tx, "", name)
-  } else {
+  if outcome.next is some(name) { Batches {}.add(edit tx, "", name) }
+  if not outcome.unread.files.is_empty() { Retries {}.add(edit tx, "", outcome.unread) }
+
+  // These counts leave out the job that's being saved.
+  if Batches {}.count_for(tx, "") == 0 and Retries {}.count_for(tx, "") == 0 {
     state.is_checking = false
   }
 }

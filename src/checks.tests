@@ -2,7 +2,7 @@ import server/scenarios { anonymous, becomes_true, checkpoint, kill, power_loss,
 import ./scenes {
   build_a, build_b, builder, check_files, deny_reading, lose_file, manager, marks,
   marks_after_check, overwrite, patch_a_to_b, spoil, upload_build, upload_patch, with_a_and_b,
-  with_server, file_name, is_checking, release,
+  with_server, file_name, is_checking, release, stall_reading,
 }
 import ./state { Build, Patch, empty_state }
 
@@ -70,10 +70,20 @@ test "whatever fails, an acknowledged check finishes, and marks just what's dama
   })
 }
 
+test "whatever fails between its tries, a file that can't be read is marked" {
+  set_time_limit(5m)
+  with_a_and_b(_ => {
+    deny_reading(["a"])
+    expect manager().post("/check", "").status() == 202
+    simulate(() => wait(8s))
+    expect marks_after_check() == ["a"]
+  })
+}
+
 test "while too many files are open, a check marks nothing and waits" {
   with_a_and_b(_ => {
     spoil("builds", "b")
-    for _ in 0..12 { Disk.open.answer_next(:failed(:too_many)) }
+    for _ in 0..36 { Disk.open.answer_next(:failed(:too_many)) }  // 12 for each file
     _ = manager().post("/check", "")
     wait(10s)
     expect is_checking() and marks().is_empty()
@@ -164,11 +174,13 @@ test "whichever files can't be read, a check marks other damage at once, and soo
 test "an upload outranks the damage that a check has found but not yet saved" {
   with_a_and_b(_ => {
     spoil("builds", "a")
-    deny_reading(["b"])  // This holds the check up after it has read "a".
+    spoil("builds", "b")
+    stall_reading("b")  // This holds the check up after it has read "a".
     _ = manager().post("/check", "")
     wait(1s)
-    expect upload_build("a", build_a()).status() == 200
-    expect is_checking() and marks_after_check() == ["b"]
+    expect marks().is_empty() and upload_build("a", build_a()).status() == 200 and is_checking()
+    stall_reading(none)
+    expect marks_after_check() == ["b"]
   })
 }
 
@@ -186,7 +198,7 @@ test "a check that a restart interrupts still finishes" {
   with_a_and_b(id => {
     spoil("patches", id)
 
-    // These hold the check up for longer than a shutdown waits.
+    // A shutdown doesn't wait for their later tries.
     names = List.filled_by(12, number => "{number}")
     for name in names { _ = upload_build(name, name) }
     deny_reading(names)

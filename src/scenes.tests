@@ -105,6 +105,12 @@ pub fn deny_reading(names: [Text]) {
   scenarios.main_host().edit_disk(disk => disk.denied = paths)
 }
 
+// From now on, whoever reads this build's file waits. None lets them go on.
+pub fn stall_reading(name: Str?) {
+  path = name.map(it => "data/files/{file_name("builds", it)}")
+  _ = scenarios.main_host().edit_disk(disk => disk.stall(path))
+}
+
 // The names of the builds that are marked as damaged, and then the ids of the patches.
 pub fn marks() -> List<Text> {
   reply = manager().get("/check")
