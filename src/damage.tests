@@ -1,11 +1,11 @@
 // What players and release managers see once a stored file is damaged.
 import tasks
-import server/scenarios { Reply, anonymous, power_loss, start, wait }
+import server/scenarios { Reply, anonymous, kill, power_loss, start, wait }
 import ./patch_writing { encode, insert }
 import ./scenes {
   ask, build_a, build_b, upload_build, builder, check_files, deny_reading, lose_file, manager,
   marks, overwrite, patch_a_to_b, release, spoil, steps_for, upload_patch, with_a_and_b, withdraw,
-  status_after_test,
+  status_after_test, lose_folder,
 }
 
 with scenarios
@@ -99,6 +99,26 @@ test "a download marks a patch that's missing or cut short" {
 
     expect refusal(download("patches", id)) == "410 damaged_file"
     expect marks() == [id] and steps_for("from=a&free_bytes=2000") == "full b"
+  })
+}
+
+test "uploads work after the folder of files is lost, and each mends just its own file" {
+  with_a_and_b(id => {
+    lose_folder()
+    expect refusal(download("builds", "b")) == "410 damaged_file"
+    expect upload_build("b", build_b()).status() == 200
+    expect download("builds", "b").body == build_b() and check_files() == ["a", id]
+
+    lose_folder()
+    again = upload_patch("a", "b", patch_a_to_b())
+    expect again.status() == 200 and again.text_at("id") == id
+    expect ask("from=a&free_bytes=2000").text_at("steps.0.url") == "/patches/{id}/file"
+
+    lose_folder()
+    expect upload_build("c", "abc").status() == 201
+    kill()
+    start([])
+    expect download("builds", "c").body == "abc"
   })
 }
 

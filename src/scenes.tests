@@ -99,6 +99,13 @@ pub fn spoil(table: Str, key: Str) {
 
 pub fn lose_file(table: Str, key: Str) { remove_file("data/files/{file_name(table, key)}") }
 
+pub fn lose_folder() {
+  scenarios.main_host().edit_disk(disk => {
+    disk.files.retain((path, _) => not path.starts_with("data/files/"))
+    expect disk.folders.swap_remove("data/files") is not none
+  })
+}
+
 // From now on, the server may read every file but those of these builds.
 pub fn deny_reading(names: [Text]) {
   paths = names.map(name => "data/files/{file_name("builds", name)}")
