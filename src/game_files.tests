@@ -6,7 +6,7 @@ import server/scenarios { anonymous, count_files_containing, kill, power_loss, r
 import ./patch_writing { encode, insert }
 import ./scenes {
   builder, file_name, manager, overwrite, status_after_test, upload_build, upload_patch,
-  with_server,
+  with_server, lose_folder,
 }
 
 with scenarios
@@ -120,6 +120,10 @@ fn upload_file(is_patch: Bool, file: [u8]) -> scenarios.Reply {
   if is_patch { upload_patch("1", "2", file) } else { upload_build("2", file) }
 }
 
+fn upload_new_file(is_patch: Bool) -> scenarios.Reply {
+  if is_patch { upload_patch("2", "1", "fresh bytes") } else { upload_build("3", "fresh bytes") }
+}
+
 test "once an upload is acknowledged, players get its bytes, whatever was on the disk" (
   is_patch: Bool,
   remains: List<u8>?,
@@ -155,6 +159,28 @@ test "whatever fails, a repeated upload harms no sound file, and mends one if it
     start([])
     sent = anonymous().get("/{table}/{key}/file").bytes()
     expect sent == file or (is_damaged and reply.end is not :status(200) and sent == "bad".bytes)
+  })
+}
+
+test "whatever fails after the folder is lost, uploads at once are kept, or can be sent again" {
+  set_time_limit(10m)
+  with_server(() => {
+    is_patch = each(false, true)
+    (table, key, file) = add_file(is_patch)
+    lose_folder()
+    replies = simulate(() => tasks.map_index(2, i => {
+      if i == 0 { upload_file(is_patch, file) } else { upload_new_file(not is_patch) }
+    }))
+
+    if replies[0].end is not :status(200) { expect upload_file(is_patch, file).status() == 200 }
+    if replies[1].end is not :status(201 | 202) {
+      expect upload_new_file(not is_patch).status() is 200..=202
+    }
+
+    power_loss()
+    start([])
+    expect anonymous().get("/{table}/{key}/file").bytes() == file
+    expect count_files_containing("fresh bytes") == 1
   })
 }
 

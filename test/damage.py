@@ -5,6 +5,7 @@ import glob
 import http.client
 import os
 import resource
+import shutil
 import time
 from concurrent.futures import ThreadPoolExecutor
 
@@ -81,3 +82,13 @@ with server() as process:
 # The server was killed as that check began.
 with server():
     assert after_check()["damaged_builds"] == SMALL + ["large"]
+
+    # An upload makes a lost folder of files again, for the server's user alone.
+    shutil.rmtree("data/files")
+    fetch("PUT", "/builds/a", old, BUILDER)
+    assert fetch("GET", "/builds/a/file") == old
+    assert os.stat("data/files").st_mode & 0o777 == 0o700
+
+    # But with the store gone too, a crash would lose the upload, so it isn't accepted.
+    shutil.rmtree("data")
+    fetch("PUT", "/builds/c", b"abc", BUILDER, 500)
