@@ -23,6 +23,7 @@ None.
 12. If I withdraw the release and there's one to go back to, no player is told that there's no release,
     even for a moment or after a crash.
 13. The server never makes a build the release unless a manager has released it before.
+14. Uploading a lost file again mends it without a restart, even if its whole folder is gone.
 
 ## Other rules
 - A build's name has 1 to 100 letters, digits, dots, dashes or underscores, and doesn't start with a
@@ -70,6 +71,9 @@ None.
   The test marks the first damaged file that it meets, and clears no mark.
 - Uploading a stored build or patch again replaces its file with the new copy, which mends it if
   it's damaged or missing. A patch that was waiting for that file gets its verdict at its next try.
+- If `DATA/files` is lost, the next upload makes it again. The other files stay missing until each is
+  uploaded again. If it's a link whose folder is gone, as on a disk that isn't mounted, uploads get 500 until
+  that's back or the link is removed. If `DATA` itself is lost, the store is too, and they get 503.
 - A stored file is damaged if it's missing, or doesn't have its recorded size and SHA-256. A check
   reads them all, even those of withdrawn builds and rejected patches, and goes on after a restart.
 - A check also marks a file that it still can't read after four tries, as with a bad sector or the

@@ -156,6 +156,9 @@ pub fn receive(
 }
 
 fn write_body(name: Str, request: Request, edit out: http.Stream) -> GameFile {
+  // The folder may be lost. Even if it's there, whoever made it again may not have synced it yet.
+  io.make_folders(folder().path) catch e { fail e.error() }
+
   var hash = sha256.Sha256.new(), size: Size = 0
   io.save_with(folder().path_of(name), add => out.each_chunk(request, chunk => {
     add(chunk)

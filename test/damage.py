@@ -91,4 +91,4 @@ with server():
 
     # But with the store gone too, a crash would lose the upload, so it isn't accepted.
     shutil.rmtree("data")
-    fetch("PUT", "/builds/c", b"abc", BUILDER, 500)
+    fetch("PUT", "/builds/c", b"abc", BUILDER, 503)
