@@ -184,13 +184,26 @@ test "an upload outranks the damage that a check has found but not yet saved" {
   })
 }
 
-test "asking for a check while one is running begins no second one" {
+fn times_opened(name: Str) -> Int {
+  file = "data/files/{file_name("builds", name)}"
+  Disk.open.calls.count(call => call.args.at is :path(path) and path.text() == file)
+}
+
+test "however often a check is asked for while one is running, one more follows it" {
   with_a_and_b(_ => {
-    deny_reading(["b"])
+    earlier_opens = times_opened("b")
+    stall_reading("b")  // This holds the check up after it has read "a".
     _ = manager().post("/check", "")
     wait(1s)
-    spoil("builds", "a")  // Only a second check would see this.
-    expect check_files() == ["b"] and scenarios.consistently(1m, () => marks() == ["b"])
+    spoil("builds", "a")
+    for _ in 0..3 { expect manager().post("/check", "").status() == 202 }
+
+    is_killed = each(false, true)
+    if is_killed { kill() }
+    stall_reading(none)
+    if is_killed { start([]) }
+    expect marks_after_check() == ["a"] and scenarios.consistently(1m, () => not is_checking())
+    if not is_killed { expect times_opened("b") == earlier_opens + 2 }
   })
 }
 

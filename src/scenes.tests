@@ -119,8 +119,9 @@ pub fn stall_reading(name: Str?) {
 }
 
 // The names of the builds that are marked as damaged, and then the ids of the patches.
-pub fn marks() -> List<Text> {
-  reply = manager().get("/check")
+pub fn marks() -> List<Text> { marks_in(manager().get("/check")) }
+
+pub fn marks_in(reply: Reply) -> List<Text> {
   json.decode<List<Text>>(reply.json_at("damaged_builds"))
     + json.decode<List<Text>>(reply.json_at("damaged_patches"))
 }
@@ -129,9 +130,16 @@ pub fn is_checking() -> Bool {
   json.decode<Bool>(manager().get("/check").json_at("running"))
 }
 
+// The marks in the first reply that says that no check is running.
 pub fn marks_after_check() -> List<Text> {
-  expect becomes_true(5m, () => not is_checking())
-  marks()
+  var found = List<Text>()
+  expect becomes_true(5m, () => {
+    reply = manager().get("/check")
+    found = marks_in(reply)
+    reply.json_at("running") == "false"
+  })
+
+  found
 }
 
 pub fn check_files() -> List<Text> {
