@@ -1,8 +1,9 @@
+import tasks
 import server/scenarios { anonymous, becomes_true, checkpoint, kill, power_loss, start, wait }
 import ./scenes {
   build_a, build_b, builder, check_files, deny_reading, lose_file, manager, marks,
   marks_after_check, overwrite, patch_a_to_b, spoil, upload_build, upload_patch, with_a_and_b,
-  with_server, file_name, is_checking, release, stall_reading,
+  with_server, file_name, is_checking, release, stall_reading, marks_in,
 }
 import ./state { Build, Patch, empty_state }
 
@@ -207,6 +208,65 @@ test "however often a check is asked for while one is running, one more follows 
   })
 }
 
+type Few = Int where 1 <= it <= 5
+
+// One build is spoiled, or put back if it's spoiled already, and then a manager asks for a check.
+data Turn { build: Few, repeats_key: Bool, crashes: Bool, pause: Few }
+
+test "whenever no check is running, just what was damaged at the last request is marked" (
+  turns: [Turn; 8],
+) {
+  set_time_limit(5m)
+  with_server(() => {
+    for number in 0..=5 { _ = upload_build("{number}", "sound") }
+    deny_reading(["0"])  // so that each check lasts for seconds after it has read the others
+
+    var damaged = Set<Text>.of(["0"])
+    for turn in turns {
+      name = "{turn.build}"
+      if damaged.has(name) { _ = damaged.swap_remove(name) } else { damaged.add(name) }
+      overwrite("builds", name, if damaged.has(name) { "wrong" } else { "sound" })
+
+      client = if turn.repeats_key {
+        manager().with_header("idempotency-key", "k")
+      } else {
+        manager()
+      }
+
+      expect client.post("/check", "").status() == 202
+      if turn.crashes {
+        power_loss()
+        start([])
+      }
+
+      wait(3s * turn.pause)
+      reply = manager().get("/check")
+      expect reply.json_at("running") == "true" or Set.of(marks_in(reply)) == damaged
+    }
+
+    expect Set.of(marks_after_check()) == damaged
+  })
+}
+
+test "whatever fails, managers who ask just as a check ends get another" {
+  set_time_limit(5m)
+  with_a_and_b(_ => {
+    stall_reading("b")
+    _ = manager().post("/check", "")
+    wait(1s)
+    spoil("builds", "a")
+    stall_reading(none)
+    replies = simulate(() => {
+      sent = tasks.map_index(2, _ => manager().post("/check", ""))
+      wait(1s)
+      sent
+    })
+
+    found = marks_after_check()
+    expect found == ["a"] or (found.is_empty() and replies.all(it => it.end is not :status(202)))
+  })
+}
+
 test "a check that a restart interrupts still finishes" {
   with_a_and_b(id => {
     spoil("patches", id)
@@ -223,8 +283,6 @@ test "a check that a restart interrupts still finishes" {
     expect marks_after_check() == names.sorted() + [id]
   })
 }
-
-type Few = Int where 1 <= it <= 5
 
 test "the batches have every stored file once" (
   files: Map<u8, (Bool, Few)>,
