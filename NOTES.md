@@ -24,6 +24,8 @@ None.
     even for a moment or after a crash.
 13. The server never makes a build the release unless a manager has released it before.
 14. Uploading a lost file again mends it without a restart, even if its whole folder is gone.
+15. Once my check is accepted and `running` is false, every file that was damaged before I asked, and has
+    been left alone since, is marked.
 
 ## Other rules
 - A build's name has 1 to 100 letters, digits, dots, dashes or underscores, and doesn't start with a
@@ -76,6 +78,9 @@ None.
   that's back or the link is removed. If `DATA` itself is lost, the store is too, and they get 503.
 - A stored file is damaged if it's missing, or doesn't have its recorded size and SHA-256. A check
   reads them all, even those of withdrawn builds and rejected patches, and goes on after a restart.
+- Every `POST /check` that gets 202 has every stored file read after it, even one that repeats an
+  `idempotency-key`. A running check goes on to its end, and one more follows, however many requests came
+  meanwhile. `running` stays true until that one ends too, also across a restart.
 - A check also marks a file that it still can't read after four tries, as with a bad sector or the
   wrong permissions. Nothing else marks such a file, so until then its download gets 500 or 503.
   The tries are 1, 2 and 4 s apart, and meanwhile the check goes on reading and marking other files.

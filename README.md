@@ -52,7 +52,7 @@ Players send no token. A release manager may also do all that a build machine ma
 | Release manager | `PUT` or `DELETE /builds/NAME/withdrawal` | Withdraws a build, or reinstates it. Withdrawing the release goes back to the one before |
 | Release manager | `GET /report` | Lists `unused_patches` and `full_downloads` for the release, or for `?to=BUILD`. Add `free_bytes` and `in_place` to see who gets a full download with those |
 | Release manager | `DELETE /patches/ID` | Deletes a patch |
-| Release manager | `POST /check` | Begins to read every stored file in the background, unless a check is running, and gets 202 |
+| Release manager | `POST /check` | Begins to read every stored file in the background, and gets 202. If a check is running, one more follows it |
 | Release manager | `GET /check` | Says whether a check is `running`, and lists the `damaged_builds` and `damaged_patches`, sorted |
 
 A refusal looks like `{"error": "not_enough_space", "message": "…"}`. `GET /healthz` is for monitors.

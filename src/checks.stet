@@ -6,7 +6,7 @@
 import error
 import json { Json }
 import tasks
-import server/http { Accepted, Reply, Request, Response, Staff }
+import server/http { Accepted, Request, Staff }
 import server/jobs
 import server/saved_state { Tx }
 import server/verbs { Verbs }
@@ -52,13 +52,21 @@ pub fn add_routes(edit router: http.Router<Text>) {
 
 data Begun is Json { running: Bool }
 
-fn begin(caller: Staff<Text>, request: Request) -> Response {
-  database.write(request, caller, (state, tx) => {
-    if not state.is_checking { Batches {}.add(edit tx, "", "") }
-    state.is_checking = true
-    Accepted(Begun { running: true }).respond()
+// This isn't a `database.write`, which would answer a repeated idempotency key without a new check.
+fn begin(caller: Staff<Text>) -> Accepted<Begun> {
+  database.change(caller, (state, tx) => {
+    if state.is_checking {
+      state.is_check_queued = true  // The running one may have read a file before it was damaged.
+    } else {
+      state.is_checking = true
+      add_first_batch(edit tx)
+    }
   })
+
+  Accepted(Begun { running: true })
 }
+
+fn add_first_batch(edit tx: Tx) { Batches {}.add(edit tx, "", "") }
 
 data CheckView is Json { running: Bool, damaged_builds: List<Text>, damaged_patches: List<Text> }
 
@@ -162,7 +170,11 @@ fn save<Job>(edit state: State, edit tx: Tx, _job: Job, outcome: Outcome) {
   if not outcome.unread.files.is_empty() { Retries {}.add(edit tx, "", outcome.unread) }
 
   // These counts leave out the job that's being saved.
-  if Batches {}.count_for(tx, "") == 0 and Retries {}.count_for(tx, "") == 0 {
+  if Batches {}.count_for(tx, "") > 0 or Retries {}.count_for(tx, "") > 0 { return }
+  if state.is_check_queued {
+    state.is_check_queued = false
+    add_first_batch(edit tx)
+  } else {
     state.is_checking = false
   }
 }

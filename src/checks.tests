@@ -78,6 +78,10 @@ test "whatever fails between its tries, a file that can't be read is marked" {
     expect manager().post("/check", "").status() == 202
     simulate(() => wait(8s))
     expect marks_after_check() == ["a"]
+
+    // Stet repeats a scene's writes as it ends, and takes a check that goes on for a stray change.
+    deny_reading([])
+    expect check_files().is_empty()
   })
 }
 

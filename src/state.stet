@@ -108,6 +108,7 @@ pub type State {
     store.Table(),
   pub readonly release: Text? = none,  // the name of the build that players are sent to
   pub is_checking: Bool = false,       // whether a check of the files is running
+  pub is_check_queued: Bool = false,   // whether another is to follow it
   // This counts the changes, so that a cache can tell that it's stale.
   pub readonly revision: Int = 0,
 }
@@ -362,6 +363,7 @@ pub State is saved_state.Stored {
       earlier_releases,
       release,
       is_checking,
+      is_check_queued,
       revision,
     } = after
 
@@ -483,6 +485,12 @@ pub State is saved_state.Stored {
     kept_revision = tx.keeps_rule("every change has a new revision", revision > before.revision)
     proved require kept_revision
 
+    kept_queued_check = tx.keeps_rule(
+      "checking doesn't stop while another check is queued",
+      is_checking or not (before.is_checking and before.is_check_queued),
+    )
+    proved require kept_queued_check
+
     adds_nothing = builds.all_changes(before.builds, (_, old_build, _) => old_build is not none)
       and patches.all_changes(before.patches, (_, old_patch, _) => old_patch is not none)
 
@@ -501,9 +509,11 @@ pub State is saved_state.Stored {
       needs_no_manager or tx.role >= manager_role,
     )
 
+    adds_check =
+      (is_checking and not before.is_checking) or (is_check_queued and not before.is_check_queued)
     tx.guard_rule(
-      "only a release manager begins a check",
-      before.is_checking or not is_checking or tx.role >= manager_role,
+      "only a release manager begins or queues a check",
+      not adds_check or tx.role >= manager_role,
     )
   }
 }

@@ -234,7 +234,17 @@ test "a finding gives way to an upload or a mark that came after its look" {
   expect not state.is_marked(file)
 }
 
-test "only a release manager begins a check" {
+test "only a release manager begins or queues a check" {
   role = each(0, builder_role, manager_role)
   expect is_allowed(state => state.is_checking = true, role) == (role == manager_role)
+  expect is_allowed_from(State { is_checking: true }, state => state.is_check_queued = true, role)
+    == (role == manager_role)
+}
+
+test "checking doesn't stop while another check is queued" {
+  is_check_queued = each(false, true)
+  expect is_allowed_from(State { is_checking: true, is_check_queued }, state => {
+    state.is_checking = false
+    state.is_check_queued = false
+  }) == not is_check_queued
 }
