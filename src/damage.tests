@@ -5,12 +5,11 @@ import ./patch_writing { encode, insert }
 import ./scenes {
   ask, build_a, build_b, upload_build, builder, check_files, deny_reading, lose_file, manager,
   marks, overwrite, patch_a_to_b, release, spoil, steps_for, upload_patch, with_a_and_b, withdraw,
-  status_after_test, lose_folder,
+  status_after_test, lose_folder, refusal,
 }
 
 with scenarios
 
-fn refusal(reply: Reply) -> Text { "{reply.status()} {reply.text_at("error")}" }
 fn download(table: Str, key: Str) -> Reply { anonymous().get("/{table}/{key}/file") }
 
 test "routes avoid a damaged patch until it's uploaded again" {

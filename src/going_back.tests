@@ -158,8 +158,7 @@ test "the server goes back to a build whose file is marked, since patches still 
 const old_data = embed "../test/data_without_release_order/"
 
 test "in data that has no order, the present release counts as the first" {
-  with_server(autostart: false, () => {
-    for (name, contents) in old_data { write_file("data/{name}", contents) }
+  scenes.with_data(old_data, () => {
     start([])
     expect released() == "b"
 

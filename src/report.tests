@@ -1,5 +1,8 @@
-import server/scenarios { anonymous }
-import ./scenes { add_versions, builder, link, manager, with_server, withdraw }
+import server/scenarios { anonymous, becomes_true, start }
+import ./scenes {
+  add_versions, ask, builder, check_files, link, manager, shift_of, with_server, withdraw,
+  with_data, deny_paths, refusal,
+}
 
 with scenarios
 
@@ -39,5 +42,52 @@ test "the report is for release managers, and needs a target" {
   with_server(() => {
     expect anonymous().get("/report").status() == 401 and builder().get("/report").status() == 403
     expect manager().get("/report").text_at("error") == "no_release"
+  })
+}
+
+// The last version without shifts wrote this. The release "e" is "a" with its first 10 bytes moved
+// to the end. The patch x copies those bytes, and y, which is larger, inserts them.
+const old_data = embed "../test/data_without_shifts_to_e/"
+const x = "0664860463caa02017bbf8c04f04793e"
+const y = "06648604642860f25cd31fd9170ffc58"
+const y_file = "data/files/0664860464247860cefbc91d6bdb6ab2"
+
+test "after an upgrade, no report lists the only patch that fits in place" {
+  with_data(old_data, () => {
+    simulate(only: [], () => {
+      start([])
+      for _ in 0..10 {
+        report = manager().get("/report")
+        if report.status() == 200 {
+          expect report.json_at("unused_patches") == "[]"
+        } else {
+          expect refusal(report) == "409 shifts_pending"
+        }
+      }
+    })
+
+    expect becomes_true(2s, () => shift_of(x) == 990 and shift_of(y) == 0)
+    expect manager().get("/report").json_at("unused_patches") == "[]"
+    route = ask("from=a&free_bytes=100&in_place=true")
+    expect route.text_at("steps.0.url") == "/patches/{y}/file"
+    expect route.text_at("steps.0.kind") == "patch_in_place"
+  })
+}
+
+fn with_y_unreadable(scene: fn()) {
+  with_data(old_data, () => {
+    deny_paths([y_file])
+    start([])
+    expect becomes_true(2s, () => shift_of(x) == 990)
+    scene()
+  })
+}
+
+test "there's no report while a patch can't get its shift, until a check marks it" {
+  with_y_unreadable(() => {
+    expect refusal(manager().get("/report")) == "409 shifts_pending"
+    expect builder().get("/report").status() == 403
+    expect ask("from=a&free_bytes=2000").text_at("steps.0.url") == "/patches/{x}/file"
+    expect check_files() == [y] and manager().get("/report").json_at("unused_patches") == "[]"
   })
 }

@@ -15,6 +15,14 @@ pub fn with_server(scene: fn(), autostart: Bool = true) {
   scenarios.run(main.main, autostart, settings: tokens, scene)
 }
 
+// Runs a scene on a data folder that an older version wrote. The scene has to start the server.
+pub fn with_data(files: [(Str, [u8])], scene: fn()) {
+  with_server(autostart: false, () => {
+    for (name, contents) in files { write_file("data/{name}", contents) }
+    scene()
+  })
+}
+
 pub fn builder() -> TestClient {
   as_user("ci").with_header("authorization", "Bearer {builder_token}")
 }
@@ -22,6 +30,8 @@ pub fn builder() -> TestClient {
 pub fn manager() -> TestClient {
   as_user("mia").with_header("authorization", "Bearer {manager_token}")
 }
+
+pub fn refusal(reply: Reply) -> Text { "{reply.status()} {reply.text_at("error")}" }
 
 pub fn upload_build(name: Str, contents: [u8]) -> Reply {
   builder().call_with_bytes("PUT", "/builds/{name}", contents)
@@ -108,9 +118,10 @@ pub fn lose_folder() {
 
 // From now on, the server may read every file but those of these builds.
 pub fn deny_reading(names: [Text]) {
-  paths = names.map(name => "data/files/{file_name("builds", name)}")
-  scenarios.main_host().edit_disk(disk => disk.denied = paths)
+  deny_paths(names.map(name => "data/files/{file_name("builds", name)}"))
 }
+
+pub fn deny_paths(paths: [Text]) { scenarios.main_host().edit_disk(disk => disk.denied = paths) }
 
 // From now on, whoever reads this build's file waits. None lets them go on.
 pub fn stall_reading(name: Str?) {

@@ -5,7 +5,9 @@ import server/scenarios {
   becomes_true, consistently, power_loss, remove_file, start, wait, write_file,
 }
 import ./patch_writing { encode, insert }
-import ./scenes { builder, check_files, manager, marks, shift_of, upload_patch, with_server }
+import ./scenes {
+  builder, check_files, manager, marks, shift_of, upload_patch, with_data, deny_paths,
+}
 
 with scenarios
 
@@ -25,12 +27,7 @@ fn patch_to_b() -> List<u8> {
 }
 
 // The scene has to start the server.
-fn with_old_data(scene: fn()) {
-  with_server(autostart: false, () => {
-    for (name, contents) in old_data { write_file("data/{name}", contents) }
-    scene()
-  })
-}
+fn with_old_data(scene: fn()) { with_data(old_data, scene) }
 
 fn comes_to_have(id: Str, shift: Int, time: Duration = 2s) -> Bool {
   becomes_true(time, () => {
@@ -48,8 +45,6 @@ fn spoil(path: Str) {
   contents[contents.size - 1] ^= 1
   write_file(path, contents)
 }
-
-fn deny_reading(paths: [Text]) { scenarios.main_host().edit_disk(disk => disk.denied = paths) }
 
 test "each verified patch gets its shift, even if its builds are damaged" {
   with_old_data(() => {
@@ -89,12 +84,12 @@ test "a damaged patch is marked, holds up no other, and gets its shift once it's
 
 test "a patch that can't be read isn't marked, and is offered only the old way until it can be" {
   with_old_data(() => {
-    deny_reading([a_to_b_file])
+    deny_paths([a_to_b_file])
     start([])
     expect comes_to_have(a_to_s, 900) and stays_without_shift(a_to_b) and marks().is_empty()
     expect steps_with(1_067) == "patch b" and steps_with(1_066) == "full b"
 
-    deny_reading([])
+    deny_paths([])
     expect comes_to_have(a_to_b, 10, 15m)
     expect [1_067, 1_066, 67, 66].map(steps_with)
       == ["patch b", "patch_in_place b", "patch_in_place b", "full b"]
@@ -103,7 +98,7 @@ test "a patch that can't be read isn't marked, and is offered only the old way u
 
 test "a patch that's deleted before it has a shift leaves no job behind" {
   with_old_data(() => {
-    deny_reading([a_to_b_file])
+    deny_paths([a_to_b_file])
     start([])
     wait(1s)
     expect scenarios.stored_rows("kit_jobs").size == 1
@@ -133,10 +128,10 @@ test "a patch gets its shift though its damaged copy is being read as it's uploa
   set_time_limit(5m)
   with_old_data(() => {
     spoil(a_to_b_file)
-    deny_reading([a_to_b_file])  // This puts the job off until a known time.
+    deny_paths([a_to_b_file])  // This puts the job off until a known time.
     start([])
     wait(500ms)
-    deny_reading([])
+    deny_paths([])
     next_try = json.parse(scenarios.stored_rows("kit_jobs")[0].value).at("next_try_at").int()
     head_start = 4 * each(-2..=10)
     simulate(only: [], () => {

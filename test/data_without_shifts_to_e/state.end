@@ -1,0 +1,2 @@
+
+1942088860 5534 15 2 2595
