@@ -42,6 +42,13 @@ fn show_report(_: Staff<Text>, request: Request, query: ReportQuery) -> Report {
 }
 
 fn report_on(catalog: Catalog, target: Size, free_bytes: Size?, in_place: Bool) -> Report {
+  // There's a report exactly if no shift is still to come, since one could make any patch needed.
+  claim succeeds == every id: Text {
+    if catalog.source.patches.row(id) is some(patch) and patch.status is :verified {
+      patch.shift is not none or catalog.source.has_mark(patch.file)
+    }
+  }
+
   claim catalog.builds.get(target)?.key == result.to
 
   // No player who's sent to this target is given an unused patch, whatever their build, space and
