@@ -26,6 +26,7 @@ None.
 14. Uploading a lost file again mends it without a restart, even if its whole folder is gone.
 15. Once my check is accepted and `running` is false, every file that was damaged before I asked, and has
     been left alone since, is marked.
+16. A patch that the report calls unused never becomes needed just because a shift has been worked out.
 
 ## Other rules
 - A build's name has 1 to 100 letters, digits, dots, dashes or underscores, and doesn't start with a
@@ -46,7 +47,8 @@ None.
   never changes. A pending or rejected patch has none.
 - A patch that an older version verified gets its shift in the background, from its own file alone, and
   until then isn't offered in place. If it's damaged, it's marked, and gets its shift once that's cleared.
-  Meanwhile the report may call it unused, so wait for the shifts before deleting.
+- While any verified, unmarked patch lacks its shift, the report gets 409 `shifts_pending`, whatever its
+  target. Its other refusals come first, and routes are still answered.
 - A route may start at a withdrawn build, since its players need a way off it.
 - An unreleased build isn't secret. Anyone can download it, and a route may pass through it.
 - A verdict is final. To have a patch tested again, delete it and upload it again.

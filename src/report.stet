@@ -49,30 +49,43 @@ fn report_on(catalog: Catalog, target: Size, free_bytes: Size?, in_place: Bool) 
     }
   }
 
-  claim catalog.builds.get(target)?.key == result.to
+  claim if succeeds { catalog.builds.get(target)?.key == result.to }
 
   // No player who's sent to this target is given an unused patch, whatever their build, space and
   // launcher.
-  claim every query: players.RouteQuery {
-    if players.route_view(catalog, query) returns reply {
-      every unused in result.unused_patches {
-        reply.to != result.to or not players.has_patch(reply, unused.id)
+  claim if succeeds {
+    every query: players.RouteQuery {
+      if players.route_view(catalog, query) returns reply {
+        every unused in result.unused_patches {
+          reply.to != result.to or not players.has_patch(reply, unused.id)
+        }
       }
     }
   }
 
   // It leaves out no verified patch that nobody is given.
-  claim every number, patch in catalog.patches {
-    usage.is_ever_given(catalog.graph, number, target)
-      or any unused in result.unused_patches { unused.id == patch.key }
+  claim if succeeds {
+    every number, patch in catalog.patches {
+      usage.is_ever_given(catalog.graph, number, target)
+        or any unused in result.unused_patches { unused.id == patch.key }
+    }
   }
 
   // Each is described as it's stored, so that a manager knows what they're deleting. None is
   // marked as damaged, since that one may be needed once it's mended.
-  claim every unused in result.unused_patches {
-    catalog.source.patches.row(unused.id) is some(patch)
-      and (unused.from, unused.to, unused.bytes) == (patch.from, patch.to, patch.file.size)
-      and not catalog.source.has_mark(patch.file)
+  claim if succeeds {
+    every unused in result.unused_patches {
+      catalog.source.patches.row(unused.id) is some(patch)
+        and (unused.from, unused.to, unused.bytes) == (patch.from, patch.to, patch.file.size)
+        and not catalog.source.has_mark(patch.file)
+    }
+  }
+
+  if catalog.graph.patches.any(patch => patch.shift is none) {
+    fail error.conflict(
+      "some patches lack their shifts, so try again shortly, and run a check if this lasts",
+      code: "shifts_pending",
+    )
   }
 
   unused_patches = usage.unused_patches(catalog.graph, target).map(number => {

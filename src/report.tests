@@ -1,7 +1,7 @@
 import server/scenarios { anonymous, becomes_true, start }
 import ./scenes {
   add_versions, ask, builder, check_files, link, manager, shift_of, with_server, withdraw,
-  with_data, deny_paths, refusal,
+  with_data, deny_paths, refusal, stall_path,
 }
 
 with scenarios
@@ -54,10 +54,12 @@ const y_file = "data/files/0664860464247860cefbc91d6bdb6ab2"
 
 test "after an upgrade, no report lists the only patch that fits in place" {
   with_data(old_data, () => {
+    stall_path(y_file)  // so that y's shift comes after the first report
+    start([])
     simulate(only: [], () => {
-      start([])
       for _ in 0..10 {
         report = manager().get("/report")
+        stall_path(none)
         if report.status() == 200 {
           expect report.json_at("unused_patches") == "[]"
         } else {
@@ -89,5 +91,17 @@ test "there's no report while a patch can't get its shift, until a check marks i
     expect builder().get("/report").status() == 403
     expect ask("from=a&free_bytes=2000").text_at("steps.0.url") == "/patches/{x}/file"
     expect check_files() == [y] and manager().get("/report").json_at("unused_patches") == "[]"
+  })
+}
+
+test "a missing shift holds up the report for any target, but every other refusal comes first" {
+  with_y_unreadable(() => {
+    expect refusal(manager().get("/report?to=a&free_bytes=0")) == "409 shifts_pending"
+    expect manager().get("/report?free_bytes=").status() == 400
+    expect manager().get("/report?to=other").status() == 404
+
+    _ = withdraw("e")
+    expect refusal(manager().get("/report?to=e")) == "410 withdrawn"
+    expect refusal(manager().get("/report")) == "409 no_release"
   })
 }

@@ -125,7 +125,10 @@ pub fn deny_paths(paths: [Text]) { scenarios.main_host().edit_disk(disk => disk.
 
 // From now on, whoever reads this build's file waits. None lets them go on.
 pub fn stall_reading(name: Str?) {
-  path = name.map(it => "data/files/{file_name("builds", it)}")
+  stall_path(name.map(it => "data/files/{file_name("builds", it)}"))
+}
+
+pub fn stall_path(path: Text?) {
   _ = scenarios.main_host().edit_disk(disk => disk.stall(path))
 }
 
