@@ -48,7 +48,8 @@ None.
 - A patch that an older version verified gets its shift in the background, from its own file alone, and
   until then isn't offered in place. If it's damaged, it's marked, and gets its shift once that's cleared.
 - While any verified, unmarked patch lacks its shift, the report gets 409 `shifts_pending`, whatever its
-  target. Its other refusals come first, and routes are still answered.
+  target. Its other refusals come first, and routes are still answered. A check ends the wait for a patch
+  that couldn't be read: it either marks the patch, or has its shift worked out at once.
 - A route may start at a withdrawn build, since its players need a way off it.
 - An unreleased build isn't secret. Anyone can download it, and a route may pass through it.
 - A verdict is final. To have a patch tested again, delete it and upload it again.

@@ -161,9 +161,8 @@ fn try_each(files: [GameFile], earlier_tries: Tries) -> Outcome {
 
 fn save<Job>(edit state: State, edit tx: Tx, _job: Job, outcome: Outcome) {
   for finding in outcome.findings {
-    was_marked = state.is_marked(finding.look.file)
     state.record_finding(finding)
-    if was_marked { shifts.request_if_mended(state, edit tx, finding.look.file) }
+    shifts.request_if_mended(state, edit tx, finding.look.file)
   }
 
   if outcome.next is some(name) { Batches {}.add(edit tx, "", name) }

@@ -105,3 +105,12 @@ test "a missing shift holds up the report for any target, but every other refusa
     expect refusal(manager().get("/report")) == "409 no_release"
   })
 }
+
+test "a check also ends the wait for a patch that can be read again" {
+  with_y_unreadable(() => {
+    scenarios.wait(1h)  // By now, the tries for its shift are minutes apart.
+    deny_paths([])
+    expect check_files().is_empty()
+    expect becomes_true(2s, () => manager().get("/report").status() == 200)
+  })
+}

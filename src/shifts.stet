@@ -31,7 +31,7 @@ fn request_all() {
   }
 }
 
-// Call this in any change that may have cleared a file's mark.
+// Call this in any change that may have cleared a file's mark, or found it readable again.
 pub fn request_if_mended(state: State, edit tx: Tx, file: GameFile) {
   for id in state.patches.all_with_key(it => it.file_without_shift, file.name).keys() {
     request(state, edit tx, id)
