@@ -1,6 +1,6 @@
 import tasks
 import server/scenarios { anonymous, power_loss, start }
-import ./scenes { builder, manager, overwrite, upload_build, with_server }
+import ./scenes { builder, manager, overwrite, refusal, upload_build, with_server }
 
 with scenarios
 
@@ -93,5 +93,14 @@ test "uploading a damaged build again mends it" {
     overwrite("builds", "1.0", "aXc")
     expect upload_build("1.0", "abc").status() == 200
     expect anonymous().get("/builds/1.0/file").body == "abc"
+  })
+}
+
+test "an empty upload doesn't take a build's name" {
+  with_server(() => {
+    expect refusal(upload_build("2.0", "")) == "400 empty_build"
+    expect builder().get("/builds/2.0").status() == 404
+    expect upload_build("2.0", "x").status() == 201
+    expect refusal(upload_build("2.0", "")) == "409 build_differs"
   })
 }
