@@ -104,3 +104,15 @@ test "an empty upload doesn't take a build's name" {
     expect refusal(upload_build("2.0", "")) == "409 build_differs"
   })
 }
+
+test "however an empty build is sent, it's refused and leaves no file" {
+  with_server(() => {
+    framing =
+      each("\r\n", "content-length: 0\r\n\r\n", "transfer-encoding: chunked\r\n\r\n0\r\n\r\n")
+    head = "PUT /builds/2.0 HTTP/1.1\r\nhost: 127.0.0.1\r\nauthorization: Bearer {scenes.builder_token}\r\n"
+    expect scenarios.write("ci", head + framing, 5s).map(refusal) == ["400 empty_build"]
+    expect builder().get("/builds/2.0").status() == 404
+    expect not scenarios.main_host()
+      .edit_disk(disk => disk.files.any((path, _) => path.starts_with("data/files/")))
+  })
+}

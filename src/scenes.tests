@@ -7,7 +7,7 @@ import server/scenarios {
 import ./main
 import ./patch_writing { encode, insert }
 
-const builder_token = "builder-token-0123456789"
+pub const builder_token = "builder-token-0123456789"
 const manager_token = "manager-token-0123456789"
 
 pub fn with_server(scene: fn(), autostart: Bool = true) {

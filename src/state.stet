@@ -375,6 +375,13 @@ pub State is saved_state.Stored {
     kept_builds = tx.keeps_rule("a build's file is never replaced or removed", builds_are_fixed)
     proved require kept_builds
 
+    // An older version stored empty builds, and those stay.
+    kept_contents = tx.keeps_rule(
+      "a new build isn't empty",
+      builds.all_new_values(before.builds, build => build.file.size, size => size > 0),
+    )
+    proved require kept_contents
+
     patches_are_sound = patches.all_changes(before.patches, (_, old_patch, new_patch) => {
       patch = new_patch else return true
       was = old_patch

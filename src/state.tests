@@ -2,7 +2,7 @@
 // notice if a rule were weakened or removed.
 pub fn empty_state() -> State { State {} }
 
-fn fake_file(name: Str = "") -> GameFile { GameFile { name, size: 0, sha256: name } }
+fn fake_file(name: Str = "") -> GameFile { GameFile { name, size: 1, sha256: name } }
 
 fn patch_with(status: Status) -> Patch {
   shift: Size? = if status is :verified { 10 } else { none }
@@ -39,6 +39,15 @@ test "a build's file is never replaced or removed" {
   expect is_allowed(state => state.builds.put("c", Build { file: fake_file("c") }))
   expect not is_allowed(state => state.builds.put("b", Build { file: fake_file("c") }))
   expect not is_allowed(state => state.builds.remove("b"))
+}
+
+test "a new build isn't empty, though one that's already stored may be" {
+  empty = Build { file: GameFile { ..fake_file("z"), size: 0 } }
+  expect not is_allowed(state => state.builds.put("z", empty))
+
+  var before = State {}
+  before.builds.insert("z", empty)
+  expect is_allowed_from(before, state => state.withdraw("z"))
 }
 
 test "a patch starts untested, between stored builds" {
