@@ -31,6 +31,9 @@ None.
 ## Other rules
 - A build's name has 1 to 100 letters, digits, dots, dashes or underscores, and doesn't start with a
   dot. Any other gets 404 in a path. Names have no order, and a patch may lead to an older build.
+- An upload of 0 bytes under a new name gets 400 `empty_build`, unless its headers have it refused first,
+  and leaves the name free. An empty build that an older version stored works like any other. An empty patch
+  is accepted, and then rejected by its test.
 - A build is never deleted, since players may have it. To replace a bad one, withdraw it and upload
   another under a new name.
 - A patch needs both of its builds to be stored first (409 `unknown_build`), and they must differ

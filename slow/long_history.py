@@ -55,7 +55,7 @@ with server() as process, ThreadPoolExecutor(16) as pool:
     with timed("1,000 routes for 200 players at once, during uploads"), ThreadPoolExecutor(200) as crowd:
         routes = [crowd.submit(ask, rng.randrange(BUILDS - 1)) for _ in range(1_000)]
         for number in itertools.takewhile(lambda _: not routes[-1].done(), itertools.count()):
-            upload_build(f"nightly-{number}", b"")
+            upload_build(f"nightly-{number}", b"x")
         for route in routes:
             route.result()
     with timed("the report, while players keep asking"):

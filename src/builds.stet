@@ -69,6 +69,7 @@ fn upload(caller: SignedIn<Text>, edit out: http.Stream, name: BuildName, reques
       return Saved { file: stored.file, response: http.json_of(200, view(name, stored)) }
     }
 
+    error.check(file.size > 0, "a build can't be empty", code: "empty_build")
     build = Build { file }
     state.builds.insert(name, build)
     state.loose_files.remove(file.name)

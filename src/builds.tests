@@ -1,6 +1,9 @@
 import tasks
 import server/scenarios { anonymous, power_loss, start }
-import ./scenes { builder, manager, overwrite, refusal, upload_build, with_server }
+import ./scenes {
+  ask, builder, check_files, lose_file, manager, marks, overwrite, refusal, release, upload_build,
+  with_empty_build, with_server, withdraw,
+}
 
 with scenarios
 
@@ -114,5 +117,16 @@ test "however an empty build is sent, it's refused and leaves no file" {
     expect builder().get("/builds/2.0").status() == 404
     expect not scenarios.main_host()
       .edit_disk(disk => disk.files.any((path, _) => path.starts_with("data/files/")))
+  })
+}
+
+test "an empty build that's already stored can be released, checked, mended and withdrawn" {
+  with_empty_build(() => {
+    expect ask("to=z&free_bytes=0").int_at("download_bytes") == 0 and release("z").status() == 200
+    lose_file("builds", "z")
+    expect check_files() == ["z"]
+    expect upload_build("z", "").status() == 200 and marks().is_empty()
+    expect refusal(upload_build("z", "x")) == "409 build_differs"
+    expect withdraw("z").status() == 204
   })
 }

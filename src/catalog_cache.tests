@@ -26,7 +26,7 @@ test "whoever calls at once, there's at most one new catalog for each change" (
     simulate(only: [], () => tasks.each_index(callers.size, i => {
       match callers[i] {
         :player | :reporter => {}
-        :uploader => expect upload_build("new-{i}", "").status() == 201
+        :uploader => expect upload_build("new-{i}", "x").status() == 201
         :withdrawer => expect withdraw("1").status() == 204
       }
 
@@ -34,7 +34,7 @@ test "whoever calls at once, there's at most one new catalog for each change" (
       match callers[i] {
         :player => expect anonymous().get("/route?free_bytes=5000").status() == 200
         :reporter => expect manager().get("/report").status() == 200
-        :uploader => expect anonymous().get("/route?to=new-{i}&free_bytes=0").status() == 200
+        :uploader => expect anonymous().get("/route?to=new-{i}&free_bytes=1").status() == 200
         :withdrawer => expect anonymous().get("/route?to=1&free_bytes=5000").status() == 410
       }
     }))

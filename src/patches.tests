@@ -130,14 +130,14 @@ test "a patch that's deleted while it's being tested stays deleted" {
   })
 }
 
-test "an empty file is a valid build, but not a valid patch" {
-  with_two_builds(() => {
-    expect upload_build("empty", "").status() == 201
-    expect anonymous().get("/builds/empty/file").body == ""
-    expect status_after_test(upload_patch("1", "empty", encode([])).text_at("id")) == "verified"
-    expect status_after_test(upload_patch("empty", "1", encode([insert("hello")])).text_at("id"))
+test "patches may lead to and from a stored empty build, but an empty patch is rejected" {
+  scenes.with_empty_build(() => {
+    _ = upload_build("1", "hello")
+    expect anonymous().get("/builds/z/file").body == ""
+    expect status_after_test(upload_patch("1", "z", encode([])).text_at("id")) == "verified"
+    expect status_after_test(upload_patch("z", "1", encode([insert("hello")])).text_at("id"))
       == "verified"
-    expect status_after_test(upload_patch("1", "empty", "").text_at("id")) == "rejected"
-    expect anonymous().get("/route?from=1&to=empty&free_bytes=0").int_at("download_bytes") == 0
+    expect status_after_test(upload_patch("1", "z", "").text_at("id")) == "rejected"
+    expect anonymous().get("/route?from=1&to=z&free_bytes=0").int_at("download_bytes") == 0
   })
 }

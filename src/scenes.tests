@@ -23,6 +23,16 @@ pub fn with_data(files: [(Str, [u8])], scene: fn()) {
   })
 }
 
+// The last version that accepted an empty build wrote this. It has just the empty build "z".
+const data_with_empty_build = embed "../test/data_with_empty_build/"
+
+pub fn with_empty_build(scene: fn()) {
+  with_data(data_with_empty_build, () => {
+    scenarios.start([])
+    scene()
+  })
+}
+
 pub fn builder() -> TestClient {
   as_user("ci").with_header("authorization", "Bearer {builder_token}")
 }
