@@ -43,7 +43,7 @@ Players send no token. A release manager may also do all that a build machine ma
 | Player | `GET /route?from=BUILD&free_bytes=N` | Returns the route to the release, or to `&to=BUILD`. Leave `from` out for a new installation. Add `&installed_bytes=N` to have one counted that the server may never have stored, and `&in_place=true` if the launcher can patch in place |
 | Player | `GET /builds/NAME/file`, `GET /patches/ID/file` | Downloads a file, or a `Range` of it |
 | Player | `GET /release` | Names the released build |
-| Build machine | `PUT /builds/NAME` | Stores the body as a build. The same bytes again get 200, and others 409 |
+| Build machine | `PUT /builds/NAME` | Stores the body as a build, or gets 400 `empty_build` if it's empty. Under a stored name, the same bytes get 200, and others 409 |
 | Build machine | `POST /patches?from=BUILD&to=BUILD` | Stores the body as a patch, and starts to test it. The same patch again gets 200 and the same `id` |
 | Build machine | `GET /patches/ID` | Shows its `status`: `pending`, `verified` with its `shift_bytes`, or `rejected` with a `flaw` |
 | Build machine | `GET /builds/NAME` | Shows its size, its SHA-256 and whether it's withdrawn |
@@ -125,15 +125,21 @@ with unlimited space, and the `reason` is `no_patches` or `patches_are_larger`. 
 has those that get a full download or no route with that space and that `in_place`. The `reason` is
 then `not_enough_space` for any that unlimited space would have spared.
 
+After an upgrade, the report gets 409 `shifts_pending` until every verified, unmarked patch has its
+shift. Try again shortly, and run a check if it lasts.
+
 **A damaged file** is one that's missing, or doesn't have its recorded size and SHA-256. A check
 marks it, and so does a download or a patch's test that meets it, though a download doesn't work out
 the SHA-256. A check also marks a file that it still can't read after four tries, unless the failure
-is a passing one. To mend it, upload it again, or put its bytes back and run another check. Until then:
+is a passing one. To mend it, upload it again, even if all of `DATA/files` is gone, or put its bytes
+back and run another check. Until then:
 - It's in no route, and its download gets 410 `damaged_file`, unless it would get 404 or 410 anyway.
 - A marked build loses only its full download. Patches from it and to it are still offered, and it
   may be the release. If no route to it fits, the answer is 409 `damaged_file`.
 - The report follows these routes, and never lists a marked patch as unused. A build with no route
   at all is in `full_downloads`, as `no_patches`.
+
+Let any check end before you start an older version of the server, which may not open the data until then.
 
 ## What's proved, and what's only tested
 The proofs hold for every input, and take the store's library on trust. They start from the size and
@@ -171,8 +177,10 @@ file suppose that it reads the same throughout. A *marked* file is one that's ma
   ignored from then on. Recording an up-to-date finding sets or clears that file's mark, and no other.
 - Only tested: that checks, downloads, patch tests and uploads record the right thing for the right
   file. So it isn't proved that the files that end up marked are the damaged ones.
-- Only tested: that a check reaches every file and outlasts a restart, telling a missing or unreadable
-  file from a passing failure, and the lists in `GET /check`.
+- Proved: no change to the store turns `running` off while another check is queued.
+- Only tested: that each request begins or queues a check, that a check reaches every file, outlasts a
+  restart and ends soon, telling a missing or unreadable file from a passing failure, and what
+  `GET /check` says.
 
 **Routes**
 - Proved: a route is planned from all of the stored builds and all of the verified, unmarked patches,
@@ -194,14 +202,15 @@ file suppose that it reads the same throughout. A *marked* file is one that's ma
 
 **The report**
 - Proved: it's about the build that was asked for, or else the release.
+- Proved: once that build is found, a report is made exactly if every verified, unmarked patch has its shift.
 - Proved: no player's reply has a patch that's listed as unused, whatever their build, space and
   launcher. That's for the same target and the same stored data, so a listed patch may be needed after
   a release, a withdrawal or a change of marks.
 - Proved: the list has every verified, unmarked patch that no player would be given, with its two
   builds and its size. It has no marked patch.
-- Only tested: reading the query, sending the report, `full_downloads` and its reasons, and that
-  deleting the unused patches changes nobody's route. The last two use generated games of up to 60
-  builds.
+- Only tested: reading the query, what a refusal says, sending the report, `full_downloads` and its
+  reasons, and that deleting the unused patches changes nobody's route. The last two use generated games
+  of up to 60 builds.
 
 **Going back**
 - Proved: releasing a build makes the release that it replaces the latest earlier one, and the rest
@@ -220,30 +229,31 @@ file suppose that it reads the same throughout. A *marked* file is one that's ma
 **Stored data**
 - Proved: no change to the store removes a build, alters the recorded file of a build or a patch,
   alters a patch's two builds, verdict or shift, or leaves a withdrawn build as the release. None
-  verifies a patch without a shift, or gives one to a patch that isn't verified.
+  adds an empty build, verifies a patch without a shift, or gives one to a patch that isn't verified.
 - Proved: the server removes an upload's file only after finding it on its list of unneeded files, and
   the file of a stored build or patch is never on that list.
 - Proved: apart from that and the store's own work, the only changes to files are writing an upload,
-  moving a repeated upload over the stored copy, and making their folder and clearing out temporary
-  files at the start.
+  moving a repeated upload over the stored copy, making their folder, and clearing out temporary files.
 - Checked at run time: a new upload's file doesn't have the name of a stored one, and a repeated
   upload has the size and SHA-256 of the file that it replaces.
 - Only tested: that accepted uploads and withdrawals survive crashes and disk faults, which leave
-  no stray files, that only a whole file is accepted, and that uploading one again mends it.
+  no stray files, that only a whole file is accepted, and that uploading one again mends it, even
+  once its folder is lost. So is an empty build from an older version, on test/data_with_empty_build.
 
 **Who may do what**
 - Proved: every request that's declared to write needs a token. The two downloads need none, and may
   mark their file. The compiler checks that sending a file reaches the store in no other way.
 - Checked on every change: only a build machine or a release manager uploads, and only a release
-  manager releases, withdraws, reinstates, deletes or begins a check.
+  manager releases, withdraws, reinstates, deletes or asks for a check.
 - Only tested: tokens, and who may make each request.
 
 test/launcher.py also updates a game through the built server, in place too, test/damage.py damages
-its files, and test/many_releases.py goes back through thousands of releases.
+its files, test/unreadable_files.py times checks of files that it may not read, and
+test/many_releases.py goes back through thousands of releases.
 
 ## Size and speed
-These were measured on four cores: going back by `test/many_releases.py 100000`, the last two by hand,
-and the rest by the scripts in slow/.
+These were measured on four cores: going back by `test/many_releases.py 100000`, unreadable files by
+`test/unreadable_files.py`, the last two by hand, and the rest by the scripts in slow/.
 
 | Case | Result |
 |-|-|
@@ -253,5 +263,6 @@ and the rest by the scripts in slow/.
 | Routes, with 5,000 builds and 92,530 patches | About 1,900 a second, or 1,300 during uploads, with 180 MB of memory |
 | The report on those, in a history chosen to be hard | 22 s, while players keep asking, or 24 s with `free_bytes` |
 | Checking those 97,530 small files, from the system's cache | 1 s, while players keep asking |
+| Checking 5,000 small files that can't be read | 7 s, or 14 s for 100,000 |
 | Working out the shifts of those 92,530 patches, after an upgrade | 12 s |
 | The same for a patch of 5 GiB and one of 60 million copies | 5 s, with 13 MB of memory |

@@ -1,4 +1,6 @@
 # Reviews
+Both bugs below have been fixed, and so have findings 5 (the empty build), 11 and 14. The owner has
+decided that the other findings call for no change.
 
 ## 2027-01-08, of dc2a255
 Two bugs, both in recovering from trouble with the disk. I found no wrong route, verdict, report or
