@@ -1,8 +1,8 @@
 import tasks
-import server/scenarios { anonymous, power_loss, start }
+import server/scenarios { anonymous }
 import ./scenes {
-  ask, builder, check_files, lose_file, manager, marks, overwrite, refusal, release, upload_build,
-  with_empty_build, with_server, withdraw,
+  ask, builder, builder_token, check_files, get_file, lose_file, manager, marks, overwrite, refusal,
+  release, restart, upload_build, with_empty_build, with_server, withdraw,
 }
 
 with scenarios
@@ -14,9 +14,8 @@ test "a build keeps its first bytes, even after a power loss" {
     expect first.text_at("sha256")
       == "ba7816bf8f01cfea414140de5dae2223b00361a396177a9cb410ff61f20015ad"
 
-    power_loss()
-    start([])
-    expect upload_build("1.0", "abd").text_at("error") == "build_differs"
+    restart()
+    expect refusal(upload_build("1.0", "abd")) == "409 build_differs"
     expect upload_build("1.0", "abc").status() == 200
   })
 }
@@ -52,11 +51,11 @@ test "a player downloads a build, and can resume from any byte" {
   with_server(() => {
     contents: List<u8> = [0, 255, 1, 254]
     _ = upload_build("1.0", contents)
-    expect anonymous().get("/builds/1.0/file").bytes() == contents
+    expect get_file("builds", "1.0").bytes() == contents
 
     rest = anonymous().with_header("range", "bytes=2-").get("/builds/1.0/file")
     expect rest.status() == 206 and rest.bytes() == contents[2..]
-    expect anonymous().get("/builds/2.0/file").status() == 404
+    expect get_file("builds", "2.0").status() == 404
   })
 }
 
@@ -78,7 +77,7 @@ test "whatever fails, an acknowledged build is kept whole, and a retry succeeds"
     reply = simulate(() => upload_build("1.0", "abc"))
     retry = upload_build("1.0", "abc").status()
     expect retry == 200 or (retry == 201 and reply.end is not :status(201))
-    expect anonymous().get("/builds/1.0/file").body == "abc"
+    expect get_file("builds", "1.0").body == "abc"
   })
 }
 
@@ -95,7 +94,7 @@ test "uploading a damaged build again mends it" {
     _ = upload_build("1.0", "abc")
     overwrite("builds", "1.0", "aXc")
     expect upload_build("1.0", "abc").status() == 200
-    expect anonymous().get("/builds/1.0/file").body == "abc"
+    expect get_file("builds", "1.0").body == "abc"
   })
 }
 
@@ -112,7 +111,8 @@ test "however an empty build is sent, it's refused and leaves no file" {
   with_server(() => {
     framing =
       each("\r\n", "content-length: 0\r\n\r\n", "transfer-encoding: chunked\r\n\r\n0\r\n\r\n")
-    head = "PUT /builds/2.0 HTTP/1.1\r\nhost: 127.0.0.1\r\nauthorization: Bearer {scenes.builder_token}\r\n"
+    head =
+      "PUT /builds/2.0 HTTP/1.1\r\nhost: 127.0.0.1\r\nauthorization: Bearer {builder_token}\r\n"
     expect scenarios.write("ci", head + framing, 5s).map(refusal) == ["400 empty_build"]
     expect builder().get("/builds/2.0").status() == 404
     expect not scenarios.main_host()

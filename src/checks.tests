@@ -1,9 +1,12 @@
 import tasks
-import server/scenarios { anonymous, becomes_true, checkpoint, kill, power_loss, start, wait }
+import server/scenarios {
+  anonymous, becomes_true, checkpoint, consistently, kill, power_loss, start, wait,
+}
 import ./scenes {
-  build_a, build_b, builder, check_files, deny_reading, lose_file, manager, marks,
-  marks_after_check, overwrite, patch_a_to_b, spoil, upload_build, upload_patch, with_a_and_b,
-  with_server, file_name, is_checking, release, stall_reading, marks_in,
+  build_a, build_b, builder, check_files, deny_reading, file_name, get_file, is_checking, lose_file,
+  manager, marks, marks_after_check, marks_in, overwrite, path_of, refusal, release, restart, spoil,
+  stall_reading, status_after_test, status_of, upload_build, upload_patch, with_a_and_b,
+  with_server,
 }
 import ./state { Build, Patch, empty_state }
 
@@ -15,17 +18,16 @@ test "a check marks each file that's missing or has other bytes, and the marks s
       == `{"running":false,"damaged_builds":[],"damaged_patches":[]}`
     for name in ["short", "lost", "long"] { _ = upload_build(name, "abc") }
     rejected = upload_patch("b", "a", "junk").text_at("id")
-    expect scenes.status_after_test(rejected) == "rejected" and check_files().is_empty()
+    expect status_after_test(rejected) == "rejected" and check_files().is_empty()
 
     overwrite("builds", "short", "ab")
     overwrite("builds", "long", "abcd")
     lose_file("builds", "lost")
     for patch in [id, rejected] { spoil("patches", patch) }
     expect check_files() == ["long", "lost", "short", id, rejected]
-    expect builder().get("/patches/{id}").text_at("status") == "verified"
+    expect status_of(id) == "verified"
 
-    power_loss()
-    start([])
+    restart()
     expect manager().get("/check").json_at("damaged_builds") == `["long","lost","short"]`
     expect marks() == ["long", "lost", "short", id, rejected]
   })
@@ -105,7 +107,7 @@ test "a file that can't be read is logged and marked, until a later check finds 
     spoil("patches", id)
     deny_reading(["a", "b"])
     expect check_files() == ["a", "b", id] and since.was_logged(file_name("builds", "a"))
-    expect anonymous().get("/builds/a/file").text_at("error") == "damaged_file"
+    expect refusal(get_file("builds", "a")) == "410 damaged_file"
 
     deny_reading([])
     expect check_files() == ["b", id]
@@ -135,8 +137,7 @@ test "a check of 100 unreadable builds and a spoiled release ends within 15 s" {
 
     _ = manager().post("/check", "")
     expect ends_within(15s) and marks() == names + ["a"]
-    download = anonymous().get("/builds/a/file")
-    expect download.status() == 410 and download.text_at("error") == "damaged_file"
+    expect refusal(get_file("builds", "a")) == "410 damaged_file"
 
     deny_reading([])
     expect check_files() == ["a"]
@@ -190,7 +191,7 @@ test "an upload outranks the damage that a check has found but not yet saved" {
 }
 
 fn times_opened(name: Str) -> Int {
-  file = "data/files/{file_name("builds", name)}"
+  file = path_of("builds", name)
   Disk.open.calls.count(call => call.args.at is :path(path) and path.text() == file)
 }
 
@@ -207,7 +208,7 @@ test "however often a check is asked for while one is running, one more follows 
     if is_killed { kill() }
     stall_reading(none)
     if is_killed { start([]) }
-    expect marks_after_check() == ["a"] and scenarios.consistently(1m, () => not is_checking())
+    expect marks_after_check() == ["a"] and consistently(1m, () => not is_checking())
     if not is_killed { expect times_opened("b") == earlier_opens + 2 }
   })
 }
@@ -238,10 +239,7 @@ test "whenever no check is running, just what was damaged at the last request is
       }
 
       expect client.post("/check", "").status() == 202
-      if turn.crashes {
-        power_loss()
-        start([])
-      }
+      if turn.crashes { restart() }
 
       wait(3s * turn.pause)
       reply = manager().get("/check")

@@ -1,31 +1,26 @@
 // What players and release managers see once a stored file is damaged.
 import tasks
-import server/scenarios { Reply, anonymous, kill, power_loss, start, wait }
-import ./patch_writing { encode, insert }
+import server/scenarios { anonymous, kill, start, wait }
+import ./patch_writing { encode }
 import ./scenes {
-  ask, build_a, build_b, upload_build, builder, check_files, deny_reading, lose_file, manager,
-  marks, overwrite, patch_a_to_b, release, spoil, steps_for, upload_patch, with_a_and_b, withdraw,
-  status_after_test, lose_folder, refusal,
+  ask, build_a, build_b, check_files, deny_reading, get_file, lose_file, lose_folder, manager,
+  marks, overwrite, patch_a_to_b, refusal, release, restart, spoil, status_after_test, status_of,
+  steps_for, upload_build, upload_patch, with_a_and_b, withdraw,
 }
 
 with scenarios
-
-fn download(table: Str, key: Str) -> Reply { anonymous().get("/{table}/{key}/file") }
 
 test "routes avoid a damaged patch until it's uploaded again" {
   with_a_and_b(id => {
     expect steps_for("from=a&free_bytes=2000") == "patch b"
     spoil("patches", id)
     expect check_files() == [id]
-    if each(false, true) {
-      power_loss()
-      start([])
-    }
+    if each(false, true) { restart() }
 
-    expect marks() == [id] and builder().get("/patches/{id}").text_at("status") == "verified"
+    expect marks() == [id] and status_of(id) == "verified"
     expect steps_for("from=a&free_bytes=2000") == "full b"
     expect ask("from=a&free_bytes=2000").int_at("download_bytes") == 1_003
-    expect refusal(download("patches", id)) == "410 damaged_file"
+    expect refusal(get_file("patches", id)) == "410 damaged_file"
     expect manager().get("/report").body
       == `{"to":"b","unused_patches":[],"full_downloads":[{"build":"a","reason":"no_patches"}]}`
 
@@ -33,7 +28,7 @@ test "routes avoid a damaged patch until it's uploaded again" {
     expect again.status() == 200 and again.text_at("id") == id and marks().is_empty()
     expect steps_for("from=a&free_bytes=2000") == "patch b"
     expect ask("from=a&free_bytes=2000").int_at("download_bytes") == 33
-    expect download("patches", id).bytes() == patch_a_to_b()
+    expect get_file("patches", id).bytes() == patch_a_to_b()
   })
 }
 
@@ -41,8 +36,8 @@ test "a damaged build loses only its full download, until a check finds it sound
   with_a_and_b(id => {
     spoil("builds", "b")
     expect check_files() == ["b"] and release("b").status() == 200
-    expect refusal(download("builds", "b")) == "410 damaged_file"
-    expect download("patches", id).bytes() == patch_a_to_b()
+    expect refusal(get_file("builds", "b")) == "410 damaged_file"
+    expect get_file("patches", id).bytes() == patch_a_to_b()
     expect steps_for("from=a&free_bytes=2000") == "patch b"
     expect steps_for("free_bytes=2036") == "full a, patch b"
     expect ask("free_bytes=2036").int_at("download_bytes") == 1_033
@@ -80,11 +75,11 @@ test "a download that's refused for another reason doesn't mention damage" {
     expect status_after_test(rejected) == "rejected"
     spoil("builds", "b")
     for patch in [id, rejected] { spoil("patches", patch) }
-    expect check_files() == ["b", id, rejected] and download("patches", rejected).status() == 404
+    expect check_files() == ["b", id, rejected] and get_file("patches", rejected).status() == 404
 
     _ = withdraw("b")
-    expect refusal(download("builds", "b")) == "410 withdrawn"
-    expect refusal(download("patches", id)) == "410 withdrawn"
+    expect refusal(get_file("builds", "b")) == "410 withdrawn"
+    expect refusal(get_file("patches", id)) == "410 withdrawn"
   })
 }
 
@@ -96,7 +91,7 @@ test "a download marks a patch that's missing or cut short" {
       overwrite("patches", id, patch_a_to_b()[..32])
     }
 
-    expect refusal(download("patches", id)) == "410 damaged_file"
+    expect refusal(get_file("patches", id)) == "410 damaged_file"
     expect marks() == [id] and steps_for("from=a&free_bytes=2000") == "full b"
   })
 }
@@ -104,9 +99,9 @@ test "a download marks a patch that's missing or cut short" {
 test "uploads work after the folder of files is lost, and each mends just its own file" {
   with_a_and_b(id => {
     lose_folder()
-    expect refusal(download("builds", "b")) == "410 damaged_file"
+    expect refusal(get_file("builds", "b")) == "410 damaged_file"
     expect upload_build("b", build_b()).status() == 200
-    expect download("builds", "b").body == build_b() and check_files() == ["a", id]
+    expect get_file("builds", "b").bytes() == build_b() and check_files() == ["a", id]
 
     lose_folder()
     again = upload_patch("a", "b", patch_a_to_b())
@@ -117,7 +112,7 @@ test "uploads work after the folder of files is lost, and each mends just its ow
     expect upload_build("c", "abc").status() == 201
     kill()
     start([])
-    expect download("builds", "c").body == "abc"
+    expect get_file("builds", "c").body == "abc"
   })
 }
 
@@ -127,7 +122,7 @@ fn damage(table: Str, key: Str, kind: Damage) {
   match kind {
     :lost => lose_file(table, key)
     :emptied => overwrite(table, key, "")
-    :grown => overwrite(table, key, build_b() + "er")
+    :grown => overwrite(table, key, concat([build_b(), "er"]))
     :changed => spoil(table, key)
   }
 }
@@ -150,7 +145,7 @@ test "a download that can't be sent is marked, so the next route does without it
   })
 }
 
-fn other_patch() -> List<u8> { encode([:copy_from(0, 999), insert("anew")]) }
+fn other_patch() -> List<u8> { encode([:copy_from(0, 999), :insert(build_b()[999..])]) }
 
 test "a patch's test marks whichever of its files it finds damaged" {
   with_a_and_b(_ => {
@@ -163,7 +158,7 @@ test "a patch's test marks whichever of its files it finds damaged" {
     damage(table, key, each(Damage.all))
     deny_reading([])
     wait(1m)
-    expect marks() == [key] and builder().get("/patches/{id}").text_at("status") == "pending"
+    expect marks() == [key] and status_of(id) == "pending"
 
     _ = (
       upload_build("a", build_a()),
@@ -181,7 +176,7 @@ type Reader = check | download | patch_test
 fn set_off(reader: Reader) {
   _ = match reader {
     :check => manager().post("/check", "")
-    :download => download("builds", "b")
+    :download => get_file("builds", "b")
     :patch_test => upload_patch("a", "b", other_patch())
   }
 }
@@ -203,8 +198,8 @@ test "whatever fails, no sound file is marked" {
 test "having too many files open marks none" {
   with_a_and_b(_ => {
     Disk.open.answer_next(:failed(:too_many))
-    expect download("builds", "b").status() == 500 and marks().is_empty()
-    expect download("builds", "b").body == build_b()
+    expect get_file("builds", "b").status() == 500 and marks().is_empty()
+    expect get_file("builds", "b").bytes() == build_b()
   })
 }
 

@@ -1,12 +1,11 @@
-import codec
 import gzip
-import sha256
 import tasks
-import server/scenarios { anonymous, count_files_containing, kill, power_loss, remove_file, start }
+import server/scenarios { Reply, count_files_containing, kill, start }
 import ./patch_writing { encode, insert }
+import ./sample_bytes { digest }
 import ./scenes {
-  builder, file_name, manager, overwrite, status_after_test, upload_build, upload_patch,
-  with_server, lose_folder,
+  add_verified, builder, get_file, lose_file, lose_folder, manager, overwrite, restart,
+  upload_build, upload_patch, with_server,
 }
 
 with scenarios
@@ -26,7 +25,7 @@ test "whatever fails during an upload, the next start keeps the file only if the
     kill()
     start([])
     if builder().get("/builds/1").status() == 200 {
-      expect anonymous().get("/builds/1/file").body == "first bytes"
+      expect get_file("builds", "1").body == "first bytes"
       expect count_files_containing("first bytes") == 1
     } else {
       expect count_files_containing("first bytes") == 0
@@ -96,7 +95,7 @@ test "however a file is sent, it's either stored as it is or refused" (
     (header, value, body) = packing.of(file)
     reply = builder().with_header(header, value).call_with_bytes(method, path, body)
     if body == file {
-      expect reply.text_at("sha256") == codec.hex(sha256.sha256(file))
+      expect reply.text_at("sha256") == digest(file)
     } else {
       expect reply.status() == if header == "content-range" { 400 } else { 415 }
       expect builder().get("/builds").int_at("builds.size") == 2
@@ -111,16 +110,14 @@ fn add_file(is_patch: Bool) -> (Text, Text, List<u8>) {
   if not is_patch { return ("builds", "2", copy "new".bytes) }
 
   patch = encode([insert("new")])
-  id = upload_patch("1", "2", patch).text_at("id")
-  expect status_after_test(id) == "verified"
-  ("patches", id, patch)
+  ("patches", add_verified("1", "2", patch), patch)
 }
 
-fn upload_file(is_patch: Bool, file: [u8]) -> scenarios.Reply {
+fn upload_file(is_patch: Bool, file: [u8]) -> Reply {
   if is_patch { upload_patch("1", "2", file) } else { upload_build("2", file) }
 }
 
-fn upload_new_file(is_patch: Bool) -> scenarios.Reply {
+fn upload_new_file(is_patch: Bool) -> Reply {
   if is_patch { upload_patch("2", "1", "fresh bytes") } else { upload_build("3", "fresh bytes") }
 }
 
@@ -130,20 +127,15 @@ test "once an upload is acknowledged, players get its bytes, whatever was on the
 ) {
   with_server(() => {
     (table, key, file) = add_file(is_patch)
-    if remains is some(bytes) {
-      overwrite(table, key, bytes)
-    } else {
-      remove_file("data/files/{file_name(table, key)}")
-    }
+    if remains is some(bytes) { overwrite(table, key, bytes) } else { lose_file(table, key) }
 
     expect upload_file(is_patch, file).status() == 200
-    expect anonymous().get("/{table}/{key}/file").bytes() == file
+    expect get_file(table, key).bytes() == file
 
     // Other bytes never take their place.
     expect upload_file(is_patch, "bad").status() == if is_patch { 202 } else { 409 }
-    power_loss()
-    start([])
-    expect anonymous().get("/{table}/{key}/file").bytes() == file
+    restart()
+    expect get_file(table, key).bytes() == file
   })
 }
 
@@ -155,9 +147,8 @@ test "whatever fails, a repeated upload harms no sound file, and mends one if it
     if is_damaged { overwrite(table, key, "bad") }
     reply = simulate(() => upload_file(false, file))
 
-    power_loss()
-    start([])
-    sent = anonymous().get("/{table}/{key}/file").bytes()
+    restart()
+    sent = get_file(table, key).bytes()
     expect sent == file or (is_damaged and reply.end is not :status(200) and sent == "bad".bytes)
   })
 }
@@ -177,9 +168,8 @@ test "whatever fails after the folder is lost, uploads at once are kept, or can 
       expect upload_new_file(not is_patch).status() is 200..=202
     }
 
-    power_loss()
-    start([])
-    expect anonymous().get("/{table}/{key}/file").bytes() == file
+    restart()
+    expect get_file(table, key).bytes() == file
     expect count_files_containing("fresh bytes") == 1
   })
 }

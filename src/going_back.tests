@@ -1,12 +1,11 @@
 // What players and release managers see once the release is withdrawn.
-import json
-import random
 import tasks
-import server/scenarios { anonymous, power_loss, set_disk_fault, start, write_file }
+import server/scenarios { anonymous, set_disk_fault, start }
 import ./patch_writing { encode }
+import ./sample_bytes { noise }
 import ./scenes {
-  ask, builder, check_files, manager, reinstate, release, spoil, status_after_test, steps_for,
-  upload_build, upload_patch, with_server, withdraw,
+  add_verified, ask, build_a, build_b, builder, check_files, manager, refusal, reinstate, release,
+  released, restart, spoil, steps_for, upload_build, with_data, with_server, withdraw,
 }
 
 with scenarios
@@ -15,14 +14,9 @@ with scenarios
 // 21 bytes from "b" to "a".
 fn with_builds(scene: fn(Str)) {
   with_server(() => {
-    var rng = random.new(1)
-    a = rng.bytes(1_000)
-    _ = upload_build("a", a)
-    _ = upload_build("b", a + rng.bytes(3))
-    _ = upload_build("c", rng.bytes(1_000))
-    id = upload_patch("b", "a", encode([:copy_from(0, 1_000)])).text_at("id")
-    expect status_after_test(id) == "verified"
-    scene(id)
+    _ = (upload_build("a", build_a()), upload_build("b", build_b()))
+    _ = upload_build("c", noise(1_000, seed: 2))
+    scene(add_verified("b", "a", encode([:copy_from(0, 1_000)])))
   })
 }
 
@@ -30,18 +24,9 @@ fn release_in_order(names: [Text]) {
   for name in names { expect release(name).status() == 200 }
 }
 
-fn released() -> Text? {
-  json.parse(anonymous().get("/release").body).at("build").opt_text()
-}
-
 fn release_after_withdrawing(name: Str) -> Text? {
   expect withdraw(name).status() == 204
   released()
-}
-
-fn restart() {
-  power_loss()
-  start([])
 }
 
 test "routes and the report go back to the build that was released before" {
@@ -71,8 +56,7 @@ test "each withdrawal of the release goes back a step, until there's none" {
     expect release_after_withdrawing("b") == "a"
     expect release_after_withdrawing("a") is none
 
-    refusal = ask("free_bytes=2000")
-    expect refusal.status() == 409 and refusal.text_at("error") == "no_release"
+    expect refusal(ask("free_bytes=2000")) == "409 no_release"
   })
 }
 
@@ -158,7 +142,7 @@ test "the server goes back to a build whose file is marked, since patches still 
 const old_data = embed "../test/data_without_release_order/"
 
 test "in data that has no order, the present release counts as the first" {
-  scenes.with_data(old_data, () => {
+  with_data(old_data, () => {
     start([])
     expect released() == "b"
 

@@ -1,28 +1,21 @@
 // What players and release managers see now that a launcher may patch in place.
-import random
-import server/scenarios { power_loss, start }
+import server/scenarios
 import ./patch_writing { Instruction, encode, insert }
+import ./sample_bytes { noise }
 import ./scenes {
-  ask, check_files, manager, release, shift_of, spoil, status_after_test, steps_for, upload_build,
-  upload_patch, with_server, withdraw,
+  add_verified, ask, build_a, check_files, manager, refusal, release, restart, shift_of, spoil,
+  steps_for, upload_build, with_server, withdraw,
 }
 
 with scenarios
 
-fn noise(size: Size) -> List<u8> {
-  var rng = random.new(u64(size))
-  List.filled_by(size, _ => u8(rng.below(256)))
-}
-
-const a = noise(1_000)
+const a = build_a()
 const b = concat([a[..400], "0123456789", a[400..]])
 
 // Stores a build and a verified patch that makes it, and returns the patch's id.
 fn add_build(name: Str, contents: [u8], from: Str, patch: [Instruction]) -> Text {
   _ = upload_build(name, contents)
-  id = upload_patch(from, name, encode(patch)).text_at("id")
-  expect status_after_test(id) == "verified"
-  id
+  add_verified(from, name, encode(patch))
 }
 
 // Runs a scene in which "b" is released, and passes it the id of a patch of 57 bytes from "a".
@@ -40,10 +33,7 @@ fn steps_to(to: Str, free: Int) -> Text { steps_for(query(to, free)) }
 
 test "a patch is applied in place only if the launcher can, and it fits in no other way" {
   with_patch(id => {
-    if each(false, true) {
-      power_loss()
-      start([])
-    }
+    if each(false, true) { restart() }
 
     expect shift_of(id) == 10
     expect steps_to("b", 1_067) == "patch b" and not ask(query("b", 1_067)).contains("shift_bytes")
@@ -128,15 +118,14 @@ test "a patch in place leads to a damaged build, even after a full download, unl
   with_patch(id => {
     spoil("builds", "b")
     expect check_files() == ["b"] and steps_to("b", 67) == "patch_in_place b"
-    refusal = ask(query("b", 66))
-    expect refusal.status() == 409 and refusal.text_at("error") == "damaged_file"
+    expect refusal(ask(query("b", 66))) == "409 damaged_file"
 
     recovery = "in_place=true&free_bytes=67&installed_bytes=1000"
     expect steps_for(recovery) == "full a, patch_in_place b"
     expect ask(recovery).int_at("download_bytes") == 1_057
 
     spoil("patches", id)
-    expect check_files() == ["b", id] and ask(query("b", 67)).text_at("error") == "damaged_file"
+    expect check_files() == ["b", id] and refusal(ask(query("b", 67))) == "409 damaged_file"
   })
 }
 

@@ -1,6 +1,6 @@
 import server/access_test { Customer }
 import server/request_search
-import server/scenarios
+import server/scenarios { anonymous }
 import ./scenes { builder, link, manager, release, upload_build, version, with_server }
 
 // All callers share one game, so this may run twice on one server.
@@ -41,7 +41,7 @@ test "each route lets in just those that README.md names" with scenarios {
       is_for_players = player_routes.has("{method} {pattern}")
       is_for_builders = is_for_players or builder_routes.has("{method} {pattern}")
       path = pattern.replace(":", "")
-      expect (scenarios.anonymous().call(method, path, "").status() == 401) == not is_for_players
+      expect (anonymous().call(method, path, "").status() == 401) == not is_for_players
       expect (builder().call(method, path, "").status() is 401 | 403) == not is_for_builders
       expect manager().call(method, path, "").status() is not 401 | 403
     }

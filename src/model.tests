@@ -1,13 +1,12 @@
 // Runs generated actions on the server and on a plain model of it. After each, a player's route has
 // to be real and as small as the model's. This covers what the proofs take for granted: the
 // query, the JSON, the downloads, and that every kind of change reaches the cached catalog.
-import codec
-import sha256
 import server/scenarios { anonymous, kill, start, wait }
 import ./patch_writing { encode, insert }
+import ./sample_bytes { digest }
 import ./scenes {
-  check_files, manager, marks, overwrite, release, status_after_test, upload_build, upload_patch,
-  with_server, withdraw,
+  check_files, manager, marks, overwrite, refusal, reinstate, release, spoil, status_after_test,
+  status_of, upload_build, upload_patch, with_server, withdraw,
 }
 
 // The names aren't in this order, and the server numbers its builds by name.
@@ -37,7 +36,6 @@ type Action =
 
 fn contents(version: Version) -> Text { "{".".repeat(200 * version.blocks)}{Int(version)}" }
 fn size_of(version: Version?) -> Int { contents(version else return 0).size }
-fn digest(bytes: [u8]) -> Text { codec.hex(sha256.sha256(bytes)) }
 
 fn patch_to(to: Version, padding: Int, last_byte: Str) -> List<u8> {
   copies = List<patch_writing.Instruction>.filled(to.blocks, :copy_from(0, 200))
@@ -97,8 +95,7 @@ fn Model.upload_for_verdict(edit self, from: Version, to: Version, patch: [u8]) 
 
   wait(1s)
   @marked.add(spoiled.name)
-  expect Set.of(marks()) == @marked
-    and manager().get("/patches/{id}").text_at("status") == "pending"
+  expect Set.of(marks()) == @marked and status_of(id) == "pending"
   expect manager().delete("/patches/{id}").status() == 204
   none
 }
@@ -128,7 +125,7 @@ fn Model.act(edit self, action: Action) {
       while @released.last() is some(last) and @withdrawn.has(last) { _ = @released.pop() }
     }
     :reinstate(version) => {
-      expect manager().delete("/builds/{version.name}/withdrawal").status() == 204
+      expect reinstate(version.name).status() == 204
       @withdrawn.retain(other => other != version)
     }
     :release(version) => {
@@ -211,7 +208,7 @@ fn Model.check_route(self, player: Player) {
   size = if player.told is none { "" } else { "&installed_bytes={told}" }
   reply = anonymous().get("/route?{ends}&free_bytes={free}{size}&in_place={player.in_place}")
   to = player.wanted else @released.last() else {
-    expect reply.text_at("error") == "no_release"
+    expect refusal(reply) == "409 no_release"
     return
   }
 
@@ -219,13 +216,13 @@ fn Model.check_route(self, player: Player) {
   disk = free + installed_bytes
   fewest = @fewest_bytes(player.installed, to, disk, player.in_place)
   if not @withdrawn.has(to) and fewest is none and @marked.has(to.name) {
-    expect reply.text_at("error") == "damaged_file"
+    expect refusal(reply) == "409 damaged_file"
     return
   }
 
   if @withdrawn.has(to) or fewest is none {
-    expect reply.text_at("error")
-      == if @withdrawn.has(to) { "withdrawn" } else { "not_enough_space" }
+    expect refusal(reply)
+      == if @withdrawn.has(to) { "410 withdrawn" } else { "409 not_enough_space" }
     if not @withdrawn.has(to) {
       // The player is told the least free space that would get them a route.
       needed = reply.text_at("message").words().filter_map(word => word.to_int())[0]

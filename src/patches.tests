@@ -1,20 +1,12 @@
 import tasks
 import server/scenarios { anonymous, wait }
 import ./patch_writing { encode, insert }
-import ./scenes { builder, manager, status_after_test, upload_build, upload_patch, with_server }
-
-with scenarios
-
-fn with_two_builds(scene: fn()) {
-  with_server(() => {
-    _ = upload_build("1", "hello")
-    _ = upload_build("2", "hello world")
-    scene()
-  })
+import ./scenes {
+  add_verified, builder, get_file, manager, refusal, restart, right_patch, status_after_test,
+  upload_build, upload_patch, with_empty_build, with_two_builds, wrong_patch,
 }
 
-fn right_patch() -> List<u8> { encode([:copy_from(0, 5), insert(" world")]) }
-fn wrong_patch() -> List<u8> { encode([:copy_from(0, 5), insert(" wOrld")]) }
+with scenarios
 
 test "a right patch is verified, and can then be downloaded" {
   with_two_builds(() => {
@@ -23,18 +15,18 @@ test "a right patch is verified, and can then be downloaded" {
 
     id = reply.text_at("id")
     expect status_after_test(id) == "verified"
-    expect anonymous().get("/patches/{id}/file").bytes() == right_patch()
+    expect get_file("patches", id).bytes() == right_patch()
   })
 }
 
 test "a wrong patch is rejected with its flaw, and is never sent" {
   with_two_builds(() => {
     id = upload_patch("1", "2", wrong_patch()).text_at("id")
-    expect anonymous().get("/patches/{id}/file").status() == 404
+    expect get_file("patches", id).status() == 404
     expect status_after_test(id) == "rejected"
     expect builder().get("/patches/{id}").text_at("flaw")
       == "the output differs from the target at byte 7"
-    expect anonymous().get("/patches/{id}/file").status() == 404
+    expect get_file("patches", id).status() == 404
   })
 }
 
@@ -47,10 +39,7 @@ test "a patch shows its shift wherever it shows that it's verified, and at no ot
     expect status_after_test(id) == "verified" and status_after_test(wrong) == "rejected"
     expect not pending.contains("shift") and not builder().get("/patches/{wrong}").contains("shift")
 
-    if each(false, true) {
-      scenarios.power_loss()
-      scenarios.start([])
-    }
+    if each(false, true) { restart() }
 
     expect builder().get("/patches/{id}").int_at("shift_bytes") == 3
     expect builder().get("/patches").int_at("patches.0.shift_bytes") == 3
@@ -68,9 +57,9 @@ test "a patch is tested against its own source" {
 
 test "a patch needs a token and two different stored builds" {
   with_two_builds(() => {
-    expect upload_patch("1", "3", right_patch()).text_at("error") == "unknown_build"
-    expect upload_patch("3", "2", right_patch()).text_at("error") == "unknown_build"
-    expect upload_patch("1", "1", right_patch()).text_at("error") == "same_build"
+    expect refusal(upload_patch("1", "3", right_patch())) == "409 unknown_build"
+    expect refusal(upload_patch("3", "2", right_patch())) == "409 unknown_build"
+    expect refusal(upload_patch("1", "1", right_patch())) == "400 same_build"
     expect anonymous().call_with_bytes("POST", "/patches?from=1&to=2", right_patch()).status()
       == 401
   })
@@ -106,15 +95,14 @@ test "whatever fails, an acknowledged patch is kept, and gets the right verdict"
 
 test "only a release manager deletes a patch, which is then neither listed nor sent" {
   with_two_builds(() => {
-    id = upload_patch("1", "2", right_patch()).text_at("id")
-    expect status_after_test(id) == "verified"
+    id = add_verified("1", "2", right_patch())
     expect builder().delete("/patches/{id}").status() == 403
     expect builder().get("/patches").text_at("patches.0.id") == id
 
     expect manager().delete("/patches/{id}").status() == 204
     expect manager().delete("/patches/{id}").status() == 404
     expect builder().get("/patches").int_at("patches.size") == 0
-    expect anonymous().get("/patches/{id}/file").status() == 404
+    expect get_file("patches", id).status() == 404
   })
 }
 
@@ -131,12 +119,10 @@ test "a patch that's deleted while it's being tested stays deleted" {
 }
 
 test "patches may lead to and from a stored empty build, but an empty patch is rejected" {
-  scenes.with_empty_build(() => {
+  with_empty_build(() => {
     _ = upload_build("1", "hello")
-    expect anonymous().get("/builds/z/file").body == ""
-    expect status_after_test(upload_patch("1", "z", encode([])).text_at("id")) == "verified"
-    expect status_after_test(upload_patch("z", "1", encode([insert("hello")])).text_at("id"))
-      == "verified"
+    expect get_file("builds", "z").body == ""
+    _ = (add_verified("1", "z", encode([])), add_verified("z", "1", encode([insert("hello")])))
     expect status_after_test(upload_patch("1", "z", "").text_at("id")) == "rejected"
     expect anonymous().get("/route?from=1&to=z&free_bytes=0").int_at("download_bytes") == 0
   })

@@ -1,16 +1,13 @@
-import codec
-import sha256
 import tasks
 import server/scenarios { anonymous, kill, start }
-import ./patch_writing { encode, insert }
+import ./patch_writing { encode }
+import ./sample_bytes { digest }
 import ./scenes {
-  add_versions, ask, link, manager, release, status_after_test, steps_for, upload_patch, version,
-  with_a_and_b, with_server, withdraw,
+  add_versions, ask, link, manager, refusal, reinstate, status_after_test, steps_for, upload_patch,
+  version, with_a_and_b, with_server, withdraw,
 }
 
 with scenarios
-
-fn hash_of(bytes: [u8]) -> Text { codec.hex(sha256.sha256(bytes)) }
 
 test "each step says what to download and what that makes" {
   with_server(() => {
@@ -21,11 +18,11 @@ test "each step says what to download and what that makes" {
     expect route.int_at("steps.size") == 2 and route.int_at("download_bytes") == 62
 
     for i in 0..2 {
-      download = anonymous().get(route.text_at("steps.{i}.url")).bytes()
-      expect route.int_at("steps.{i}.bytes") == download.size
-      expect route.text_at("steps.{i}.sha256") == hash_of(download)
+      file = anonymous().get(route.text_at("steps.{i}.url")).bytes()
+      expect route.int_at("steps.{i}.bytes") == file.size
+      expect route.text_at("steps.{i}.sha256") == digest(file)
       expect route.int_at("steps.{i}.build_bytes") == 1_000
-      expect route.text_at("steps.{i}.build_sha256") == hash_of(version(i + 2))
+      expect route.text_at("steps.{i}.build_sha256") == digest(version(i + 2))
     }
 
     expect steps_for("from=3&free_bytes=0") == ""
@@ -42,8 +39,7 @@ test "a player with no space for a patch gets the full file, unless that doesn't
     expect anonymous().get(ask("from=1&free_bytes=0").text_at("steps.0.url")).body == version(2)
 
     expect steps_for("free_bytes=1000") == "full 2"
-    expect ask("free_bytes=999").status() == 409
-    expect ask("free_bytes=999").text_at("error") == "not_enough_space"
+    expect refusal(ask("free_bytes=999")) == "409 not_enough_space"
   })
 }
 
@@ -84,14 +80,14 @@ test "routes avoid a build from the moment that it's withdrawn until it's reinst
     start([])
     expect steps_for("from=1&free_bytes=5000") == "full 3"
 
-    _ = manager().delete("/builds/2/withdrawal")
+    _ = reinstate("2")
     expect steps_for("from=1&free_bytes=5000") == "patch 2, patch 3"
   })
 }
 
 test "a route needs a target and the player's free space" {
   with_server(() => {
-    expect ask("free_bytes=5000").text_at("error") == "no_release"
+    expect refusal(ask("free_bytes=5000")) == "409 no_release"
     add_versions(1)
     expect ask("to=9&free_bytes=5000").status() == 404
     for query in ["from=1", "free_bytes=-1", "free_bytes=1e3", "free_bytes=9223372036854775807"] {
@@ -131,18 +127,18 @@ test "the game may take the place of an installation that the server never store
       expect steps_for("{from}free_bytes=500&installed_bytes=503") == "full b"
       expect ask("{from}free_bytes=500&installed_bytes=503").json_at("from") == "null"
 
-      refusal = ask("{from}free_bytes=500&installed_bytes=502")
-      expect refusal.status() == 409 and refusal.text_at("error") == "not_enough_space"
-      expect refusal.text_at("message") == "the update needs 501 bytes of free space"
+      reply = ask("{from}free_bytes=500&installed_bytes=502")
+      expect refusal(reply) == "409 not_enough_space"
+      expect reply.text_at("message") == "the update needs 501 bytes of free space"
     }
   })
 }
 
 test "a stored build counts for its recorded size, whatever the player says" {
   with_a_and_b(_ => {
-    refusal = ask("from=a&free_bytes=2&installed_bytes=5000")
-    expect refusal.status() == 409 and refusal.text_at("error") == "not_enough_space"
-    expect refusal.text_at("message") == "the update needs 3 bytes of free space"
+    reply = ask("from=a&free_bytes=2&installed_bytes=5000")
+    expect refusal(reply) == "409 not_enough_space"
+    expect reply.text_at("message") == "the update needs 3 bytes of free space"
   })
 }
 

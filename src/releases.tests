@@ -1,33 +1,31 @@
 import tasks
-import server/scenarios { anonymous, power_loss, start }
+import server/scenarios { anonymous }
 import ./patch_writing { encode, insert }
 import ./scenes {
-  builder, manager, release, status_after_test, upload_build, upload_patch, with_server, withdraw,
+  add_verified, builder, get_file, reinstate, release, released, restart, upload_build, with_server,
+  withdraw,
 }
 
 with scenarios
 
-fn released() -> Text { anonymous().get("/release").json_at("build") }
-
 test "a release manager releases a stored build, and that outlasts a power loss" {
   with_server(() => {
-    expect release("1").status() == 404 and released() == "null"
+    expect release("1").status() == 404 and released() is none
     _ = upload_build("1", "one")
     expect release("1").status() == 200
 
-    power_loss()
-    start([])
-    expect released() == `"1"`
+    restart()
+    expect released() == "1"
   })
 }
 
 test "players and build machines can't release, withdraw or reinstate" {
   with_server(() => {
     _ = upload_build("1", "one")
-    for (client, refusal) in [(anonymous(), 401), (builder(), 403)] {
-      expect client.put("/release", `{"build":"1"}`).status() == refusal
-      expect client.put("/builds/1/withdrawal", "").status() == refusal
-      expect client.delete("/builds/1/withdrawal").status() == refusal
+    for (client, status) in [(anonymous(), 401), (builder(), 403)] {
+      expect client.put("/release", `{"build":"1"}`).status() == status
+      expect client.put("/builds/1/withdrawal", "").status() == status
+      expect client.delete("/builds/1/withdrawal").status() == status
     }
   })
 }
@@ -35,20 +33,19 @@ test "players and build machines can't release, withdraw or reinstate" {
 test "nothing that makes a withdrawn build is sent until it's reinstated" {
   with_server(() => {
     for name in ["1", "2"] { _ = upload_build(name, name) }
-    onto = upload_patch("1", "2", encode([insert("2")])).text_at("id")
-    off = upload_patch("2", "1", encode([insert("1")])).text_at("id")
-    expect status_after_test(onto) == "verified" and status_after_test(off) == "verified"
+    onto = add_verified("1", "2", encode([insert("2")]))
+    off = add_verified("2", "1", encode([insert("1")]))
 
     expect withdraw("2").status() == 204 and withdraw("3").status() == 404
     expect upload_build("2", "2").json_at("is_withdrawn") == "true"
-    expect anonymous().get("/builds/2/file").status() == 410
-    expect anonymous().get("/patches/{onto}/file").status() == 410
-    expect anonymous().get("/patches/{off}/file").status() == 200
+    expect get_file("builds", "2").status() == 410
+    expect get_file("patches", onto).status() == 410
+    expect get_file("patches", off).status() == 200
     expect release("2").status() == 410
 
-    expect manager().delete("/builds/2/withdrawal").status() == 204
-    expect anonymous().get("/builds/2/file").status() == 200
-    expect anonymous().get("/patches/{onto}/file").status() == 200
+    expect reinstate("2").status() == 204
+    expect get_file("builds", "2").status() == 200
+    expect get_file("patches", onto).status() == 200
   })
 }
 
@@ -56,8 +53,8 @@ test "withdrawing the only release leaves none, and withdrawing another build le
   with_server(() => {
     for name in ["1", "2"] { _ = upload_build(name, name) }
     _ = release("2")
-    expect withdraw("1").status() == 204 and released() == `"2"`
-    expect withdraw("2").status() == 204 and released() == "null"
+    expect withdraw("1").status() == 204 and released() == "2"
+    expect withdraw("2").status() == 204 and released() is none
   })
 }
 
@@ -69,7 +66,7 @@ test "when one manager releases a build as another withdraws it, it isn't releas
     })
 
     expect statuses == [200, 204] or statuses == [410, 204]
-    expect released() == "null"
+    expect released() is none
   })
 }
 
@@ -81,6 +78,6 @@ test "whatever fails, an acknowledged withdrawal holds" {
       expect withdraw("1").status() == 204
     }
 
-    expect released() == "null" and anonymous().get("/builds/1/file").status() == 410
+    expect released() is none and get_file("builds", "1").status() == 410
   })
 }

@@ -1,7 +1,7 @@
-import server/scenarios { anonymous, becomes_true, start }
+import server/scenarios { anonymous, becomes_true, start, wait }
 import ./scenes {
-  add_versions, ask, builder, check_files, link, manager, shift_of, with_server, withdraw,
-  with_data, deny_paths, refusal, stall_path,
+  add_versions, ask, builder, check_files, deny_paths, link, manager, refusal, shift_of, stall_path,
+  with_data, with_server, withdraw,
 }
 
 with scenarios
@@ -41,7 +41,7 @@ test "the report shows who a withdrawal has cut off" {
 test "the report is for release managers, and needs a target" {
   with_server(() => {
     expect anonymous().get("/report").status() == 401 and builder().get("/report").status() == 403
-    expect manager().get("/report").text_at("error") == "no_release"
+    expect refusal(manager().get("/report")) == "409 no_release"
   })
 }
 
@@ -108,7 +108,7 @@ test "a missing shift holds up the report for any target, but every other refusa
 
 test "a check also ends the wait for a patch that can be read again" {
   with_y_unreadable(() => {
-    scenarios.wait(1h)  // By now, the tries for its shift are minutes apart.
+    wait(1h)  // By now, the tries for its shift are minutes apart.
     deny_paths([])
     expect check_files().is_empty()
     expect becomes_true(2s, () => manager().get("/report").status() == 200)

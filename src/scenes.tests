@@ -1,11 +1,12 @@
 // Helpers for the tests that run the real server on a simulated network, disk and clock.
 import json
 import server/scenarios {
-  Reply, TestClient, anonymous, as_user, becomes_true, read_file_bytes, remove_file, stored_rows,
-  write_file,
+  Reply, TestClient, anonymous, as_user, becomes_true, power_loss, read_file_bytes, remove_file,
+  start, stored_rows, write_file,
 }
 import ./main
 import ./patch_writing { encode, insert }
+import ./sample_bytes { noise }
 
 pub const builder_token = "builder-token-0123456789"
 const manager_token = "manager-token-0123456789"
@@ -28,9 +29,15 @@ const data_with_empty_build = embed "../test/data_with_empty_build/"
 
 pub fn with_empty_build(scene: fn()) {
   with_data(data_with_empty_build, () => {
-    scenarios.start([])
+    start([])
     scene()
   })
+}
+
+// Loses whatever wasn't synced, and starts the server again.
+pub fn restart() {
+  power_loss()
+  start([])
 }
 
 pub fn builder() -> TestClient {
@@ -41,6 +48,7 @@ pub fn manager() -> TestClient {
   as_user("mia").with_header("authorization", "Bearer {manager_token}")
 }
 
+// Describes a refusal as in "409 no_release".
 pub fn refusal(reply: Reply) -> Text { "{reply.status()} {reply.text_at("error")}" }
 
 pub fn upload_build(name: Str, contents: [u8]) -> Reply {
@@ -51,10 +59,19 @@ pub fn upload_patch(from: Str, to: Str, patch: [u8]) -> Reply {
   builder().call_with_bytes("POST", "/patches?from={from}&to={to}", patch)
 }
 
+pub fn status_of(id: Str) -> Text { builder().get("/patches/{id}").text_at("status") }
+
 // Waits until the server has tested a patch.
 pub fn status_after_test(id: Str) -> Text {
-  expect becomes_true(1m, () => builder().get("/patches/{id}").text_at("status") != "pending")
-  builder().get("/patches/{id}").text_at("status")
+  expect becomes_true(1m, () => status_of(id) != "pending")
+  status_of(id)
+}
+
+// Uploads a patch, waits for it to pass its test, and returns its id.
+pub fn add_verified(from: Str, to: Str, patch: [u8]) -> Text {
+  id = upload_patch(from, to, patch).text_at("id")
+  expect status_after_test(id) == "verified"
+  id
 }
 
 pub fn shift_of(id: Str) -> Int? {
@@ -65,9 +82,15 @@ pub fn release(name: Str) -> Reply {
   manager().put("/release", json.object().put("build", name).finish())
 }
 
+pub fn released() -> Text? {
+  json.decode<Text?>(anonymous().get("/release").json_at("build"))
+}
+
 pub fn withdraw(name: Str) -> Reply { manager().put("/builds/{name}/withdrawal", "") }
 
 pub fn reinstate(name: Str) -> Reply { manager().delete("/builds/{name}/withdrawal") }
+
+pub fn get_file(table: Str, key: Str) -> Reply { anonymous().get("/{table}/{key}/file") }
 
 pub fn ask(query: Str) -> Reply { anonymous().get("/route?{query}") }
 
@@ -81,43 +104,26 @@ pub fn steps_for(query: Str) -> Text {
     .join(", ")
 }
 
-// The contents of a sample build. Each has 1,000 bytes, and only the last tells them apart.
-pub fn version(number: Int) -> Text { "{".".repeat(999)}{number}" }
-
-// Uploads the sample builds from 1 to `count`, and releases the last.
-pub fn add_versions(count: Int) {
-  for number in 1..=count {
-    expect upload_build("{number}", version(number)).status() == 201
-  }
-
-  expect release("{count}").status() == 200
-}
-
-// Adds a verified patch of 31 bytes between two sample builds, and returns its id.
-pub fn link(from: Int, to: Int) -> Text {
-  id = upload_patch("{from}", "{to}", encode([:copy_from(0, 999), insert("{to}")])).text_at("id")
-  expect status_after_test(id) == "verified"
-  id
-}
-
 // The name on the disk of a build's or a patch's file.
 pub fn file_name(table: Str, key: Str) -> Text {
   row = stored_rows(table).first_where(row => row.key == key) else panic("it's stored")
   json.parse(row.value).at("file").at("name").text()
 }
 
-pub fn overwrite(table: Str, key: Str, contents: [u8]) {
-  write_file("data/files/{file_name(table, key)}", contents)
-}
+pub fn path_of(table: Str, key: Str) -> Text { "data/files/{file_name(table, key)}" }
+
+pub fn overwrite(table: Str, key: Str, contents: [u8]) { write_file(path_of(table, key), contents) }
 
 // Changes the last byte of a stored file.
-pub fn spoil(table: Str, key: Str) {
-  var contents = read_file_bytes("data/files/{file_name(table, key)}") else panic("it has a file")
+pub fn spoil(table: Str, key: Str) { spoil_path(path_of(table, key)) }
+
+pub fn spoil_path(path: Str) {
+  var contents = read_file_bytes(path) else panic("it's a stored file")
   contents[contents.size - 1] ^= 1
-  overwrite(table, key, contents)
+  write_file(path, contents)
 }
 
-pub fn lose_file(table: Str, key: Str) { remove_file("data/files/{file_name(table, key)}") }
+pub fn lose_file(table: Str, key: Str) { remove_file(path_of(table, key)) }
 
 pub fn lose_folder() {
   scenarios.main_host().edit_disk(disk => {
@@ -127,16 +133,12 @@ pub fn lose_folder() {
 }
 
 // From now on, the server may read every file but those of these builds.
-pub fn deny_reading(names: [Text]) {
-  deny_paths(names.map(name => "data/files/{file_name("builds", name)}"))
-}
+pub fn deny_reading(names: [Text]) { deny_paths(names.map(name => path_of("builds", name))) }
 
 pub fn deny_paths(paths: [Text]) { scenarios.main_host().edit_disk(disk => disk.denied = paths) }
 
 // From now on, whoever reads this build's file waits. None lets them go on.
-pub fn stall_reading(name: Str?) {
-  stall_path(name.map(it => "data/files/{file_name("builds", it)}"))
-}
+pub fn stall_reading(name: Str?) { stall_path(name.map(it => path_of("builds", it))) }
 
 pub fn stall_path(path: Text?) {
   _ = scenarios.main_host().edit_disk(disk => disk.stall(path))
@@ -171,16 +173,43 @@ pub fn check_files() -> List<Text> {
   marks_after_check()
 }
 
-pub fn build_a() -> Text { "a".repeat(1_000) }
-pub fn build_b() -> Text { build_a() + "new" }
+// The contents of a sample build. Each has 1,000 bytes, and only the last tells them apart.
+pub fn version(number: Int) -> Text { "{".".repeat(999)}{number}" }
+
+// Uploads the sample builds from 1 to `count`, and releases the last.
+pub fn add_versions(count: Int) {
+  for number in 1..=count {
+    expect upload_build("{number}", version(number)).status() == 201
+  }
+
+  expect release("{count}").status() == 200
+}
+
+// Adds a verified patch of 31 bytes between two sample builds, and returns its id.
+pub fn link(from: Int, to: Int) -> Text {
+  add_verified("{from}", "{to}", encode([:copy_from(0, 999), insert("{to}")]))
+}
+
+// Runs a scene with the builds "1" and "2", and no patch or release.
+pub fn with_two_builds(scene: fn()) {
+  with_server(() => {
+    _ = (upload_build("1", "hello"), upload_build("2", "hello world"))
+    scene()
+  })
+}
+
+// These are for those two builds.
+pub fn right_patch() -> List<u8> { encode([:copy_from(0, 5), insert(" world")]) }
+pub fn wrong_patch() -> List<u8> { encode([:copy_from(0, 5), insert(" wOrld")]) }
+
+pub fn build_a() -> List<u8> { noise(1_000) }
+pub fn build_b() -> List<u8> { concat([build_a(), "new"]) }
 pub fn patch_a_to_b() -> List<u8> { encode([:copy_from(0, 1_000), insert("new")]) }
 
 // Runs a scene in which "b" is released, and passes it the id of a verified patch from "a".
 pub fn with_a_and_b(scene: fn(Str)) {
   with_server(() => {
     _ = (upload_build("a", build_a()), upload_build("b", build_b()), release("b"))
-    id = upload_patch("a", "b", patch_a_to_b()).text_at("id")
-    expect status_after_test(id) == "verified"
-    scene(id)
+    scene(add_verified("a", "b", patch_a_to_b()))
   })
 }

@@ -2,11 +2,12 @@
 import json
 import tasks
 import server/scenarios {
-  becomes_true, consistently, power_loss, remove_file, start, wait, write_file,
+  becomes_true, consistently, remove_file, start, stored_rows, wait, write_file,
 }
 import ./patch_writing { encode, insert }
 import ./scenes {
-  builder, check_files, manager, marks, shift_of, upload_patch, with_data, deny_paths,
+  check_files, deny_paths, manager, marks, restart, shift_of, spoil_path, status_of, steps_for,
+  upload_patch, with_data,
 }
 
 with scenarios
@@ -31,26 +32,20 @@ fn with_old_data(scene: fn()) { with_data(old_data, scene) }
 
 fn comes_to_have(id: Str, shift: Int, time: Duration = 2s) -> Bool {
   becomes_true(time, () => {
-    expect builder().get("/patches/{id}").text_at("status") == "verified"
+    expect status_of(id) == "verified"
     shift_of(id) is not none
   }) and shift_of(id) == shift
 }
 
 fn stays_without_shift(id: Str) -> Bool { consistently(1m, () => shift_of(id) is none) }
 
-fn steps_with(free: Int) -> Text { scenes.steps_for("from=a&in_place=true&free_bytes={free}") }
-
-fn spoil(path: Str) {
-  var contents = scenarios.read_file_bytes(path) else panic("it's in the old data")
-  contents[contents.size - 1] ^= 1
-  write_file(path, contents)
-}
+fn steps_with(free: Int) -> Text { steps_for("from=a&in_place=true&free_bytes={free}") }
 
 test "each verified patch gets its shift, even if its builds are damaged" {
   with_old_data(() => {
     if each(false, true) {
       remove_file(a_file)
-      spoil(b_file)
+      spoil_path(b_file)
     }
 
     start([])
@@ -61,14 +56,11 @@ test "each verified patch gets its shift, even if its builds are damaged" {
 
 test "a damaged patch is marked, holds up no other, and gets its shift once it's mended" {
   with_old_data(() => {
-    if each(true, false) { spoil(a_to_b_file) } else { remove_file(a_to_b_file) }
+    if each(true, false) { spoil_path(a_to_b_file) } else { remove_file(a_to_b_file) }
     start([])
     expect comes_to_have(a_to_s, 900) and stays_without_shift(a_to_b) and marks() == [a_to_b]
 
-    if each(false, true) {
-      power_loss()
-      start([])
-    }
+    if each(false, true) { restart() }
 
     wait(1h)
     if each(true, false) {
@@ -101,17 +93,17 @@ test "a patch that's deleted before it has a shift leaves no job behind" {
     deny_paths([a_to_b_file])
     start([])
     wait(1s)
-    expect scenarios.stored_rows("kit_jobs").size == 1
+    expect stored_rows("kit_jobs").size == 1
     expect manager().delete("/patches/{a_to_b}").status() == 204
     wait(1m)
-    expect scenarios.stored_rows("kit_jobs").is_empty()
+    expect stored_rows("kit_jobs").is_empty()
   })
 }
 
 test "whatever fails, a patch whose new upload is acknowledged gets its shift" {
   set_time_limit(5m)
   with_old_data(() => {
-    spoil(a_to_b_file)
+    spoil_path(a_to_b_file)
     start([])
     reply = simulate(() => {
       sent = upload_patch("a", "b", patch_to_b())
@@ -127,12 +119,12 @@ test "whatever fails, a patch whose new upload is acknowledged gets its shift" {
 test "a patch gets its shift though its damaged copy is being read as it's uploaded again" {
   set_time_limit(5m)
   with_old_data(() => {
-    spoil(a_to_b_file)
+    spoil_path(a_to_b_file)
     deny_paths([a_to_b_file])  // This puts the job off until a known time.
     start([])
     wait(500ms)
     deny_paths([])
-    next_try = json.parse(scenarios.stored_rows("kit_jobs")[0].value).at("next_try_at").int()
+    next_try = json.parse(stored_rows("kit_jobs")[0].value).at("next_try_at").int()
     head_start = 4 * each(-2..=10)
     simulate(only: [], () => {
       _ = tasks.sleep(Moment.from_ms(next_try - head_start) - Clock.now())

@@ -1,33 +1,25 @@
 // A patch is only judged on the bytes that were uploaded, whatever has happened to the disk since.
-import server/scenarios {
-  anonymous, becomes_true, checkpoint, consistently, remove_file, wait, write_file,
-}
+import server/scenarios { becomes_true, checkpoint, consistently, wait, write_file }
 import ./patch_writing { encode, insert }
-import ./scenes { builder, file_name, overwrite, upload_build, upload_patch, with_server }
+import ./scenes {
+  file_name, get_file, lose_file, overwrite, right_patch, status_of, upload_patch, with_server,
+  with_two_builds, wrong_patch,
+}
 
 with scenarios
 
-fn add_patch(patch: [u8]) -> Text { upload_patch("1", "2", patch).text_at("id") }
-fn right_patch() -> List<u8> { encode([:copy_from(0, 5), insert(" world")]) }
-fn status(id: Str) -> Text { builder().get("/patches/{id}").text_at("status") }
-fn stays_pending(id: Str) -> Bool { consistently(5s, () => status(id) == "pending") }
-fn comes_to_be(id: Str, verdict: Str) -> Bool { becomes_true(5m, () => status(id) == verdict) }
-
-fn with_two_builds(scene: fn()) {
-  with_server(() => {
-    _ = (upload_build("1", "hello"), upload_build("2", "hello world"))
-    scene()
-  })
-}
+fn add_pending(patch: [u8]) -> Text { upload_patch("1", "2", patch).text_at("id") }
+fn stays_pending(id: Str) -> Bool { consistently(5s, () => status_of(id) == "pending") }
+fn comes_to_be(id: Str, verdict: Str) -> Bool { becomes_true(5m, () => status_of(id) == verdict) }
 
 test "no patch is judged against a damaged target, and the log names its file" {
   with_two_builds(() => {
     since = checkpoint()
     overwrite("builds", "2", each("XXXXo world", "hello worlX", "hello", "hello world!"))
-    right = add_patch(right_patch())
-    wrong = add_patch(encode([insert("XXXXo world")]))
+    right = add_pending(right_patch())
+    wrong = add_pending(encode([insert("XXXXo world")]))
     expect stays_pending(right) and stays_pending(wrong)
-    expect anonymous().get("/patches/{wrong}/file").status() == 404
+    expect get_file("patches", wrong).status() == 404
     expect since.was_logged(file_name("builds", "2"))
 
     overwrite("builds", "2", "hello world")
@@ -38,8 +30,8 @@ test "no patch is judged against a damaged target, and the log names its file" {
 test "no patch is judged against a damaged source" {
   with_two_builds(() => {
     overwrite("builds", "1", "world")
-    right = add_patch(right_patch())
-    wrong = add_patch(encode([insert("hello "), :copy_from(0, 5)]))
+    right = add_pending(right_patch())
+    wrong = add_pending(encode([insert("hello "), :copy_from(0, 5)]))
     expect stays_pending(right) and stays_pending(wrong)
 
     overwrite("builds", "1", "hello")
@@ -49,16 +41,15 @@ test "no patch is judged against a damaged source" {
 
 test "a wrong patch isn't verified because damage has made it right" {
   with_two_builds(() => {
-    remove_file("data/files/{file_name("builds", "1")}")  // This holds up the patch's test.
-    wrong_patch = encode([:copy_from(0, 5), insert(" wOrld")])
-    id = add_patch(wrong_patch)
+    lose_file("builds", "1")  // This holds up the patch's test.
+    id = add_pending(wrong_patch())
     expect stays_pending(id)
 
     overwrite("patches", id, right_patch())
     overwrite("builds", "1", "hello")
-    expect consistently(2m, () => status(id) == "pending")
+    expect consistently(2m, () => status_of(id) == "pending")
 
-    overwrite("patches", id, wrong_patch)
+    overwrite("patches", id, wrong_patch())
     expect comes_to_be(id, "rejected")
   })
 }

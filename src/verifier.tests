@@ -1,4 +1,5 @@
 import ./patch_writing { encode, insert }
+import ./sample_bytes { digest }
 
 type InMemory { patch: List<u8>, source: List<u8>, target: List<u8> }
 
@@ -17,8 +18,6 @@ fn flaw_of(patch: [u8], source: [u8], target: [u8], chunk: ChunkSize = 4) -> Fla
     find_flaw(Sizes { patch: patch.size, source: source.size, target: target.size }, chunk)
   }
 }
-
-fn digest(contents: [u8]) -> Text { codec.hex(sha256.sha256(contents)) }
 
 test "a file with any wrong byte is damaged, and gets no verdict" {
   files = InMemory { patch: encode([:copy_from(0, 2)]), source: "hi, you", target: "hi" }
