@@ -1,7 +1,7 @@
 import server/scenarios { anonymous, becomes_true, start, wait }
 import ./scenes {
-  add_versions, ask, builder, check_files, deny_paths, link, manager, refusal, shift_of, stall_path,
-  with_data, with_server, withdraw,
+  add_rotated_build, add_versions, ask, builder, check_files, deny_paths, link, manager, refusal,
+  shift_of, stall_path, upload_build, with_data, with_server, with_shifting_patch, withdraw,
 }
 
 with scenarios
@@ -42,6 +42,42 @@ test "the report is for release managers, and needs a target" {
   with_server(() => {
     expect anonymous().get("/report").status() == 401 and builder().get("/report").status() == 403
     expect refusal(manager().get("/report")) == "409 no_release"
+  })
+}
+
+fn full_downloads(options: Str) -> Text {
+  manager().get("/report?{options}").json_at("full_downloads")
+}
+
+test "the report lists who gets a full download with a given space and launcher" {
+  with_shifting_patch(_ => {
+    _ = upload_build("z", "z".repeat(1_000))
+    for options in ["free_bytes=67", "free_bytes=66&in_place=true", "free_bytes=0&in_place=true"] {
+      expect full_downloads(options)
+        == `[{"build":"a","reason":"not_enough_space"},{"build":"z","reason":"no_patches"}]`
+    }
+
+    for options in ["free_bytes=67&in_place=true", "free_bytes={1 << 56}", "in_place=true", ""] {
+      expect full_downloads(options) == `[{"build":"z","reason":"no_patches"}]`
+    }
+
+    for options in [
+      "free_bytes=-1",
+      "free_bytes=",
+      "free_bytes={(1 << 56) + 1}",
+      "in_place=maybe",
+    ] {
+      expect manager().get("/report?{options}").status() == 400
+    }
+  })
+}
+
+test "a larger patch that serves those with less space isn't unused, whatever space is asked about" {
+  with_shifting_patch(id => {
+    _ = add_rotated_build()
+    free = each("", "&free_bytes=0", "&free_bytes=130", "&free_bytes=9000")
+    report = manager().get("/report?to=s{free}&in_place={each(true, false)}")
+    expect report.int_at("unused_patches.size") == 1 and report.text_at("unused_patches.0.id") == id
   })
 }
 

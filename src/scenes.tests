@@ -213,3 +213,30 @@ pub fn with_a_and_b(scene: fn(Str)) {
     scene(add_verified("a", "b", patch_a_to_b()))
   })
 }
+
+pub fn shifted_build() -> List<u8> { concat([build_a()[..400], "0123456789", build_a()[400..]]) }
+
+// This makes that build from "a". It has 57 bytes, and a shift of 10.
+pub fn shifting_patch() -> List<u8> {
+  encode([:copy_from(0, 400), insert("0123456789"), :copy_from(400, 600)])
+}
+
+// Like `with_a_and_b`, but "b" is the shifted build.
+pub fn with_shifting_patch(scene: fn(Str)) {
+  with_server(() => {
+    _ = (upload_build("a", build_a()), upload_build("b", shifted_build()), release("b"))
+    scene(add_verified("a", "b", shifting_patch()))
+  })
+}
+
+// Adds the build "s", which is "a" with its first 100 bytes moved to the end. Returns the ids of
+// two patches that make it: a small one that copies those bytes, and a larger one that inserts
+// them.
+pub fn add_rotated_build() -> (Text, Text) {
+  a = build_a()
+  _ = upload_build("s", concat([a[100..], a[..100]]))
+  (
+    add_verified("a", "s", encode([:copy_from(100, 900), :copy_from(0, 100)])),
+    add_verified("a", "s", encode([:copy_from(100, 900), :insert(a[..100])])),
+  )
+}

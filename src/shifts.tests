@@ -4,10 +4,9 @@ import tasks
 import server/scenarios {
   becomes_true, consistently, remove_file, start, stored_rows, wait, write_file,
 }
-import ./patch_writing { encode, insert }
 import ./scenes {
-  check_files, deny_paths, manager, marks, restart, shift_of, spoil_path, status_of, steps_for,
-  upload_patch, with_data,
+  check_files, deny_paths, manager, marks, restart, shift_of, shifting_patch, spoil_path, status_of,
+  steps_for, upload_patch, with_data,
 }
 
 with scenarios
@@ -22,10 +21,6 @@ const rejected = "066481cb0218d89a91ad334810c9623b"
 const a_file = "data/files/066481cb013a3017bd4447c205b9d11d"
 const b_file = "data/files/066481cb014200f27c2e43724bfc5c9d"
 const a_to_b_file = "data/files/066481cb014db8bfc4ec4451a9b8707c"
-
-fn patch_to_b() -> List<u8> {
-  encode([:copy_from(0, 400), insert("0123456789"), :copy_from(400, 600)])
-}
 
 // The scene has to start the server.
 fn with_old_data(scene: fn()) { with_data(old_data, scene) }
@@ -64,9 +59,9 @@ test "a damaged patch is marked, holds up no other, and gets its shift once it's
 
     wait(1h)
     if each(true, false) {
-      expect upload_patch("a", "b", patch_to_b()).status() == 200
+      expect upload_patch("a", "b", shifting_patch()).status() == 200
     } else {
-      write_file(a_to_b_file, patch_to_b())
+      write_file(a_to_b_file, shifting_patch())
       _ = check_files()
     }
 
@@ -106,12 +101,15 @@ test "whatever fails, a patch whose new upload is acknowledged gets its shift" {
     spoil_path(a_to_b_file)
     start([])
     reply = simulate(() => {
-      sent = upload_patch("a", "b", patch_to_b())
+      sent = upload_patch("a", "b", shifting_patch())
       wait(1s)
       sent
     })
 
-    if reply.end is not :status(200) { expect upload_patch("a", "b", patch_to_b()).status() == 200 }
+    if reply.end is not :status(200) {
+      expect upload_patch("a", "b", shifting_patch()).status() == 200
+    }
+
     expect comes_to_have(a_to_b, 10, 5m) and comes_to_have(a_to_s, 900, 5m) and marks().is_empty()
   })
 }
@@ -128,7 +126,7 @@ test "a patch gets its shift though its damaged copy is being read as it's uploa
     head_start = 4 * each(-2..=10)
     simulate(only: [], () => {
       _ = tasks.sleep(Moment.from_ms(next_try - head_start) - Clock.now())
-      expect upload_patch("a", "b", patch_to_b()).status() == 200
+      expect upload_patch("a", "b", shifting_patch()).status() == 200
       wait(1s)
     })
 
