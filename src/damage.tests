@@ -4,8 +4,8 @@ import server/scenarios { anonymous, kill, start, wait }
 import ./patch_writing { encode }
 import ./scenes {
   ask, build_a, build_b, check_files, deny_reading, get_file, lose_file, lose_folder, manager,
-  marks, overwrite, patch_a_to_b, refusal, release, restart, spoil, status_after_test, status_of,
-  steps_for, upload_build, upload_patch, with_a_and_b, withdraw,
+  marks, overwrite, patch_a_to_b, refusal, reinstate, release, restart, spoil, status_after_test,
+  status_of, steps_for, upload_build, upload_patch, with_a_and_b, withdraw,
 }
 
 with scenarios
@@ -80,6 +80,16 @@ test "a download that's refused for another reason doesn't mention damage" {
     _ = withdraw("b")
     expect refusal(get_file("builds", "b")) == "410 withdrawn"
     expect refusal(get_file("patches", id)) == "410 withdrawn"
+  })
+}
+
+test "a check marks a withdrawn build, whose download says so once it's reinstated" {
+  with_a_and_b(_ => {
+    _ = withdraw("a")
+    spoil("builds", "a")
+    expect check_files() == ["a"] and refusal(get_file("builds", "a")) == "410 withdrawn"
+    expect reinstate("a").status() == 204
+    expect refusal(get_file("builds", "a")) == "410 damaged_file"
   })
 }
 

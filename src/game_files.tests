@@ -1,11 +1,11 @@
 import gzip
 import tasks
-import server/scenarios { Reply, count_files_containing, kill, start }
+import server/scenarios { Reply, anonymous, count_files_containing, kill, start }
 import ./patch_writing { encode, insert }
 import ./sample_bytes { digest }
 import ./scenes {
-  add_verified, builder, get_file, lose_file, lose_folder, manager, overwrite, restart,
-  upload_build, upload_patch, with_server,
+  add_verified, build_a, build_b, builder, get_file, lose_file, lose_folder, manager, overwrite,
+  patch_a_to_b, restart, upload_build, upload_patch, with_a_and_b, with_server,
 }
 
 with scenarios
@@ -189,5 +189,33 @@ test "when a patch is deleted as it's uploaded again, it has a file exactly if i
     }))
 
     expect count_files_containing("PAT1") == builder().get("/patches").int_at("patches.size")
+  })
+}
+
+test "an upload ignores an idempotency key" {
+  with_server(() => {
+    keyed = builder().with_header("idempotency-key", "k")
+    uploads = [("a", build_a()), ("b", build_b()), ("a", build_a()), ("a", build_b())]
+    expect uploads.map(
+      ((name, file)) => keyed.call_with_bytes("PUT", "/builds/{name}", file).status()
+    ) == [201, 201, 200, 409]
+  })
+}
+
+test "a download gives its file's size, digest and name, and heeds conditions and ranges" {
+  with_a_and_b(id => {
+    (url, file, size, name) = each(
+      ("/builds/b/file", build_b(), 1_003, "b.data"),
+      ("/patches/{id}/file", patch_a_to_b(), 33, "a-to-b.patch"),
+    )
+
+    head = anonymous().call("HEAD", url, "")
+    expect head.status() == 200 and head.bytes().is_empty()
+    expect head.header("content-length") == "{size}"
+    expect head.header("etag") == "\"{digest(file)}\""
+    expect head.header("content-disposition").contains("filename=\"{name}\"")
+
+    expect anonymous().with_header("if-none-match", head.header("etag")).get(url).status() == 304
+    expect anonymous().with_header("range", "bytes={size}-").get(url).status() == 416
   })
 }

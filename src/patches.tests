@@ -2,8 +2,9 @@ import tasks
 import server/scenarios { anonymous, wait }
 import ./patch_writing { encode, insert }
 import ./scenes {
-  add_verified, builder, get_file, manager, refusal, restart, right_patch, status_after_test,
-  upload_build, upload_patch, with_empty_build, with_two_builds, wrong_patch,
+  add_verified, builder, get_file, manager, patch_a_to_b, refusal, restart, right_patch,
+  status_after_test, upload_build, upload_patch, with_a_and_b, with_empty_build, with_two_builds,
+  wrong_patch,
 }
 
 with scenarios
@@ -27,6 +28,29 @@ test "a wrong patch is rejected with its flaw, and is never sent" {
     expect builder().get("/patches/{id}").text_at("flaw")
       == "the output differs from the target at byte 7"
     expect get_file("patches", id).status() == 404
+  })
+}
+
+test "each kind of malformed patch is rejected with its own flaw" {
+  with_a_and_b(_ => {
+    right = patch_a_to_b()
+    cases: List<(List<u8>, Text)> = [
+      (concat(["PAT2"]), "the patch doesn't start with PAT1"),
+      (concat(["PAT1X"]), "the instruction at byte 4 is neither a copy nor an insert"),
+      (right[..32], "the patch ends inside the instruction at byte 21"),
+      (encode([:copy_from(1, 1_000)]), "the copy at byte 4 reads past the end of the source"),
+      (
+        encode([:copy_from(0, 1_000), insert("new"), insert("x")]),
+        "the instruction at byte 33 writes past the end of the target",
+      ),
+      (right[..21], "the output has 1000 bytes, which is fewer than the target"),
+    ]
+
+    for (patch, flaw) in cases {
+      id = upload_patch("a", "b", patch).text_at("id")
+      expect status_after_test(id) == "rejected"
+      expect builder().get("/patches/{id}").text_at("flaw") == flaw
+    }
   })
 }
 
@@ -89,6 +113,28 @@ test "whatever fails, an acknowledged patch is kept, and gets the right verdict"
       if replies[i].end is :status(202) { expect id == replies[i].text_at("id") }
       expect status_after_test(id) == verdict
       expect builder().get("/patches/{id}").contains(`"shift_bytes":0`) == (verdict == "verified")
+    }
+  })
+}
+
+test "patches are listed in the order of their uploads, a page at a time" {
+  with_a_and_b(id => {
+    ids = [id] + ["second", "third"].map(patch => upload_patch("a", "b", patch).text_at("id"))
+    first = builder().get("/patches?limit=2")
+    expect first.int_at("patches.size") == 2
+    expect first.text_at("patches.0.id") == ids[0] and first.text_at("patches.1.id") == ids[1]
+
+    last = builder().get("/patches?limit=2&cursor={first.text_at("next")}")
+    expect last.int_at("patches.size") == 1 and last.text_at("patches.0.id") == ids[2]
+    expect last.json_at("next") == "null"
+  })
+}
+
+test "a page of builds or patches may have 1 to 1,000 of them" {
+  with_a_and_b(_ => {
+    for path in ["/builds", "/patches"] {
+      expect [0, 1, 1_000, 1_001].map(limit => builder().get("{path}?limit={limit}").status())
+        == [400, 200, 200, 400]
     }
   })
 }

@@ -5,7 +5,8 @@ import ./patch_writing { encode, insert }
 import ./sample_bytes { noise }
 import ./scenes {
   add_verified, ask, build_a, build_b, builder, check_files, get_file, manager, refusal, reinstate,
-  release, released, restart, spoil, steps_for, upload_build, with_data, with_server, withdraw,
+  release, released, restart, spoil, steps_for, upload_build, with_a_and_b, with_data, with_server,
+  withdraw,
 }
 
 with scenarios
@@ -48,6 +49,21 @@ test "nothing that makes a withdrawn build is sent until it's reinstated" {
     expect reinstate("2").status() == 204
     expect get_file("builds", "2").status() == 200
     expect get_file("patches", onto).status() == 200
+  })
+}
+
+test "only a stored build can be reinstated" {
+  with_a_and_b(_ => expect reinstate("c").status() == 404)
+}
+
+test "a release that repeats its idempotency key gets its first reply, and changes nothing" {
+  with_server(() => {
+    _ = (upload_build("a", build_a()), upload_build("b", build_b()))
+    keyed = manager().with_header("idempotency-key", "k")
+    expect keyed.put("/release", `{"build":"a"}`).status() == 200 and release("b").status() == 200
+
+    repeated = keyed.put("/release", `{"build":"a"}`)
+    expect repeated.status() == 200 and repeated.body == `{"build":"a"}` and released() == "b"
   })
 }
 

@@ -1,7 +1,9 @@
 import server/scenarios { anonymous, becomes_true, start, wait }
+import ./patch_writing { encode }
 import ./scenes {
-  add_rotated_build, add_versions, ask, builder, check_files, deny_paths, link, manager, refusal,
-  shift_of, stall_path, upload_build, with_data, with_server, with_shifting_patch, withdraw,
+  add_rotated_build, add_verified, add_versions, ask, build_a, build_b, builder, check_files,
+  deny_paths, link, manager, refusal, release, shift_of, stall_path, steps_for, upload_build,
+  with_data, with_server, with_shifting_patch, withdraw,
 }
 
 with scenarios
@@ -35,6 +37,20 @@ test "the report shows who a withdrawal has cut off" {
     expect report.int_at("unused_patches.size") == 1
       and report.text_at("unused_patches.0.id") == cut
     expect report.json_at("full_downloads") == `[{"build":"1","reason":"no_patches"}]`
+  })
+}
+
+test "a patch that's larger than its build is unused, and the report gives that as the reason" {
+  with_server(() => {
+    _ = (upload_build("a", build_a()), upload_build("b", build_b()), release("b"))
+    id = add_verified("a", "b", encode([:insert(build_b())]))
+    expect steps_for("from=a&free_bytes=9000") == "full b"
+
+    report = manager().get("/report")
+    expect report.json_at("unused_patches")
+      == `[{"id":"` + id + `","from":"a","to":"b","bytes":1016}]`
+    expect report.json_at("full_downloads") == `[{"build":"a","reason":"patches_are_larger"}]`
+    expect manager().get("/report?free_bytes=0").body == report.body
   })
 }
 
