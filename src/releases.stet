@@ -1,5 +1,4 @@
 // The routes by which release managers choose the build that players get, and withdraw bad ones.
-import error
 import json { Json }
 import server/http { Anyone, Request, Response, Staff }
 import server/verbs { Verbs }
@@ -39,7 +38,7 @@ fn add_withdrawal(caller: Staff<Text>, request: Request, name: BuildName) -> Res
 
 fn remove_withdrawal(caller: Staff<Text>, request: Request, name: BuildName) -> Response {
   database.write(request, caller, (state, _) => {
-    if not state.builds.update(name, build => build.is_withdrawn = false) { fail error.not_found() }
+    state.reinstate(name)
     http.empty(204)
   })
 }

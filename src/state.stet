@@ -1,100 +1,11 @@
-// The stored data, and the rules that every change to it follows.
+// The stored data, and the rules that every change to it follows. Each subject has a part.
+part state_builds, state_patches, state_releases, state_files, state_marks, state_refusals
+
 import error
 import server/saved_state { Tx }
 import server/store
 import ./access { builder_role, manager_role }
 import ./verifier { Flaw, Verdict }
-
-const name_characters = ascii_set_where(c => c.is_letter() or c.is_digit() or c is '.' | '-' | '_')
-
-// A name goes into URLs and file names as it is, so it can't be "..", or have anything to escape.
-pub type BuildName = Text
-  where 1 <= it.size <= 100 and it.bytes.skip(0, name_characters) == it.size and it[0] != '.',
-    "must be 1 to 100 letters, digits, dots, dashes or underscores, and not start with a dot"
-
-// `name` is its name on the disk.
-pub data GameFile { name: Text, size: Size, sha256: Text }
-
-pub data Build { file: GameFile, is_withdrawn: Bool = false }
-
-pub type Status = pending | verified | rejected(Flaw)
-
-pub type Patch {
-  pub readonly from: Text,
-  pub readonly to: Text,
-  pub readonly file: GameFile,
-  pub readonly status: Status = :pending,
-  pub readonly shift: Size? = none,  // An older version verified patches without one.
-}
-  claim @shift is none or @status is :verified
-
-pub Patch is store.Row
-
-pub fn Patch.new(from: Str, to: Str, file: GameFile) -> Patch { Patch { from, to, file } }
-
-// This is the only way to verify a patch, and package.stet lets only src/verification call it.
-pub fn Patch.record_test(edit self, verdict: Verdict) {
-  claim (@status is :verified)
-    == (old @status is :verified or (old @status is :pending and verdict is :passed(_)))
-
-  if @status is not :pending { return }
-  match verdict {
-    :passed(shift) => {
-      @status = :verified
-      @shift = shift
-    }
-    :flawed(flaw) => @status = :rejected(flaw)
-  }
-}
-
-pub fn Patch.lacks_shift(self) -> Bool { @status is :verified and @shift is none }
-
-// package.stet lets only src/shifts call this.
-pub fn Patch.record_shift(edit self, shift: Size) {
-  require @lacks_shift()
-
-  @shift = shift
-}
-
-// Whether a stored file is marked as damaged. `version` goes up whenever that changes, and whenever
-// the file is uploaded again.
-pub data Condition { is_damaged: Bool, version: Int }
-
-// A file, and the version that it had before someone opened it.
-pub type Look { pub readonly file: GameFile, pub readonly version: Int }
-
-pub data Finding { look: Look, is_damaged: Bool }
-
-pub data BuildIndexes { file: store.Index<Text> }
-
-BuildIndexes is store.Indexes<Text, Build> {
-  fn add_keys(edit self, _name: Text, build: Build) { @file.add(build.file.name) }
-}
-
-pub data PatchIndexes {
-  contents: store.Index<(Text, Text, Text)>,
-  file: store.Index<Text>,
-  file_without_shift: store.Index<Text>,
-}
-
-PatchIndexes is store.Indexes<Text, Patch> {
-  fn add_keys(edit self, _id: Text, patch: Patch) {
-    @contents.add_unique((patch.from, patch.to, patch.file.sha256))
-    @file.add(patch.file.name)
-    if patch.lacks_shift() { @file_without_shift.add(patch.file.name) }
-  }
-}
-
-// `replaced_at` is the State's revision when another build was released in its place.
-pub data EarlierRelease { replaced_at: Int }
-
-pub data EarlierReleaseIndexes { replaced_at: store.Index<Int> }
-
-EarlierReleaseIndexes is store.Indexes<Text, EarlierRelease> {
-  fn add_keys(edit self, _name: Text, earlier: EarlierRelease) {
-    @replaced_at.add(earlier.replaced_at)
-  }
-}
 
 pub type State {
   pub builds: store.Table<Text, Build, store.InMemory, BuildIndexes> = store.Table(),   // by name
@@ -114,235 +25,6 @@ pub type State {
 }
 
 pub State is store.Tables
-
-pub fn no_such_build() -> error.Error { error.not_found("no build has that name") }
-
-pub fn withdrawn_build() -> error.Error {
-  error.new(410, "that build is withdrawn", code: "withdrawn")
-}
-
-pub fn damaged_file() -> error.Error {
-  error.new(410, "the stored file is damaged", code: "damaged_file")
-}
-
-// Fails unless players may have this build.
-pub fn State.available_build(self, name: Str) -> Build {
-  claim succeeds == (@builds.row(name)?.is_withdrawn == false)
-  claim if succeeds { @builds.row(name) == result }
-
-  build = @builds.get(name) else fail no_such_build()
-  if build.is_withdrawn { fail withdrawn_build() }
-  build
-}
-
-// Fails unless players may have this patch.
-pub fn State.offered_patch(self, id: Str) -> Patch {
-  claim succeeds
-    == (@patches.row(id) is some(stored)
-      and stored.status is :verified
-      and @builds.row(stored.to)?.is_withdrawn == false)
-  claim if succeeds { @patches.row(id) == result }
-
-  patch = error.found(@patches.get(id))
-  if patch.status is not :verified { fail error.not_found() }
-  _ = @available_build(patch.to)
-  patch
-}
-
-// An earlier release's place in the order, or none if this build isn't one.
-spec fn State.place_of(self, name: Str) -> Int? { @earlier_releases.row(name)?.replaced_at }
-
-// Whether this is an earlier release that isn't withdrawn.
-spec fn State.can_go_back_to(self, name: Str) -> Bool {
-  @place_of(name) is not none and @builds.row(name)?.is_withdrawn == false
-}
-
-// Each earlier release has a place of its own, before the one that the release would get.
-spec fn State.has_sound_order(self) -> Bool {
-  every name: Text {
-    if @place_of(name) is some(place) {
-      @release != name
-        and @release is not none
-        and place < @revision
-        and every other: Text { other == name or @place_of(other) != place }
-    }
-  }
-}
-
-// This covers data from before the order was kept, as well as a new server's.
-pub proof fn empty_order_is_sound(state: State) {
-  claim if every name: Text { state.place_of(name) is none } { state.has_sound_order() }
-}
-
-// Fails unless players may have this build. Only `PUT /release` may call this, as main.stet claims.
-pub fn State.release_build(edit self, name: Str) {
-  claim succeeds == (@builds.row(name)?.is_withdrawn == false)
-
-  // The release that it replaces becomes the latest earlier one, and the rest keep their places.
-  claim if succeeds {
-    @release == name and @place_of(name) is none and every other: Text {
-      if other != name {
-        @place_of(other)
-          == if old @release == other { @revision } else { (old self).place_of(other) }
-      }
-    }
-  }
-
-  _ = @available_build(name)
-  if @release is some(replaced) {
-    @earlier_releases.put(replaced, EarlierRelease { replaced_at: @revision })
-  }
-
-  @earlier_releases.remove(name)
-  @release = name
-}
-
-// If this is the release, the one before takes its place in the same change.
-pub fn State.withdraw(edit self, name: Str) {
-  claim succeeds == ((old @builds).row(name) is not none)
-  claim if succeeds { @builds.row(name)?.is_withdrawn == true }
-  claim @builds.differs_only_at(old @builds, name)
-  claim if old @release != name {
-    @release == old @release and identical(@earlier_releases, old @earlier_releases)
-  }
-
-  // Nothing joins the order, or moves in it.
-  claim every other: Text {
-    @place_of(other) is none or @place_of(other) == (old self).place_of(other)
-  }
-
-  // Players keep a release if there's one to go back to, and never get a build that wasn't one.
-  claim every other: Text {
-    if (old self).can_go_back_to(other) and other != name and old @release is not none {
-      @release is not none
-    }
-  }
-
-  claim if @release != old @release and @release is some(next) { (old self).can_go_back_to(next) }
-
-  // It's the latest of those. What came before it keeps its place, and what came after has left.
-  claim if @release != old @release
-      and @release is some(next)
-      and (old self).place_of(next) is some(reached) {
-    @place_of(next) is none and every other: Text {
-      if (old self).place_of(other) is some(place) {
-        (if place < reached { @place_of(other) == place })
-          and (if place > reached {
-            @place_of(other) is none and @builds.row(other)?.is_withdrawn != false
-          })
-      }
-    }
-  }
-
-  if not @builds.update(name, build => build.is_withdrawn = true) { fail error.not_found() }
-  if @release == name { @go_back() }
-}
-
-// Releases the latest earlier release that isn't withdrawn, and forgets any that it passes over.
-fn State.go_back(edit self) {
-  @release = none
-  latest_first = @earlier_releases.all_by(it => it.replaced_at).reversed().keys()
-  for done, name in latest_first {
-    invariant every i in 0..done { not @is_available(latest_first[i]) }
-    invariant every other: Text {
-      @earlier_releases.row(other)
-        == if latest_first[..done].has(other) { none } else { (old @earlier_releases).row(other) }
-    }
-
-    @earlier_releases.remove(name)
-    if @is_available(name) {
-      @release = name
-      return
-    }
-  }
-}
-
-// Whether a build or a patch has its bytes in this file.
-pub fn State.holds_file(self, name: Str) -> Bool {
-  @builds.count_by(it => it.file, name) > 0 or @patches.count_by(it => it.file, name) > 0
-}
-
-// Lists a file for removal, unless a row holds it.
-pub fn State.let_go_of_file(edit self, name: Str, now: Moment) {
-  if @holds_file(name) { return }
-  @loose_files.put(name, now)
-  @conditions.remove(name)
-}
-
-pub spec fn State.has_mark(self, file: GameFile) -> Bool {
-  @conditions.row(file.name) is some(condition) and condition.is_damaged
-}
-
-pub fn State.is_marked(self, file: GameFile) -> Bool {
-  claim result == @has_mark(file)
-
-  @conditions.get(file.name)?.is_damaged else false
-}
-
-fn State.version_of(self, file: GameFile) -> Int { @conditions.get(file.name)?.version else 0 }
-
-pub fn State.look_at(self, file: GameFile) -> Look {
-  claim result.file == file and result.version == @version_of(file)
-
-  Look { file, version: @version_of(file) }
-}
-
-// Fails if the file is marked.
-pub fn State.look_for_download(self, file: GameFile) -> Look {
-  if @is_marked(file) { fail damaged_file() }
-  @look_at(file)
-}
-
-// Marks a file or clears its mark, unless something newer is known of it.
-pub fn State.record_finding(edit self, finding: Finding) {
-  // What was found in an old copy says nothing about the one that has replaced it.
-  claim if finding.look.version < (old self).version_of(finding.look.file) {
-    identical(self, old self)
-  }
-
-  claim if finding.look.version == (old self).version_of(finding.look.file)
-      and (old self).holds_file(finding.look.file.name) {
-    @has_mark(finding.look.file) == finding.is_damaged
-  }
-
-  claim @conditions.differs_only_at(old @conditions, finding.look.file.name)
-
-  file = finding.look.file
-  if finding.look.version == @version_of(file) and finding.is_damaged != @is_marked(file) {
-    @set_condition(file, finding.is_damaged)
-  }
-}
-
-// Call this once a new copy has taken the file's place.
-pub fn State.record_renewal(edit self, file: GameFile) {
-  // It has no mark, and every look that has begun is out of date.
-  claim if (old self).holds_file(file.name) {
-    not @has_mark(file) and @version_of(file) > (old self).version_of(file)
-  }
-
-  claim @conditions.differs_only_at(old @conditions, file.name)
-
-  @set_condition(file, is_damaged: false)
-}
-
-fn State.set_condition(edit self, file: GameFile, is_damaged: Bool) {
-  if not @holds_file(file.name) { return }  // Its patch has been deleted.
-  @conditions.put(file.name, Condition { is_damaged, version: @version_of(file) + 1 })
-}
-
-// No file that's listed for removal has the bytes of a build or a patch.
-spec fn State.keeps_its_files(self) -> Bool {
-  every key: Text {
-    (if @builds.row(key) is some(build) { @loose_files.row(build.file.name) is none })
-      and (if @patches.row(key) is some(patch) { @loose_files.row(patch.file.name) is none })
-  }
-}
-
-pub proof fn new_state_keeps_its_files() { claim State {}.keeps_its_files() }
-
-fn State.is_available(self, name: Str) -> Bool { @builds.get(name)?.is_withdrawn == false }
-
-fn State.has_sound_release(self) -> Bool { @is_available(@release else return true) }
 
 pub const database = saved_state.Database<State>.new()
 
