@@ -17,3 +17,20 @@ BuildIndexes is store.Indexes<Text, Build> {
 }
 
 fn State.is_available(self, name: Str) -> Bool { @builds.get(name)?.is_withdrawn == false }
+
+inline fn enforce_build_rules(before: State, after: State, edit tx: Tx) {
+  // Players have these bytes installed, and patches were tested against them.
+  builds_are_fixed = after.builds.all_changes(before.builds, (_, old_build, new_build) => {
+    old_build is none or new_build?.file == old_build?.file
+  })
+
+  kept_builds = tx.keeps_rule("a build's file is never replaced or removed", builds_are_fixed)
+  proved require kept_builds
+
+  // An older version stored empty builds, and those stay.
+  kept_contents = tx.keeps_rule(
+    "a new build isn't empty",
+    after.builds.all_new_values(before.builds, build => build.file.size, size => size > 0),
+  )
+  proved require kept_contents
+}

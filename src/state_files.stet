@@ -25,3 +25,36 @@ spec fn State.keeps_its_files(self) -> Bool {
 }
 
 pub proof fn new_state_keeps_its_files() { claim State {}.keeps_its_files() }
+
+inline fn enforce_file_rules(before: State, after: State, edit tx: Tx) {
+  // A loose file gets removed, so a row that takes a file has to take it off that list.
+  kept_files = tx.keeps_rule(
+    "a new row's file isn't loose",
+    after.builds.all_new_values(
+      before.builds,
+      build => build.file.name,
+      name => not after.loose_files.has(name),
+    )
+      and after.patches.all_new_values(
+        before.patches,
+        patch => patch.file.name,
+        name => not after.loose_files.has(name),
+      ),
+  )
+  proved require kept_files
+
+  kept_held_files = tx.keeps_rule(
+    "a file that a row holds is never listed as loose",
+    after.loose_files.all_changes(
+      before.loose_files,
+      (name, _, since) => since is none or not after.holds_file(name),
+    ),
+  )
+  proved require kept_held_files
+
+  // Those two rules look only at what changed. Together they cover every row, which is only
+  // proved. The `if` leaves out the tests that break a rule on purpose, and no route or job.
+  if not tx.skips_proof {
+    proved require if before.keeps_its_files() { after.keeps_its_files() }
+  }
+}

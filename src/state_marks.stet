@@ -1,4 +1,4 @@
-// The marks on damaged files.
+// The marks on damaged files, and the rule for the checks that find them.
 part of state
 
 // Whether a stored file is marked as damaged. `version` goes up whenever that changes, and whenever
@@ -63,4 +63,22 @@ pub fn State.record_renewal(edit self, file: GameFile) {
 fn State.set_condition(edit self, file: GameFile, is_damaged: Bool) {
   if not @holds_file(file.name) { return }  // Its patch has been deleted.
   @conditions.put(file.name, Condition { is_damaged, version: @version_of(file) + 1 })
+}
+
+inline fn enforce_mark_rules(before: State, after: State, edit tx: Tx) {
+  // A finding is taken to be current if it has the file's version, so none may come round again.
+  kept_versions = tx.keeps_rule(
+    "a stored file's condition only changes to a higher version",
+    after.conditions.all_changes(before.conditions, (name, old_condition, new_condition) => {
+      condition = new_condition else return not after.holds_file(name)
+      condition.version > (old_condition?.version else 0)
+    }),
+  )
+  proved require kept_versions
+
+  kept_queued_check = tx.keeps_rule(
+    "checking doesn't stop while another check is queued",
+    after.is_checking or not (before.is_checking and before.is_check_queued),
+  )
+  proved require kept_queued_check
 }

@@ -53,3 +53,34 @@ PatchIndexes is store.Indexes<Text, Patch> {
     if patch.lacks_shift() { @file_without_shift.add(patch.file.name) }
   }
 }
+
+inline fn enforce_patch_rules(before: State, after: State, edit tx: Tx) {
+  patches_are_sound = after.patches.all_changes(before.patches, (_, old_patch, new_patch) => {
+    patch = new_patch else return true
+    was = old_patch
+      else return patch.status is :pending
+        and after.builds.has(patch.from)
+        and after.builds.has(patch.to)
+
+    (was.status is :pending or patch.status == was.status)
+      and (patch.from, patch.to, patch.file) == (was.from, was.to, was.file)
+  })
+
+  kept_patches = tx.keeps_rule(
+    "a patch starts untested between stored builds, and only its verdict and its shift are added",
+    patches_are_sound,
+  )
+  proved require kept_patches
+
+  shifts_are_fixed = after.patches.all_changes(before.patches, (_, old_patch, new_patch) => {
+    patch = new_patch else return true
+    if old_patch?.shift is some(shift) { return patch.shift == shift }
+    (patch.shift is not none) == (patch.status is :verified)
+  })
+
+  kept_shifts = tx.keeps_rule(
+    "a patch gets a shift exactly if it's verified, and that never changes",
+    shifts_are_fixed,
+  )
+  proved require kept_shifts
+}

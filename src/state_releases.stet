@@ -131,3 +131,49 @@ pub fn State.reinstate(edit self, name: Str) {
 
   if not @builds.update(name, build => build.is_withdrawn = false) { fail error.not_found() }
 }
+
+inline fn enforce_release_rules(before: State, after: State, edit tx: Tx) {
+  kept_release = tx.keeps_rule(
+    "the release is a stored build that isn't withdrawn",
+    after.has_sound_release() or not before.has_sound_release(),
+  )
+  proved require kept_release
+
+  // A release's place in the order is the revision at which it was replaced, so it joins at the
+  // end.
+  order_is_kept = after.earlier_releases.all_changes(
+    before.earlier_releases,
+    (name, _, new_row) => {
+      earlier = new_row else return after.release == name or not after.is_available(name)
+      before.release == name and earlier.replaced_at == before.revision
+    },
+  )
+
+  kept_order = tx.keeps_rule(
+    "only the release joins the earlier ones, and one leaves only if it's released or withdrawn",
+    order_is_kept,
+  )
+  proved require kept_order
+
+  withdraws_release =
+    before.release is some(was) and before.is_available(was) and not after.is_available(was)
+  kept_way_back = tx.keeps_rule(
+    "withdrawing the release makes no build the release but an earlier one",
+    not withdraws_release
+      or (after.release is none)
+      or (after.release is some(next) and before.earlier_releases.has(next)),
+  )
+  proved require kept_way_back
+
+  kept_a_release = tx.keeps_rule(
+    "the release only ends when no earlier one is left",
+    before.release is none or after.release is not none or after.earlier_releases.size() == 0,
+  )
+  proved require kept_a_release
+
+  // This is about every row, so it's only proved, and never runs. The `if` leaves out the tests
+  // that break a rule on purpose. package.stet lets no route or job skip its proof.
+  if not tx.skips_proof {
+    proved require if before.has_sound_order() { after.has_sound_order() }
+  }
+}
