@@ -162,7 +162,9 @@ fn try_each(files: [GameFile], earlier_tries: Tries) -> Outcome {
 fn save<Job>(edit state: State, edit tx: Tx, _job: Job, outcome: Outcome) {
   for finding in outcome.findings {
     state.record_finding(finding)
-    shifts.request_if_mended(state, edit tx, finding.look.file)
+    if not finding.is_damaged {
+      shifts.request_for_sound_file(state, edit tx, finding.look.file)
+    }
   }
 
   if outcome.next is some(name) { Batches {}.add(edit tx, "", name) }

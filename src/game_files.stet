@@ -91,7 +91,7 @@ fn Folder.renew(self, stored: GameFile, fresh: GameFile) fails error.Error {
   database.change(rules.no_caller(), (state, tx) => {
     tx.allow_when_full()
     state.record_renewal(stored)
-    shifts.request_if_mended(state, edit tx, stored)
+    shifts.request_for_sound_file(state, edit tx, stored)
   })
 }
 

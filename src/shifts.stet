@@ -2,13 +2,15 @@
 //
 // Each start adds a job for every such patch. A marked patch has none, and gets one when its mark
 // is cleared.
+import io
 import server/http
 import server/jobs
 import server/rules
 import server/saved_state { Database, Tx }
-import ./state { database, GameFile, State }
-import ./verification
-import ./verifier
+import ./game_files
+import ./patch_jobs { Looks }
+import ./state { database, GameFile, State, damaged_file }
+import ./verifier { FileRole, PatchFiles }
 
 // A job holds a patch's id, which is also its owner. New patches have their own queue, so they
 // don't wait for these.
@@ -17,9 +19,7 @@ Measurements is jobs.Queue { name = "shifts" }
 
 pub fn run_in_background(edit router: http.Router<Text>) {
   router.background(request_all)
-  router.background(
-    () => Measurements {}.run(database, :exact, measure, save, verification.options)
-  )
+  router.background(() => Measurements {}.run(database, :exact, measure, save, patch_jobs.options))
 }
 
 fn request_all() {
@@ -31,8 +31,9 @@ fn request_all() {
   }
 }
 
-// Call this in any change that may have cleared a file's mark, or found it readable again.
-pub fn request_if_mended(state: State, edit tx: Tx, file: GameFile) {
+// Call this in the change that records a file as sound. If it's a patch that lacks its shift, its
+// job is then tried at once, whether it was marked or only unreadable before.
+pub fn request_for_sound_file(state: State, edit tx: Tx, file: GameFile) {
   for id in state.patches.all_with_key(it => it.file_without_shift, file.name).keys() {
     request(state, edit tx, id)
   }
@@ -65,19 +66,35 @@ fn measure(job: jobs.Job<Text>) -> Size? {
       and state.builds.row(patch.to)?.file.size == given.target
   }
 
-  (look, sizes) = {
+  looks = {
     state = database.state()
     if not is_due(state, job.value) { return none }
-    patch = state.patches.get(job.value) else panic("a patch that's due is stored")
-    source = state.builds.get(patch.from) else panic("a patch's builds are stored")
-    target = state.builds.get(patch.to) else panic("a patch's builds are stored")
-    (
-      state.look_at(patch.file),
-      verifier.Sizes { patch: patch.file.size, source: source.file.size, target: target.file.size },
-    )
+    patch_jobs.look_at_files(state, job.value) else panic("a patch that's due is stored")
   }
 
-  verification.measure_file(look, sizes)
+  measure_file(looks)
+}
+
+type OpenPatch { file: io.File }
+
+OpenPatch is PatchFiles {
+  fn read(self, role: FileRole, at: Size, count: Size) -> PatchFiles.read {
+    if role is not :patch { panic("a shift is worked out from the patch alone") }
+    patch_jobs.read_part(@file, at, count)
+  }
+}
+
+// Returns the shift of a patch that's already verified. Marks its file and fails, if it's damaged.
+fn measure_file(looks: Looks) -> Size {
+  patch = looks.patch
+  shift = with PatchFiles = OpenPatch { file: game_files.open(patch) } {
+    verifier.measure_shift(looks.sizes(), patch.file.sha256) catch verifier.Damaged(_) {
+      game_files.mark_damaged(patch)
+      fail damaged_file()
+    }
+  }
+
+  shift else panic("a verified patch has no invalid instruction")
 }
 
 fn save(edit state: State, edit _tx: Tx, patch_id: Str, measured: Size?) {

@@ -1,12 +1,12 @@
 // The job that tests each uploaded patch against the stored builds.
 import error
 import io
-import tasks
 import server/http
 import server/jobs
 import server/saved_state { Database, Tx }
 import ./game_files
-import ./state { database, Look, State, damaged_file }
+import ./patch_jobs { Looks }
+import ./state { database, State, damaged_file }
 import ./verifier { FileRole, PatchFiles, Verdict }
 
 // A job holds a patch's id.
@@ -16,26 +16,8 @@ Verifications is jobs.Queue { name = "verifications" }
 // Call this in the change that saves the patch, so that a crash can't leave it untested.
 pub fn request(edit tx: Tx, patch_id: Str) { Verifications {}.add(edit tx, tx.user_id, patch_id) }
 
-// The time that a test takes grows with its files. It only fails if one of them can't be read or
-// is damaged, so it's tried until an operator has mended that.
-pub const options: jobs.Options = jobs.Options {
-  give_up: :not_ever,
-  max_concurrent: 4,
-  try_timeout: forever,
-  limits: tasks.Limits { cpu: :total(forever) },
-}
-
 pub fn run_in_background(edit router: http.Router<Text>) {
-  router.background(() => Verifications {}.run(database, :exact, verify, save, options))
-}
-
-fn read_part(file: io.File, at: Size, count: Size) -> PatchFiles.read {
-  if not tasks.yield_now() {
-    return :failed(error.stopped("the test of a patch was canceled"))
-  }
-
-  bytes = file.read_exact(at, count) catch e { return :failed(e.error()) }
-  :ok(bytes else return :failed(error.other("a stored file has become shorter")))
+  router.background(() => Verifications {}.run(database, :exact, verify, save, patch_jobs.options))
 }
 
 type OpenFiles { patch: io.File, source: io.File, target: io.File }
@@ -43,9 +25,9 @@ type OpenFiles { patch: io.File, source: io.File, target: io.File }
 OpenFiles is PatchFiles {
   fn read(self, role: FileRole, at: Size, count: Size) -> PatchFiles.read {
     match role {
-      :patch => read_part(@patch, at, count)
-      :source => read_part(@source, at, count)
-      :target => read_part(@target, at, count)
+      :patch => patch_jobs.read_part(@patch, at, count)
+      :source => patch_jobs.read_part(@source, at, count)
+      :target => patch_jobs.read_part(@target, at, count)
     }
   }
 }
@@ -78,26 +60,12 @@ fn verify(job: jobs.Job<Text>) -> Outcome {
       and (sizes.target, digests.target) == (target.file.size, target.file.sha256)
   }
 
-  (patch, source, target) = {
-    state = database.state()
-    row = state.patches.get(job.value) else return :patch_was_deleted
-    (
-      state.look_at(row.file),
-      state.look_at(state.builds.get(row.from)?.file else panic("a patch's builds are stored")),
-      state.look_at(state.builds.get(row.to)?.file else panic("a patch's builds are stored")),
-    )
-  }
-
-  :tested(judge_files(patch, source, target))
+  looks = patch_jobs.look_at_files(database.state(), job.value) else return :patch_was_deleted
+  :tested(judge_files(looks))
 }
 
-fn judge_files(patch: Look, source: Look, target: Look) -> Verdict {
-  sizes = verifier.Sizes {
-    patch: patch.file.size,
-    source: source.file.size,
-    target: target.file.size,
-  }
-
+fn judge_files(looks: Looks) -> Verdict {
+  Looks { patch, source, target } = looks
   digests = verifier.Digests {
     patch: patch.file.sha256,
     source: source.file.sha256,
@@ -111,7 +79,7 @@ fn judge_files(patch: Look, source: Look, target: Look) -> Verdict {
   }
 
   files.fail_if_changed(() => with PatchFiles = files {
-    verifier.judge(sizes, digests) catch verifier.Damaged { file } {
+    verifier.judge(looks.sizes(), digests) catch verifier.Damaged { file } {
       game_files.mark_damaged(match file {
         :patch => patch
         :source => source
@@ -146,25 +114,4 @@ fn save(edit state: State, edit _tx: Tx, patch_id: Str, outcome: Outcome) {
 
   :tested(verdict) = outcome else return
   _ = state.patches.update(patch_id, patch => patch.record_test(verdict))
-}
-
-type OpenPatch { file: io.File }
-
-OpenPatch is PatchFiles {
-  fn read(self, role: FileRole, at: Size, count: Size) -> PatchFiles.read {
-    if role is not :patch { panic("a shift is worked out from the patch alone") }
-    read_part(@file, at, count)
-  }
-}
-
-// Returns the shift of a patch that's already verified. Marks its file and fails, if it's damaged.
-pub fn measure_file(patch: Look, sizes: verifier.Sizes) -> Size {
-  shift = with PatchFiles = OpenPatch { file: game_files.open(patch) } {
-    verifier.measure_shift(sizes, patch.file.sha256) catch verifier.Damaged(_) {
-      game_files.mark_damaged(patch)
-      fail damaged_file()
-    }
-  }
-
-  shift else panic("a verified patch has no invalid instruction")
 }
