@@ -9,9 +9,9 @@ limits src/main.stet
   only src/verification may use src/state.Patch.record_test
   only src/shifts may use src/state.Patch.record_shift
   only src/catalog_cache may use src/catalog.Catalog.of
-  only src/main, src/game_files may use files except files.read
-  only src/game_files, src/shifts, src/verification may use src/game_files.open, src/game_files.mark_damaged
-  only src/game_files may use src/state.State.record_renewal
-  only src/checks, src/game_files may use src/state.State.record_finding
-  only src/game_files may use http.any_write_in_read
+  only src/main, src/game_files, src/uploads may use files except files.read
+  only src/damage, src/downloads, src/shifts, src/verification may use src/damage.open, src/damage.mark
+  only src/uploads may use src/state.State.record_renewal
+  only src/checks, src/damage may use src/state.State.record_finding
+  only src/downloads may use http.any_write_in_read
   nobody may use saved_state.Tx.skip_proof

@@ -4,14 +4,15 @@ import json { Json }
 import server/http { Anyone, Created, Reply, Request, SignedIn }
 import server/saved_state { Database }
 import server/verbs { Verbs }
+import ./downloads
 import ./state { database, Build, BuildName, State }
-import ./game_files { Saved }
+import ./uploads { Saved }
 
 pub fn add_routes(edit router: http.Router<Text>) {
   router.read("GET /builds", list)
   router.read("GET /builds/:name", show)
   router.stream_with_access("GET /builds/:name/file", download)
-  router.with(game_files.upload_options, group => group.write_stream("PUT /builds/:name", upload))
+  router.with(uploads.options, group => group.write_stream("PUT /builds/:name", upload))
 }
 
 data BuildView is Json { name: Text, bytes: Int, sha256: Text, is_withdrawn: Bool }
@@ -44,7 +45,7 @@ fn show(_: SignedIn<Text>, name: BuildName) -> BuildView {
 
 fn download(_: Anyone<http.NoLimit>, edit out: http.Stream, name: BuildName, request: Request) {
   // What's sent is the file of the build that was asked for, and it isn't withdrawn or marked.
-  claim before game_files.send(_, sent, _, _) {
+  claim before downloads.send(_, sent, _, _) {
     last Database<State>.state(_) returned state
       and state.builds.row(name) == Build { file: sent.file, is_withdrawn: false }
       and not state.has_mark(sent.file)
@@ -55,12 +56,12 @@ fn download(_: Anyone<http.NoLimit>, edit out: http.Stream, name: BuildName, req
     state.look_for_download(state.available_build(name).file)
   }
 
-  game_files.send(request, look, "{name}.data", edit out)
+  downloads.send(request, look, "{name}.data", edit out)
 }
 
 // Sending the same bytes again succeeds, so a build machine can retry without harm.
 fn upload(caller: SignedIn<Text>, edit out: http.Stream, name: BuildName, request: Request) {
-  game_files.receive(caller, request, edit out, (state, _, file) => {
+  uploads.receive(caller, request, edit out, (state, _, file) => {
     if state.builds.get(name) is some(stored) {
       if stored.file.sha256 != file.sha256 {
         fail error.conflict("a different build has that name", code: "build_differs")

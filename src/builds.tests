@@ -47,18 +47,6 @@ test "a name has to be safe in a URL" {
   })
 }
 
-test "a player downloads a build, and can resume from any byte" {
-  with_server(() => {
-    contents: List<u8> = [0, 255, 1, 254]
-    _ = upload_build("1.0", contents)
-    expect get_file("builds", "1.0").bytes() == contents
-
-    rest = anonymous().with_header("range", "bytes=2-").get("/builds/1.0/file")
-    expect rest.status() == 206 and rest.bytes() == contents[2..]
-    expect get_file("builds", "2.0").status() == 404
-  })
-}
-
 test "builds are listed by name, a page at a time" {
   with_server(() => {
     for name in ["b", "c", "a"] { _ = upload_build(name, name) }

@@ -10,7 +10,7 @@ import server/http { Accepted, Request, Staff }
 import server/jobs
 import server/saved_state { Tx }
 import server/verbs { Verbs }
-import ./game_files
+import ./damage
 import ./shifts
 import ./state { database, Finding, GameFile, State }
 
@@ -137,7 +137,7 @@ fn try_each(files: [GameFile], earlier_tries: Tries) -> Outcome {
   for file in files {
     if not tasks.yield_now() { fail error.stopped("the check was canceled") }
     look = database.state().look_at(file)
-    finding = game_files.inspect(look) catch e {
+    finding = damage.inspect(look) catch e {
       if tasks.is_canceled() { fail e.no_effect_error() }
       if not is_last_try or e.reason.is_transient() {
         if is_last_try and unread.is_empty() { Log.line("the check is waiting for a file: {e}") }

@@ -14,6 +14,7 @@ import ./builds
 import ./catalog { Catalog }
 import ./catalog_cache
 import ./checks
+import ./downloads
 import ./game_files
 import ./patches
 import ./players
@@ -21,6 +22,7 @@ import ./releases
 import ./report
 import ./shifts
 import ./state { database, State }
+import ./uploads
 import ./verification
 
 // Apart from the store, only an upload writes a file, and only a loose or temporary one is removed.
@@ -33,12 +35,12 @@ claim never uses files except [
   io.sync,
   file_changes.remove_temps,
   game_files.Folder.discard,
-  game_files.Folder.renew,
-  game_files.write_body,
+  uploads.renew,
+  uploads.write_body,
 ]
 
 // Only the two routes that claim to check a file first may send one.
-claim never uses game_files.send except [builds.download, patches.download]
+claim never uses downloads.send except [builds.download, patches.download]
 
 // A build that has never been the release only becomes it at a manager's request.
 claim never uses State.release_build except [releases.set_release]

@@ -5,8 +5,10 @@ import server/http { Accepted, Anyone, Reply, Request, SignedIn, Staff }
 import server/saved_state { Database }
 import server/verbs { Verbs }
 import ./builds { PageQuery }
+import ./downloads
+import ./game_files
 import ./state { database, BuildName, Patch, State }
-import ./game_files { Saved }
+import ./uploads { Saved }
 import ./verification
 
 pub fn add_routes(edit router: http.Router<Text>) {
@@ -14,7 +16,7 @@ pub fn add_routes(edit router: http.Router<Text>) {
   router.read("GET /patches/:id", show)
   router.write("DELETE /patches/:id", delete)
   router.stream_with_access("GET /patches/:id/file", download)
-  router.with(game_files.upload_options, group => group.write_stream("POST /patches", upload))
+  router.with(uploads.options, group => group.write_stream("POST /patches", upload))
 }
 
 data PatchView is Json {
@@ -64,7 +66,7 @@ fn show(_: SignedIn<Text>, id: Str) -> PatchView {
 
 fn download(_: Anyone<http.NoLimit>, edit out: http.Stream, id: Str, request: Request) {
   // What's sent is the file of the patch that was asked for, and players may have it.
-  claim before game_files.send(_, sent, _, _) {
+  claim before downloads.send(_, sent, _, _) {
     last Database<State>.state(_) returned state
       and state.patches.row(id) is some(stored)
       and stored.file == sent.file
@@ -79,7 +81,7 @@ fn download(_: Anyone<http.NoLimit>, edit out: http.Stream, id: Str, request: Re
     (state.look_for_download(patch.file), "{patch.from}-to-{patch.to}.patch")
   }
 
-  game_files.send(request, look, name, edit out) catch e {
+  downloads.send(request, look, name, edit out) catch e {
     _ = database.state().offered_patch(id)  // If it has just been deleted, that's the answer.
     fail e
   }
@@ -97,7 +99,7 @@ fn check_ends(state: State, ends: Ends) {
 // Sending the same patch again returns the stored one, so a build machine can retry without harm.
 fn upload(caller: SignedIn<Text>, edit out: http.Stream, ends: Ends, request: Request) {
   check_ends(database.state(), ends)  // so that a mistake is refused before the body is read
-  game_files.receive(caller, request, edit out, (state, tx, file) => {
+  uploads.receive(caller, request, edit out, (state, tx, file) => {
     check_ends(state, ends)
     key = (ends.from, ends.to, file.sha256)
     if state.patches.find(it => it.contents, key) is some((id, stored)) {
@@ -121,5 +123,5 @@ fn delete(caller: Staff<Text>, id: Str) {
     patch.file
   })
 
-  game_files.discard(file)
+  game_files.folder().discard(file.name)
 }

@@ -7,7 +7,7 @@ import server/http
 import server/jobs
 import server/rules
 import server/saved_state { Database, Tx }
-import ./game_files
+import ./damage
 import ./patch_jobs { Looks }
 import ./state { database, GameFile, State, damaged_file }
 import ./verifier { FileRole, PatchFiles }
@@ -87,9 +87,9 @@ OpenPatch is PatchFiles {
 // Returns the shift of a patch that's already verified. Marks its file and fails, if it's damaged.
 fn measure_file(looks: Looks) -> Size {
   patch = looks.patch
-  shift = with PatchFiles = OpenPatch { file: game_files.open(patch) } {
+  shift = with PatchFiles = OpenPatch { file: damage.open(patch) } {
     verifier.measure_shift(looks.sizes(), patch.file.sha256) catch verifier.Damaged(_) {
-      game_files.mark_damaged(patch)
+      damage.mark(patch)
       fail damaged_file()
     }
   }

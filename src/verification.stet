@@ -4,7 +4,7 @@ import io
 import server/http
 import server/jobs
 import server/saved_state { Database, Tx }
-import ./game_files
+import ./damage
 import ./patch_jobs { Looks }
 import ./state { database, State, damaged_file }
 import ./verifier { FileRole, PatchFiles, Verdict }
@@ -73,14 +73,14 @@ fn judge_files(looks: Looks) -> Verdict {
   }
 
   files = OpenFiles {
-    patch: game_files.open(patch),
-    source: game_files.open(source),
-    target: game_files.open(target),
+    patch: damage.open(patch),
+    source: damage.open(source),
+    target: damage.open(target),
   }
 
   files.fail_if_changed(() => with PatchFiles = files {
     verifier.judge(looks.sizes(), digests) catch verifier.Damaged { file } {
-      game_files.mark_damaged(match file {
+      damage.mark(match file {
         :patch => patch
         :source => source
         :target => target
