@@ -30,36 +30,52 @@ pub fn receive(
   save: saved_state.EditWith<State, GameFile, Saved>,
 ) {
   check_is_whole_file(request)
-  name = database.change(rules.caller(caller), (state, tx) => {
-    new_name = tx.new_id()
-    if state.holds_file(new_name) { panic("an id is never used twice") }
-    state.loose_files.insert(new_name, tx.now)
-    new_name
-  })
-
-  file = write_body(name, request, edit out) catch e {
-    game_files.folder().discard(name)
-    fail e
+  folder = game_files.folder()
+  name = new_loose_name(caller)
+  outcome = {
+    file = write_body(folder, name, request, edit out)
+    save_file(folder, file, caller, save)
+  } catch e {
+    Outcome.failed(e)
   }
 
+  // This leaves a file that's now in a row. In doubt, only the next start can tell whether it is.
+  if outcome is not :in_doubt(_) { folder.discard(name) }
+  match take outcome {
+    :saved(response) => out.send(response)
+    :failed(e) | :in_doubt(e) => fail e
+  }
+}
+
+// An upload is in doubt if its change failed, but may have been saved all the same.
+type Outcome = saved(Response) | failed(error.Error) | in_doubt(error.Error)
+
+// Lists the upload's file as loose before it exists, so that no crash can leave it behind.
+fn new_loose_name(caller: SignedIn<Text>) -> Text {
+  database.change(rules.caller(caller), (state, tx) => {
+    name = tx.new_id()
+    if state.holds_file(name) { panic("an id is never used twice") }
+    state.loose_files.insert(name, tx.now)
+    name
+  })
+}
+
+fn save_file(
+  folder: Folder,
+  file: GameFile,
+  caller: SignedIn<Text>,
+  save: saved_state.EditWith<State, GameFile, Saved>,
+) -> Outcome {
   saved = database.change(
     rules.caller(caller),
     (state, tx) => save(edit state, edit tx, file),
   ) catch e {
-    // If the change may have been saved, only the next start can tell whether the file is loose.
-    if e.had_no_effect() { game_files.folder().discard(file.name) }
-    fail e
+    if e.had_no_effect() { fail e }
+    return :in_doubt(e)
   }
 
-  if saved.file.name != file.name {
-    renew(game_files.folder(), saved.file, file) catch e {
-      game_files.folder().discard(file.name)
-      fail e
-    }
-  }
-
-  game_files.folder().discard(file.name)
-  out.send(saved.response)
+  if saved.file.name != file.name { renew(folder, saved.file, file) }
+  :saved(saved.response)
 }
 
 // What's accepted is kept for good, so refuse a body that says that it isn't just the file.
@@ -78,12 +94,12 @@ fn check_is_whole_file(request: Request) {
   }
 }
 
-fn write_body(name: Str, request: Request, edit out: http.Stream) -> GameFile {
+fn write_body(folder: Folder, name: Str, request: Request, edit out: http.Stream) -> GameFile {
   // The folder may be lost. Even if it's there, whoever made it again may not have synced it yet.
-  io.make_folders(game_files.folder().path) catch e { fail e.error() }
+  io.make_folders(folder.path) catch e { fail e.error() }
 
   var hash = sha256.Sha256.new(), size: Size = 0
-  io.save_with(game_files.folder().path_of(name), add => out.each_chunk(request, chunk => {
+  io.save_with(folder.path_of(name), add => out.each_chunk(request, chunk => {
     add(chunk)
     hash.add(chunk)
     size += chunk.size
