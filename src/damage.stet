@@ -1,13 +1,11 @@
 // Opens and inspects stored files, and marks those that turn out to be damaged.
-import codec
 import error
 import io
-import sha256
 import tasks
 import server/rules
 import ./game_files
+import ./hashing { Hasher, is_digest_of }
 import ./state { database, Finding, GameFile, Look, damaged_file }
-import ./verifier
 
 // Whoever meets a damaged file gives up on it anyway, so a mark that can't be saved is only logged.
 pub fn mark(look: Look) {
@@ -52,31 +50,25 @@ pub fn inspect(look: Look) -> Finding fails io.Error {
   Finding { look, is_damaged: not opened.fail_if_changed(() => is_intact(opened, look.file)) }
 }
 
-const chunk_size = 128 << 10
-
 fn is_intact(opened: io.File, file: GameFile) -> Bool fails io.Error {
   claim never uses files except [files.read]
   claim every contents: List<u8> {
     if succeeds and io.holds(opened.name, contents) {
-      result == (contents.size == file.size and verifier.is_digest_of(file.sha256, contents))
+      result == (contents.size == file.size and is_digest_of(file.sha256, contents))
     }
   }
 
   if opened.size() != file.size { return false }
 
-  var hash = sha256.Sha256.new(), done: Size = 0
-  while done < file.size {
+  var hasher = Hasher(file.size)
+  while hasher.next_chunk() is some((at, count)) {
     invariant every contents: List<u8> {
-      if io.holds(opened.name, contents) {
-        contents.size == file.size and hash.has_input(contents[..done])
-      }
+      if io.holds(opened.name, contents) { hasher.is_hashing(contents) }
     }
 
     if not tasks.yield_now() { fail opened.error(:canceled) }
-    count = min(file.size - done, chunk_size)
-    hash.add(opened.read_exact(done, count) else return false)
-    done += count
+    hasher.add(opened.read_exact(at, count) else return false)
   }
 
-  codec.hex(hash.digest()) == file.sha256
+  hasher.digest() == file.sha256
 }

@@ -12,9 +12,8 @@
 // written over it without reaching any byte that's still to be copied.
 part verifier_rules, verifier_proofs, verifier_in_place
 
-import codec
 import error
-import sha256
+import ./hashing { ChunkSize, Hasher, is_digest_of, usual_chunk }
 
 pub type FileRole = patch | source | target
 
@@ -66,9 +65,6 @@ fn read_file(file: FileRole, at: Size, count: Size) -> List<u8> {
     :timed_out | :canceled | :malformed => fail error.stopped("a read of a file was interrupted")
   }
 }
-
-pub type ChunkSize = Size where it >= 1
-const usual_chunk = 128 << 10
 
 // The part of a file that was read last. Most instructions are short, so this saves most reads.
 type Window { file: FileRole, size: Size, chunk: ChunkSize, start: Size = 0, bytes: List<u8> = [] }
@@ -291,18 +287,16 @@ fn digest_of(file: FileRole, size: Size, chunk: ChunkSize) -> Text {
     }
   }
 
-  var hash = sha256.Sha256.new(), done: Size = 0
-  while done < size {
+  var hasher = Hasher(size, chunk)
+  while hasher.next_chunk() is some((at, count)) {
     invariant every contents: List<u8> {
-      if contents.size == size and file_holds(file, contents) { hash.has_input(contents[..done]) }
+      if contents.size == size and file_holds(file, contents) { hasher.is_hashing(contents) }
     }
 
-    count = min(size - done, chunk)
-    hash.add(read_file(file, done, count))
-    done += count
+    hasher.add(read_file(file, at, count))
   }
 
-  codec.hex(hash.digest())
+  hasher.digest()
 }
 
 // Returns the patch's shift, or none if an instruction is invalid. It reads no other file.
@@ -337,30 +331,26 @@ pub fn measure_shift(sizes: Sizes, digest: Str, chunk: ChunkSize = usual_chunk) 
   }
 
   var patch = Window { file: :patch, size: sizes.patch, chunk }
-  var hash = sha256.Sha256.new(), done: Size = 0
+  var hasher = Hasher(sizes.patch, chunk)
   var scan: Scan? = Scan { at: magic.size, made: 0, shift: 0 }
-  while done < sizes.patch {
+  while hasher.next_chunk() is some((at, count)) {
     invariant patch.file is :patch
       and patch.size == sizes.patch
-      and patch.start + patch.bytes.size == done <= sizes.patch
+      and patch.start + patch.bytes.size == hasher.done <= sizes.patch
     invariant if scan is some(so_far) {
-      patch.start <= so_far.at and has_reached(so_far, done, patch.size)
+      patch.start <= so_far.at and has_reached(so_far, hasher.done, patch.size)
     }
 
     invariant every files: Contents {
       if have_sizes(files, sizes) and file_holds(:patch, files.patch) {
-        hash.has_input(files.patch[..done])
-          and patch.shows(files.patch)
-          and is_on_course(scan, files)
+        hasher.is_hashing(files.patch) and patch.shows(files.patch) and is_on_course(scan, files)
       }
     }
 
-    count = min(sizes.patch - done, chunk)
-    bytes = read_file(:patch, done, count)
-    hash.add(bytes)
+    bytes = read_file(:patch, at, count)
+    hasher.add(bytes)
     patch.slide(bytes)
-    done += count
-    if scan is some(so_far) { scan = scan_until(edit patch, so_far, done, sizes) }
+    if scan is some(so_far) { scan = scan_until(edit patch, so_far, hasher.done, sizes) }
   }
 
   prove every files: Contents {
@@ -369,7 +359,7 @@ pub fn measure_shift(sizes: Sizes, digest: Str, chunk: ChunkSize = usual_chunk) 
     its_shift_is_enough(files)
   }
 
-  if codec.hex(hash.digest()) != digest { fail Damaged { file: :patch } }
+  if hasher.digest() != digest { fail Damaged { file: :patch } }
   scan?.shift
 }
 

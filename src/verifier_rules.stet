@@ -58,10 +58,6 @@ pub spec fn shift_of(patch: [u8]) -> Int {
   if patch.size < 4 { 0 } else { shift_from(patch[4..], 0) }
 }
 
-pub spec fn is_digest_of(hex: Str, contents: [u8]) -> Bool {
-  hex == codec.hex_of(sha256.sha256_of(contents))
-}
-
 pub spec fn is_intact(files: Contents, digests: Digests, file: FileRole) -> Bool {
   match file {
     :patch => is_digest_of(digests.patch, files.patch)
