@@ -4,6 +4,7 @@
 // found along with the next job. So a restart repeats only one batch. The files that it couldn't
 // read go to a second queue, so that nothing waits for their later tries.
 import error
+import io
 import json { Json }
 import tasks
 import server/http { Accepted, Request, Staff }
@@ -14,19 +15,31 @@ import ./damage
 import ./shifts
 import ./state { database, Finding, GameFile, State }
 
-// A job holds the name of the last file that has been read, or "" at first.
+// A queue takes turns among its jobs' owners. There's only one check at a time, so all have this
+// one.
+const owner = ""
+
+// A job holds the name that its batch comes after.
 data Batches {}
 Batches is jobs.Queue { name = "check batches" }
 
-// The wait before each of a file's four tries. The first applies only when they begin again, after
-// a passing failure.
-const waits_before_try = [5s, 1s, 2s, 4s]
+const before_every_name = ""
 
-type Tries = Int where 0 <= it < waits_before_try.size
+// A file gets a round of four tries, with these waits between them. If the last ends in a passing
+// failure, it gets a new round.
+const waits_between_tries = [1s, 2s, 4s]
+const wait_between_rounds = 5s
 
-// Files that couldn't be read, and how many tries they've had.
+type Tries = Int where 0 <= it <= waits_between_tries.size
+
+// Files that couldn't be read, and how many tries they've had in this round. A batch makes the
+// first round's first try, so that's 0 only between rounds.
 data Unread { files: List<GameFile>, tries: Tries }
 Unread is Json { is_saved = true }
+
+fn Unread.wait(self) -> Duration {
+  if @tries == 0 { wait_between_rounds } else { waits_between_tries[@tries - 1] }
+}
 
 data Retries {}
 
@@ -66,7 +79,7 @@ fn begin(caller: Staff<Text>) -> Accepted<Begun> {
   Accepted(Begun { running: true })
 }
 
-fn add_first_batch(edit tx: Tx) { Batches {}.add(edit tx, "", "") }
+fn add_first_batch(edit tx: Tx) { Batches {}.add(edit tx, owner, before_every_name) }
 
 data CheckView is Json { running: Bool, damaged_builds: List<Text>, damaged_patches: List<Text> }
 
@@ -119,44 +132,62 @@ data Outcome { findings: List<Finding>, unread: Unread, next: Text? = none }
 
 fn check_batch(job: jobs.Job<Text>) -> Outcome {
   batch = batch_after(database.state(), job.value)
-  Outcome { ..try_each(batch.files, earlier_tries: 0), next: batch.next }
+  (findings, files) = try_each(batch.files, is_last_try: false)
+  Outcome { findings, unread: Unread { files, tries: 1 }, next: batch.next }
 }
 
 fn retry(job: jobs.Job<Unread>) -> Outcome {
-  // A job that slept would keep one of the queue's few places from the others.
-  (waited, wait) = (Clock.now() - job.added_at, waits_before_try[job.value.tries])
-  if 0s <= waited < wait { fail jobs.again_in(wait - waited) }
-  try_each(job.value.files, job.value.tries)
+  // A job that slept would keep one of the queue's few places from the others. If the clock has
+  // been set back, the job goes ahead, or it would wait until the clock had caught up.
+  (waited, wait) = (Clock.now() - job.added_at, job.value.wait())
+  was_clock_set_back = waited < 0s
+  if waited < wait and not was_clock_set_back { fail jobs.again_in(wait - waited) }
+
+  is_last_try = job.value.tries == waits_between_tries.size
+  (findings, files) = try_each(job.value.files, is_last_try)
+  tries = if is_last_try { 0 } else { job.value.tries + 1 }
+  Outcome { findings, unread: Unread { files, tries } }
 }
 
-// A file that fails its last try, as when it may not be read, is marked, since no player could
-// download it either. But if that failure is a passing one, its tries begin again.
-fn try_each(files: [GameFile], earlier_tries: Tries) -> Outcome {
-  is_last_try = earlier_tries == waits_before_try.size - 1
+// What becomes of a file that couldn't be read.
+type Remedy = try_again | mark | leave_alone
+
+fn remedy_for(failure: io.Error, is_last_try: Bool) -> Remedy {
+  if not is_last_try or failure.reason.is_transient() { return :try_again }
+
+  // One that's being written may be sound, and waiting for it could keep the check from ending.
+  if failure.reason is :changed { return :leave_alone }
+
+  :mark  // No player could download it either, as when it may not be read.
+}
+
+// Returns what it found, and the files that are to be tried again.
+fn try_each(files: [GameFile], is_last_try: Bool) -> (List<Finding>, List<GameFile>) {
   var findings = List<Finding>(), unread = List<GameFile>()
   for file in files {
     if not tasks.yield_now() { fail error.stopped("the check was canceled") }
     look = database.state().look_at(file)
     finding = damage.inspect(look) catch e {
       if tasks.is_canceled() { fail e.no_effect_error() }
-      if not is_last_try or e.reason.is_transient() {
-        if is_last_try and unread.is_empty() { Log.line("the check is waiting for a file: {e}") }
-        unread.push(file)
-        continue
+      match remedy_for(e, is_last_try) {
+        :try_again => {
+          if is_last_try and unread.is_empty() { Log.line("the check is waiting for a file: {e}") }
+          unread.push(file)
+        }
+        :mark => {
+          Log.line("the check can't read a file: {e}")
+          findings.push(Finding { look, is_damaged: true })
+        }
+        :leave_alone => Log.line("the check can't read a file: {e}")
       }
 
-      Log.line("the check can't read a file: {e}")
-
-      // One that's being written may be sound, and waiting for it could keep the check from ending.
-      if e.reason is :changed { continue }
-      Finding { look, is_damaged: true }
+      continue
     }
 
     findings.push(finding)
   }
 
-  tries = if is_last_try { 0 } else { earlier_tries + 1 }
-  Outcome { findings, unread: Unread { files: unread, tries } }
+  (findings, unread)
 }
 
 fn save<Job>(edit state: State, edit tx: Tx, _job: Job, outcome: Outcome) {
@@ -167,11 +198,11 @@ fn save<Job>(edit state: State, edit tx: Tx, _job: Job, outcome: Outcome) {
     }
   }
 
-  if outcome.next is some(name) { Batches {}.add(edit tx, "", name) }
-  if not outcome.unread.files.is_empty() { Retries {}.add(edit tx, "", outcome.unread) }
+  if outcome.next is some(name) { Batches {}.add(edit tx, owner, name) }
+  if not outcome.unread.files.is_empty() { Retries {}.add(edit tx, owner, outcome.unread) }
 
   // These counts leave out the job that's being saved.
-  if Batches {}.count_for(tx, "") > 0 or Retries {}.count_for(tx, "") > 0 { return }
+  if Batches {}.count_for(tx, owner) > 0 or Retries {}.count_for(tx, owner) > 0 { return }
   if state.is_check_queued {
     state.is_check_queued = false
     add_first_batch(edit tx)

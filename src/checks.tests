@@ -1,3 +1,4 @@
+import system
 import tasks
 import server/scenarios {
   anonymous, becomes_true, checkpoint, consistently, kill, power_loss, start, wait,
@@ -122,6 +123,32 @@ test "a file that can be read at a later try isn't marked" {
     expect is_checking()
     deny_reading([])
     expect marks_after_check().is_empty()
+  })
+}
+
+test "a file is only marked or left alone at its last try, and never for a passing failure" {
+  for (reason, at_last_try) in [
+    (system.FsError.too_many, Remedy.try_again),
+    (system.FsError.changed, Remedy.leave_alone),
+    (system.FsError.denied, Remedy.mark),
+  ] {
+    failure = io.Error { path: "file", reason }
+    expect remedy_for(failure, is_last_try: false) == :try_again
+    expect remedy_for(failure, is_last_try: true) == at_last_try
+  }
+}
+
+test "an unread file waits 5 s between rounds, and 1, 2 and 4 s between the tries of one" {
+  expect [0, 1, 2, 3].map(tries => Unread { files: [], tries }.wait()) == [5s, 1s, 2s, 4s]
+}
+
+test "a check still ends soon if the clock is set back between a file's tries" {
+  with_a_and_b(_ => {
+    deny_reading(["a"])
+    _ = manager().post("/check", "")
+    wait(500ms)
+    scenarios.move_clock(0s - 1h)
+    expect ends_within(2m) and marks() == ["a"]
   })
 }
 
@@ -301,7 +328,7 @@ test "the batches have every stored file once" (
     }
   }
 
-  var names = List<Text>(), next: Text? = ""
+  var names = List<Text>(), next: Text? = before_every_name
   while next is some(name) {
     batch = batch_after(state, name, max_files, max_bytes)
     expect batch.files.size <= max_files
