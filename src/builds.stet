@@ -5,6 +5,7 @@ import server/http { Anyone, Created, Reply, Request, SignedIn }
 import server/saved_state { Database }
 import server/verbs { Verbs }
 import ./downloads
+import ./queries { PageQuery }
 import ./state { database, Build, BuildName, State }
 import ./uploads { Saved }
 
@@ -25,9 +26,6 @@ fn view(name: Str, build: Build) -> BuildView {
     is_withdrawn: build.is_withdrawn,
   }
 }
-
-type PageSize = Int where 1 <= it <= 1_000
-pub data PageQuery is http.Query { cursor: Text = "", limit: PageSize = 100 }
 
 data BuildPage { builds: List<BuildView>, next: Text? }
 BuildPage is Json { writes_null = true }

@@ -4,9 +4,9 @@ import json { Json }
 import server/http { Accepted, Anyone, Reply, Request, SignedIn, Staff }
 import server/saved_state { Database }
 import server/verbs { Verbs }
-import ./builds { PageQuery }
 import ./downloads
 import ./game_files
+import ./queries { PageQuery }
 import ./state { database, BuildName, Patch, State }
 import ./uploads { Saved }
 import ./verification

@@ -8,21 +8,11 @@ import server/verbs { Verbs }
 import ./catalog { Catalog }
 import ./catalog_cache
 import ./planner { Step }
+import ./queries { Flag }
 import ./state { Build, BuildName, State }
 import ./usage
 
 pub fn add_routes(edit router: http.Router<Text>) { router.read("GET /route", show_route) }
-
-// A Bool in a query would also take other words, such as "1".
-pub table Flag | is_true: Bool {
-  yes          | true
-  no           | false
-}
-
-pub Flag is http.Query {
-  yes as "true"
-  no as "false"
-}
 
 // `from` is any text, since an installation may be older than this server. Its size is then
 // `installed_bytes`.

@@ -5,9 +5,10 @@ import server/http { Request, Staff }
 import server/verbs { Verbs }
 import ./catalog { Catalog }
 import ./catalog_cache
+import ./players
+import ./queries { Flag }
 import ./state { BuildName }
 import ./usage
-import ./players
 
 pub fn add_routes(edit router: http.Router<Text>) {
   // A report may plan the routes thousands of times over.
@@ -15,7 +16,7 @@ pub fn add_routes(edit router: http.Router<Text>) {
 }
 
 // An empty `free_bytes` is `some(none)`, so that it can be refused as it is for a route.
-data ReportQuery is http.Query { to: BuildName?, free_bytes: Size??, in_place: players.Flag = :no }
+data ReportQuery is http.Query { to: BuildName?, free_bytes: Size??, in_place: Flag = :no }
 
 data UnusedPatch { id: Text, from: Text, to: Text, bytes: Int }
 data FullDownload { build: Text, reason: Text }
