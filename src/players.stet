@@ -70,94 +70,68 @@ pub fn route_view(catalog: Catalog, query: RouteQuery) -> RouteView {
     has_no_route(catalog.source, query)
   }
 
-  // Nobody is left with a withdrawn build, even on the way, or is turned away though a sound game
-  // would fit in place of their installation.
-  claim if succeeds {
-    every step in result.steps {
-      build_named(catalog.source, step.build)?.is_withdrawn == false
-    }
-  }
+  // These four follow from that claim. They restate it on purpose, to guard its definitions.
+  claim if succeeds { makes_no_withdrawn_build(catalog.source, result) }
+  claim if succeeds { has_no_marked_file(catalog.source, result) }
+  claim if succeeds { is_safe_to_follow(catalog.source, query, result) }
+  claim if full_download_would_do(catalog.source, query) { succeeds }
 
-  claim if wanted_build(catalog.source, query) is some(name)
-      and build_named(catalog.source, name) is some(build)
-      and not build.is_withdrawn
-      and not catalog.source.has_mark(build.file)
-      and build.file.size <= query.free_bytes + installation_bytes(catalog.source, query) {
-    succeeds
-  }
-
-  // Nobody is sent to a file that's marked as damaged.
-  claim if succeeds {
-    every step in result.steps { has_unmarked_file(catalog.source, step) }
-  }
-
-  // Nobody runs out of disk during a step, or is told to patch in place unless they said they can.
-  claim if succeeds {
-    every step in result.steps { is_safe_to_take(catalog.source, query, step) }
-  }
-
-  // The report relies on this.
-  claim if succeeds {
-    every target, build in catalog.builds {
-      every number, patch in catalog.patches {
-        if build.key == result.to and has_patch(result, patch.key) {
-          usage.is_ever_given(catalog.graph, number, target)
-        }
-      }
-    }
-  }
+  // This one says something new, which the report relies on.
+  claim if succeeds { has_only_used_patches(catalog, result) }
 
   target = catalog.target(query.to)
-  installed = if query.from is some(name) { catalog.number_of(name) } else { none }
+  start = start_of(catalog, query)
+  proof every_route_is_weighed(catalog, query, start.build, target)
+  route = catalog.graph.route(start.build, target, start.free_bytes, query.in_place.is_true)
+    else fail no_route(catalog.graph.builds[target], start.installed_bytes)
 
-  // Any other installation is replaced by a full download at the first step, so it's as good as
-  // free.
-  free_bytes = query.free_bytes + if installed is none { query.installed_bytes } else { 0 }
-
-  // Any downloads that would do are steps that the planner has weighed.
-  prove every other: List<Download> {
-    if cost(catalog.source, query, other) is some(bytes) {
-      catalog.graph.route_bytes(
-        installed,
-        target,
-        free_bytes,
-        other.map(download => step_of(catalog, download)),
-        query.in_place.is_true,
-      ) == bytes
-    }
-  } by {
-    downloads_are_steps(
-      catalog,
-      query,
-      installed,
-      other,
-      other.map(download => step_of(catalog, download)),
-    )
-  }
-
-  builds = catalog.graph.builds
-  replaced = if installed is some(build) { builds[build].bytes } else { query.installed_bytes }
-  route = catalog.graph.route(installed, target, free_bytes, query.in_place.is_true) else {
-    if builds[target].is_damaged {
-      fail error.conflict(
-        "that build's file is damaged, and no other route fits",
-        code: "damaged_file",
-      )
-    }
-
-    needed = builds[target].bytes - replaced
-    fail error.conflict("the update needs {needed} bytes of free space", code: "not_enough_space")
-  }
-
-  steps = route.map(step => step_view(catalog, step, query.free_bytes + replaced))
+  steps = route.map(step => step_view(catalog, step, query.free_bytes + start.installed_bytes))
   spec downloads = route.map(step => download_of(catalog, step))
-  proof steps_are_downloads(catalog, query, installed, route, downloads, steps)
+  proof steps_are_downloads(catalog, query, start.build, route, downloads, steps)
   RouteView {
-    from: if installed is none { none } else { query.from },
+    from: if start.build is none { none } else { query.from },
     to: catalog.builds[target].key,
     download_bytes: steps.sum(step => step.bytes),
     steps,
   }
+}
+
+// Each patch in the reply is one that the report counts as used for the reply's target.
+spec fn has_only_used_patches(catalog: Catalog, reply: RouteView) -> Bool {
+  every target, build in catalog.builds {
+    every number, patch in catalog.patches {
+      if build.key == reply.to and has_patch(reply, patch.key) {
+        usage.is_ever_given(catalog.graph, number, target)
+      }
+    }
+  }
+}
+
+// A player as the planner is told of them. `build` is none unless they have a stored one.
+data Start { build: Size?, installed_bytes: Size, free_bytes: Int }
+
+fn start_of(catalog: Catalog, query: RouteQuery) -> Start {
+  if query.from is some(name) and catalog.number_of(name) is some(build) {
+    installed_bytes = catalog.graph.builds[build].bytes
+    return Start { build, installed_bytes, free_bytes: query.free_bytes }
+  }
+
+  // Any other installation is replaced by a full download at the first step, so it's as good as
+  // free.
+  installed_bytes = query.installed_bytes
+  Start { build: none, installed_bytes, free_bytes: query.free_bytes + installed_bytes }
+}
+
+fn no_route(target: planner.Build, installed_bytes: Int) -> error.Error {
+  if target.is_damaged {
+    return error.conflict(
+      "that build's file is damaged, and no other route fits",
+      code: "damaged_file",
+    )
+  }
+
+  needed = target.bytes - installed_bytes
+  error.conflict("the update needs {needed} bytes of free space", code: "not_enough_space")
 }
 
 fn step_view(catalog: Catalog, step: Step, room: Int) -> StepView {

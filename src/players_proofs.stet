@@ -156,3 +156,28 @@ proof fn downloads_are_steps(
     }
   }
 }
+
+// Any downloads that would do are steps that the planner weighs.
+proof fn every_route_is_weighed(catalog: Catalog, query: RouteQuery, installed: Int?, target: Int) {
+  require is_same_build(catalog, installed, installed_build(catalog.source, query.from))
+  require is_same_build(catalog, target, wanted_build(catalog.source, query))
+  claim every other: List<Download> {
+    if cost(catalog.source, query, other) is some(bytes) {
+      catalog.graph.route_bytes(
+        installed,
+        target,
+        planned_free_bytes(query, installed),
+        other.map(download => step_of(catalog, download)),
+        query.in_place.is_true,
+      ) == bytes
+    }
+  } by {
+    downloads_are_steps(
+      catalog,
+      query,
+      installed,
+      other,
+      other.map(download => step_of(catalog, download)),
+    )
+  }
+}

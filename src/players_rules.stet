@@ -101,42 +101,9 @@ pub spec fn has_patch(reply: RouteView, id: Str) -> Bool {
   any step in reply.steps { step.url.bytes == patch_url(id) }
 }
 
-// The step's URL is that of a stored file that isn't marked as damaged.
-spec fn has_unmarked_file(state: State, step: StepView) -> Bool {
-  match step.kind {
-    :full => step.url.bytes == build_url(step.build)
-      and build_named(state, step.build) is some(build)
-      and not state.has_mark(build.file)
-    :patch | :patch_in_place => any id: Text {
-      step.url.bytes == patch_url(id)
-        and state.patches.row(id) is some(patch)
-        and not state.has_mark(patch.file)
-    }
-  }
-}
-
 // All that the game and its downloads may take up at once.
 spec fn disk_bytes(state: State, query: RouteQuery) -> Int {
   query.free_bytes + installation_bytes(state, query)
-}
-
-// The launcher knows this kind of step, and taking it in that way doesn't overfill the disk.
-spec fn is_safe_to_take(state: State, query: RouteQuery, step: StepView) -> Bool {
-  left = disk_bytes(state, query) - step.bytes
-  if step.kind is :full { return left >= 0 }
-  any id: Text {
-    step.url.bytes == patch_url(id)
-      and state.patches.row(id) is some(patch)
-      and if step.kind is :patch {
-        bytes_of(state, patch.from) + step.build_bytes <= left
-      } else {
-        query.in_place.is_true
-          and patch.shift is some(shift)
-          and step.shift_bytes == shift
-          and bytes_of(state, patch.from) + shift <= left
-          and step.build_bytes <= left
-      }
-  }
 }
 
 // The step says where this download is, what its file is, what build it makes, and how. A patch is
@@ -186,4 +153,64 @@ spec fn is_right_reply(state: State, query: RouteQuery, reply: RouteView) -> Boo
 
 spec fn has_no_route(state: State, query: RouteQuery) -> Bool {
   every downloads: List<Download> { cost(state, query, downloads) is none }
+}
+
+// The rest of this part says what must never happen to a player, without using `cost` or
+// `describes`. Keep it that way, so that a slip in those can't hide here too.
+
+// Nobody is left with a withdrawn build, even on the way.
+spec fn makes_no_withdrawn_build(state: State, reply: RouteView) -> Bool {
+  every step in reply.steps { build_named(state, step.build)?.is_withdrawn == false }
+}
+
+// Nobody is sent to a file that's marked as damaged.
+spec fn has_no_marked_file(state: State, reply: RouteView) -> Bool {
+  every step in reply.steps { has_unmarked_file(state, step) }
+}
+
+// The step's URL is that of a stored file that isn't marked as damaged.
+spec fn has_unmarked_file(state: State, step: StepView) -> Bool {
+  match step.kind {
+    :full => step.url.bytes == build_url(step.build)
+      and build_named(state, step.build) is some(build)
+      and not state.has_mark(build.file)
+    :patch | :patch_in_place => any id: Text {
+      step.url.bytes == patch_url(id)
+        and state.patches.row(id) is some(patch)
+        and not state.has_mark(patch.file)
+    }
+  }
+}
+
+// Nobody runs out of disk during a step, or is told to patch in place unless they said they can.
+spec fn is_safe_to_follow(state: State, query: RouteQuery, reply: RouteView) -> Bool {
+  every step in reply.steps { is_safe_to_take(state, query, step) }
+}
+
+// The launcher knows this kind of step, and taking it in that way doesn't overfill the disk.
+spec fn is_safe_to_take(state: State, query: RouteQuery, step: StepView) -> Bool {
+  left = disk_bytes(state, query) - step.bytes
+  if step.kind is :full { return left >= 0 }
+  any id: Text {
+    step.url.bytes == patch_url(id)
+      and state.patches.row(id) is some(patch)
+      and if step.kind is :patch {
+        bytes_of(state, patch.from) + step.build_bytes <= left
+      } else {
+        query.in_place.is_true
+          and patch.shift is some(shift)
+          and step.shift_bytes == shift
+          and bytes_of(state, patch.from) + shift <= left
+          and step.build_bytes <= left
+      }
+  }
+}
+
+// A sound game would fit in place of the player's installation, so they mustn't be turned away.
+spec fn full_download_would_do(state: State, query: RouteQuery) -> Bool {
+  wanted_build(state, query) is some(name)
+    and build_named(state, name) is some(build)
+    and not build.is_withdrawn
+    and not state.has_mark(build.file)
+    and build.file.size <= query.free_bytes + installation_bytes(state, query)
 }
