@@ -1,38 +1,69 @@
 # Game Patch Route Server
-An HTTP service that verifies uploaded game patches, and gives each player the smallest sequence of
-downloads that fits their disk. It keeps its data in the folder `DATA` (by default `data`), and
-listens on `HOST` and `PORT` (127.0.0.1 and 8080). The uploads are in `DATA/files`, beside the store,
-so a backup of the store needs a copy of that folder too.
+Players come back to an online game with installations of every age, and often with little free disk
+space. This HTTP service tells each of them the smallest sequence of downloads that brings their game up
+to date and fits their disk. That sequence is called a *route*.
+
+- **Build machines** upload each *build*, which is the game's full data file, and *patches* that lead from
+  one build to another. The server tests each patch, and offers it only if it makes its build byte for byte.
+- **Release managers** choose the build that players get, and withdraw bad ones. A report shows them which
+  patches nobody needs, and who has to download the whole game.
+- **A player's launcher** asks for a route, and downloads its files from the same server.
 
 ## Try it
-Each token setting is a comma-separated list of `name:token`. Use long random tokens.
+Build the server and start it. Each token setting is a comma-separated list of `name:token`. Use long
+random tokens on a real server.
 
 ```sh
 stet build
 BUILDER_TOKENS=ci:[REDACTED] MANAGER_TOKENS=mia:[REDACTED] tmp/main
 ```
 
-In another terminal, upload two builds and a patch, release the second build, and ask for a route:
+In another terminal, make two builds and a patch between them. You'll need curl and Python 3.
+
+```sh
+cd "$(mktemp -d)"
+head -c 1000 /dev/urandom > old.data
+{ cat old.data; printf new; } > new.data
+python3 -c 'import struct, sys
+sys.stdout.buffer.write(b"PAT1" + b"C" + struct.pack(">QQ", 0, 1000) + b"I" + struct.pack(">Q", 3) + b"new")' > new.patch
+```
+
+Upload and release the first build. Then upload the second and the patch, wait for the patch's verdict,
+and release the second.
 
 ```sh
 URL=http://127.0.0.1:8080
 BUILDER='Authorization: Bearer [REDACTED]'
 MANAGER='Authorization: Bearer [REDACTED]'
+call() { curl -sS -w '\n' "$@"; }
 
-head -c 1000 /dev/urandom > old.data
-{ cat old.data; printf new; } > new.data
-python3 -c 'import struct, sys
-sys.stdout.buffer.write(b"PAT1" + b"C" + struct.pack(">QQ", 0, 1000) + b"I" + struct.pack(">Q", 3) + b"new")' > new.patch
+call -H "$BUILDER" -T old.data $URL/builds/1.0
+call -H "$MANAGER" -X PUT $URL/release --json '{"build": "1.0"}'
 
-curl -H "$BUILDER" -T old.data $URL/builds/1.0
-curl -H "$BUILDER" -T new.data $URL/builds/1.1
-curl -H "$BUILDER" -X POST -T new.patch "$URL/patches?from=1.0&to=1.1"
-curl -H "$MANAGER" -X PUT $URL/release --json '{"build": "1.1"}'
+call -H "$BUILDER" -T new.data $URL/builds/1.1
+ID=$(call -H "$BUILDER" -X POST -T new.patch "$URL/patches?from=1.0&to=1.1" |
+  python3 -c 'import json, sys; print(json.load(sys.stdin)["id"])')
+while call -H "$BUILDER" $URL/patches/$ID | grep -q pending; do sleep 1; done
+call -H "$BUILDER" $URL/patches/$ID  # "status":"verified"
+call -H "$MANAGER" -X PUT $URL/release --json '{"build": "1.1"}'
+```
 
-curl "$URL/route?from=1.0&free_bytes=2000"  # the patch, of 33 bytes
-curl "$URL/route?from=1.0&free_bytes=500"   # no space to patch, so the full file
-curl "$URL/route?from=1.0&free_bytes=500&in_place=true"  # the patch, over the old build
-curl -H "$MANAGER" $URL/report
+Now ask for routes as a player who has 1.0. With enough space they get the patch, of 33 bytes. With less
+they get the full file, unless their launcher can patch in place.
+
+```sh
+call "$URL/route?from=1.0&free_bytes=2000"               # "kind":"patch"
+call "$URL/route?from=1.0&free_bytes=500"                # "kind":"full"
+call "$URL/route?from=1.0&free_bytes=500&in_place=true"  # "kind":"patch_in_place"
+call -H "$MANAGER" $URL/report                           # "unused_patches":[]
+```
+
+If 1.1 turns out to be bad, withdraw it. The server goes back to 1.0, and routes lead there at once.
+
+```sh
+call -H "$MANAGER" -X PUT $URL/builds/1.1/withdrawal
+call $URL/release                           # {"build":"1.0"}
+call "$URL/route?from=1.1&free_bytes=2000"  # "to":"1.0"
 ```
 
 ## The API
@@ -57,28 +88,8 @@ Players send no token. A release manager may also do all that a build machine ma
 
 A refusal looks like `{"error": "not_enough_space", "message": "…"}`. `GET /healthz` is for monitors.
 
-**To go back to the previous release,** withdraw the bad one. The build that was released before it
-becomes the release in the same change, so players are never left without one, and routes and the
-report follow at once. The reply is 204, and `GET /release` tells you where it went.
-
-```sh
-curl -H "$MANAGER" -X PUT $URL/builds/1.1/withdrawal
-curl $URL/release
-```
-
-- The server remembers the order of releases, also across restarts. Releasing a build again moves it
-  to the end.
-- Withdraw the new release too, and it goes back another step. With nothing to go back to, as in "Try
-  it", there's no release, and a route to it gets 409 `no_release` until you release a build.
-- Withdrawing any other build leaves the release as it is, so repeating a withdrawal is harmless. An
-  earlier release that's still withdrawn when its turn comes is passed over, and leaves the order.
-- Reinstating a build leaves the release as it is, and doesn't put the build back in the order. To
-  undo a withdrawal of the release, reinstate the build and then release it.
-- Players who have the bad build get a full download, unless verified patches lead back from it.
-- In data from a version that kept no order, the present release counts as the first. Such a version
-  won't open data that has an earlier release in it, so make a backup before you upgrade.
-
-**A patch** is the four bytes `PAT1`, and then any number of instructions, each of which adds to the
+### Patches
+A patch is the four bytes `PAT1`, and then any number of instructions, each of which adds to the
 output. An offset or a length is 8 bytes, with the most significant first.
 
 | Instruction | Adds |
@@ -86,7 +97,13 @@ output. An offset or a length is 8 bytes, with the most significant first.
 | `C` offset length | That part of the old build |
 | `I` length bytes | Those bytes |
 
-**A route** has `from`, `to`, `download_bytes` and `steps`. Each step has a `kind` (`patch`,
+A patch's *shift* is the furthest that it moves any bytes toward the end, and decides how much space it
+needs in place. For each copy of one byte or more, take the place in the new build where its output
+begins, less its offset. `shift_bytes` is the largest of these, or 0. To make it smaller, insert those
+bytes instead of copying them. A patch gets its shift as it's verified, and that never changes.
+
+### Routes
+A route has `from`, `to`, `download_bytes` and `steps`. Each step has a `kind` (`patch`,
 `patch_in_place` or `full`), the `url`, `bytes` and `sha256` of its download, and the `build` that it
 makes, with `build_bytes` and `build_sha256`. A launcher takes the steps in order:
 - For a `patch`, it needs free space for the download and the new build. It then deletes the patch
@@ -96,9 +113,11 @@ makes, with `build_bytes` and `build_sha256`. A launcher takes the steps in orde
 - For a `full`, it deletes the installed build first if the download wouldn't fit beside it.
 
 If even that leaves too little space, the answer is 409 `not_enough_space`, and its message says how
-much free space would do.
+much free space would do. An installation counts at its build's recorded size. If `from` isn't a stored
+build, it counts at `installed_bytes`, or 0 without that.
 
-**To patch in place,** the disk has to hold the patch, plus the larger of the new build and the old
+### Patching in place
+To patch in place, the disk has to hold the patch, plus the larger of the new build and the old
 build with the step's `shift_bytes`.
 1. Download the whole patch, and check its `sha256`.
 2. Save a note that the installation is being rewritten, and sync it. From here on, an interruption
@@ -109,27 +128,37 @@ build with the step's `shift_bytes`.
    reads at its offset plus `shift_bytes`.
 5. Cut the file to `build_bytes`, sync it, and check `build_sha256`. Delete the patch and the note.
 
-**To recover,** if the launcher finds that note as it starts, or the last check fails, delete the patch
-and ask for a route with no `from`, since the file is no longer any build. Give the file's present size
-as `installed_bytes`, and the space that's free now, as in
+If the launcher finds that note as it starts, or the last check fails, the file is no longer any build.
+To recover, delete the patch and ask for a route with no `from`. Give the file's present size as
+`installed_bytes`, and the space that's free now, as in
 `/route?installed_bytes=1010&free_bytes=57&in_place=true`. That route begins with a full download.
 
-**A patch's shift** is the furthest that it moves any bytes toward the end. For each copy of one byte or
-more, take the place in the new build where its output begins, less its offset. `shift_bytes` is the
-largest of these, or 0. To make it smaller, insert those bytes instead of copying them. Patches that
-an older version verified get theirs in the background, and until then are only offered as a `patch`.
+### Going back to an earlier release
+To go back, withdraw the bad release. The build that was released before it becomes the release in the
+same change, so players are never left without one, and routes and the report follow at once. The reply is
+204, and `GET /release` tells you where it went.
 
-**The report** calls a verified patch unused if it's in no route to the target, from any build, with
+- The server remembers the order of releases, also across restarts. Releasing a build again moves it
+  to the end.
+- Withdraw the new release too, and it goes back another step. With nothing to go back to, there's no
+  release, and a route to it gets 409 `no_release` until you release a build.
+- Withdrawing any other build leaves the release and the order as they are, so repeating a withdrawal is
+  harmless. An earlier release that's still withdrawn when its turn comes is passed over, and leaves the
+  order. One whose file is damaged isn't passed over.
+- Reinstating a build leaves the release as it is, and doesn't put the build back in the order. To
+  undo a withdrawal of the release, reinstate the build and then release it.
+- Players who have the bad build get a full download, unless verified patches lead back from it.
+
+### The report
+The report calls a verified patch unused if it's in no route to the target, from any build, with
 any free space, and in place or not. `full_downloads` has the builds that get a full download even
 with unlimited space, and the `reason` is `no_patches` or `patches_are_larger`. With `free_bytes`, it
 has those that get a full download or no route with that space and that `in_place`. The `reason` is
 then `not_enough_space` for any that unlimited space would have spared.
 
-After an upgrade, the report gets 409 `shifts_pending` until every verified, unmarked patch has its
-shift. Try again shortly, and run a check if it lasts.
-
-**A damaged file** is one that's missing, or doesn't have its recorded size and SHA-256. A check
-marks it, and so does a download or a patch's test that meets it, though a download doesn't work out
+### Damaged files
+A damaged file is one that's missing, or doesn't have its recorded size and SHA-256. A check
+*marks* it, and so does a download or a patch's test that meets it, though a download doesn't work out
 the SHA-256. A check also marks a file that it still can't read after four tries, unless the failure
 is a passing one. To mend it, upload it again, even if all of `DATA/files` is gone, or put its bytes
 back and run another check. Until then:
@@ -139,119 +168,39 @@ back and run another check. Until then:
 - The report follows these routes, and never lists a marked patch as unused. A build with no route
   at all is in `full_downloads`, as `no_patches`.
 
-Let any check end before you start an older version of the server, which may not open the data until then.
+## Running it
+The server listens on `HOST` and `PORT`, which are 127.0.0.1 and 8080 by default. It keeps its data in
+the folder `DATA`, which is `data` by default. That holds the *store*, which has the records of builds,
+patches and releases, and beside it the uploads, in `DATA/files`. `STET_MEMORY` sets its memory limit.
 
-## What's proved, and what's only tested
-The proofs hold for every input, and take the store's library on trust. They start from the size and
-SHA-256 that were recorded for each upload, and recording those is only tested. Those that read a
-file suppose that it reads the same throughout. A *marked* file is one that's marked as damaged.
+To make a backup, stop the server with SIGTERM, and copy all of `DATA`.
 
-**Patches**
-- Proved: a patch gets a verdict only if it and both of its builds have their recorded SHA-256. It
-  then passes exactly when its instructions make the target byte for byte. Testing one patch never
-  verifies another.
-- Checked at run time: each of the three files has its recorded size, which that proof supposes, and
-  its modification time doesn't change during the test.
-- Proved: a download of a patch begins only if it's verified and its target isn't withdrawn, and one
-  of a build only if that isn't withdrawn. The file that's chosen is the one that was asked for, and
-  wasn't marked when it was looked up.
-- Only tested: reading the files, the job queue, the wording of flaws, and sending a download. A
-  damaged file of the right size is still sent until it's marked, and the launcher's check of the
-  SHA-256 has to catch it.
+### Limits
+- **A plain copy of a running server's folder is no backup.** A store that's cut short after a kill, as
+  such a copy may be, starts without its last changes and only says so in the log. A withdrawn build may
+  then be the release again, and the latest uploads may be gone.
+- **Memory limits how many builds and patches it can serve.** When memory is short, routes get 507 while
+  uploads are still accepted and `/healthz` says ok, as with `STET_MEMORY=64M` and 50,000 patches. So have
+  your monitor ask for a route too.
+- **The report has ten minutes.** On a hard history of 472,530 patches, a busy server answered 504.
+- **Patches that wait for a damaged build delay the verdicts of other patches.** They may also stay
+  `pending` for ten minutes after the build is mended, since their tries come to be that far apart.
 
-**Patching in place**
-- Proved: a shift is only worked out from bytes that have the patch's recorded SHA-256. If the patch
-  reproduces its target, it's the number that's defined above.
-- Proved: once an intact old build has been moved by that shift, following the instructions in place
-  leaves the target byte for byte. The file never needs to be longer than the larger of the new build
-  and the old build with its shift.
-- Proved: a shift is saved for the patch that it was worked out from, and for no other.
-- Only tested: showing `shift_bytes` with a patch's status, and that every older patch comes to have
-  one, despite restarts and damage. Those tests start on test/data_without_shifts, which the last
-  version without shifts wrote.
+### Upgrading
+To upgrade, start the new version on the same `DATA`. Make a backup first, since an older version may not
+open the data again. One that kept no order of releases won't once there's an earlier release in it. Let
+any check end before you start an older version, which may not open the data until then.
 
-**Damaged files**
-- Proved: the comparison that a check makes passes exactly if the file has its recorded size and
-  SHA-256. The one in a patch's test never fails a file that has them.
-- Proved: recording a new upload of a file clears its mark, and whatever was found in the old copy is
-  ignored from then on. Recording an up-to-date finding sets or clears that file's mark, and no other.
-- Only tested: that checks, downloads, patch tests and uploads record the right thing for the right
-  file. So it isn't proved that the files that end up marked are the damaged ones.
-- Proved: no change to the store turns `running` off while another check is queued.
-- Only tested: that each request begins or queues a check, that a check reaches every file, outlasts a
-  restart and ends soon, telling a missing or unreadable file from a passing failure, and what
-  `GET /check` says.
+- In data from a version that kept no order of releases, the present release counts as the first.
+- Patches that an older version verified without a shift get theirs in the background, from their own
+  files alone. Until then they aren't offered in place. A damaged one is marked, and gets its shift once
+  it's mended.
+- Until every verified, unmarked patch has its shift, routes are answered but the report gets 409
+  `shifts_pending`. Try again shortly, and run a check if it lasts. The check either marks a patch that
+  couldn't be read, or has its shift worked out at once.
+- An empty build that an older version stored works like any other.
 
-**Routes**
-- Proved: a route is planned from all of the stored builds and all of the verified, unmarked patches,
-  and from nothing else. The server caches those, but never uses a copy that lacks a change that was
-  saved before the request.
-- Proved: a reply leads from the player's build to the one that they want, by verified patches and
-  full files, none of them marked. Each step fits the space that they have by then, makes no
-  withdrawn build, and has the right URL and the recorded sizes and digests. `download_bytes` is the
-  steps' total, and no other such route has fewer.
-- Proved: the planning refuses a player only if there's no such route. So they get one if the build
-  that they want is neither withdrawn nor marked, and would fit once their installation is deleted.
-  An installation counts at its recorded size, or else at `installed_bytes`.
-- Proved: a patch counts as fitting if there's room for it and both builds or, with `in_place=true` and
-  a stored shift, to apply it in place. A step is `patch_in_place` only if there's no room for both
-  builds beside the patch, and it then has that shift.
-- Only tested: reading the query, what a refusal says, that players who ask at once share one new
-  cached copy, and that the server's library passes that copy and the reply on as they are, and writes
-  the JSON. src/model.tests compares the running server with a plain model.
-
-**The report**
-- Proved: it's about the build that was asked for, or else the release.
-- Proved: once that build is found, a report is made exactly if every verified, unmarked patch has its shift.
-- Proved: no player's reply has a patch that's listed as unused, whatever their build, space and
-  launcher. That's for the same target and the same stored data, so a listed patch may be needed after
-  a release, a withdrawal or a change of marks.
-- Proved: the list has every verified, unmarked patch that no player would be given, with its two
-  builds and its size. It has no marked patch.
-- Only tested: reading the query, what a refusal says, sending the report, `full_downloads` and its
-  reasons, and that deleting the unused patches changes nobody's route. The last two use generated games
-  of up to 60 builds.
-
-**Going back**
-- Proved: releasing a build makes the release that it replaces the latest earlier one, and the rest
-  keep their order. No change to the store adds any other build to the earlier releases.
-- Proved: withdrawing the release makes the latest earlier one that isn't withdrawn the release, in the
-  same change, and leaves none only if there's no such build. Those before it keep their order.
-  Withdrawing any other build changes neither the release nor the order.
-- That promises a release, and not a route to it. The server goes back even to a marked build.
-- Proved: only `PUT /release` uses the function that releases a build, and for the build that it was
-  sent. The compiler checks that nothing outside src/state.stet sets the release in another way.
-- Only tested: that a request to withdraw a build acts on the one that it names, that reinstating
-  changes neither the release nor the order, what `GET /release` says, and that all this outlasts
-  crashes and disk faults. So is the upgrade, on test/data_without_release_order, which the version
-  before wrote.
-
-**Stored data**
-- Proved: no change to the store removes a build, alters the recorded file of a build or a patch,
-  alters a patch's two builds, verdict or shift, or leaves a withdrawn build as the release. None
-  adds an empty build, verifies a patch without a shift, or gives one to a patch that isn't verified.
-- Proved: the server removes an upload's file only after finding it on its list of unneeded files, and
-  the file of a stored build or patch is never on that list.
-- Proved: apart from that and the store's own work, the only changes to files are writing an upload,
-  moving a repeated upload over the stored copy, making their folder, and clearing out temporary files.
-- Checked at run time: a new upload's file doesn't have the name of a stored one, and a repeated
-  upload has the size and SHA-256 of the file that it replaces.
-- Only tested: that accepted uploads and withdrawals survive crashes and disk faults, which leave
-  no stray files, that only a whole file is accepted, and that uploading one again mends it, even
-  once its folder is lost. So is an empty build from an older version, on test/data_with_empty_build.
-
-**Who may do what**
-- Proved: every request that's declared to write needs a token. The two downloads need none, and may
-  mark their file. The compiler checks that sending a file reaches the store in no other way.
-- Checked on every change: only a build machine or a release manager uploads, and only a release
-  manager releases, withdraws, reinstates, deletes or asks for a check.
-- Only tested: tokens, and who may make each request.
-
-test/launcher.py also updates a game through the built server, in place too, test/damage.py damages
-its files, test/unreadable_files.py times checks of files that it may not read, and
-test/many_releases.py goes back through thousands of releases.
-
-## Size and speed
+### Size and speed
 These were measured on four cores: going back by `test/many_releases.py 100000`, unreadable files by
 `test/unreadable_files.py`, the last two by hand, and the rest by the scripts in slow/.
 
@@ -266,3 +215,114 @@ These were measured on four cores: going back by `test/many_releases.py 100000`,
 | Checking 5,000 small files that can't be read | 7 s, or 14 s for 100,000 |
 | Working out the shifts of those 92,530 patches, after an upgrade | 12 s |
 | The same for a patch of 5 GiB and one of 60 million copies | 5 s, with 13 MB of memory |
+
+## What's proved, and what's only tested
+These are proved, so you can rely on them for every input:
+- **A player is only offered a patch that makes its build byte for byte,** in place too.
+- **A route fits the player's disk at every step, and no other that fits is smaller.** It makes no withdrawn
+  build and uses no marked file, and a player is only turned away if there's no such route.
+- **A patch that the report calls unused is in nobody's route** to that target, with the data as it stands.
+- **Withdrawing the release goes back to the latest earlier one that isn't withdrawn,** in the same change.
+- **No change to the store removes a build, or alters what's recorded of an accepted file.**
+
+It's only tested that uploads and withdrawals survive crashes, that a check finds the damaged files, and
+that tokens let in the right callers. So is the HTTP around the proved parts: reading a request, wording a
+refusal and sending a reply.
+
+The proofs take Stet's server library and its store on trust. They start from the size and SHA-256 that
+were recorded for each upload, and recording those is only tested. Those that read a file suppose that it
+reads the same throughout. The rest of this section says more exactly where the proofs end.
+
+### Testing and sending patches
+It's proved that a patch gets a verdict only if it and both of its builds have their recorded SHA-256, and
+that it then passes exactly when its instructions make the target. Testing one patch never verifies another.
+The proof supposes that the three files have their recorded sizes. That's checked in every test of a patch,
+and so is that their modification times don't change during it.
+
+It's proved that a shift is only worked out from bytes that have the patch's recorded SHA-256, and is saved
+for that patch alone. For a patch that makes its target, it's the number that's defined above. Once an intact
+old build has been moved by it, following the instructions in place leaves the target, and the file is never
+longer than the space that's described above.
+
+It's proved that a download begins only for the file that was asked for, which wasn't marked when it was
+looked up. A build's also needs it not to be withdrawn, and a patch's needs it to be verified and its target
+not to be withdrawn.
+
+Reading the files, the job queue, the wording of flaws, showing `shift_bytes` and sending a download are
+only tested. A damaged file of the right size is still sent until it's marked, so a launcher has to check
+the route's digests.
+
+### Finding routes
+It's proved that a route is planned from all of the stored builds and all of the verified, unmarked patches,
+and from nothing else. The server caches those, but never uses a copy that lacks a change that was saved
+before the request.
+
+The proof covers the whole reply. It leads from the player's build to the one that they want, each step has
+the right URL and the recorded sizes and digests, and `download_bytes` is their total. A step is
+`patch_in_place` only if the launcher asked for that and there's no room for both builds beside the patch,
+and it then has the stored shift. A player gets a route whenever the build that they want is neither
+withdrawn nor marked, and would fit once their installation is deleted.
+
+It's only tested that players who ask at once share one new cached copy, and that the library passes that
+copy and the reply on as they are. src/model.tests compares the running server with a plain model.
+
+### Making the report
+It's proved that the report is about the build that was asked for, or else the release. Once that build is
+found, a report is made exactly if every verified, unmarked patch has its shift. It lists as unused just the
+verified, unmarked patches that no player would be given, whatever their build, space and launcher, each with
+its two builds and its size. A listed patch may still be needed after a release, a withdrawal or a change of
+marks.
+
+`full_downloads` and its reasons are only tested, and so is that deleting the unused patches changes
+nobody's route. Those tests use generated games of up to 60 builds.
+
+### Releasing and going back
+It's proved that releasing a build makes the one that it replaces the latest earlier release, and that no
+other build ever joins those. Withdrawing the release leaves none only if there's none to go back to, and the
+ones before the new release keep their order. That promises a release, and not a route to it, since its file
+may be marked. Withdrawing any other build, or reinstating one, changes neither the release nor the order,
+and no change leaves a withdrawn build as the release.
+
+It's also proved that only `PUT /release` uses the function that releases a build, and for the build that it
+was sent. The compiler checks that no code outside the module src/state sets the release in another way.
+
+It's only tested that a request to withdraw or reinstate a build calls on those proved steps for the build
+that it names, what `GET /release` says, and that all this outlasts crashes and disk faults.
+
+### Finding damage
+It's proved that the comparison that a check makes passes exactly if the file has its recorded size and
+SHA-256, and that the one in a patch's test never fails such a file. Recording a new upload of a file clears
+its mark, and whatever was found in the old copy is ignored from then on. Recording an up-to-date finding sets
+or clears that file's mark, and no other. No change turns `running` off while another check is queued.
+
+It isn't proved that the files that end up marked are the damaged ones, since it's only tested that checks,
+downloads, patch tests and uploads record the right thing for the right file. The rest of a check is only
+tested too: that each request begins or queues one, that it reaches every file, outlasts a restart and ends
+soon, that it tells an unreadable file from a passing failure, and what `GET /check` says.
+
+### Keeping what's stored
+It's proved that no change to the store alters a patch's two builds, its verdict or its shift. None adds an
+empty build, verifies a patch without a shift, or gives a shift to a patch that isn't verified.
+
+It's proved that the server removes an upload's file only after finding it on its list of unneeded files,
+and that the file of a stored build or patch is never on that list. Apart from that and the store's own work,
+it only writes an upload, moves a repeated upload over the stored copy, makes their folder, and clears out
+temporary files. Every upload is checked not to take a stored file's name, and a repeated one to have the size
+and SHA-256 of the file that it replaces.
+
+It's only tested that crashes and disk faults lose no accepted upload and leave no stray file, that only a
+whole file is accepted, and that uploading one again mends it, even once its folder is lost. So is all that's
+said under Upgrading about opening older data, on the folders in test/ that older versions wrote.
+
+### Who may do what
+It's proved that every request that's declared to write needs a token. The two downloads need none, and may
+mark their file. The compiler checks that sending a file reaches the store in no other way.
+
+Every change is checked as it's made, so that only a build machine or a release manager uploads, and only a
+release manager releases, withdraws, reinstates, deletes or asks for a check. The tokens themselves, and who
+may make each request, are only tested.
+
+### Running the proofs and tests
+`stet prove --thorough` proves the claims, and `stet test --thorough --scripts` runs the tests. Most of those
+run the whole server on a simulated disk and network. The scripts in test/ run the built server: they update
+a game as a launcher would, damage its files, go back through thousands of releases, and run "Try it".
